@@ -1,0 +1,156 @@
+// Reconstructs one keg's trips from its scans. Every scan is made at the brewery, so any scan shows
+// that the keg is back from the trip before it.
+import ./days { Day, Span }
+
+pub type AccountId = distinct Int
+pub type Event = filled | shipped(to: AccountId) | returned(via: AccountId)
+
+const ms_per_day = 86_400_000
+pub type MsOfDay = Int where 0 <= it < ms_per_day
+
+pub data Scan { day: Day, ms: MsOfDay, event: Event }
+
+pub fn Scan.instant(self) -> Int { @day * ms_per_day + @ms }
+
+pub type Return = scanned(day: Day, via: AccountId) | inferred(possible: Span)
+
+// The day by which the keg was certainly back, which is when the books count the return.
+pub fn Return.booked(self) -> Day {
+  match self {
+    :scanned(day, _) => day
+    :inferred(possible) => possible.last
+  }
+}
+
+// `back` is none while the keg is still out.
+pub data Trip { account: AccountId, shipped: Day, back: Return? }
+
+pub fn Trip.is_back_by(self, day: Day) -> Bool { @back is some(back) and back.booked() <= day }
+
+// A return whose shipment missed its scan, or was made before the scans began.
+pub data UnmatchedReturn { via: AccountId, day: Day, last_seen: Day? }
+
+pub data History { trips: List<Trip>, unmatched: List<UnmatchedReturn> }
+
+// The scans may be in any order. Those made at the same instant keep the order that they have.
+pub fn reconstruct(scans: [Scan]) -> History {
+  // No trip is made up.
+  claim every trip in result.trips {
+    any scan in scans { is_start_of(scan, trip) }
+  }
+
+  claim result.trips.size <= shipment_count(scans)
+
+  // No day's shipment is left without a trip.
+  claim every scan in scans { is_covered(scan, result.trips) }
+
+  // A keg is in only one party's hands at a time.
+  claim never_overlap(result.trips)
+
+  // A keg that's seen after it was shipped is back from that trip, by the day that it was seen.
+  claim every trip in result.trips {
+    every scan in scans {
+      if scan.day > trip.shipped { trip.is_back_by(scan.day) }
+    }
+  }
+
+  // Even within a day, a keg is still out only if nothing was scanned after its shipment.
+  claim every trip in result.trips {
+    if trip.back is none {
+      any latest in scans {
+        is_start_of(latest, trip) and every scan in scans { scan.instant() <= latest.instant() }
+      }
+    }
+  }
+
+  // An inferred return may have been on any day from the shipment to a scan of the keg.
+  claim every trip in result.trips {
+    if trip.back is some(:inferred(possible)) {
+      possible.first == trip.shipped and any scan in scans { scan.day == possible.last }
+    }
+  }
+
+  var ordered = copy scans
+  ordered.sort_by_int(scan => scan.instant())
+  History { trips: find_trips(ordered), unmatched: find_unmatched_returns(ordered) }
+}
+
+// Each trip ends no sooner than it starts, and is over by the day that any later one starts.
+spec fn never_overlap(trips: [Trip]) -> Bool {
+  every later, trip in trips {
+    (if trip.back is some(back) { trip.shipped <= back.booked() })
+      and every earlier in 0..later { trips[earlier].is_back_by(trip.shipped) }
+  }
+}
+
+spec fn is_start_of(scan: Scan, trip: Trip) -> Bool {
+  scan.event == :shipped(trip.account) and scan.day == trip.shipped
+}
+
+spec fn shipment_count(scans: [Scan]) -> Int { scans.count(scan => scan.event is :shipped(_)) }
+
+spec fn is_covered(scan: Scan, trips: [Trip]) -> Bool {
+  if scan.event is :shipped(_) {
+    any trip in trips { trip.shipped == scan.day }
+  }
+}
+
+spec fn is_in_order(scans: [Scan]) -> Bool {
+  every later in 0..scans.size {
+    every earlier in 0..later { scans[earlier].day <= scans[later].day }
+  }
+}
+
+fn find_trips(scans: [Scan]) -> List<Trip> {
+  proved require is_in_order(scans)
+  claim never_overlap(result)
+  claim result.size <= shipment_count(scans)
+  claim every scan in scans { is_covered(scan, result) }
+
+  var trips = List<Trip>()
+  for at, scan in scans {
+    invariant trips.size <= shipment_count(scans[..at])
+    invariant every done in scans[..at] {
+      is_covered(done, trips) or (at < scans.size and replaces_shipment(scans[at], done.day))
+    }
+
+    :shipped(account) = scan.event else continue
+    next = scans.get(at + 1) else {
+      trips.push(Trip { account, shipped: scan.day, back: none })
+      continue
+    }
+
+    if replaces_shipment(next, scan.day) { continue }
+    trips.push(Trip { account, shipped: scan.day, back: return_shown_by(next, scan.day) })
+  }
+
+  trips
+}
+
+// A keg that's shipped twice in a row on one day was read twice, or was moved to another truck.
+fn replaces_shipment(next: Scan, shipped: Day) -> Bool {
+  next.event is :shipped(_) and next.day == shipped
+}
+
+fn return_shown_by(next: Scan, shipped: Day) -> Return {
+  match next.event {
+    :returned(via) => :scanned(next.day, via)
+    :filled | :shipped(_) => :inferred(Span { first: shipped, last: next.day })
+  }
+}
+
+fn find_unmatched_returns(scans: [Scan]) -> List<UnmatchedReturn> {
+  var unmatched = List<UnmatchedReturn>()
+  for at, scan in scans {
+    :returned(via) = scan.event else continue
+    previous = scans.get(at - 1)
+    if previous is some(before) {
+      is_repeat = before.event is :returned(_) and before.day == scan.day
+      if is_repeat or before.event is :shipped(_) { continue }
+    }
+
+    unmatched.push(UnmatchedReturn { via, day: scan.day, last_seen: previous?.day })
+  }
+
+  unmatched
+}

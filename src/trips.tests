@@ -1,0 +1,58 @@
+const north = AccountId(0)
+const south = AccountId(1)
+
+fn scan(day: Day, event: Event, ms: MsOfDay = 0) -> Scan { Scan { day, ms, event } }
+
+fn trip(account: AccountId, shipped: Day, back: Return?) -> Trip { Trip { account, shipped, back } }
+
+expect reconstruct([]) == History { trips: [], unmatched: [] }
+
+test "a return ends the trip, whoever brings the keg back" {
+  via = each(north, south)
+  history = reconstruct([scan(1, :filled), scan(2, :shipped(north)), scan(9, :returned(via))])
+  expect history == History { trips: [trip(north, 2, :scanned(9, via))], unmatched: [] }
+}
+
+test "a refill implies a return, on any day since the shipment" {
+  history = reconstruct([scan(2, :shipped(north)), scan(30, :filled), scan(31, :shipped(south))])
+  expect history.trips
+    == [trip(north, 2, :inferred(Span { first: 2, last: 30 })), trip(south, 31, none)]
+}
+
+test "a shipment implies a return when the refill missed its scan too" {
+  next = each(north, south)
+  expect reconstruct([scan(2, :shipped(north)), scan(3, :shipped(next))]).trips
+    == [trip(north, 2, :inferred(Span { first: 2, last: 3 })), trip(next, 3, none)]
+}
+
+test "of two shipments in a row on one day, the last stands" {
+  last = each(north, south)
+  expect reconstruct([scan(2, :shipped(north)), scan(2, :shipped(last))]).trips
+    == [trip(last, 2, none)]
+}
+
+test "of two returns in a row on one day, the first stands" {
+  scans = [scan(2, :shipped(north)), scan(9, :returned(north)), scan(9, :returned(south))]
+  expect reconstruct(scans)
+    == History { trips: [trip(north, 2, :scanned(9, north))], unmatched: [] }
+}
+
+test "the time of day orders a keg that goes out and comes back on one day" {
+  scans = [scan(2, :returned(north), ms: 900), scan(2, :shipped(north), ms: 100)]
+  expect reconstruct(scans).trips == [trip(north, 2, :scanned(2, north))]
+}
+
+test "a return with no shipment is kept apart from the trips" {
+  history = reconstruct([scan(1, :returned(north)), scan(2, :filled), scan(9, :returned(south))])
+  expect history.trips.is_empty()
+  expect history.unmatched == [
+    UnmatchedReturn { via: north, day: 1, last_seen: none },
+    UnmatchedReturn { via: south, day: 9, last_seen: 2 },
+  ]
+}
+
+test "the order of the rows doesn't matter, apart from ties" (drawn: List<Scan>) {
+  var scans = drawn.sorted_by(each_scan => (each_scan.day, each_scan.ms))
+  scans.dedup_by(each_scan => (each_scan.day, each_scan.ms))
+  expect reconstruct(scans.reversed()) == reconstruct(scans)
+}
