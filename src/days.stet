@@ -7,3 +7,5 @@ pub type Day = time.DayNumber
 pub data Span { first: Day, last: Day } where first <= last
 
 pub fn Span.has(self, day: Day) -> Bool { @first <= day <= @last }
+
+pub fn date_of(day: Day) -> Text { time.Date.from_day_number(day).text() }

@@ -1,8 +1,8 @@
 // Reconstructs one keg's trips from its scans. Every scan is made at the brewery, so any scan shows
 // that the keg is back from the trip before it.
+import ./accounts { AccountId }
 import ./days { Day, Span }
 
-pub type AccountId = distinct Int
 pub type Event = filled | shipped(to: AccountId) | returned(via: AccountId)
 
 const ms_per_day = 86_400_000
@@ -27,10 +27,16 @@ pub data Trip { account: AccountId, shipped: Day, back: Return? }
 
 pub fn Trip.is_back_by(self, day: Day) -> Bool { @back is some(back) and back.booked() <= day }
 
+// The distributor that brought the keg back, if it isn't the one that the keg was shipped to.
+pub fn Trip.other_carrier(self) -> AccountId? {
+  if @back is some(:scanned(_, via)) and via != @account { via } else { none }
+}
+
 // A return whose shipment missed its scan, or was made before the scans began.
 pub data UnmatchedReturn { via: AccountId, day: Day, last_seen: Day? }
 
 pub data History { trips: List<Trip>, unmatched: List<UnmatchedReturn> }
+pub data Keg { serial: Text, history: History }
 
 // The scans may be in any order. Those made at the same instant keep the order that they have.
 pub fn reconstruct(scans: [Scan]) -> History {

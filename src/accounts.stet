@@ -1,0 +1,28 @@
+// The distributors' names. Millions of scans share a few hundred of them, so a scan holds an id.
+import unicode
+
+pub type AccountId = distinct Int
+
+pub type Accounts { names: List<Text>, by_key: Map<Text, AccountId> }
+
+pub fn Accounts.new() -> Accounts { Accounts { names: [], by_key: Map() } }
+
+// Opens an account if the name is new. It keeps the spelling that it's first given.
+pub fn Accounts.find_or_add(edit self, name: Str) -> AccountId {
+  if @find(name) is some(known) { return known }
+  id = AccountId(@names.size)
+  @names.push(unicode.trim(name))
+  @by_key[unicode.name_key(name)] = id
+  id
+}
+
+pub fn Accounts.find(self, name: Str) -> AccountId? { @by_key.get(unicode.name_key(name)) }
+
+pub fn Accounts.name(self, id: AccountId) -> Str { @names[Int(id)] }
+
+test "case and outer spaces don't make a second account" {
+  var accounts = Accounts()
+  id = accounts.find_or_add("Müller")
+  expect accounts.find_or_add(" MÜLLER ") == id and accounts.name(id) == "Müller"
+  expect accounts.find("Muller") is none
+}

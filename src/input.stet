@@ -1,0 +1,86 @@
+// Reads the CSV files. One bad row refuses the whole file, since a skipped scan could leave a keg
+// charged as lost.
+import cli
+import csv
+import io
+import time
+import unicode
+import ./accounts { AccountId, Accounts }
+import ./trips { Event, Keg, Scan }
+
+pub data BadInput { message: Text }
+
+type BadRow { reason: Text }
+
+type Name = Text where not unicode.trim(it).is_empty(), "can't be blank"
+
+data ScanRow {
+  serial: Name,
+  date: time.Date,
+  time: time.TimeOfDay,
+  event: Text,
+  distributor: Name?,
+}
+
+ScanRow is csv.Csv
+
+// Returns the kegs in the order of their serial numbers.
+pub fn read_kegs(file: cli.File, edit names: Accounts) -> List<Keg> {
+  var by_serial = Map<Text, List<Scan>>()
+  each_record<ScanRow>(file, row => {
+    event = event_of(row, edit names)
+    scan = Scan { day: row.date.day_number(), ms: row.time.ms_since_midnight(), event }
+    by_serial.get_or_insert(serial_of(row.serial), []).push(scan)
+  })
+
+  var kegs = by_serial.map((serial, scans) => Keg { serial, history: trips.reconstruct(scans) })
+  kegs.sort_by(keg => keg.serial[..])
+  kegs
+}
+
+pub fn serial_of(typed: Str) -> Text { unicode.upper(unicode.trim(typed)) }
+
+fn event_of(row: ScanRow, edit names: Accounts) -> Event {
+  match row.event.lower_ascii() {
+    "fill" => :filled
+    "ship" => :shipped(distributor_of(row, edit names))
+    "return" => :returned(distributor_of(row, edit names))
+    else => fail BadRow { reason: "the event must be fill, ship or return" }
+  }
+}
+
+fn distributor_of(row: ScanRow, edit names: Accounts) -> AccountId {
+  name = row.distributor else fail BadRow { reason: "a {row.event} scan needs a distributor" }
+  names.find_or_add(name)
+}
+
+// Holds one row in memory at a time.
+fn each_record<T: csv.Csv + Owned>(file: cli.File, handle: fn(T) fails BadRow) {
+  var rows = csv.named_line_reader(',')
+  io.reader(file.path()).each_line(line => {
+    match rows.add_line(line) {
+      :need_input => {}
+      :invalid(kind) => fail bad_line(file, rows.error_line(), "{kind.message()}")
+      :row => {
+        record = rows.decode<T>(csv.RecordOptions { trim_cells: true }) catch e {
+          fail bad_line(file, e.line, "{e.column}: {e.message}")
+        }
+
+        handle(record) catch e { fail bad_line(file, rows.line, e.reason) }
+      }
+    }
+  }) catch io.Error(e) {
+    fail BadInput { message: "{e.unquoted()}" }
+  }
+
+  if rows.end() is :invalid(kind) { fail bad_line(file, rows.error_line(), "{kind.message()}") }
+
+  // Decoding a row checks the header, but a file may have no rows.
+  for column in csv.column_names<T>() {
+    if not rows.names.has(column) { fail bad_line(file, 1, "there's no column named {column}") }
+  }
+}
+
+fn bad_line(file: cli.File, line: Int, reason: Str) -> BadInput {
+  BadInput { message: "{file.text()}: line {line}: {reason}" }
+}
