@@ -1,0 +1,45 @@
+import ./accounts { AccountId }
+import ./days { Span }
+import ./trips { Return }
+
+const day_200 = Terms { deposit: 30.50, lost_after: 180, as_of: 200 }
+
+fn shipment(shipped: Day, back: Return? = none) -> Trip {
+  Trip { account: AccountId(0), shipped, back }
+}
+
+fn refilled(shipped: Day, refill: Day) -> Trip {
+  shipment(shipped, :inferred(Span { first: shipped, last: refill }))
+}
+
+test "a keg is lost on the day that it has been out for the limit" {
+  expect standing(shipment(20), day_200) is :lost
+  expect standing(shipment(21), day_200) is :out
+  expect standing(shipment(200), day_200) is :out
+  expect standing(shipment(201), day_200) is :not_yet_shipped
+}
+
+test "an inferred return releases the deposit once the keg is certainly back" {
+  expect standing(refilled(1, 200), day_200) is :released
+  expect standing(refilled(1, 201), day_200) is :out
+}
+
+test "a keg that turns up years after the settlement isn't lost" {
+  expect standing(shipment(1, :scanned(9000, AccountId(1))), day_200) is :out
+}
+
+test "an account owes for the kegs that are out or lost" {
+  shipments = [shipment(1), shipment(100), shipment(150), refilled(1, 50), shipment(300)]
+  expect settle(shipments, day_200) == Settlement {
+    charged: Line { kegs: 4, amount: 122 },
+    released: Line { kegs: 1, amount: 30.50 },
+    out: Line { kegs: 2, amount: 61 },
+    lost: Line { kegs: 1, amount: 30.50 },
+    owed: Line { kegs: 3, amount: 91.50 },
+  }
+}
+
+test "an amount that's too large to hold is refused" {
+  terms = Terms { ..day_200, deposit: Money.units(Int.max_value()) }
+  expect settle([shipment(1), shipment(2)], terms) fails AmountTooLarge {}
+}
