@@ -1,0 +1,44 @@
+// The brewery's books: what the scans show, sorted by account.
+import ./trips { Keg, Trip, UnmatchedReturn }
+
+pub data Book {
+  shipments: List<Trip> = [],
+  carried: List<Trip> = [],  // other accounts' kegs that this one brought back
+  unmatched: List<UnmatchedReturn> = [],
+  never_seen_again: List<(Text, Trip)> = [],  // the shipments with no return, by serial
+}
+
+// Returns a Book for each account, in the order of their ids.
+pub fn by_account(kegs: [Keg], account_count: Size) -> List<Book> {
+  // A trip is charged only to the account that it was shipped to, and none is dropped or doubled.
+  claim every id, book in result {
+    every trip in book.shipments { Int(trip.account) == id }
+  }
+
+  claim shipment_count(result) == trip_count(kegs)
+
+  var books = List.filled(account_count, Book {})
+  for at, keg in kegs {
+    invariant shipment_count(books) == trip_count(kegs[..at])
+
+    for unmatched in keg.history.unmatched {
+      invariant shipment_count(books) == trip_count(kegs[..at])
+
+      books[Int(unmatched.via)].unmatched.push(unmatched)
+    }
+
+    for done, trip in keg.history.trips {
+      invariant shipment_count(books) == trip_count(kegs[..at]) + done
+
+      edit book = books[Int(trip.account)]
+      book.shipments.push(trip)
+      if trip.back is none { book.never_seen_again.push((keg.serial, trip)) }
+      if trip.other_carrier() is some(carrier) { books[Int(carrier)].carried.push(trip) }
+    }
+  }
+
+  books
+}
+
+spec fn shipment_count(books: [Book]) -> Int { books.sum(book => book.shipments.size) }
+spec fn trip_count(kegs: [Keg]) -> Int { kegs.sum(keg => keg.history.trips.size) }

@@ -1,0 +1,172 @@
+// Compares a distributor's statement with the brewery's books.
+//
+// The books date everything by its scan at the brewery. The distributor gets a keg later than that
+// and parts with it sooner, so each keg may fall on either side of the end of a period.
+import ./books { Book }
+import ./causes { Allowances, Explanation }
+import ./days { Day, Span }
+import ./trips { Return, Trip, UnmatchedReturn }
+
+// `held` is as of the end of the period's last day.
+pub data Statement { period: Span, received: Size, returned: Size, held: Size }
+
+// In days: the longest journey between the brewery and a distributor, and a long absence.
+pub data Limits { transit: Size, long_absence: Size }
+
+pub data Count { stated: Size, booked: Size, explanation: Explanation }
+
+pub fn Count.difference(self) -> Int { @stated - @booked }
+
+pub data Comparison { period: Span, received: Count, returned: Count, held: Count }
+
+pub fn Comparison.is_explained(self) -> Bool {
+  [@received, @returned, @held].all(count => count.explanation.unexplained == 0)
+}
+
+pub fn compare(statement: Statement, book: Book, limits: Limits) -> Comparison {
+  claim every count in [result.received, result.returned, result.held] {
+    count.booked + count.explanation.shares.sum() + count.explanation.unexplained == count.stated
+  }
+
+  period = statement.period
+  Comparison {
+    period,
+    received: tally_received(book, period, limits).against(statement.received),
+    returned: tally_returned(book, period, limits).against(statement.returned),
+    held: tally_held(book, period.last, limits).against(statement.held),
+  }
+}
+
+// One count in the books, and the ways in which the distributor's could fairly differ from it.
+data Tally { booked: Size = 0, allowances: Allowances = Allowances {} }
+
+fn Tally.against(self, stated: Size) -> Count {
+  Count { stated, booked: @booked, explanation: causes.explain(stated - @booked, @allowances) }
+}
+
+// Counts a movement that the books have on one day, and the distributor on any of several.
+fn Tally.add_movement(edit self, period: Span, booked: Day, possible: Span) {
+  if period.has(booked) {
+    @booked += 1
+    if not period.covers(possible) { @allowances.of(:timing).maybe_fewer += 1 }
+  } else if period.overlaps(possible) {
+    @allowances.of(:timing).maybe_more += 1
+  }
+}
+
+// Allows for a movement of a keg that the books never saw leave. That's only ever likely, since
+// the evidence may be an empty keg that was scanned again in the yard.
+fn Tally.add_unscanned_movement(edit self, period: Span, possible: Span) {
+  if period.covers(possible) {
+    @allowances.of(:unscanned_shipment).likely += 1
+  } else if period.overlaps(possible) {
+    @allowances.of(:unscanned_shipment).maybe_more += 1
+  }
+}
+
+fn tally_received(book: Book, period: Span, limits: Limits) -> Tally {
+  var tally = Tally {}
+  for trip in book.shipments {
+    tally.add_movement(period, trip.shipped, arrival(trip, limits))
+  }
+
+  for unmatched in book.unmatched { tally.add_unscanned_movement(period, time_away(unmatched)) }
+  tally
+}
+
+fn tally_returned(book: Book, period: Span, limits: Limits) -> Tally {
+  var tally = Tally {}
+  for trip in book.shipments {
+    back = trip.back else continue
+    if trip.other_carrier() is none {
+      tally.add_movement(period, back.booked(), departure(trip.shipped, back, limits))
+    } else if period.has(back.booked()) {
+      tally.booked += 1
+      tally.allowances.of(:credited_elsewhere).certain -= 1
+    }
+  }
+
+  for trip in book.carried {
+    possible = carried_departure(trip, limits)
+    if period.covers(possible) {
+      tally.allowances.of(:credited_elsewhere).certain += 1
+    } else if period.overlaps(possible) {
+      tally.allowances.of(:credited_elsewhere).maybe_more += 1
+    }
+  }
+
+  for unmatched in book.unmatched {
+    tally.add_unscanned_movement(period, journey_home(time_away(unmatched), limits))
+  }
+
+  tally
+}
+
+// A running balance is thrown out for good by a keg that goes home through someone else: the
+// account that got it stays one too high, and the carrier one too low. A stocktake differs only
+// while the keg is with the carrier.
+fn tally_held(book: Book, day: Day, limits: Limits) -> Tally {
+  var tally = Tally {}
+  for trip in book.shipments {
+    if trip.shipped > day { continue }
+    if trip.is_back_by(day) {
+      if trip.other_carrier() is not none { tally.allowances.of(:credited_elsewhere).likely += 1 }
+      continue
+    }
+
+    tally.booked += 1
+    if reason_not_held(trip, day, limits) is some(cause) {
+      tally.allowances.of(cause).maybe_fewer += 1
+    }
+  }
+
+  for trip in book.carried {
+    edit elsewhere = tally.allowances.of(:credited_elsewhere)
+    if trip.is_back_by(day) {
+      elsewhere.likely -= 1
+    } else if trip.shipped <= day {
+      elsewhere.maybe_more += 1
+      if carried_departure(trip, limits).has(day) { elsewhere.maybe_fewer += 1 }
+    }
+  }
+
+  tally.allowances.of(:unscanned_shipment).maybe_more =
+    book.unmatched.count(unmatched => time_away(unmatched).first <= day < unmatched.day)
+
+  tally
+}
+
+// Why a distributor might not count a keg that the books have in its hands at the end of the day.
+fn reason_not_held(trip: Trip, day: Day, limits: Limits) -> causes.Cause? {
+  went_astray = trip.other_carrier() is not none
+  may_have_left = trip.back is some(back) and departure(trip.shipped, back, limits).has(day)
+  if day < arrival(trip, limits).last or (may_have_left and not went_astray) { return :timing }
+  if day - trip.shipped >= limits.long_absence { return :long_absent }
+  if went_astray { :credited_elsewhere } else { none }
+}
+
+// The days on which the keg may have reached the distributor.
+fn arrival(trip: Trip, limits: Limits) -> Span {
+  end_of_trip = trip.back?.booked() else days.last_day
+  Span { first: trip.shipped, last: min(trip.shipped + limits.transit, end_of_trip) }
+}
+
+// The days on which the keg may have been sent home.
+fn departure(shipped: Day, back: Return, limits: Limits) -> Span {
+  match back {
+    :scanned(day, _) => journey_home(Span { first: shipped, last: day }, limits)
+    :inferred(possible) => possible
+  }
+}
+
+fn carried_departure(trip: Trip, limits: Limits) -> Span {
+  departure(trip.shipped, trip.back else panic("a keg that was carried is back"), limits)
+}
+
+fn journey_home(away: Span, limits: Limits) -> Span {
+  Span { first: max(away.last - limits.transit, away.first), last: away.last }
+}
+
+fn time_away(unmatched: UnmatchedReturn) -> Span {
+  Span { first: unmatched.last_seen else days.first_day, last: unmatched.day }
+}
