@@ -1,0 +1,181 @@
+// Makes up what really happened to some kegs, and from that both the brewery's patchy scans and
+// each distributor's truthful statements. The program sees only those, and has to agree with the
+// truth.
+import ./accounts { AccountId }
+import ./books
+import ./days { Span }
+import ./deposits { Terms }
+import ./statements { Limits, Statement }
+import ./trips { Event, Keg, Scan }
+
+const limits = Limits { transit: 3, long_absence: 20 }
+const party_count = 3
+
+type Party = Int where 0 <= it < party_count
+type Journey = Int where 0 <= it <= 3
+type Stay = Int where 0 <= it <= 30
+
+// An outing has one mishap at most. With two, the scans may not show who had the keg.
+type Mishap =
+  | no_mishap
+  | scanned_twice
+  | shipment_missed
+  | return_missed
+  | return_and_refill_missed
+  | handed_to(Party)
+  | never_returned
+
+data Plan { to: Party, journey_out: Journey, stay: Stay, journey_home: Journey, mishap: Mishap }
+
+// What really happened. `to` has the keg from `arrived`, and `via` from `handed_over` until `left`.
+data Outing {
+  to: Party,
+  via: Party,
+  shipped: Int,
+  arrived: Int,
+  handed_over: Int,
+  left: Int,
+  home: Int,
+  mishap: Mishap,
+}
+
+fn outings_of(plans: [Plan]) -> List<Outing> {
+  var outings = List<Outing>(), shipped = 0
+  for plan in plans {
+    arrived = shipped + plan.journey_out
+    handed_over = arrived + plan.stay / 2
+    left = arrived + plan.stay
+    home = left + plan.journey_home
+    via = if plan.mishap is :handed_to(other) { other } else { plan.to }
+    outings.push(Outing {
+      to: plan.to,
+      via,
+      shipped,
+      arrived,
+      handed_over,
+      left,
+      home,
+      mishap: plan.mishap,
+    })
+
+    if plan.mishap is :never_returned { break }
+    shipped = home + 2
+  }
+
+  outings
+}
+
+fn scans_of(outings: [Outing]) -> List<Scan> {
+  var events = List<(Int, Event)>()
+  for at, outing in outings {
+    out = (outing.shipped, Event.shipped(AccountId(outing.to)))
+    back = (outing.home, Event.returned(AccountId(outing.via)))
+    refill = (outing.home + 1, Event.filled)
+    is_shipped_again = outings.get(at + 1) is some(next) and next.mishap is not :shipment_missed
+    events.append(match outing.mishap {
+      :no_mishap | :handed_to(_) => [out, back, refill]
+      :scanned_twice => [out, out, back, back, refill, refill]
+      :shipment_missed => [back, refill]
+      :return_and_refill_missed if is_shipped_again => [out]
+      :return_missed | :return_and_refill_missed => [out, refill]
+      :never_returned => [out]
+    })
+  }
+
+  events.map(((day, event)) => Scan { day, ms: 0, event })
+}
+
+type Method = running_balance | stocktake
+
+fn truthful_statement(outings: [Outing], party: Party, period: Span, method: Method) -> Statement {
+  arrivals = outings.filter(outing => outing.to == party).map(outing => outing.arrived)
+  departures = outings
+    .filter(outing => outing.via == party and outing.mishap is not :never_returned)
+    .map(outing => outing.left)
+  balance = arrivals.count(day => day <= period.last) - departures.count(day => day <= period.last)
+  Statement {
+    period,
+    received: arrivals.count(day => period.first <= day <= period.last),
+    returned: departures.count(day => period.first <= day <= period.last),
+    held: match method {
+      :running_balance => max(balance, 0)
+      :stocktake => outings.count(outing => holder(outing, period.last) == party)
+    },
+  }
+}
+
+// A stocktake gives up on a missing keg once it's long absent.
+fn holder(outing: Outing, day: Int) -> Party? {
+  if day < outing.arrived { return none }
+  if outing.mishap is :never_returned {
+    return if day < outing.shipped + limits.long_absence { outing.to } else { none }
+  }
+
+  if day < outing.handed_over { outing.to } else if day < outing.left { outing.via } else { none }
+}
+
+fn books_of(fleet: [List<Plan>]) -> List<books.Book> {
+  kegs =
+    fleet.map(plans => Keg { serial: "K", history: trips.reconstruct(scans_of(outings_of(plans))) })
+  books.by_account(kegs, party_count)
+}
+
+test "a truthful statement has nothing unexplained" (fleet: List<List<Plan>>, method: Method) {
+  outings = fleet.flat_map(plans => outings_of(plans))
+  for party, book in books_of(fleet) {
+    for first in 0..100 by 5 {
+      statement = truthful_statement(outings, party, Span { first, last: first + 4 }, method)
+      expect statements.compare(statement, book, limits).is_explained()
+    }
+  }
+}
+
+test "with perfect scans and no journeys, one keg too many is caught" (drawn: List<List<Plan>>) {
+  fleet = drawn.map(plans => plans.map(plan => Plan {
+    ..plan,
+    journey_out: 0,
+    journey_home: 0,
+    mishap: :no_mishap,
+  }))
+
+  outings = fleet.flat_map(plans => outings_of(plans))
+  for party, book in books_of(fleet) {
+    for first in 0..100 by 5 {
+      var padded = truthful_statement(outings, party, Span { first, last: first + 4 }, :stocktake)
+      padded.received += 1
+      padded.returned += 1
+      padded.held += 1
+      compared = statements.compare(padded, book, Limits { ..limits, transit: 0 })
+      for count in [compared.received, compared.returned, compared.held] {
+        expect count.explanation.unexplained == 1
+      }
+    }
+  }
+}
+
+test "each scanned outing is a trip, whose dates hold the real return" (plans: List<Plan>) {
+  outings = outings_of(plans)
+  found = trips.reconstruct(scans_of(outings)).trips
+  scanned = outings.filter(outing => outing.mishap is not :shipment_missed)
+  expect found.size == scanned.size
+  for at, outing in scanned {
+    expect found[at].account == AccountId(outing.to) and found[at].shipped == outing.shipped
+    expect match found[at].back {
+      none => outing.mishap is :never_returned
+      some(:scanned(day, via)) => day == outing.home and via == AccountId(outing.via)
+      some(:inferred(possible)) => possible.first <= outing.home <= possible.last
+    }
+  }
+}
+
+test "in the end, an account owes only for the kegs that never came back" (
+  fleet: List<List<Plan>>,
+) {
+  outings = fleet.flat_map(plans => outings_of(plans))
+  terms = Terms { deposit: 1, lost_after: limits.long_absence, as_of: days.last_day }
+  for party, book in books_of(fleet) {
+    gone = outings.count(outing => outing.to == party and outing.mishap is :never_returned)
+    settlement = deposits.settle(book.shipments, terms)
+    expect settlement.lost.kegs == gone and settlement.owed.kegs == gone
+  }
+}
