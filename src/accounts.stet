@@ -20,6 +20,12 @@ pub fn Accounts.find(self, name: Str) -> AccountId? { @by_key.get(unicode.name_k
 
 pub fn Accounts.name(self, id: AccountId) -> Str { @names[Int(id)] }
 
+pub fn Accounts.count(self) -> Size { @names.size }
+
+pub fn Accounts.by_name(self) -> List<AccountId> {
+  @by_key.entry_list().sorted_by(entry => entry.key[..]).map(entry => entry.value)
+}
+
 test "case and outer spaces don't make a second account" {
   var accounts = Accounts()
   id = accounts.find_or_add("Müller")

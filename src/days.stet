@@ -15,3 +15,4 @@ pub fn Span.covers(self, other: Span) -> Bool { @first <= other.first and other.
 pub fn Span.overlaps(self, other: Span) -> Bool { @first <= other.last and other.first <= @last }
 
 pub fn date_of(day: Day) -> Text { time.Date.from_day_number(day).text() }
+pub fn Span.dates(self) -> Text { "{date_of(@first)} to {date_of(@last)}" }

@@ -6,6 +6,8 @@ import io
 import time
 import unicode
 import ./accounts { AccountId, Accounts }
+import ./days { Span }
+import ./statements { Statement }
 import ./trips { Event, Keg, Scan }
 
 pub data BadInput { message: Text }
@@ -52,6 +54,35 @@ fn event_of(row: ScanRow, edit names: Accounts) -> Event {
 fn distributor_of(row: ScanRow, edit names: Accounts) -> AccountId {
   name = row.distributor else fail BadRow { reason: "a {row.event} scan needs a distributor" }
   names.find_or_add(name)
+}
+
+data StatementRow {
+  distributor: Name,
+  from: time.Date,
+  to: time.Date,
+  received: Size,
+  returned: Size,
+  held: Size,
+}
+
+StatementRow is csv.Csv
+
+// Returns each account's statements in the order of their periods, which don't overlap.
+pub fn read_statements(file: cli.File, edit names: Accounts) -> Map<AccountId, List<Statement>> {
+  var by_account = Map<AccountId, List<Statement>>()
+  each_record<StatementRow>(file, row => {
+    if row.to < row.from { fail BadRow { reason: "the period ends before it starts" } }
+    period = Span { first: row.from.day_number(), last: row.to.day_number() }
+    edit filed = by_account.get_or_insert(names.find_or_add(row.distributor), [])
+    if filed.first_where(other => other.period.overlaps(period)) is some(clash) {
+      fail BadRow { reason: "{row.distributor} already has a statement for {clash.period.dates()}" }
+    }
+
+    filed.push(Statement { period, received: row.received, returned: row.returned, held: row.held })
+  })
+
+  for _, edit filed in by_account { filed.sort_by(statement => statement.period.first) }
+  by_account
 }
 
 // Holds one row in memory at a time.

@@ -2,11 +2,19 @@
 import server/scenarios { CommandResult, run_command, start_command, write_file }
 
 const example_scans: Str = embed "../example/scans.csv"
+const example_statements: Str = embed "../example/statements.csv"
+const example_report: Str = embed "../example/report.txt"
+const statements_header = "distributor,from,to,received,returned,held\n"
 const scans_header = "serial,date,time,event,distributor\n"
 const trips_header = "serial,distributor,shipped,status,back_earliest,back_latest,back_via\n"
 
 fn with_tool(scene: fn()) {
-  scenarios.run(main, autostart: false, files: [("scans", example_scans)], scene)
+  scenarios.run(
+    main,
+    autostart: false,
+    files: [("scans", example_scans), ("statements", example_statements)],
+    scene,
+  )
 }
 
 fn refusal(message: Str) -> CommandResult {
@@ -96,5 +104,46 @@ test "a reader that goes away ends the tool with 141" with scenarios {
     process = start_command("trips scans")
     process.close_output()
     expect process.wait_for_exit(1m) == 141
+  })
+}
+
+// Reconciles the example's scans with these statements.
+fn reconcile_with(rows: [Str], options: Str = "") -> CommandResult {
+  write_file("filed", statements_header + rows.join("\n"))
+  run_command("reconcile scans filed {options}")
+}
+
+test "the example's report, which has an unexplained difference" with scenarios {
+  with_tool(() => {
+    expect run_command("reconcile scans statements")
+      == CommandResult { exit_code: 1, stdout: example_report }
+  })
+}
+
+test "statements may come in any order" with scenarios {
+  with_tool(() => {
+    expect reconcile_with(example_statements.lines()[1..].reversed()).stdout == example_report
+  })
+}
+
+test "the exit code is for the chosen account, under the chosen limits" with scenarios {
+  with_tool(() => {
+    north = "reconcile scans statements --distributor north"
+    expect run_command(north).exit_code == 0
+    expect run_command("{north} --lost-after 365").exit_code == 1
+    expect reconcile_with(["South,2026-01-01,2026-03-31,1,1,0"]).exit_code == 0
+    expect reconcile_with(["South,2026-01-01,2026-03-31,1,1,0"], "--transit 0").exit_code == 1
+  })
+}
+
+test "a bad statement is refused, with its line" with scenarios {
+  with_tool(() => {
+    expect reconcile_with(["North,2026-02-01,2026-01-31,0,0,0"])
+      == refusal("filed: line 2: the period ends before it starts")
+    expect reconcile_with(["North,2026-01-01,2026-01-31,0,0,-1"])
+      == refusal("filed: line 2: held: must be at least 0, and not too large")
+    expect reconcile_with([
+      "North,2026-01-01,2026-01-31,0,0,0", "NORTH,2026-01-31,2026-02-28,0,0,0",
+    ]) == refusal("filed: line 3: NORTH already has a statement for 2026-01-01 to 2026-01-31")
   })
 }
