@@ -5,7 +5,7 @@ import ./trips { Scan, Trip }
 
 pub type Money = Decimal(2)
 pub type Deposit = Money where it >= 0, "can't be negative"
-pub type LostAfterDays = Size where it >= 1, "must be at least 1"
+pub type LostAfterDays = Int where it >= 1
 
 pub data Terms { deposit: Deposit, lost_after: LostAfterDays, as_of: Day }
 

@@ -3,12 +3,15 @@ import cli
 import csv
 import io
 import system
+import time
 import ./accounts { AccountId, Accounts }
 import ./books
-import ./deposits { LostAfterDays }
+import ./days { Day }
+import ./deposits { AmountTooLarge, Deposit, LostAfterDays, Terms }
 import ./input { BadInput }
 import ./report
-import ./statements { Limits }
+import ./review { Review }
+import ./statements { Statement }
 import ./trip_list
 
 // Reconciles a brewery's keg scans with its distributors' statements.
@@ -17,6 +20,8 @@ type Command =
   | trips(scans: cli.File, TripsOptions)  // list each keg's trips, as CSV
 
 data ReconcileOptions {
+  deposit: Deposit,                 // the deposit on one keg
+  as_of: time.Date?,                // when to settle, if not at the end of the last statement
   transit: Size = 3,                // the longest journey to or from a distributor
   lost_after: LostAfterDays = 180,  // how long a keg may go unseen
   distributor: Text?,               // report only this account
@@ -30,6 +35,8 @@ data TripsOptions {
 Command is cli.Cli
 
 ReconcileOptions is cli.Cli {
+  deposit as "--deposit AMOUNT",
+  as_of as "--as-of DATE",
   transit as "--transit DAYS",
   lost_after as "--lost-after DAYS",
   distributor as "--distributor NAME"
@@ -46,6 +53,7 @@ fn main() -> u8 {
   run(command) catch failure {
     match failure {
       BadInput(bad) => io.report(exit_bad_input, "kegs: {system.unquoted_line(bad.message)}")
+      AmountTooLarge(_) => io.report(exit_bad_input, "kegs: --deposit is too large to add up")
       io.Error(e) => io.report(exit_output_lost, "kegs: the output is incomplete: {e}")
     }
   }
@@ -63,19 +71,24 @@ fn reconcile(scans_file: cli.File, statements_file: cli.File, options: Reconcile
   filed = input.read_statements(statements_file, edit names)
   kegs = input.read_kegs(scans_file, edit names)
   only = chosen_account(options.distributor, names)
-  limits = Limits { transit: options.transit, long_absence: options.lost_after }
+  as_of = options.as_of?.day_number() else end_of_last_statement(filed)
+  terms = Terms { deposit: options.deposit, lost_after: options.lost_after, as_of }
 
   all_books = books.by_account(kegs, names.count())
-  var reviews = List<report.Review>()
+  var reviews = List<Review>()
   for account in names.by_name() {
     if only is not none and only != account { continue }
     book = all_books[Int(account)]
-    comparisons = (filed.get(account) else []).map(one => statements.compare(one, book, limits))
-    reviews.push(report.Review { name: names.name(account), comparisons })
+    reviews.push(Review(account, book, filed.get(account) else [], terms, options.transit))
   }
 
-  io.with_stdout(add => add(report.text(reviews)))
-  if reviews.all(review => review.is_explained()) { 0 } else { exit_unexplained }
+  io.with_stdout(add => add(report.text(reviews, names, terms)))
+  if reviews.all(found => found.is_explained()) { 0 } else { exit_unexplained }
+}
+
+fn end_of_last_statement(filed: Map<AccountId, List<Statement>>) -> Day {
+  ends = filed.filter_map((_, in_order) => in_order.last()?.period.last)
+  ends.max() else fail BadInput { message: "there are no statements, so --as-of is needed" }
 }
 
 fn list_trips(scans: cli.File, options: TripsOptions) -> u8 {

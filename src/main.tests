@@ -110,12 +110,12 @@ test "a reader that goes away ends the tool with 141" with scenarios {
 // Reconciles the example's scans with these statements.
 fn reconcile_with(rows: [Str], options: Str = "") -> CommandResult {
   write_file("filed", statements_header + rows.join("\n"))
-  run_command("reconcile scans filed {options}")
+  run_command("reconcile scans filed --deposit 30 {options}")
 }
 
 test "the example's report, which has an unexplained difference" with scenarios {
   with_tool(() => {
-    expect run_command("reconcile scans statements")
+    expect run_command("reconcile scans statements --deposit 30")
       == CommandResult { exit_code: 1, stdout: example_report }
   })
 }
@@ -128,7 +128,7 @@ test "statements may come in any order" with scenarios {
 
 test "the exit code is for the chosen account, under the chosen limits" with scenarios {
   with_tool(() => {
-    north = "reconcile scans statements --distributor north"
+    north = "reconcile scans statements --deposit 30 --distributor north"
     expect run_command(north).exit_code == 0
     expect run_command("{north} --lost-after 365").exit_code == 1
     expect reconcile_with(["South,2026-01-01,2026-03-31,1,1,0"]).exit_code == 0
@@ -145,5 +145,48 @@ test "a bad statement is refused, with its line" with scenarios {
     expect reconcile_with([
       "North,2026-01-01,2026-01-31,0,0,0", "NORTH,2026-01-31,2026-02-28,0,0,0",
     ]) == refusal("filed: line 3: NORTH already has a statement for 2026-01-01 to 2026-01-31")
+  })
+}
+
+// Whether the report has this line, apart from its padding.
+fn has_line(ran: CommandResult, wanted: Str) -> Bool {
+  ran.stdout.lines().any(line => line.words().list().join(" ") == wanted)
+}
+
+test "a later scan takes back a loss, and then releases the deposit" with scenarios {
+  with_tool(() => {
+    expect has_line(reconcile_with([], "--as-of 2026-09-30"), "North 0 1 30.00 none")
+    write_file("scans", example_scans + "k4,2026-12-01,06:00,fill,\n")
+    expect has_line(reconcile_with([], "--as-of 2026-09-30"), "North 1 0 30.00 none")
+    expect has_line(reconcile_with([], "--as-of 2026-12-01"), "North 0 0 0.00 none")
+  })
+}
+
+test "an earlier settlement leaves out later statements and returns" with scenarios {
+  with_tool(() => {
+    ran = run_command("reconcile scans statements --deposit 1000.25 --as-of 2026-02-19")
+    expect ran.exit_code == 0 and has_line(ran, "North 3 0 3,000.75 none")
+    expect not ran.stdout.contains("Returns credited elsewhere")
+  })
+}
+
+test "terms that make no sense are refused" with scenarios {
+  options = each(
+    "",
+    "--deposit -1",
+    "--deposit 1.005",
+    "--deposit 1 --lost-after 0",
+    "--deposit 1 --transit -1",
+  )
+  with_tool(() => {
+    expect run_command("reconcile scans statements {options}").exit_code == 2
+  })
+}
+
+test "a settlement needs a date, and amounts that fit" with scenarios {
+  with_tool(() => {
+    expect reconcile_with([]) == refusal("there are no statements, so --as-of is needed")
+    expect run_command("reconcile scans statements --deposit 90000000000000000")
+      == refusal("--deposit is too large to add up")
   })
 }

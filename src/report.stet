@@ -1,19 +1,50 @@
 // The text that the reconcile command prints.
 import unicode
+import ./accounts { Accounts }
 import ./causes { Cause }
+import ./days { date_of }
+import ./deposits { Line, Settlement, Terms }
+import ./review { Review }
 import ./statements { Comparison, Count }
 
-// All that was found about one account.
-pub data Review { name: Text, comparisons: List<Comparison> }
-
-pub fn Review.is_explained(self) -> Bool { @comparisons.all(compared => compared.is_explained()) }
-
-pub fn text(reviews: [Review]) -> Text { reviews.map(review => account_section(review)).join("\n") }
-
-fn account_section(review: Review) -> Text {
-  var parts: List<Text> = ["== {review.name} ==\n"]
-  for compared in review.comparisons { parts.push(statement_table(compared)) }
+pub fn text(reviews: [Review], names: Accounts, terms: Terms) -> Text {
+  var parts: List<Text> = [heading(terms), summary_table(reviews, names)]
+  for found in reviews { parts.append(account_section(found, names, terms)) }
   parts.join("\n")
+}
+
+fn heading(terms: Terms) -> Text {
+  "Settled as of {date_of(terms.as_of)}, at a deposit of {terms.deposit} a keg. "
+    + "A keg is lost after {terms.lost_after.with_noun("day")}.\n"
+}
+
+fn summary_table(reviews: [Review], names: Accounts) -> Text {
+  var rows: List<List<Text>> = [["Account", "kegs out", "kegs lost", "deposit owed", "statements"]]
+  for found in reviews {
+    rows.push([
+      names.name(found.account),
+      found.settlement.out.kegs.with_commas(),
+      found.settlement.lost.kegs.with_commas(),
+      found.settlement.owed.amount.text().with_commas(),
+      verdict(found),
+    ])
+  }
+
+  table_of(rows)
+}
+
+fn verdict(found: Review) -> Text {
+  if found.comparisons.is_empty() { return "none" }
+  if found.is_explained() { "reconciled" } else { "UNEXPLAINED" }
+}
+
+fn account_section(found: Review, names: Accounts, terms: Terms) -> List<Text> {
+  var parts: List<Text> = [table_of([["== {names.name(found.account)} =="]])]
+  for compared in found.comparisons { parts.push(statement_table(compared)) }
+  if not found.exchanges.is_empty() { parts.push(exchange_table(found, names)) }
+  if not found.lost.is_empty() { parts.push(lost_table(found, terms)) }
+  parts.push(deposit_table(found.settlement))
+  parts
 }
 
 fn statement_table(compared: Comparison) -> Text {
@@ -37,12 +68,53 @@ fn count_row(label: Str, count: Count) -> List<Text> {
   row
 }
 
+fn exchange_table(found: Review, names: Accounts) -> Text {
+  var rows: List<List<Text>> = [
+    ["Returns credited elsewhere", "returned by them", "returned for them"],
+  ]
+  for other in names.by_name() {
+    exchange = found.exchanges.get(other) else continue
+    rows.push([
+      "  {names.name(other)}",
+      exchange.returned_by_other.with_commas(),
+      exchange.returned_for_other.with_commas(),
+    ])
+  }
+
+  table_of(rows)
+}
+
+fn lost_table(found: Review, terms: Terms) -> Text {
+  var rows: List<List<Text>> = [["Lost kegs", "shipped", "days out"]]
+  for (serial, trip) in found.lost {
+    rows.push(["  {serial}", date_of(trip.shipped), (terms.as_of - trip.shipped).with_commas()])
+  }
+
+  table_of(rows)
+}
+
+fn deposit_table(settlement: Settlement) -> Text {
+  table_of([
+    ["Deposits", "kegs", "amount"],
+    deposit_row("charged", settlement.charged),
+    deposit_row("released", settlement.released),
+    deposit_row("owed", settlement.owed),
+    deposit_row("  on kegs still out", settlement.out),
+    deposit_row("  forfeited on lost kegs", settlement.lost),
+  ])
+}
+
+fn deposit_row(label: Str, line: Line) -> List<Text> {
+  ["  {label}", line.kegs.with_commas(), line.amount.text().with_commas()]
+}
+
 // A zero is a dot, so that the differences stand out.
 fn signed(kegs: Int) -> Text {
   if kegs == 0 { "." } else if kegs > 0 { "+{kegs.with_commas()}" } else { kegs.with_commas() }
 }
 
-// The first column has labels, and the others have numbers.
+// The first column has labels, and the others have numbers. Every name is printed through
+// here, which replaces any control characters in it.
 fn table_of(rows: [List<Text>]) -> Text {
   var alignments = List.filled(rows[0].size, unicode.Align.right)
   alignments[0] = :left

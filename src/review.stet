@@ -1,0 +1,57 @@
+// Gathers all that's found about one account: its statements, its deposits and the kegs behind
+// them.
+import ./accounts { AccountId }
+import ./books { Book }
+import ./days { Day, Span }
+import ./deposits { Settlement, Terms }
+import ./statements { Comparison, Limits, Statement }
+import ./trips { Trip }
+
+pub data Review {
+  account: AccountId,
+  comparisons: List<Comparison>,
+  exchanges: Map<AccountId, Exchange>,
+  lost: List<(Text, Trip)>,
+  settlement: Settlement,
+}
+
+// The kegs that this account and another have brought back for each other.
+pub data Exchange { returned_by_other: Size = 0, returned_for_other: Size = 0 }
+
+pub fn Review.is_explained(self) -> Bool { @comparisons.all(compared => compared.is_explained()) }
+
+// `filed` is in the order of its periods. Those that end after the settlement are left out.
+pub fn Review.new(
+  account: AccountId,
+  book: Book,
+  filed: [Statement],
+  terms: Terms,
+  transit: Size,
+) -> Review {
+  due = filed.filter(statement => statement.period.last <= terms.as_of)
+  limits = Limits { transit, long_absence: terms.lost_after }
+  Review {
+    account,
+    comparisons: due.map(statement => statements.compare(statement, book, limits)),
+    exchanges: exchanges_in(book, terms.as_of),
+    lost: book.never_seen_again.filter(((_, trip)) => deposits.standing(trip, terms) is :lost),
+    settlement: deposits.settle(book.shipments, terms),
+  }
+}
+
+fn exchanges_in(book: Book, as_of: Day) -> Map<AccountId, Exchange> {
+  var exchanges = Map<AccountId, Exchange>()
+  for trip in book.shipments {
+    if trip.other_carrier() is some(carrier) and trip.is_back_by(as_of) {
+      exchanges.get_or_insert(carrier, Exchange {}).returned_by_other += 1
+    }
+  }
+
+  for trip in book.carried {
+    if trip.is_back_by(as_of) {
+      exchanges.get_or_insert(trip.account, Exchange {}).returned_for_other += 1
+    }
+  }
+
+  exchanges
+}
