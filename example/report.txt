@@ -16,6 +16,12 @@ South           1          1         60.00  UNEXPLAINED
   returned                     0      1    -1      -1          .            .          .            .
   held                         0      1    -1       .          .           -1          .            .
 
+Statements added together
+2026-01-01 to 2026-09-30  stated  books  diff  timing  unscanned  long absent  elsewhere  unexplained
+  received                     4      4     .       .          .            .          .            .
+  returned                     2      3    -1       .          .            .         -1            .
+  held                         0      1    -1       .          .           -1          .            .
+
 Returns credited elsewhere  returned by them  returned for them
   South                                    1                  0
 
@@ -39,6 +45,12 @@ Deposits                    kegs  amount
 2026-04-01 to 2026-09-30  stated  books  diff  timing  unscanned  long absent  elsewhere  unexplained
   received                     2      0    +2      +1          .            .          .           +1
   returned                     1      0    +1      +1          .            .          .            .
+  held                         1      2    -1       .          .            .         -1            .
+
+Statements added together
+2026-01-01 to 2026-09-30  stated  books  diff  timing  unscanned  long absent  elsewhere  unexplained
+  received                     3      2    +1       .          .            .          .           +1
+  returned                     2      0    +2      +1          .            .         +1            .
   held                         1      2    -1       .          .            .         -1            .
 
 Returns credited elsewhere  returned by them  returned for them

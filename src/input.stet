@@ -60,9 +60,9 @@ data StatementRow {
   distributor: Name,
   from: time.Date,
   to: time.Date,
-  received: Size,
-  returned: Size,
-  held: Size,
+  received: u32,
+  returned: u32,
+  held: u32,
 }
 
 StatementRow is csv.Csv

@@ -141,7 +141,7 @@ test "a bad statement is refused, with its line" with scenarios {
     expect reconcile_with(["North,2026-02-01,2026-01-31,0,0,0"])
       == refusal("filed: line 2: the period ends before it starts")
     expect reconcile_with(["North,2026-01-01,2026-01-31,0,0,-1"])
-      == refusal("filed: line 2: held: must be at least 0, and not too large")
+      == refusal("filed: line 2: held: must be from 0 to 4294967295")
     expect reconcile_with([
       "North,2026-01-01,2026-01-31,0,0,0", "NORTH,2026-01-31,2026-02-28,0,0,0",
     ]) == refusal("filed: line 3: NORTH already has a statement for 2026-01-01 to 2026-01-31")
@@ -188,5 +188,14 @@ test "a settlement needs a date, and amounts that fit" with scenarios {
     expect reconcile_with([]) == refusal("there are no statements, so --as-of is needed")
     expect run_command("reconcile scans statements --deposit 90000000000000000")
       == refusal("--deposit is too large to add up")
+  })
+}
+
+test "one inferred return can't be claimed in two statements" with scenarios {
+  with_tool(() => {
+    write_file("scans", scans_header + "K1,2026-01-05,08:00,ship,North\nK1,2026-02-20,08:00,fill,")
+    january = "North,2026-01-01,2026-01-31,1,1,0"
+    expect reconcile_with([january, "North,2026-02-01,2026-02-28,0,0,0"]).exit_code == 0
+    expect reconcile_with([january, "North,2026-02-01,2026-02-28,0,1,0"]).exit_code == 1
   })
 }

@@ -41,6 +41,10 @@ fn verdict(found: Review) -> Text {
 fn account_section(found: Review, names: Accounts, terms: Terms) -> List<Text> {
   var parts: List<Text> = [table_of([["== {names.name(found.account)} =="]])]
   for compared in found.comparisons { parts.push(statement_table(compared)) }
+  for total in found.run_totals {
+    parts.push("Statements added together\n" + statement_table(total))
+  }
+
   if not found.exchanges.is_empty() { parts.push(exchange_table(found, names)) }
   if not found.lost.is_empty() { parts.push(lost_table(found, terms)) }
   parts.push(deposit_table(found.settlement))

@@ -10,6 +10,7 @@ import ./trips { Trip }
 pub data Review {
   account: AccountId,
   comparisons: List<Comparison>,
+  run_totals: List<Comparison>,
   exchanges: Map<AccountId, Exchange>,
   lost: List<(Text, Trip)>,
   settlement: Settlement,
@@ -18,7 +19,9 @@ pub data Review {
 // The kegs that this account and another have brought back for each other.
 pub data Exchange { returned_by_other: Size = 0, returned_for_other: Size = 0 }
 
-pub fn Review.is_explained(self) -> Bool { @comparisons.all(compared => compared.is_explained()) }
+pub fn Review.is_explained(self) -> Bool {
+  (@comparisons + @run_totals).all(compared => compared.is_explained())
+}
 
 // `filed` is in the order of its periods. Those that end after the settlement are left out.
 pub fn Review.new(
@@ -33,6 +36,7 @@ pub fn Review.new(
   Review {
     account,
     comparisons: due.map(statement => statements.compare(statement, book, limits)),
+    run_totals: statements.run_totals(due).map(total => statements.compare(total, book, limits)),
     exchanges: exchanges_in(book, terms.as_of),
     lost: book.never_seen_again.filter(((_, trip)) => deposits.standing(trip, terms) is :lost),
     settlement: deposits.settle(book.shipments, terms),

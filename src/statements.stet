@@ -10,6 +10,27 @@ import ./trips { Return, Trip, UnmatchedReturn }
 // `held` is as of the end of the period's last day.
 pub data Statement { period: Span, received: Size, returned: Size, held: Size }
 
+// Adds up each run of two or more statements that follow one another with no gap. Timing cancels
+// out inside a run, so its total catches a keg that was counted in two periods, or in neither.
+pub fn run_totals(in_order: [Statement]) -> List<Statement> {
+  var totals = List<Statement>(), start = 0
+  for at, statement in in_order {
+    if in_order.get(at + 1)?.period.first == statement.period.last + 1 { continue }
+    run = in_order[start..at + 1]
+    start = at + 1
+    if run.size == 1 { continue }
+
+    totals.push(Statement {
+      period: Span { first: run[0].period.first, last: statement.period.last },
+      received: run.sum(one => one.received),
+      returned: run.sum(one => one.returned),
+      held: statement.held,
+    })
+  }
+
+  totals
+}
+
 // In days: the longest journey between the brewery and a distributor, and a long absence.
 pub data Limits { transit: Size, long_absence: Size }
 

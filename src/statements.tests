@@ -84,3 +84,14 @@ test "a return with no shipment explains a keg that the books never saw leave" {
   expect findings(book, february, [1, 0, 1]) == "received 1 unscanned, held 1 unscanned"
   expect findings(book, march, [0, 1, 0]) == "returned 1 unscanned"
 }
+
+test "only statements with no gap between them are added up" {
+  (first, second, third) = (sample(january, 1), sample(february, 10), sample(march, 100))
+  expect run_totals([]).is_empty() and run_totals([first, third]).is_empty()
+  expect run_totals([first, second, sample(Span { first: 61, last: 90 }, 100)])
+    == [Statement { period: Span { first: 1, last: 59 }, received: 33, returned: 22, held: 10 }]
+}
+
+fn sample(period: Span, kegs: Size) -> Statement {
+  Statement { period, received: 3 * kegs, returned: 2 * kegs, held: kegs }
+}
