@@ -6,7 +6,7 @@ import io
 import time
 import unicode
 import ./accounts { AccountId, Accounts }
-import ./days { Span }
+import ./days { Day, Span }
 import ./statements { Statement }
 import ./trips { Event, Keg, Scan }
 
@@ -26,8 +26,10 @@ data ScanRow {
 
 ScanRow is csv.Csv
 
-// Returns the kegs in the order of their serial numbers.
-pub fn read_kegs(file: cli.File, edit names: Accounts) -> List<Keg> {
+// The kegs are in the order of their serial numbers.
+pub data Fleet { kegs: List<Keg>, last_scan: Day? }
+
+pub fn read_fleet(file: cli.File, edit names: Accounts) -> Fleet {
   var by_serial = Map<Text, List<Scan>>()
   each_record<ScanRow>(file, row => {
     event = event_of(row, edit names)
@@ -37,7 +39,8 @@ pub fn read_kegs(file: cli.File, edit names: Accounts) -> List<Keg> {
 
   var kegs = by_serial.map((serial, scans) => Keg { serial, history: trips.reconstruct(scans) })
   kegs.sort_by(keg => keg.serial[..])
-  kegs
+  last_scans = by_serial.filter_map((_, scans) => scans.max_by(scan => scan.day)?.day)
+  Fleet { kegs, last_scan: last_scans.max() }
 }
 
 pub fn serial_of(typed: Str) -> Text { unicode.upper(unicode.trim(typed)) }

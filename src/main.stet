@@ -69,12 +69,12 @@ fn run(command: Command) -> u8 {
 fn reconcile(scans_file: cli.File, statements_file: cli.File, options: ReconcileOptions) -> u8 {
   var names = Accounts()
   filed = input.read_statements(statements_file, edit names)
-  kegs = input.read_kegs(scans_file, edit names)
+  fleet = input.read_fleet(scans_file, edit names)
   only = chosen_account(options.distributor, names)
   as_of = options.as_of?.day_number() else end_of_last_statement(filed)
   terms = Terms { deposit: options.deposit, lost_after: options.lost_after, as_of }
 
-  all_books = books.by_account(kegs, names.count())
+  all_books = books.by_account(fleet.kegs, names.count())
   var reviews = List<Review>()
   for account in names.by_name() {
     if only is not none and only != account { continue }
@@ -82,7 +82,7 @@ fn reconcile(scans_file: cli.File, statements_file: cli.File, options: Reconcile
     reviews.push(Review(account, book, filed.get(account) else [], terms, options.transit))
   }
 
-  io.with_stdout(add => add(report.text(reviews, names, terms)))
+  io.with_stdout(add => add(report.text(reviews, names, terms, fleet.last_scan)))
   if reviews.all(found => found.is_explained()) { 0 } else { exit_unexplained }
 }
 
@@ -93,7 +93,7 @@ fn end_of_last_statement(filed: Map<AccountId, List<Statement>>) -> Day {
 
 fn list_trips(scans: cli.File, options: TripsOptions) -> u8 {
   var names = Accounts()
-  var kegs = input.read_kegs(scans, edit names)
+  var kegs = input.read_fleet(scans, edit names).kegs
   only = chosen_account(options.distributor, names)
   if options.keg is some(typed) {
     serial = input.serial_of(typed)

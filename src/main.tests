@@ -199,3 +199,22 @@ test "one inferred return can't be claimed in two statements" with scenarios {
     expect reconcile_with([january, "North,2026-02-01,2026-02-28,0,1,0"]).exit_code == 1
   })
 }
+
+test "an account with a missing statement isn't called reconciled" with scenarios {
+  with_tool(() => {
+    filed: List<Str> = ["North,2026-01-01,2026-01-31,4,0,4", "North,2026-03-01,2026-03-31,0,0,3"]
+    ran = reconcile_with(filed, "--as-of 2026-04-01")
+    expect has_line(ran, "North 2 0 60.00 incomplete")
+    expect has_line(ran, "No statement was compared for 2026-02-01 to 2026-02-28.")
+    expect has_line(ran, "No statement was compared for 2026-04-01 to 2026-04-01.")
+  })
+}
+
+test "the report warns when the scans stop before the settlement" with scenarios {
+  with_tool(() => {
+    expect not reconcile_with([], "--as-of 2026-10-02").stdout.contains("Warning")
+    expect reconcile_with([], "--as-of 2026-10-03").stdout.contains("the scans end on 2026-10-02")
+    write_file("scans", scans_header)
+    expect has_line(reconcile_with([], "--as-of 2026-10-03"), "Warning: there are no scans.")
+  })
+}

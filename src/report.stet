@@ -2,13 +2,15 @@
 import unicode
 import ./accounts { Accounts }
 import ./causes { Cause }
-import ./days { date_of }
+import ./days { Day, date_of }
 import ./deposits { Line, Settlement, Terms }
 import ./review { Review }
 import ./statements { Comparison, Count }
 
-pub fn text(reviews: [Review], names: Accounts, terms: Terms) -> Text {
-  var parts: List<Text> = [heading(terms), summary_table(reviews, names)]
+pub fn text(reviews: [Review], names: Accounts, terms: Terms, last_scan: Day?) -> Text {
+  var parts: List<Text> = [heading(terms)]
+  if scan_warning(last_scan, terms.as_of) is some(warning) { parts.push("Warning: {warning}\n") }
+  parts.push(summary_table(reviews, names))
   for found in reviews { parts.append(account_section(found, names, terms)) }
   parts.join("\n")
 }
@@ -16,6 +18,12 @@ pub fn text(reviews: [Review], names: Accounts, terms: Terms) -> Text {
 fn heading(terms: Terms) -> Text {
   "Settled as of {date_of(terms.as_of)}, at a deposit of {terms.deposit} a keg. "
     + "A keg is lost after {terms.lost_after.with_noun("day")}.\n"
+}
+
+fn scan_warning(last_scan: Day?, as_of: Day) -> Text? {
+  last = last_scan else return "there are no scans."
+  if last >= as_of { return none }
+  "the scans end on {date_of(last)}, so a keg that's come back since then shows as out or lost."
 }
 
 fn summary_table(reviews: [Review], names: Accounts) -> Text {
@@ -35,7 +43,8 @@ fn summary_table(reviews: [Review], names: Accounts) -> Text {
 
 fn verdict(found: Review) -> Text {
   if found.comparisons.is_empty() { return "none" }
-  if found.is_explained() { "reconciled" } else { "UNEXPLAINED" }
+  if not found.is_explained() { return "UNEXPLAINED" }
+  if found.gaps.is_empty() { "reconciled" } else { "incomplete" }
 }
 
 fn account_section(found: Review, names: Accounts, terms: Terms) -> List<Text> {
@@ -45,6 +54,7 @@ fn account_section(found: Review, names: Accounts, terms: Terms) -> List<Text> {
     parts.push("Statements added together\n" + statement_table(total))
   }
 
+  for gap in found.gaps { parts.push("No statement was compared for {gap.dates()}.\n") }
   if not found.exchanges.is_empty() { parts.push(exchange_table(found, names)) }
   if not found.lost.is_empty() { parts.push(lost_table(found, terms)) }
   parts.push(deposit_table(found.settlement))

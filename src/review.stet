@@ -1,5 +1,4 @@
-// Gathers all that's found about one account: its statements, its deposits and the kegs behind
-// them.
+// Gathers what's found about one account: its statements, its deposits and the kegs behind them.
 import ./accounts { AccountId }
 import ./books { Book }
 import ./days { Day, Span }
@@ -11,6 +10,7 @@ pub data Review {
   account: AccountId,
   comparisons: List<Comparison>,
   run_totals: List<Comparison>,
+  gaps: List<Span>,
   exchanges: Map<AccountId, Exchange>,
   lost: List<(Text, Trip)>,
   settlement: Settlement,
@@ -37,10 +37,23 @@ pub fn Review.new(
     account,
     comparisons: due.map(statement => statements.compare(statement, book, limits)),
     run_totals: statements.run_totals(due).map(total => statements.compare(total, book, limits)),
+    gaps: gaps_in(due, terms.as_of),
     exchanges: exchanges_in(book, terms.as_of),
     lost: book.never_seen_again.filter(((_, trip)) => deposits.standing(trip, terms) is :lost),
     settlement: deposits.settle(book.shipments, terms),
   }
+}
+
+// The days that no statement covers, from the first statement to the settlement.
+fn gaps_in(due: [Statement], as_of: Day) -> List<Span> {
+  var gaps = List<Span>()
+  for at, statement in due {
+    first = statement.period.last + 1
+    last = if due.get(at + 1) is some(next) { next.period.first - 1 } else { as_of }
+    if first <= last { gaps.push(Span { first, last }) }
+  }
+
+  gaps
 }
 
 fn exchanges_in(book: Book, as_of: Day) -> Map<AccountId, Exchange> {
