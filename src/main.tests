@@ -218,3 +218,38 @@ test "the report warns when the scans stop before the settlement" with scenarios
     expect has_line(reconcile_with([], "--as-of 2026-10-03"), "Warning: there are no scans.")
   })
 }
+
+test "the ends of the calendar and the largest numbers are handled" with scenarios {
+  with_tool(() => {
+    write_file(
+      "scans",
+      scans_header
+        + [
+          "K1,0000-01-01,00:00,ship,North",
+          "K1,9999-12-31,23:59:59,return,South",
+          "K2,0000-01-01,00:00,return,North",
+          "K2,9999-12-31,23:59:59,ship,North",
+        ].join("\n"),
+    )
+
+    most = "4294967295,4294967295,4294967295"
+    ran = reconcile_with(
+      ["North,0000-01-01,2026-12-31,{most}", "North,2027-01-01,9999-12-31,{most}"],
+      "--transit 72057594037927936 --lost-after 9223372036854775807",
+    )
+    expect ran.exit_code == 1 and has_line(ran, "North 1 0 30.00 UNEXPLAINED")
+  })
+}
+
+// Changes one byte of a file, or cuts the file off there.
+test "a damaged file is reported on or refused" (in_scans: Bool, position: u16, new_byte: u8?)
+    with scenarios {
+  var damaged = copy (if in_scans { example_scans } else { example_statements }).bytes
+  at = Int(position) % damaged.size
+  if new_byte is some(byte) { damaged[at] = byte } else { damaged.truncate(at) }
+  with_tool(() => {
+    write_file(if in_scans { "scans" } else { "statements" }, damaged)
+    ran = run_command("reconcile scans statements --deposit 30")
+    expect ran.exit_code <= 2 and ran.stdout.is_empty() == (ran.exit_code == 2)
+  })
+}

@@ -32,7 +32,7 @@ pub fn run_totals(in_order: [Statement]) -> List<Statement> {
 }
 
 // In days: the longest journey between the brewery and a distributor, and a long absence.
-pub data Limits { transit: Size, long_absence: Size }
+pub data Limits { transit: Size, long_absence: Int }
 
 pub data Count { stated: Size, booked: Size, explanation: Explanation }
 
