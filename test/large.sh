@@ -1,0 +1,46 @@
+#!/bin/sh
+# Reconciles a year of a large fleet with 500 distributors, whose answer is known. KEGS sets the
+# size of the fleet, as a multiple of 10,000.
+set -e
+kegs=${KEGS:-100000}
+
+# Each keg goes out once a quarter. Of each distributor's kegs, one in twenty misses its return
+# scans, one in twenty comes back through the next distributor, and one in twenty never comes back.
+awk -v kegs="$kegs" 'BEGIN {
+  print "serial,date,time,event,distributor"
+  for (month = 1; month <= 10; month += 3) {
+    for (keg = 0; keg < kegs; keg++) {
+      kind = int(keg / 500) % 20
+      if (kind == 2 && month > 1) continue
+      printf "K%08d,2026-%02d-05,08:00,ship,D%d\n", keg, month, keg % 500
+      if (kind == 2) continue
+      via = (keg + (kind == 1)) % 500
+      if (kind != 0) printf "K%08d,2026-%02d-15,14:00,return,D%d\n", keg, month + 1, via
+      printf "K%08d,2026-%02d-20,06:00,fill,\n", keg, month + 2
+    }
+  }
+}' > scans.csv
+
+awk -v kegs="$kegs" 'BEGIN {
+  print "distributor,from,to,received,returned,held"
+  split("31 28 31 30 31 30 31 31 30 31 30 31", days)
+  share = kegs / 500
+  moving = share - share / 20
+  for (account = 0; account < 500; account++) {
+    held = 0
+    for (month = 1; month <= 12; month++) {
+      received = month == 1 ? share : month % 3 == 1 ? moving : 0
+      returned = month % 3 == 2 ? moving : 0
+      held += received - returned
+      printf "D%d,2026-%02d-01,2026-%02d-%d,", account, month, month, days[month]
+      printf "%d,%d,%d\n", received, returned, held
+    }
+  }
+}' > statements.csv
+
+"$PROGRAM" reconcile scans.csv statements.csv --deposit 30 > report
+lost=$((kegs / 10000))
+test "$(tr -d , < report | grep -cE "^D[0-9]+ +0 +$lost +$((lost * 30))\.00 +reconciled$")" = 500
+
+"$PROGRAM" trips scans.csv > trips.csv
+test "$(grep -c ',inferred,' trips.csv)" = $((kegs / 20 * 4))
