@@ -69,6 +69,13 @@ pub fn reconstruct(scans: [Scan]) -> History {
     }
   }
 
+  // A return gets an exact date only from a return scan.
+  claim every trip in result.trips {
+    if trip.back is some(:scanned(day, via)) {
+      any scan in scans { scan.day == day and scan.event == :returned(via) }
+    }
+  }
+
   // An inferred return may have been on any day from the shipment to a scan of the keg.
   claim every trip in result.trips {
     if trip.back is some(:inferred(possible)) {
