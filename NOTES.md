@@ -19,3 +19,28 @@
    for more kegs than the scans allow.
 6. A distributor that counts truthfully has nothing unexplained, as long as the scans show who had
    each keg.
+
+## Other rules that a user would notice
+- Every scan is made at the brewery, so a new shipment implies a return just as a refill does.
+- The books count an inferred return, and release its deposit, on the last day of its range.
+- A scan after the day of settlement keeps a keg from being lost, but releases nothing yet.
+- Scans with the same date and time are taken in the order of the file.
+- Of shipments in a row on one day, the last stands. Of returns in a row on one day, the first does.
+- A return with no shipment moves no deposit. The keg is taken to have gone out to whoever brought
+  it back, at any time since its last scan.
+- There are no opening balances. A keg that went out before the scans began is unexplained, unless
+  its return is scanned.
+- An inferred return is taken to have come through the account that got the keg. If another
+  distributor brought it back, that may show as unexplained on both.
+- Scanned returns through others, and returns with no shipment, are counted as causes first. What's
+  left goes to timing, unscanned, long absent and elsewhere, in that order.
+- A keg may be long absent in a statement's period and yet not lost, because it was seen later.
+- Each count is explained by itself. Statements with no gap between them are also compared added
+  together, which catches a keg that's counted in two periods.
+- A statement that ends after the day of settlement is left out.
+- An account is "incomplete" if a day from its first statement to the settlement has no statement,
+  and shows "none" if it has none at all. Neither changes the exit code, and nor does the warning
+  that the scans end before the settlement.
+- Case and outer spaces don't matter in serials, events or names. Leading zeros do.
+- One bad row, or two statements of one distributor that overlap, refuses the whole run.
+- In the list of trips, a cell that a spreadsheet would run as a formula gets a leading `'`.
