@@ -30,6 +30,27 @@ pub proof fn a_keg_seen_again_is_never_lost(scans: [Scan], terms: Terms) {
   }
 }
 
+// Nobody gets a deposit back unless the keg was scanned again by the day of settlement.
+pub proof fn only_a_keg_seen_again_releases_its_deposit(scans: [Scan], terms: Terms) {
+  spec timeline = trips.in_time_order(scans)
+  claim every trip in trips.reconstruct(scans).trips {
+    if standing(trip, terms) is :released {
+      any at in 0..timeline.size - 1 {
+        trips.is_start_of(timeline[at], trip) and timeline[at + 1].day <= terms.as_of
+      }
+    }
+  }
+}
+
+// Nor does the brewery keep the deposit on a keg that it has scanned since.
+pub proof fn a_keg_seen_again_in_time_releases_its_deposit(scans: [Scan], terms: Terms) {
+  claim every trip in trips.reconstruct(scans).trips {
+    if any scan in scans { trip.shipped < scan.day <= terms.as_of } {
+      standing(trip, terms) is :released
+    }
+  }
+}
+
 pub proof fn a_released_deposit_stays_released(trip: Trip, earlier: Terms, later: Terms) {
   require earlier.as_of <= later.as_of
   claim if standing(trip, earlier) is :released { standing(trip, later) is :released }

@@ -83,9 +83,44 @@ pub fn reconstruct(scans: [Scan]) -> History {
     }
   }
 
+  // What ends a trip is the very next scan after its shipment, and never the shipment's own.
+  spec timeline = in_time_order(scans)
+  claim every trip in result.trips {
+    any at in 0..timeline.size { is_trip_from(timeline, at, trip) }
+  }
+
+  ordered = in_time_order(scans)
+  History { trips: find_trips(ordered), unmatched: find_unmatched_returns(ordered) }
+}
+
+pub fn in_time_order(scans: [Scan]) -> List<Scan> {
+  claim is_permutation(result, scans)
+  claim result.sorted(is_earlier) and keeps_ties(result, scans, is_earlier)
+
   var ordered = copy scans
   ordered.sort_by_int(scan => scan.instant())
-  History { trips: find_trips(ordered), unmatched: find_unmatched_returns(ordered) }
+  ordered
+}
+
+spec fn is_earlier(one: Scan, other: Scan) -> Bool {
+  one.day < other.day or (one.day == other.day and one.ms < other.ms)
+}
+
+// Whether the trip starts with the scan at this position, and ends as the next scan shows.
+spec fn is_trip_from(timeline: [Scan], at: Int, trip: Trip) -> Bool {
+  0 <= at < timeline.size
+    and is_start_of(timeline[at], trip)
+    and if at + 1 < timeline.size { is_end_of(timeline[at + 1], trip) } else { trip.back is none }
+}
+
+spec fn is_end_of(scan: Scan, trip: Trip) -> Bool {
+  match trip.back {
+    none => false
+    some(:scanned(day, via)) => scan.event == :returned(via) and day == scan.day
+    some(:inferred(possible)) => scan.event is not :returned(_)
+      and possible.first == trip.shipped
+      and possible.last == scan.day
+  }
 }
 
 // Each trip ends no sooner than it starts, and is over by the day that any later one starts.
@@ -96,7 +131,7 @@ spec fn never_overlap(trips: [Trip]) -> Bool {
   }
 }
 
-spec fn is_start_of(scan: Scan, trip: Trip) -> Bool {
+pub spec fn is_start_of(scan: Scan, trip: Trip) -> Bool {
   scan.event == :shipped(trip.account) and scan.day == trip.shipped
 }
 
@@ -119,6 +154,9 @@ fn find_trips(scans: [Scan]) -> List<Trip> {
   claim never_overlap(result)
   claim result.size <= shipment_count(scans)
   claim every scan in scans { is_covered(scan, result) }
+  claim every trip in result {
+    any at in 0..scans.size { is_trip_from(scans, at, trip) }
+  }
 
   var trips = List<Trip>()
   for at, scan in scans {
