@@ -89,8 +89,31 @@ pub fn reconstruct(scans: [Scan]) -> History {
     any at in 0..timeline.size { is_trip_from(timeline, at, trip) }
   }
 
+  // Each shipment that stands has exactly one trip, and the trips are in the same order.
+  claim is_one_trip_each(timeline, standing_shipments(timeline, timeline.size), result.trips)
+
   ordered = in_time_order(scans)
   History { trips: find_trips(ordered), unmatched: find_unmatched_returns(ordered) }
+}
+
+pub proof fn a_return_scan_gives_the_date_and_the_carrier(scans: [Scan], at: Size) {
+  spec timeline = in_time_order(scans)
+  claim if at + 1 < timeline.size
+      and timeline[at].event is :shipped(account)
+      and timeline[at + 1].event is :returned(via) {
+    any trip in reconstruct(scans).trips {
+      trip.account == account
+        and trip.shipped == timeline[at].day
+        and trip.back == Return.scanned(timeline[at + 1].day, via)
+        and trip.other_carrier() == if via == account { none } else { via }
+    }
+  }
+
+  prove if at < timeline.size { range_list(0, timeline.size)[at] == at }
+  filter_is(range_list(0, timeline.size), start => is_standing_shipment(timeline, start))
+  prove if is_standing_shipment(timeline, at) {
+    standing_shipments(timeline, timeline.size).has(at)
+  }
 }
 
 pub fn in_time_order(scans: [Scan]) -> List<Scan> {
@@ -104,6 +127,24 @@ pub fn in_time_order(scans: [Scan]) -> List<Scan> {
 
 spec fn is_earlier(one: Scan, other: Scan) -> Bool {
   one.day < other.day or (one.day == other.day and one.ms < other.ms)
+}
+
+// The positions of the shipments before `end`. Of those in a row on one day, only the last stands.
+spec fn standing_shipments(timeline: [Scan], end: Int) -> [Int] {
+  range_list(0, end).filter(at => is_standing_shipment(timeline, at))
+}
+
+spec fn is_standing_shipment(timeline: [Scan], at: Int) -> Bool {
+  timeline.get(at) is some(scan)
+    and scan.event is :shipped(_)
+    and not (timeline.get(at + 1) is some(next)
+      and next.event is :shipped(_)
+      and next.day == scan.day)
+}
+
+spec fn is_one_trip_each(timeline: [Scan], starts: [Int], trips: [Trip]) -> Bool {
+  trips.size == starts.size
+    and every nth, trip in trips { is_trip_from(timeline, starts[nth], trip) }
 }
 
 // Whether the trip starts with the scan at this position, and ends as the next scan shows.
@@ -158,8 +199,11 @@ fn find_trips(scans: [Scan]) -> List<Trip> {
     any at in 0..scans.size { is_trip_from(scans, at, trip) }
   }
 
+  claim is_one_trip_each(scans, standing_shipments(scans, scans.size), result)
+
   var trips = List<Trip>()
   for at, scan in scans {
+    invariant is_one_trip_each(scans, standing_shipments(scans, at), trips)
     invariant trips.size <= shipment_count(scans[..at])
     invariant every done in scans[..at] {
       is_covered(done, trips) or (at < scans.size and replaces_shipment(scans[at], done.day))

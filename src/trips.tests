@@ -42,6 +42,12 @@ test "the time of day orders a keg that goes out and comes back on one day" {
   expect reconstruct(scans).trips == [trip(north, 2, :scanned(2, north))]
 }
 
+test "scans made at the same instant are taken in the order of the file" {
+  (out, back) = (scan(2, :shipped(north)), scan(2, :returned(south)))
+  expect reconstruct([out, back]).trips == [trip(north, 2, :scanned(2, south))]
+  expect reconstruct([back, out]).trips == [trip(north, 2, none)]
+}
+
 test "a return with no shipment is kept apart from the trips" {
   history = reconstruct([scan(1, :returned(north)), scan(2, :filled), scan(9, :returned(south))])
   expect history.trips.is_empty()
