@@ -92,6 +92,9 @@ pub fn reconstruct(scans: [Scan]) -> History {
   // Each shipment that stands has exactly one trip, and the trips are in the same order.
   claim is_one_trip_each(timeline, standing_shipments(timeline, timeline.size), result.trips)
 
+  // Each return that ends no trip is listed once, unless it repeats a return on the same day.
+  claim is_one_return_each(timeline, unmatched_returns(timeline, timeline.size), result.unmatched)
+
   ordered = in_time_order(scans)
   History { trips: find_trips(ordered), unmatched: find_unmatched_returns(ordered) }
 }
@@ -162,6 +165,30 @@ spec fn is_end_of(scan: Scan, trip: Trip) -> Bool {
       and possible.first == trip.shipped
       and possible.last == scan.day
   }
+}
+
+// The positions of the returns before `end` that have no shipment.
+spec fn unmatched_returns(timeline: [Scan], end: Int) -> [Int] {
+  range_list(0, end).filter(at => is_unmatched_return(timeline, at))
+}
+
+spec fn is_unmatched_return(timeline: [Scan], at: Int) -> Bool {
+  scan = timeline.get(at) else return false
+  if scan.event is not :returned(_) { return false }
+  before = timeline.get(at - 1) else return true
+  before.event is :filled or (before.event is :returned(_) and before.day != scan.day)
+}
+
+spec fn is_one_return_each(timeline: [Scan], positions: [Int], listed: [UnmatchedReturn]) -> Bool {
+  listed.size == positions.size
+    and every nth, unmatched in listed { is_return_at(timeline, positions[nth], unmatched) }
+}
+
+spec fn is_return_at(timeline: [Scan], at: Int, unmatched: UnmatchedReturn) -> Bool {
+  0 <= at < timeline.size
+    and timeline[at].event == :returned(unmatched.via)
+    and unmatched.day == timeline[at].day
+    and unmatched.last_seen == timeline.get(at - 1)?.day
 }
 
 // Each trip ends no sooner than it starts, and is over by the day that any later one starts.
@@ -235,8 +262,12 @@ fn return_shown_by(next: Scan, shipped: Day) -> Return {
 }
 
 fn find_unmatched_returns(scans: [Scan]) -> List<UnmatchedReturn> {
+  claim is_one_return_each(scans, unmatched_returns(scans, scans.size), result)
+
   var unmatched = List<UnmatchedReturn>()
   for at, scan in scans {
+    invariant is_one_return_each(scans, unmatched_returns(scans, at), unmatched)
+
     :returned(via) = scan.event else continue
     previous = scans.get(at - 1)
     if previous is some(before) {
