@@ -17,18 +17,33 @@ pub fn by_account(kegs: [Keg], account_count: Size) -> List<Book> {
 
   claim shipment_count(result) == trip_count(kegs)
 
+  // Each book has exactly its own account's trips and returns.
+  claim result.size == account_count
+  claim are_books_of(result, all_trips(kegs), all_unmatched(kegs))
+
   var books = List.filled(account_count, Book {})
   for at, keg in kegs {
     invariant shipment_count(books) == trip_count(kegs[..at])
+    invariant are_books_of(books, all_trips(kegs[..at]), all_unmatched(kegs[..at]))
 
-    for unmatched in keg.history.unmatched {
+    for done, unmatched in keg.history.unmatched {
       invariant shipment_count(books) == trip_count(kegs[..at])
+      invariant are_books_of(
+        books,
+        all_trips(kegs[..at]),
+        all_unmatched(kegs[..at]) + keg.history.unmatched[..done],
+      )
 
       books[Int(unmatched.via)].unmatched.push(unmatched)
     }
 
     for done, trip in keg.history.trips {
       invariant shipment_count(books) == trip_count(kegs[..at]) + done
+      invariant are_books_of(
+        books,
+        all_trips(kegs[..at]) + keg.history.trips[..done],
+        all_unmatched(kegs[..at + 1]),
+      )
 
       edit book = books[Int(trip.account)]
       book.shipments.push(trip)
@@ -42,3 +57,21 @@ pub fn by_account(kegs: [Keg], account_count: Size) -> List<Book> {
 
 spec fn shipment_count(books: [Book]) -> Int { books.sum(book => book.shipments.size) }
 spec fn trip_count(kegs: [Keg]) -> Int { kegs.sum(keg => keg.history.trips.size) }
+
+pub spec fn all_trips(kegs: [Keg]) -> [Trip] { kegs.flat_map(keg => keg.history.trips) }
+
+spec fn all_unmatched(kegs: [Keg]) -> [UnmatchedReturn] {
+  kegs.flat_map(keg => keg.history.unmatched)
+}
+
+spec fn are_books_of(books: [Book], trips: [Trip], unmatched: [UnmatchedReturn]) -> Bool {
+  every id, book in books {
+    book.shipments == trips.filter(trip => Int(trip.account) == id)
+      and book.carried == trips.filter(trip => is_carried_for_another(trip, id))
+      and book.unmatched == unmatched.filter(back => Int(back.via) == id)
+  }
+}
+
+spec fn is_carried_for_another(trip: Trip, id: Int) -> Bool {
+  trip.back is some(:scanned(_, via)) and Int(via) == id and Int(trip.account) != id
+}
