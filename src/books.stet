@@ -21,10 +21,16 @@ pub fn by_account(kegs: [Keg], account_count: Size) -> List<Book> {
   claim result.size == account_count
   claim are_books_of(result, all_trips(kegs), all_unmatched(kegs))
 
+  // Each keg that never came back is listed once, under its own serial.
+  claim every book in result { lists_its_unseen_kegs(book) }
+  claim have_true_serials(result, trips_with_serials(kegs))
+
   var books = List.filled(account_count, Book {})
   for at, keg in kegs {
     invariant shipment_count(books) == trip_count(kegs[..at])
     invariant are_books_of(books, all_trips(kegs[..at]), all_unmatched(kegs[..at]))
+    invariant every book in books { lists_its_unseen_kegs(book) }
+    invariant have_true_serials(books, trips_with_serials(kegs[..at]))
 
     for done, unmatched in keg.history.unmatched {
       invariant shipment_count(books) == trip_count(kegs[..at])
@@ -33,6 +39,8 @@ pub fn by_account(kegs: [Keg], account_count: Size) -> List<Book> {
         all_trips(kegs[..at]),
         all_unmatched(kegs[..at]) + keg.history.unmatched[..done],
       )
+      invariant every book in books { lists_its_unseen_kegs(book) }
+      invariant have_true_serials(books, trips_with_serials(kegs[..at]))
 
       books[Int(unmatched.via)].unmatched.push(unmatched)
     }
@@ -43,6 +51,11 @@ pub fn by_account(kegs: [Keg], account_count: Size) -> List<Book> {
         books,
         all_trips(kegs[..at]) + keg.history.trips[..done],
         all_unmatched(kegs[..at + 1]),
+      )
+      invariant every book in books { lists_its_unseen_kegs(book) }
+      invariant have_true_serials(
+        books,
+        trips_with_serials(kegs[..at]) + with_serial(keg.serial, keg.history.trips[..done]),
       )
 
       edit book = books[Int(trip.account)]
@@ -74,4 +87,23 @@ spec fn are_books_of(books: [Book], trips: [Trip], unmatched: [UnmatchedReturn])
 
 spec fn is_carried_for_another(trip: Trip, id: Int) -> Bool {
   trip.back is some(:scanned(_, via)) and Int(via) == id and Int(trip.account) != id
+}
+
+pub spec fn lists_its_unseen_kegs(book: Book) -> Bool {
+  book.never_seen_again.map(((_, trip)) => trip) == book.shipments.filter(trip => trip.back is none)
+}
+
+spec fn have_true_serials(books: [Book], trips: [(Text, Trip)]) -> Bool {
+  every id, book in books {
+    book.never_seen_again
+      == trips.filter(((_, trip)) => Int(trip.account) == id and trip.back is none)
+  }
+}
+
+spec fn trips_with_serials(kegs: [Keg]) -> [(Text, Trip)] {
+  kegs.flat_map(keg => with_serial(keg.serial, keg.history.trips))
+}
+
+spec fn with_serial(serial: Text, trips: [Trip]) -> [(Text, Trip)] {
+  trips.map(trip => (serial, trip))
 }

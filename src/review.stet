@@ -31,6 +31,25 @@ pub fn Review.new(
   terms: Terms,
   transit: Size,
 ) -> Review {
+  proved require books.lists_its_unseen_kegs(book)
+
+  // The kegs that are listed as lost are exactly the ones that are charged as lost.
+  claim if succeeds {
+    result.lost.size == result.settlement.lost.kegs
+      and result.lost.map(((_, trip)) => trip)
+        == book.shipments.filter(trip => deposits.standing(trip, terms) is :lost)
+      and every listed in result.lost { book.never_seen_again.has(listed) }
+  }
+
+  claim if succeeds {
+    result.account == account and result.settlement == deposits.settle(book.shipments, terms)
+  }
+
+  claim if book.shipments.size * terms.deposit.units <= Int.max_value() { succeeds }
+
+  proof serials_do_not_affect_losses(book.never_seen_again, terms)
+  proof only_unseen_kegs_are_lost(book.shipments, terms)
+
   due = filed.filter(statement => statement.period.last <= terms.as_of)
   limits = Limits { transit, long_absence: terms.lost_after }
   Review {
@@ -42,6 +61,20 @@ pub fn Review.new(
     lost: book.never_seen_again.filter(((_, trip)) => deposits.standing(trip, terms) is :lost),
     settlement: deposits.settle(book.shipments, terms),
   }
+}
+
+proof fn serials_do_not_affect_losses(listed: [(Text, Trip)], terms: Terms) {
+  claim listed
+      .filter(((_, trip)) => deposits.standing(trip, terms) is :lost)
+      .map(((_, trip)) => trip)
+    == listed.map(((_, trip)) => trip).filter(trip => deposits.standing(trip, terms) is :lost)
+}
+
+proof fn only_unseen_kegs_are_lost(shipments: [Trip], terms: Terms) {
+  claim shipments
+      .filter(trip => trip.back is none)
+      .filter(trip => deposits.standing(trip, terms) is :lost)
+    == shipments.filter(trip => deposits.standing(trip, terms) is :lost)
 }
 
 // The days that no statement covers, from the first statement to the settlement.
