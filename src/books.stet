@@ -85,7 +85,7 @@ spec fn are_books_of(books: [Book], trips: [Trip], unmatched: [UnmatchedReturn])
   }
 }
 
-spec fn is_carried_for_another(trip: Trip, id: Int) -> Bool {
+pub spec fn is_carried_for_another(trip: Trip, id: Int) -> Bool {
   trip.back is some(:scanned(_, via)) and Int(via) == id and Int(trip.account) != id
 }
 

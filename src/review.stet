@@ -4,7 +4,7 @@ import ./books { Book }
 import ./days { Day, Span }
 import ./deposits { Settlement, Terms }
 import ./statements { Comparison, Limits, Statement }
-import ./trips { Trip }
+import ./trips { Keg, Trip }
 
 pub data Review {
   account: AccountId,
@@ -43,6 +43,10 @@ pub fn Review.new(
 
   claim if succeeds {
     result.account == account and result.settlement == deposits.settle(book.shipments, terms)
+  }
+
+  claim if succeeds {
+    counts_each_once(result.exchanges, book.shipments, book.carried, terms.as_of)
   }
 
   claim if book.shipments.size * terms.deposit.units <= Int.max_value() { succeeds }
@@ -90,18 +94,73 @@ fn gaps_in(due: [Statement], as_of: Day) -> List<Span> {
 }
 
 fn exchanges_in(book: Book, as_of: Day) -> Map<AccountId, Exchange> {
+  claim counts_each_once(result, book.shipments, book.carried, as_of)
+
   var exchanges = Map<AccountId, Exchange>()
-  for trip in book.shipments {
+  for at, trip in book.shipments {
+    invariant counts_each_once(exchanges, book.shipments[..at], [], as_of)
+
     if trip.other_carrier() is some(carrier) and trip.is_back_by(as_of) {
       exchanges.get_or_insert(carrier, Exchange {}).returned_by_other += 1
     }
   }
 
-  for trip in book.carried {
+  for at, trip in book.carried {
+    invariant counts_each_once(exchanges, book.shipments, book.carried[..at], as_of)
+
     if trip.is_back_by(as_of) {
       exchanges.get_or_insert(trip.account, Exchange {}).returned_for_other += 1
     }
   }
 
   exchanges
+}
+
+spec fn counts_each_once(
+  exchanges: Map<AccountId, Exchange>,
+  shipments: [Trip],
+  carried: [Trip],
+  as_of: Day,
+) -> Bool {
+  every other: AccountId {
+    exchange_with(exchanges, other).returned_by_other
+        == shipments.count(trip => trip.account != other and was_returned_by(trip, other, as_of))
+      and exchange_with(exchanges, other).returned_for_other
+        == carried.count(trip => trip.account == other and trip.is_back_by(as_of))
+  }
+}
+
+spec fn exchange_with(exchanges: Map<AccountId, Exchange>, other: AccountId) -> Exchange {
+  exchanges.get(other) else Exchange {}
+}
+
+spec fn was_returned_by(trip: Trip, carrier: AccountId, as_of: Day) -> Bool {
+  trip.back is some(:scanned(day, via)) and via == carrier and day <= as_of
+}
+
+pub proof fn a_keg_returned_elsewhere_shows_once_on_both_accounts(
+  kegs: [Keg],
+  account_count: Size,
+  owner: AccountId,
+  carrier: AccountId,
+  as_of: Day,
+) {
+  require 0 <= Int(owner) < account_count, 0 <= Int(carrier) < account_count, owner != carrier
+
+  spec every_trip = books.all_trips(kegs)
+  spec strays =
+    every_trip.count(trip => trip.account == owner and was_returned_by(trip, carrier, as_of))
+  claim if books.by_account(kegs, account_count) returns all_books
+      and exchanges_in(all_books[Int(owner)], as_of) returns of_owner
+      and exchanges_in(all_books[Int(carrier)], as_of) returns of_carrier {
+    exchange_with(of_owner, carrier).returned_by_other == strays
+      and exchange_with(of_carrier, owner).returned_for_other == strays
+  }
+
+  prove strays == every_trip
+    .filter(trip => Int(trip.account) == Int(owner))
+    .count(trip => trip.account != carrier and was_returned_by(trip, carrier, as_of))
+  prove strays == every_trip
+    .filter(trip => books.is_carried_for_another(trip, Int(carrier)))
+    .count(trip => trip.account == owner and trip.is_back_by(as_of))
 }
