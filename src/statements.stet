@@ -2,6 +2,8 @@
 //
 // The books date everything by its scan at the brewery. The distributor gets a keg later than that
 // and parts with it sooner, so each keg may fall on either side of the end of a period.
+part ranges
+
 import ./books { Book }
 import ./causes { Allowances, Explanation }
 import ./days { Day, Span }
@@ -49,6 +51,24 @@ pub fn compare(statement: Statement, book: Book, limits: Limits) -> Comparison {
     count.booked + count.explanation.shares.sum() + count.explanation.unexplained == count.stated
   }
 
+  // No cause is blamed for more kegs than the scans allow, and nothing within them is unexplained.
+  claim result.period == statement.period
+  claim is_judged_by(
+    result.received,
+    statement.received,
+    expected_received(book, statement.period, limits),
+  )
+  claim is_judged_by(
+    result.returned,
+    statement.returned,
+    expected_returned(book, statement.period, limits),
+  )
+  claim is_judged_by(
+    result.held,
+    statement.held,
+    expected_held(book, statement.period.last, limits),
+  )
+
   period = statement.period
   Comparison {
     period,
@@ -86,6 +106,8 @@ fn Tally.add_unscanned_movement(edit self, period: Span, possible: Span) {
 }
 
 fn tally_received(book: Book, period: Span, limits: Limits) -> Tally {
+  claim is_tally_of(result, expected_received(book, period, limits))
+
   var tally = Tally {}
   for trip in book.shipments {
     tally.add_movement(period, trip.shipped, arrival(trip, limits))
@@ -96,6 +118,8 @@ fn tally_received(book: Book, period: Span, limits: Limits) -> Tally {
 }
 
 fn tally_returned(book: Book, period: Span, limits: Limits) -> Tally {
+  claim is_tally_of(result, expected_returned(book, period, limits))
+
   var tally = Tally {}
   for trip in book.shipments {
     back = trip.back else continue
@@ -127,8 +151,12 @@ fn tally_returned(book: Book, period: Span, limits: Limits) -> Tally {
 // account that got it stays one too high, and the carrier one too low. A stocktake differs only
 // while the keg is with the carrier.
 fn tally_held(book: Book, day: Day, limits: Limits) -> Tally {
+  claim is_tally_of(result, expected_held(book, day, limits))
+
   var tally = Tally {}
-  for trip in book.shipments {
+  for at, trip in book.shipments {
+    invariant is_held_so_far(tally, Book { shipments: book.shipments[..at] }, day, limits)
+
     if trip.shipped > day { continue }
     if trip.is_back_by(day) {
       if trip.other_carrier() is not none { tally.allowances.of(:credited_elsewhere).likely += 1 }
@@ -141,7 +169,14 @@ fn tally_held(book: Book, day: Day, limits: Limits) -> Tally {
     }
   }
 
-  for trip in book.carried {
+  for at, trip in book.carried {
+    invariant is_held_so_far(
+      tally,
+      Book { shipments: book.shipments, carried: book.carried[..at] },
+      day,
+      limits,
+    )
+
     edit elsewhere = tally.allowances.of(:credited_elsewhere)
     if trip.is_back_by(day) {
       elsewhere.likely -= 1
