@@ -5,6 +5,7 @@ import ./accounts { AccountId }
 import ./books
 import ./days { Span }
 import ./deposits { Terms }
+import ./review { Review }
 import ./statements { Limits, Statement }
 import ./trips { Event, Keg, Scan }
 
@@ -126,6 +127,62 @@ test "a truthful statement has nothing unexplained" (fleet: List<List<Plan>>, me
     for first in 0..100 by 5 {
       statement = truthful_statement(outings, party, Span { first, last: first + 4 }, method)
       expect statements.compare(statement, book, limits).is_explained()
+    }
+  }
+}
+
+// A period's length in days, and whether the distributor sent its statement.
+type Length = Int where 1 <= it <= 30
+data Filing { length: Length, is_missing: Bool }
+
+fn periods_of(filings: [Filing]) -> List<Span> {
+  var periods = List<Span>(), first = 0
+  for filing in filings {
+    if not filing.is_missing {
+      periods.push(Span { first, last: first + filing.length - 1 })
+    }
+
+    first += filing.length
+  }
+
+  periods
+}
+
+test "truthful statements have nothing unexplained when they're added together" (
+  fleet: List<List<Plan>>,
+  drawn: List<Filing>,
+  method: Method,
+) {
+  week = Filing { length: 7, is_missing: false }
+  periods = periods_of(drawn + [week, week])  // There's always a run to add up.
+  outings = fleet.flat_map(plans => outings_of(plans))
+  terms = Terms { deposit: 1, lost_after: limits.long_absence, as_of: days.last_day }
+  for party, book in books_of(fleet) {
+    filed = periods.map(period => truthful_statement(outings, party, period, method))
+    found = Review(AccountId(party), book, filed, terms, limits.transit)
+    expect found.is_explained() and not found.run_totals.is_empty()
+    for total in statements.run_totals(filed) {
+      expect total == truthful_statement(outings, party, total.period, method)
+    }
+  }
+}
+
+// Each statement may pass by itself, since the extra keg can hide in its timing.
+test "a keg that's counted twice is caught once the trade has come to rest" (
+  fleet: List<List<Plan>>,
+  split: Length,
+) {
+  periods = [Span { first: 0, last: split }, Span { first: split + 1, last: days.last_day }]
+  outings = fleet.flat_map(plans => outings_of(plans))
+  terms = Terms { deposit: 1, lost_after: limits.long_absence, as_of: days.last_day }
+  for party, book in books_of(fleet) {
+    for padded in 0..2 {
+      var filed = periods.map(period => truthful_statement(outings, party, period, :stocktake))
+      filed[padded].received += 1
+      filed[padded].returned += 1
+      total = Review(AccountId(party), book, filed, terms, limits.transit).run_totals[0]
+      expect total.received.explanation.unexplained == 1
+      expect total.returned.explanation.unexplained == 1
     }
   }
 }
