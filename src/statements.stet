@@ -15,8 +15,17 @@ pub data Statement { period: Span, received: Size, returned: Size, held: Size }
 // Adds up each run of two or more statements that follow one another with no gap. Timing cancels
 // out inside a run, so its total catches a keg that was counted in two periods, or in neither.
 pub fn run_totals(in_order: [Statement]) -> List<Statement> {
+  // Each total is the sum of one whole run, and no run is left without its total.
+  claim are_all_totals(result, in_order)
+  claim has_every_run(result, in_order, in_order.size)
+
   var totals = List<Statement>(), start = 0
   for at, statement in in_order {
+    invariant 0 <= start <= at and not follows_on(in_order, start)
+    invariant every inner in start + 1..at + 1 { follows_on(in_order, inner) }
+    invariant are_all_totals(totals, in_order)
+    invariant has_every_run(totals, in_order, at)
+
     if in_order.get(at + 1)?.period.first == statement.period.last + 1 { continue }
     run = in_order[start..at + 1]
     start = at + 1
@@ -31,6 +40,46 @@ pub fn run_totals(in_order: [Statement]) -> List<Statement> {
   }
 
   totals
+}
+
+spec fn are_all_totals(totals: [Statement], filed: [Statement]) -> Bool {
+  every total in totals {
+    any last in 0..filed.size {
+      any first in 0..last {
+        is_whole_run(filed, first, last) and is_total_of(total, filed, first, last)
+      }
+    }
+  }
+}
+
+spec fn has_every_run(totals: [Statement], filed: [Statement], end: Int) -> Bool {
+  every last in 0..end {
+    every first in 0..last {
+      if is_whole_run(filed, first, last) {
+        any total in totals { is_total_of(total, filed, first, last) }
+      }
+    }
+  }
+}
+
+spec fn is_whole_run(filed: [Statement], first: Int, last: Int) -> Bool {
+  not follows_on(filed, first)
+    and not follows_on(filed, last + 1)
+    and every inner in first + 1..last + 1 { follows_on(filed, inner) }
+}
+
+// Whether the statement at this position starts the day after the one before it ends.
+spec fn follows_on(filed: [Statement], at: Int) -> Bool {
+  0 < at < filed.size and filed[at].period.first == filed[at - 1].period.last + 1
+}
+
+spec fn is_total_of(total: Statement, filed: [Statement], first: Int, last: Int) -> Bool {
+  0 <= first < last < filed.size
+    and total.period.first == filed[first].period.first
+    and total.period.last == filed[last].period.last
+    and total.received == filed[first..last + 1].sum(one => one.received)
+    and total.returned == filed[first..last + 1].sum(one => one.returned)
+    and total.held == filed[last].held
 }
 
 // In days: the longest journey between the brewery and a distributor, and a long absence.
