@@ -12,6 +12,19 @@ spec data Expected {
   elsewhere: Range,
 }
 
+pub spec fn is_comparison_of(
+  compared: Comparison,
+  statement: Statement,
+  book: Book,
+  limits: Limits,
+) -> Bool {
+  Statement { period, received, returned, held } = statement
+  compared.period == period
+    and is_judged_by(compared.received, received, expected_received(book, period, limits))
+    and is_judged_by(compared.returned, returned, expected_returned(book, period, limits))
+    and is_judged_by(compared.held, held, expected_held(book, period.last, limits))
+}
+
 spec fn expected_received(book: Book, period: Span, limits: Limits) -> Expected {
   late = book.shipments.count(
     trip => trip.shipped >= period.first and may_be_outbound(trip, period.last, limits)

@@ -42,9 +42,23 @@ fn summary_table(reviews: [Review], names: Accounts) -> Text {
 }
 
 fn verdict(found: Review) -> Text {
+  // One unexplained keg, in any count of a statement or a total, is enough to flag the account.
+  spec is_clean = are_all_explained(found.comparisons) and are_all_explained(found.run_totals)
+  claim (result == "UNEXPLAINED") == (found.comparisons.size > 0 and not is_clean)
+  claim (result == "reconciled")
+    == (found.comparisons.size > 0 and is_clean and found.gaps.size == 0)
+
   if found.comparisons.is_empty() { return "none" }
   if not found.is_explained() { return "UNEXPLAINED" }
   if found.gaps.is_empty() { "reconciled" } else { "incomplete" }
+}
+
+spec fn are_all_explained(comparisons: [Comparison]) -> Bool {
+  every compared in comparisons {
+    compared.received.explanation.unexplained == 0
+      and compared.returned.explanation.unexplained == 0
+      and compared.held.explanation.unexplained == 0
+  }
 }
 
 fn account_section(found: Review, names: Accounts, terms: Terms) -> List<Text> {

@@ -33,6 +33,14 @@ pub fn Review.new(
 ) -> Review {
   proved require books.lists_its_unseen_kegs(book)
 
+  // Each statement that's due is compared under the terms given, and so is each run of them.
+  spec ended = filed.filter(statement => statement.period.last <= terms.as_of)
+  claim if succeeds {
+    are_comparisons_of(result.comparisons, ended, book, terms, transit)
+      and are_comparisons_of(result.run_totals, statements.run_totals(ended), book, terms, transit)
+      and leaves_out_no_day(ended, result.gaps, terms.as_of)
+  }
+
   // The kegs that are listed as lost are exactly the ones that are charged as lost.
   claim if succeeds {
     result.lost.size == result.settlement.lost.kegs
@@ -67,6 +75,19 @@ pub fn Review.new(
   }
 }
 
+spec fn are_comparisons_of(
+  compared: [Comparison],
+  filed: [Statement],
+  book: Book,
+  terms: Terms,
+  transit: Size,
+) -> Bool {
+  limits = Limits { transit, long_absence: terms.lost_after }
+  compared.size == filed.size and every at, statement in filed {
+    statements.is_comparison_of(compared[at], statement, book, limits)
+  }
+}
+
 proof fn serials_do_not_affect_losses(listed: [(Text, Trip)], terms: Terms) {
   claim listed
       .filter(((_, trip)) => deposits.standing(trip, terms) is :lost)
@@ -83,14 +104,34 @@ proof fn only_unseen_kegs_are_lost(shipments: [Trip], terms: Terms) {
 
 // The days that no statement covers, from the first statement to the settlement.
 fn gaps_in(due: [Statement], as_of: Day) -> List<Span> {
+  claim leaves_out_no_day(due, result, as_of)
+
   var gaps = List<Span>()
   for at, statement in due {
+    invariant leaves_out_no_day(
+      due,
+      gaps,
+      if at < due.size { due[at].period.first - 1 } else { as_of },
+    )
+
     first = statement.period.last + 1
     last = if due.get(at + 1) is some(next) { next.period.first - 1 } else { as_of }
     if first <= last { gaps.push(Span { first, last }) }
   }
 
   gaps
+}
+
+// Each day from the first statement to `last` has a statement, or is reported as a gap.
+spec fn leaves_out_no_day(due: [Statement], gaps: [Span], last: Int) -> Bool {
+  if due.size > 0 {
+    every day in due[0].period.first..last + 1 { is_accounted_for(day, due, gaps) }
+  }
+}
+
+spec fn is_accounted_for(day: Int, due: [Statement], gaps: [Span]) -> Bool {
+  (any statement in due { statement.period.first <= day <= statement.period.last })
+    or any gap in gaps { gap.first <= day <= gap.last }
 }
 
 fn exchanges_in(book: Book, as_of: Day) -> Map<AccountId, Exchange> {

@@ -101,22 +101,7 @@ pub fn compare(statement: Statement, book: Book, limits: Limits) -> Comparison {
   }
 
   // No cause is blamed for more kegs than the scans allow, and nothing within them is unexplained.
-  claim result.period == statement.period
-  claim is_judged_by(
-    result.received,
-    statement.received,
-    expected_received(book, statement.period, limits),
-  )
-  claim is_judged_by(
-    result.returned,
-    statement.returned,
-    expected_returned(book, statement.period, limits),
-  )
-  claim is_judged_by(
-    result.held,
-    statement.held,
-    expected_held(book, statement.period.last, limits),
-  )
+  claim is_comparison_of(result, statement, book, limits)
 
   period = statement.period
   Comparison {
