@@ -30,6 +30,8 @@
   it back, at any time since its last scan.
 - There are no opening balances. A keg that went out before the scans began is unexplained, unless
   its return is scanned.
+- A keg that's on its way home is unexplained until it's scanned, so the scans should run `--transit`
+  days past the last statement. There's no warning if they only reach the day of settlement.
 - An inferred return is taken to have come through the account that got the keg. If another
   distributor brought it back, that may show as unexplained on both.
 - Scanned returns through others, and returns with no shipment, are counted as causes first. What's

@@ -2,7 +2,7 @@
 //
 // The books date everything by its scan at the brewery. The distributor gets a keg later than that
 // and parts with it sooner, so each keg may fall on either side of the end of a period.
-part ranges
+part ranges, fairness
 
 import ./books { Book }
 import ./causes { Allowances, Explanation }

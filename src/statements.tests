@@ -56,6 +56,11 @@ test "a keg on its way home is timing, for as long as a journey takes" {
   expect findings(later, january, [1, 1, 0]) == "returned 1 unexplained, held -1 unexplained"
 }
 
+test "a keg on its way home is unexplained until the scans show that it arrived" {
+  book = books_for([(5, :shipped(north))])[0]
+  expect findings(book, january, [1, 1, 0]) == "returned 1 unexplained, held -1 unexplained"
+}
+
 test "an inferred return may be in any period of its range, and no other" {
   book = books_for([(5, :shipped(north)), (50, :filled)])[0]
   expect findings(book, january, [1, 1, 0]) == "returned 1 timing, held -1 timing"
