@@ -22,11 +22,33 @@ pub proof fn a_truthful_statement_has_nothing_unexplained(
   require is_truthful(statement, truth, limits)
 
   claim if compare(statement, book, limits) returns compared { compared.is_explained() }
+  claim every compared: Comparison {
+    if is_comparison_of(compared, statement, book, limits) { has_nothing_unexplained(compared) }
+  }
 
   true_received_is_in_reach(book, statement.period, limits, truth)
   true_returned_is_in_reach(book, statement.period, limits, truth)
   a_running_balance_is_in_reach(book, statement.period.last, limits, truth)
   a_stocktake_is_in_reach(book, statement.period.last, limits, truth)
+}
+
+pub proof fn truthful_statements_have_truthful_totals(
+  filed: [Statement],
+  truth: Truth,
+  limits: Limits,
+) {
+  require every statement in filed { is_truthful(statement, truth, limits) }
+  claim if run_totals(filed) returns totals {
+    every total in totals { is_truthful(total, truth, limits) }
+  }
+
+  prove every last in 0..filed.size {
+    every first in 0..last {
+      if is_whole_run(filed, first, last) { adds_up_to_the_truth(filed, first, last, truth) }
+    }
+  } by {
+    a_truthful_run_adds_up(filed, first, last, truth, limits)
+  }
 }
 
 pub spec fn is_truthful(statement: Statement, truth: Truth, limits: Limits) -> Bool {
@@ -166,4 +188,45 @@ proof fn a_stocktake_is_in_reach(book: Book, day: Day, limits: Limits, truth: Tr
   prove truth.carried.count(outing => outing.handed_over <= day < outing.left)
     <= book.carried.count(trip => is_out(trip, day))
   prove is_within(unscanned_in_stock(truth, day), expected.unscanned)
+}
+
+spec fn adds_up_to_the_truth(filed: [Statement], first: Int, last: Int, truth: Truth) -> Bool {
+  if not (0 <= first <= last < filed.size) { return false }
+  (from, to) = (filed[first].period.first, filed[last].period.last)
+  from <= to
+    and filed[first..last + 1].sum(one => one.received) == true_received(truth, from, to)
+    and filed[first..last + 1].sum(one => one.returned) == true_returned(truth, from, to)
+}
+
+proof fn a_truthful_run_adds_up(
+  filed: [Statement],
+  first: Int,
+  last: Int,
+  truth: Truth,
+  limits: Limits,
+) {
+  require 0 <= first <= last < filed.size
+  require every statement in filed { is_truthful(statement, truth, limits) }
+  require every inner in first + 1..last + 1 { follows_on(filed, inner) }
+  claim adds_up_to_the_truth(filed, first, last, truth)
+  decreases last - first
+
+  if first < last {
+    a_truthful_run_adds_up(filed, first, last - 1, truth, limits)
+    prove follows_on(filed, last)
+    adjoining_periods_add_up(
+      truth,
+      filed[first].period.first,
+      filed[last - 1].period.last,
+      filed[last].period.last,
+    )
+  }
+}
+
+proof fn adjoining_periods_add_up(truth: Truth, from: Int, middle: Int, to: Int) {
+  require from <= middle < to
+  claim true_received(truth, from, to)
+    == true_received(truth, from, middle) + true_received(truth, middle + 1, to)
+  claim true_returned(truth, from, to)
+    == true_returned(truth, from, middle) + true_returned(truth, middle + 1, to)
 }

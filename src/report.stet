@@ -5,7 +5,7 @@ import ./causes { Cause }
 import ./days { Day, date_of }
 import ./deposits { Line, Settlement, Terms }
 import ./review { Review }
-import ./statements { Comparison, Count }
+import ./statements { Comparison, Count, are_all_explained }
 
 pub fn text(reviews: [Review], names: Accounts, terms: Terms, last_scan: Day?) -> Text {
   var parts: List<Text> = [heading(terms)]
@@ -51,14 +51,6 @@ fn verdict(found: Review) -> Text {
   if found.comparisons.is_empty() { return "none" }
   if not found.is_explained() { return "UNEXPLAINED" }
   if found.gaps.is_empty() { "reconciled" } else { "incomplete" }
-}
-
-spec fn are_all_explained(comparisons: [Comparison]) -> Bool {
-  every compared in comparisons {
-    compared.received.explanation.unexplained == 0
-      and compared.returned.explanation.unexplained == 0
-      and compared.held.explanation.unexplained == 0
-  }
 }
 
 fn account_section(found: Review, names: Accounts, terms: Terms) -> List<Text> {

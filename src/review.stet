@@ -75,6 +75,38 @@ pub fn Review.new(
   }
 }
 
+pub proof fn a_truthful_account_has_nothing_unexplained(
+  account: AccountId,
+  book: Book,
+  filed: [Statement],
+  terms: Terms,
+  transit: Size,
+  truth: statements.Truth,
+) {
+  spec limits = Limits { transit, long_absence: terms.lost_after }
+
+  require books.lists_its_unseen_kegs(book), statements.is_truth_behind(book, limits, truth)
+  require every statement in filed { statements.is_truthful(statement, truth, limits) }
+
+  claim if Review.new(account, book, filed, terms, transit) returns found {
+    statements.are_all_explained(found.comparisons)
+      and statements.are_all_explained(found.run_totals)
+  }
+
+  spec due = filed.filter(statement => statement.period.last <= terms.as_of)
+  statements.truthful_statements_have_truthful_totals(due, truth, limits)
+  prove every statement: Statement {
+    every compared: Comparison {
+      if statements.is_truthful(statement, truth, limits)
+          and statements.is_comparison_of(compared, statement, book, limits) {
+        statements.has_nothing_unexplained(compared)
+      }
+    }
+  } by {
+    statements.a_truthful_statement_has_nothing_unexplained(statement, book, limits, truth)
+  }
+}
+
 spec fn are_comparisons_of(
   compared: [Comparison],
   filed: [Statement],

@@ -95,6 +95,16 @@ pub fn Comparison.is_explained(self) -> Bool {
   [@received, @returned, @held].all(count => count.explanation.unexplained == 0)
 }
 
+pub spec fn are_all_explained(comparisons: [Comparison]) -> Bool {
+  every compared in comparisons { has_nothing_unexplained(compared) }
+}
+
+pub spec fn has_nothing_unexplained(compared: Comparison) -> Bool {
+  compared.received.explanation.unexplained == 0
+    and compared.returned.explanation.unexplained == 0
+    and compared.held.explanation.unexplained == 0
+}
+
 pub fn compare(statement: Statement, book: Book, limits: Limits) -> Comparison {
   claim every count in [result.received, result.returned, result.held] {
     count.booked + count.explanation.shares.sum() + count.explanation.unexplained == count.stated
