@@ -1,5 +1,7 @@
 // These tests run the real main on a simulated machine.
 import server/scenarios { CommandResult, run_command, start_command, write_file }
+import ./days { Span, date_of }
+import ./truthful { Method, Outing, Plan, party_count }
 
 const example_scans: Str = embed "../example/scans.csv"
 const example_statements: Str = embed "../example/statements.csv"
@@ -251,5 +253,94 @@ test "a damaged file is reported on or refused" (in_scans: Bool, position: u16, 
     write_file(if in_scans { "scans" } else { "statements" }, damaged)
     ran = run_command("reconcile scans statements --deposit 30")
     expect ran.exit_code <= 2 and ran.stdout.is_empty() == (ran.exit_code == 2)
+  })
+}
+
+// Four outings are all over well before the last of these periods ends.
+type Plans = List<Plan> where it.size <= 4
+
+const trade_periods = [
+  Span { first: 0, last: 9 },
+  Span { first: 10, last: 39 },
+  Span { first: 40, last: 199 },
+]
+
+// The latest scans come first, and every other row is in lower case. Seconds order a day's scans.
+fn scans_file_of(fleet: [Plans]) -> Text {
+  var rows = List<Text>()
+  for keg, plans in fleet {
+    for at, scan in truthful.scans_of(truthful.outings_of(plans)) {
+      event = match scan.event {
+        :filled => "Fill,"
+        :shipped(to) => "Ship,D{Int(to)}"
+        :returned(via) => "Return,D{Int(via)}"
+      }
+
+      row = "K{keg},{date_of(scan.day)},08:00:{at.zero_pad(2)},{event}"
+      rows.push(if at % 2 == 0 { row } else { row.lower_ascii() })
+    }
+  }
+
+  scans_header + rows.reversed().join("\n")
+}
+
+fn statements_file_of(outings: [Outing], method: Method) -> Text {
+  var file: Text = statements_header
+  for period in trade_periods {
+    for party in 0..party_count {
+      stated = truthful.truthful_statement(outings, party, period, method)
+      file.add("D{party},{date_of(period.first)},{date_of(period.last)},")
+      file.add("{stated.received},{stated.returned},{stated.held}\n")
+    }
+  }
+
+  file
+}
+
+// The rows of one of an account's tables, sorted and without their padding.
+fn table_rows(ran: CommandResult, party: Int, title: Str) -> List<Text> {
+  section = ran.stdout.split_text("\n== ").first_where(part => part.starts_with("D{party} =="))
+    else panic("each account has a section")
+  found = section.split_text("\n\n").first_where(part => part.starts_with(title)) else return []
+  found.lines()[1..].map(line => line.words().list().join(" ")).sorted()
+}
+
+fn true_losses(fleet: [Plans], party: Int) -> List<Text> {
+  var rows = List<Text>()
+  for keg, plans in fleet {
+    for outing in truthful.outings_of(plans) {
+      if outing.to != party or outing.mishap is not :never_returned { continue }
+      rows.push("K{keg} {date_of(outing.shipped)} {trade_periods[2].last - outing.shipped}")
+    }
+  }
+
+  rows.sorted()
+}
+
+fn true_exchanges(outings: [Outing], party: Int) -> List<Text> {
+  var rows = List<Text>()
+  for other in 0..party_count {
+    by_them = outings.count(outing => outing.to == party and outing.via == other)
+    for_them = outings.count(outing => outing.to == other and outing.via == party)
+    if other != party and by_them + for_them > 0 { rows.push("D{other} {by_them} {for_them}") }
+  }
+
+  rows
+}
+
+test "the report on a simulated trade agrees with the truth" (fleet: List<Plans>, method: Method)
+    with scenarios {
+  outings = fleet.flat_map(plans => truthful.outings_of(plans))
+  with_tool(() => {
+    write_file("scans", scans_file_of(fleet))
+    write_file("statements", statements_file_of(outings, method))
+    ran = run_command("reconcile scans statements --deposit 2 --lost-after 20")
+    expect ran.exit_code == 0
+    for party in 0..party_count {
+      lost = true_losses(fleet, party)
+      expect has_line(ran, "D{party} 0 {lost.size} {2 * lost.size}.00 reconciled")
+      expect table_rows(ran, party, "Lost kegs") == lost
+      expect table_rows(ran, party, "Returns credited elsewhere") == true_exchanges(outings, party)
+    }
   })
 }

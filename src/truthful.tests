@@ -10,14 +10,14 @@ import ./statements { Limits, Statement }
 import ./trips { Event, Keg, Scan }
 
 const limits = Limits { transit: 3, long_absence: 20 }
-const party_count = 3
+pub const party_count = 3
 
-type Party = Int where 0 <= it < party_count
-type Journey = Int where 0 <= it <= 3
-type Stay = Int where 0 <= it <= 30
+pub type Party = Int where 0 <= it < party_count
+pub type Journey = Int where 0 <= it <= 3
+pub type Stay = Int where 0 <= it <= 30
 
 // An outing has one mishap at most. With two, the scans may not show who had the keg.
-type Mishap =
+pub type Mishap =
   | no_mishap
   | scanned_twice
   | shipment_missed
@@ -26,10 +26,10 @@ type Mishap =
   | handed_to(Party)
   | never_returned
 
-data Plan { to: Party, journey_out: Journey, stay: Stay, journey_home: Journey, mishap: Mishap }
+pub data Plan { to: Party, journey_out: Journey, stay: Stay, journey_home: Journey, mishap: Mishap }
 
 // What really happened. `to` has the keg from `arrived`, and `via` from `handed_over` until `left`.
-data Outing {
+pub data Outing {
   to: Party,
   via: Party,
   shipped: Int,
@@ -40,7 +40,7 @@ data Outing {
   mishap: Mishap,
 }
 
-fn outings_of(plans: [Plan]) -> List<Outing> {
+pub fn outings_of(plans: [Plan]) -> List<Outing> {
   var outings = List<Outing>(), shipped = 0
   for plan in plans {
     arrived = shipped + plan.journey_out
@@ -66,7 +66,7 @@ fn outings_of(plans: [Plan]) -> List<Outing> {
   outings
 }
 
-fn scans_of(outings: [Outing]) -> List<Scan> {
+pub fn scans_of(outings: [Outing]) -> List<Scan> {
   var events = List<(Int, Event)>()
   for at, outing in outings {
     out = (outing.shipped, Event.shipped(AccountId(outing.to)))
@@ -86,9 +86,14 @@ fn scans_of(outings: [Outing]) -> List<Scan> {
   events.map(((day, event)) => Scan { day, ms: 0, event })
 }
 
-type Method = running_balance | stocktake
+pub type Method = running_balance | stocktake
 
-fn truthful_statement(outings: [Outing], party: Party, period: Span, method: Method) -> Statement {
+pub fn truthful_statement(
+  outings: [Outing],
+  party: Party,
+  period: Span,
+  method: Method,
+) -> Statement {
   arrivals = outings.filter(outing => outing.to == party).map(outing => outing.arrived)
   departures = outings
     .filter(outing => outing.via == party and outing.mishap is not :never_returned)
