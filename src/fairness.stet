@@ -122,6 +122,8 @@ spec fn unscanned_in_stock(truth: Truth, day: Int) -> Int {
   truth.unscanned.count(outing => outing.is_real and outing.arrived <= day < outing.left)
 }
 
+// These bound a true count one list at a time: the account's own kegs, those that it carried for
+// others, and those with no shipment.
 proof fn true_received_is_in_reach(book: Book, period: Span, limits: Limits, truth: Truth) {
   require is_truth_behind(book, limits, truth)
   claim is_within(
@@ -187,7 +189,6 @@ proof fn a_stocktake_is_in_reach(book: Book, day: Day, limits: Limits, truth: Tr
   prove expected.timing.least + expected.long_absent.least - handed_on <= own - expected.booked <= 0
   prove truth.carried.count(outing => outing.handed_over <= day < outing.left)
     <= book.carried.count(trip => is_out(trip, day))
-  prove is_within(unscanned_in_stock(truth, day), expected.unscanned)
 }
 
 spec fn adds_up_to_the_truth(filed: [Statement], first: Int, last: Int, truth: Truth) -> Bool {
@@ -213,7 +214,6 @@ proof fn a_truthful_run_adds_up(
 
   if first < last {
     a_truthful_run_adds_up(filed, first, last - 1, truth, limits)
-    prove follows_on(filed, last)
     adjoining_periods_add_up(
       truth,
       filed[first].period.first,

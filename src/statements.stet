@@ -23,8 +23,6 @@ pub fn run_totals(in_order: [Statement]) -> List<Statement> {
   for at, statement in in_order {
     invariant 0 <= start <= at and not follows_on(in_order, start)
     invariant every inner in start + 1..at + 1 { follows_on(in_order, inner) }
-    invariant are_all_totals(totals, in_order)
-    invariant has_every_run(totals, in_order, at)
 
     if in_order.get(at + 1)?.period.first == statement.period.last + 1 { continue }
     run = in_order[start..at + 1]

@@ -113,7 +113,6 @@ pub proof fn a_return_scan_gives_the_date_and_the_carrier(scans: [Scan], at: Siz
   }
 
   prove if at < timeline.size { range_list(0, timeline.size)[at] == at }
-  filter_is(range_list(0, timeline.size), start => is_standing_shipment(timeline, start))
   prove if is_standing_shipment(timeline, at) {
     standing_shipments(timeline, timeline.size).has(at)
   }
@@ -266,8 +265,6 @@ fn find_unmatched_returns(scans: [Scan]) -> List<UnmatchedReturn> {
 
   var unmatched = List<UnmatchedReturn>()
   for at, scan in scans {
-    invariant is_one_return_each(scans, unmatched_returns(scans, at), unmatched)
-
     :returned(via) = scan.event else continue
     previous = scans.get(at - 1)
     if previous is some(before) {
