@@ -56,11 +56,11 @@ fn Fate.carrier(self) -> AccountId {
   if self is :handed_to_south { south } else { north }
 }
 
-// The book also has a second keg, whose count is certain, so that one too few can be stated.
-fn book_of(party: AccountId, fate: Fate, home: Day, second_keg: [(Day, Event)]) -> Book {
+// The book also has two kegs whose count is certain, so that too few can be stated.
+fn book_of(party: AccountId, fate: Fate, home: Day, certain: [(Day, Event)]) -> Book {
   var events: List<(Day, Event)> = [(start, fate.first)]
   if fate.last is some(event) { events.push((home, event)) }
-  books.by_account([keg_of(events), keg_of(second_keg)], 2)[Int(party)]
+  books.by_account([keg_of(events), keg_of(certain), keg_of(certain)], 2)[Int(party)]
 }
 
 fn keg_of(events: [(Day, Event)]) -> Keg {
@@ -79,10 +79,10 @@ test "a number received or returned is accepted only if it could be true" {
     for last in first..=end_of_search {
       book = book_of(party, fate, home, [(last, :shipped(party)), (last, :returned(party))])
       received =
-        possible.map(truth => 1 + one_if(party == north and first <= truth.arrived <= last))
+        possible.map(truth => 2 + one_if(party == north and first <= truth.arrived <= last))
       returned =
-        possible.map(truth => 1 + one_if(party == fate.carrier() and first <= truth.left <= last))
-      for stated in 0..=3 {
+        possible.map(truth => 2 + one_if(party == fate.carrier() and first <= truth.left <= last))
+      for stated in 0..=4 {
         statement = Statement {
           period: Span { first, last },
           received: stated,
@@ -113,8 +113,8 @@ test "a number held is accepted only if it could be true" {
   possible = truths(fate, home)
   for day in start - 2..=end_of_search {
     book = book_of(party, fate, home, [(day - limits.transit, :shipped(party))])
-    held = possible.flat_map(truth => fair_holdings(truth, party, fate, day)).map(kegs => 1 + kegs)
-    for stated in 0..=3 {
+    held = possible.flat_map(truth => fair_holdings(truth, party, fate, day)).map(kegs => 2 + kegs)
+    for stated in 0..=4 {
       statement = Statement {
         period: Span { first: day, last: day },
         received: 0,
