@@ -54,6 +54,17 @@ test "trips picks out a keg or a distributor" with scenarios {
   })
 }
 
+test "a return with no shipment is listed only for whoever brought it back" with scenarios {
+  with_tool(() => {
+    write_file(
+      "scans",
+      scans_header + "K1,2026-01-05,08:00,return,North\nK2,2026-01-06,08:00,return,South",
+    )
+    expect run_command("trips scans --distributor south")
+      == listing(["K2,,,unmatched,2026-01-06,2026-01-06,South"])
+  })
+}
+
 test "a spreadsheet's export is read, whatever its case, spaces and order" with scenarios {
   with_tool(() => {
     write_file(

@@ -30,5 +30,10 @@ expect_text out 'K1,North,2026-01-05,inferred,2026-01-05,2026-02-10,'
 expect_exit 2 "$PROGRAM" trips missing
 expect_text err 'no such file or folder'
 
+if [ -c /dev/full ]; then
+  expect_exit 3 sh -c '"$0" trips scans.csv > /dev/full' "$PROGRAM"
+  expect_text err 'the output is incomplete'
+fi
+
 expect_exit 0 "$PROGRAM" --help
 expect_text out usage
