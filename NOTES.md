@@ -38,7 +38,8 @@
   left goes to timing, unscanned, long absent and elsewhere, in that order.
 - A keg may be long absent in a statement's period and yet not lost, because it was seen later.
 - Each count is explained by itself. Statements with no gap between them are also compared added
-  together, which catches a keg that's counted in two periods.
+  together, which catches a keg that's counted in two periods, unless the whole run's own causes can
+  account for it. Shorter stretches of a run aren't compared.
 - A statement that ends after the day of settlement is left out.
 - An account is "incomplete" if a day from its first statement to the settlement has no statement,
   and shows "none" if it has none at all. Neither changes the exit code, and nor does the warning

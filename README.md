@@ -62,19 +62,46 @@ This lists the trips as CSV, for every keg or for one `--keg` or `--distributor`
 
 ## What's proved, and what's tested
 Proved, for any scans of a keg in any order:
-- Each trip is over by the day that the next one starts, and each starts with a real shipment.
-- A keg that's scanned after a shipment is back from that trip, and is never charged as lost on it.
-- A return has an exact date only if it was scanned. Otherwise it keeps a range, from the shipment
-  to a later scan.
+- Scans are taken by date and time, and ties in the order that they're given.
+- Each shipment has exactly one trip, unless the next scan is another shipment that day. There are
+  no other trips, and each is over by the day that the next one starts.
+- The very next scan after the shipment ends the trip. A return scan gives it an exact date and a
+  carrier. Any other scan gives it a range, from the day of the shipment to the day of that scan.
+  With no next scan, the keg is still out.
+- A keg that's scanned after a shipment is never charged as lost on that trip.
+- A deposit is released only if that next scan was made by the day of settlement. It always is if
+  the keg was scanned by then, on a later day than it was shipped.
+- Each return with no shipment is listed once, unless it repeats a return on the same day.
 
 Proved of the accounts:
-- A trip is charged only to the account that it was shipped to. It releases its deposit once, when
-  the keg is back. What's owed is what was charged less what was released.
-- A difference equals its causes plus what's unexplained. Each cause stays within its range, and
-  only what those ranges can't reach is unexplained.
+- A trip is charged once, only to the account that it was shipped to, and releases its deposit at
+  most once. What's owed is what was charged less what was released.
+- The kegs that are listed as lost are exactly those that are charged as lost.
+- A keg that's returned through another distributor by the day of settlement is counted once on
+  each of the two accounts.
 
-Only tested: the books' counts for a period, each cause's range, reading the files (which includes
-matching serials and names), and printing. Those tests include a simulated trade with missed scans,
-in which truthful statements must leave nothing unexplained. Overflow is checked at run time.
+Proved of the statements:
+- The books' three counts, and each cause's range, are those that [ranges.stet](src/ranges.stet)
+  defines. A difference equals its causes plus what's unexplained. Each cause stays within its
+  range, and exactly what those ranges can't reach is unexplained.
+- Each statement that ends by the settlement is compared, and so is the total of each whole run with
+  no gap. An account is called "reconciled" only if none of them has anything unexplained, and every
+  day from its first statement to the settlement has a statement.
+- Truthful statements leave nothing unexplained, singly or added together, whether `held` is a
+  running balance or a stocktake. This supposes that the scans show who had each keg, that no
+  journey is longer than `--transit`, and that a keg that was sent home has been scanned since
+  ([fairness.stet](src/fairness.stet)).
+
+The proofs start from scans and statements that have been read, and stop at the figures and the
+verdict that are to be printed. These are only tested:
+- Reading the files, which includes matching serials and names, and putting statements in order.
+- Giving each account its own book and statements under the options, printing, and the exit codes.
+  A simulated trade with missed scans is run through the whole command.
+- That the ranges are no wider than they need to be. For one keg on one trip, they're compared with
+  everything that could have happened to it.
+- Which cause is chosen when several could be, and that a gap is reported only where there is one.
+
+Overflow, account numbers and the order of a range's two dates are checked at run time. The proofs
+don't cover a run that stops at one of those checks.
 
 A year of 2 million kegs, with 22.5 million scans, takes about 10 seconds and 1.4 GB.
