@@ -232,6 +232,19 @@ test "the report warns when the scans stop before the settlement" with scenarios
   })
 }
 
+test "the report warns when a keg may still be on its way home" with scenarios {
+  with_tool(() => {
+    write_file("scans", scans_header + "K1,2026-01-05,08:00,ship,North\nK2,2026-01-31,08:00,fill,")
+    ran = reconcile_with(["North,2026-01-01,2026-01-31,1,1,0"])
+    expect has_line(ran, "North 1 0 30.00 UNEXPLAINED")
+    expect has_line(
+      ran,
+      "Warning: the scans end on 2026-01-31, so a keg that was on its way home on 2026-01-31 "
+        + "may show as unexplained.",
+    )
+  })
+}
+
 test "the ends of the calendar and the largest numbers are handled" with scenarios {
   with_tool(() => {
     write_file(
