@@ -1,6 +1,7 @@
 // These tests run the real main on a simulated machine.
 import server/scenarios { CommandResult, run_command, start_command, write_file }
 import ./days { Span, date_of }
+import ./trips { Scan }
 import ./truthful { Method, Outing, Plan, party_count }
 
 const example_scans: Str = embed "../example/scans.csv"
@@ -290,10 +291,10 @@ const trade_periods = [
 ]
 
 // The latest scans come first, and every other row is in lower case. Seconds order a day's scans.
-fn scans_file_of(fleet: [Plans]) -> Text {
+fn scans_file(by_keg: [List<Scan>]) -> Text {
   var rows = List<Text>()
-  for keg, plans in fleet {
-    for at, scan in truthful.scans_of(truthful.outings_of(plans)) {
+  for keg, scans in by_keg {
+    for at, scan in scans {
       event = match scan.event {
         :filled => "Fill,"
         :shipped(to) => "Ship,D{Int(to)}"
@@ -308,9 +309,13 @@ fn scans_file_of(fleet: [Plans]) -> Text {
   scans_header + rows.reversed().join("\n")
 }
 
-fn statements_file_of(outings: [Outing], method: Method) -> Text {
+fn scans_file_of(fleet: [Plans]) -> Text {
+  scans_file(fleet.map(plans => truthful.scans_of(truthful.outings_of(plans))))
+}
+
+fn statements_file_of(outings: [Outing], periods: [Span], method: Method) -> Text {
   var file: Text = statements_header
-  for period in trade_periods {
+  for period in periods {
     for party in 0..party_count {
       stated = truthful.truthful_statement(outings, party, period, method)
       file.add("D{party},{date_of(period.first)},{date_of(period.last)},")
@@ -357,7 +362,7 @@ test "the report on a simulated trade agrees with the truth" (fleet: List<Plans>
   outings = fleet.flat_map(plans => truthful.outings_of(plans))
   with_tool(() => {
     write_file("scans", scans_file_of(fleet))
-    write_file("statements", statements_file_of(outings, method))
+    write_file("statements", statements_file_of(outings, trade_periods, method))
     ran = run_command("reconcile scans statements --deposit 2 --lost-after 20")
     expect ran.exit_code == 0
     for party in 0..party_count {
@@ -366,5 +371,24 @@ test "the report on a simulated trade agrees with the truth" (fleet: List<Plans>
       expect table_rows(ran, party, "Lost kegs") == lost
       expect table_rows(ran, party, "Returns credited elsewhere") == true_exchanges(outings, party)
     }
+  })
+}
+
+fn has_warning(ran: CommandResult) -> Bool { ran.stdout.contains("\nWarning: ") }
+
+// No scan is missed here, so only the day on which they end can make a true count look wrong.
+test "scans that end too soon to judge a statement always get a warning" (drawn: Plans, last: Plan)
+    with scenarios {
+  outings = truthful.outings_of((drawn + [last]).map(plan => Plan { ..plan, mishap: :no_mishap }))
+  period = Span { first: 0, last: outings[outings.size - 1].left }
+  days_past = each(0..=4)
+  end_of_scans = period.last + days_past
+  scans = truthful.scans_of(outings).filter(scan => scan.day <= end_of_scans)
+  with_tool(() => {
+    write_file("scans", scans_file([scans, [Scan { day: end_of_scans, ms: 0, event: :filled }]]))
+    write_file("statements", statements_file_of(outings, [period], :stocktake))
+    ran = run_command("reconcile scans statements --deposit 2")
+    expect ran.exit_code == 0 or has_warning(ran)
+    expect has_warning(ran) == (days_past < 3)
   })
 }
