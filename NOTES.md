@@ -31,7 +31,7 @@
 - There are no opening balances. A keg that went out before the scans began is unexplained, unless
   its return is scanned.
 - A keg that's on its way home is unexplained until it's scanned, so the scans should run `--transit`
-  days past the last statement. There's no warning if they only reach the day of settlement.
+  days past the last statement that's compared. The report warns if they don't.
 - An inferred return is taken to have come through the account that got the keg. If another
   distributor brought it back, that may show as unexplained on both.
 - Scanned returns through others, and returns with no shipment, are counted as causes first. What's
@@ -42,8 +42,7 @@
   account for it. Shorter stretches of a run aren't compared.
 - A statement that ends after the day of settlement is left out.
 - An account is "incomplete" if a day from its first statement to the settlement has no statement,
-  and shows "none" if it has none at all. Neither changes the exit code, and nor does the warning
-  that the scans end before the settlement.
+  and shows "none" if it has none at all. Neither changes the exit code, and nor does a warning.
 - Case and outer spaces don't matter in serials, events or names. Leading zeros do.
 - One bad row, or two statements of one distributor that overlap, refuses the whole run.
 - In the list of trips, a cell that a spreadsheet would run as a formula gets a leading `'`.

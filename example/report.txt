@@ -1,5 +1,7 @@
 Settled as of 2026-09-30, at a deposit of 30.00 a keg. A keg is lost after 180 days.
 
+Warning: the scans end on 2026-10-02, so a keg that was on its way home on 2026-09-30 may show as unexplained.
+
 Account  kegs out  kegs lost  deposit owed   statements
 North           0          1         30.00   reconciled
 South           1          1         60.00  UNEXPLAINED

@@ -13,6 +13,7 @@ import ./report
 import ./review { Review }
 import ./statements { Statement }
 import ./trip_list
+import ./warnings
 
 // Reconciles a brewery's keg scans with its distributors' statements.
 type Command =
@@ -82,7 +83,8 @@ fn reconcile(scans_file: cli.File, statements_file: cli.File, options: Reconcile
     reviews.push(Review(account, book, filed.get(account) else [], terms, options.transit))
   }
 
-  io.with_stdout(add => add(report.text(reviews, names, terms, fleet.last_scan)))
+  doubts = warnings.of_short_scans(fleet.last_scan, reviews, as_of, options.transit)
+  io.with_stdout(add => add(report.text(reviews, names, terms, doubts)))
   if reviews.all(found => found.is_explained()) { 0 } else { exit_unexplained }
 }
 

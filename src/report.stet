@@ -2,14 +2,14 @@
 import unicode
 import ./accounts { Accounts }
 import ./causes { Cause }
-import ./days { Day, date_of }
+import ./days { date_of }
 import ./deposits { Line, Settlement, Terms }
 import ./review { Review }
 import ./statements { Comparison, Count, are_all_explained }
 
-pub fn text(reviews: [Review], names: Accounts, terms: Terms, last_scan: Day?) -> Text {
+pub fn text(reviews: [Review], names: Accounts, terms: Terms, warnings: [Text]) -> Text {
   var parts: List<Text> = [heading(terms)]
-  if scan_warning(last_scan, terms.as_of) is some(warning) { parts.push("Warning: {warning}\n") }
+  for warning in warnings { parts.push("Warning: {warning}\n") }
   parts.push(summary_table(reviews, names))
   for found in reviews { parts.append(account_section(found, names, terms)) }
   parts.join("\n")
@@ -18,12 +18,6 @@ pub fn text(reviews: [Review], names: Accounts, terms: Terms, last_scan: Day?) -
 fn heading(terms: Terms) -> Text {
   "Settled as of {date_of(terms.as_of)}, at a deposit of {terms.deposit} a keg. "
     + "A keg is lost after {terms.lost_after.with_noun("day")}.\n"
-}
-
-fn scan_warning(last_scan: Day?, as_of: Day) -> Text? {
-  last = last_scan else return "there are no scans."
-  if last >= as_of { return none }
-  "the scans end on {date_of(last)}, so a keg that's come back since then shows as out or lost."
 }
 
 fn summary_table(reviews: [Review], names: Accounts) -> Text {

@@ -1,0 +1,23 @@
+// Says when the scans aren't good enough for the figures to be relied on.
+import ./days { Day, date_of }
+import ./review { Review }
+
+// The scans have to reach the settlement, and last until a keg that was sent home on a statement's
+// last day has arrived.
+pub fn of_short_scans(last_scan: Day?, reviews: [Review], as_of: Day, transit: Size) -> List<Text> {
+  last = last_scan else return ["there are no scans."]
+  cause = "the scans end on {date_of(last)}"
+  var found = List<Text>()
+  if last < as_of {
+    found.push("{cause}, so a keg that's come back since then shows as out or lost.")
+  }
+
+  ends = reviews.filter_map(account => account.comparisons.last()?.period.last)
+  if ends.max() is some(end) and last < end + transit {
+    found.push(
+      "{cause}, so a keg that was on its way home on {date_of(end)} may show as unexplained."
+    )
+  }
+
+  found
+}
