@@ -85,6 +85,26 @@ test "a spreadsheet's export is read, whatever its case, spaces and order" with 
   })
 }
 
+test "a name or a serial can't send control characters to the terminal" with scenarios {
+  with_tool(() => {
+    (serial, name) = ("K\u{1b}[2J", "North\u{1b}[1A\u{202e}")
+    write_file(
+      "scans",
+      scans_header
+        + [
+          "{serial},2026-01-02,08:00,return,{name}",
+          "{serial},2026-01-05,08:00,ship,{name}",
+          "{serial},2026-01-06,08:00,return,{name}",
+          "{serial},2026-01-07,08:00,ship,{name}",
+        ].join("\n"),
+    )
+
+    ran = run_command(each("trips scans", "reconcile scans statements --deposit 30"))
+    expect ran.stdout.contains("[2J") and ran.stdout.contains("[1A")
+    expect ran.stdout.chars.all(c => c == '\n' or not c.is_unsafe_to_print())
+  })
+}
+
 table BadScan | row: Str                     | reason: Str {
   event       | "K1,2026-01-05,08:00,wash,"  | "the event must be fill, ship or return"
   nobody      | "K1,2026-01-05,08:00,ship, " | "a ship scan needs a distributor"
