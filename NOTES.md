@@ -46,3 +46,4 @@
 - Case and outer spaces don't matter in serials, events or names. Leading zeros do.
 - One bad row, or two statements of one distributor that overlap, refuses the whole run.
 - In the list of trips, a cell that a spreadsheet would run as a formula gets a leading `'`.
+- A control character in a name is printed as U+FFFD.

@@ -1,4 +1,5 @@
 // The rows that the trips command prints.
+import printf
 import ./accounts { AccountId, Accounts }
 import ./days { Day, date_of }
 import ./trips { Keg, Trip, UnmatchedReturn }
@@ -24,7 +25,7 @@ pub fn rows(keg: Keg, names: Accounts, only: AccountId?) -> List<List<Text>> {
   }
 
   dated.sort_by(((day, _)) => day)
-  dated.map(((_, row)) => row)
+  dated.map(((_, row)) => row.map(cell => printf.replace_control_chars(cell)))
 }
 
 fn trip_row(serial: Str, trip: Trip, names: Accounts) -> List<Text> {
