@@ -196,6 +196,17 @@ test "a later scan takes back a loss, and then releases the deposit" with scenar
   })
 }
 
+test "a keg isn't lost because its return was scanned with an unseen difference" with scenarios {
+  serial = each("KO\u{308}L1", "\u{feff}KÖL1", "KÖL1\u{200e}", "\u{2}KÖL1\u{3}")
+  with_tool(() => {
+    write_file(
+      "scans",
+      scans_header + "KÖL1,2026-01-05,08:00,ship,North\n{serial},2026-02-05,08:00,return,North",
+    )
+    expect has_line(reconcile_with([], "--as-of 2026-12-31"), "North 0 0 0.00 none")
+  })
+}
+
 test "an earlier settlement leaves out later statements and returns" with scenarios {
   with_tool(() => {
     ran = run_command("reconcile scans statements --deposit 1000.25 --as-of 2026-02-19")
