@@ -43,7 +43,8 @@
 - A statement that ends after the day of settlement is left out.
 - An account is "incomplete" if a day from its first statement to the settlement has no statement,
   and shows "none" if it has none at all. Neither changes the exit code, and nor does a warning.
-- Case and outer spaces don't matter in serials, events or names. Leading zeros do.
+- Case, outer spaces, the kind of a space, how an accent is encoded, and characters that can't be
+  seen don't matter in serials, events or names. Leading zeros, inner spaces and accents do.
 - One bad row, or two statements of one distributor that overlap, refuses the whole run.
 - In the list of trips, a cell that a spreadsheet would run as a formula gets a leading `'`.
 - A control character in a name is printed as U+FFFD.

@@ -1,5 +1,6 @@
 // The distributors' names. Millions of scans share a few hundred of them, so a scan holds an id.
 import unicode
+import ./spelling
 
 pub type AccountId = distinct Int
 
@@ -12,11 +13,11 @@ pub fn Accounts.find_or_add(edit self, name: Str) -> AccountId {
   if @find(name) is some(known) { return known }
   id = AccountId(@names.size)
   @names.push(unicode.trim(name))
-  @by_key[unicode.name_key(name)] = id
+  @by_key[spelling.key(name)] = id
   id
 }
 
-pub fn Accounts.find(self, name: Str) -> AccountId? { @by_key.get(unicode.name_key(name)) }
+pub fn Accounts.find(self, name: Str) -> AccountId? { @by_key.get(spelling.key(name)) }
 
 pub fn Accounts.name(self, id: AccountId) -> Str { @names[Int(id)] }
 

@@ -7,6 +7,7 @@ import time
 import unicode
 import ./accounts { AccountId, Accounts }
 import ./days { Day, Span }
+import ./spelling
 import ./statements { Statement }
 import ./trips { Event, Keg, Scan }
 
@@ -14,14 +15,14 @@ pub data BadInput { message: Text }
 
 type BadRow { reason: Text }
 
-type Name = Text where not unicode.trim(it).is_empty(), "can't be blank"
+type Name = Text where not spelling.is_blank(it), "can't be blank"
 
 data ScanRow {
   serial: Name,
   date: time.Date,
   time: time.TimeOfDay,
   event: Text,
-  distributor: Name?,
+  distributor: Text?,
 }
 
 ScanRow is csv.Csv
@@ -43,10 +44,10 @@ pub fn read_fleet(file: cli.File, edit names: Accounts) -> Fleet {
   Fleet { kegs, last_scan: last_scans.max() }
 }
 
-pub fn serial_of(typed: Str) -> Text { unicode.upper(unicode.trim(typed)) }
+pub fn serial_of(typed: Str) -> Text { unicode.upper(spelling.key(typed)) }
 
 fn event_of(row: ScanRow, edit names: Accounts) -> Event {
-  match row.event.lower_ascii() {
+  match spelling.key(row.event) {
     "fill" => :filled
     "ship" => :shipped(distributor_of(row, edit names))
     "return" => :returned(distributor_of(row, edit names))
@@ -55,7 +56,11 @@ fn event_of(row: ScanRow, edit names: Accounts) -> Event {
 }
 
 fn distributor_of(row: ScanRow, edit names: Accounts) -> AccountId {
-  name = row.distributor else fail BadRow { reason: "a {row.event} scan needs a distributor" }
+  name = row.distributor else ""
+  if spelling.is_blank(name) {
+    fail BadRow { reason: "a {row.event} scan needs a distributor" }
+  }
+
   names.find_or_add(name)
 }
 

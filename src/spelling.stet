@@ -1,0 +1,21 @@
+// Matches serials, events and names by how they read, since scanners and exports write the same
+// one in different ways.
+import unicode
+
+// Two spellings have the same key if they differ only in case, outer spaces, the kind of a space,
+// how an accent is encoded, or characters that can't be seen. The key is in lower case.
+pub fn key(typed: Str) -> Text {
+  // Nearly every cell is printable ASCII, which has nothing to leave out.
+  if typed.bytes.all(byte => byte is ' '..='~') { return typed.trim().lower_ascii() }
+
+  var visible = ""
+  for c in typed.chars {
+    if c.is_space() { visible.push(' ') } else if not is_invisible(c) { visible.push_char(c) }
+  }
+
+  unicode.name_key(visible)
+}
+
+pub fn is_blank(typed: Str) -> Bool { typed.chars.all(c => c.is_space() or is_invisible(c)) }
+
+fn is_invisible(c: Char) -> Bool { c.is_unsafe_to_print() or unicode.is_default_ignorable(c) }
