@@ -134,6 +134,16 @@ test "a file needs its header, but needn't have rows" with scenarios {
   })
 }
 
+test "two columns that aren't read may have the same name" with scenarios {
+  with_tool(() => {
+    write_file(
+      "export",
+      "serial,date,time,event,note,distributor,note\nK1,2026-01-05,08:00,ship,dented,North,late",
+    )
+    expect run_command("trips export") == listing(["K1,North,2026-01-05,out,,,"])
+  })
+}
+
 test "a reader that goes away ends the tool with 141" with scenarios {
   with_tool(() => {
     process = start_command("trips scans")
