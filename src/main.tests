@@ -513,3 +513,38 @@ test "serials that look different are different kegs" with scenarios {
     expect has_line(reconcile_with([], "--as-of 2026-01-05"), "North 3 0 90.00 none")
   })
 }
+
+type OtherColumn = unnamed | note | site
+data Insertion { column: OtherColumn, position: u8 }
+
+fn with_columns(file: Str, insertions: [Insertion]) -> Text {
+  var lines = List<Text>()
+  for at, line in file.lines() {
+    var cells: List<Str> = line.split(',').list()
+    for Insertion { column, position } in insertions {
+      cell = if at > 0 { "7" } else if column is :unnamed { "" } else { column.name }
+      cells.insert(Int(position) % (cells.size + 1), cell)
+    }
+
+    lines.push(cells.join(","))
+  }
+
+  lines.join("\n")
+}
+
+test "other columns never change the report" (insertions: List<Insertion>) with scenarios {
+  with_tool(() => {
+    write_file("scans", with_columns(example_scans, insertions))
+    write_file("statements", with_columns(example_statements, insertions))
+    expect run_command("reconcile scans statements --deposit 30")
+      == CommandResult { exit_code: 1, stdout: example_report }
+  })
+}
+
+test "a column that's read can't be given twice" with scenarios {
+  column = each("serial", "date", "time", "event", "distributor")
+  with_tool(() => {
+    write_file("bad", "{scans_header.trim()},{column}\nK1,2026-01-05,08:00,ship,North,other")
+    expect run_command("trips bad") == refusal("bad: line 1: two columns have the same name")
+  })
+}
