@@ -95,7 +95,8 @@ pub fn read_statements(file: cli.File, edit names: Accounts) -> Map<AccountId, L
 
 // Holds one row in memory at a time.
 fn each_record<T: csv.Csv + Owned>(file: cli.File, handle: fn(T) fails BadRow) {
-  var rows = csv.named_line_reader(',')
+  header_rules = csv.HeaderRules { duplicate_names: :first }
+  var rows = csv.named_line_reader_with(csv.Options { header_rules })
   io.reader(file.path()).each_line(line => {
     match rows.add_line(line) {
       :need_input => {}
@@ -114,9 +115,11 @@ fn each_record<T: csv.Csv + Owned>(file: cli.File, handle: fn(T) fails BadRow) {
 
   if rows.end() is :invalid(kind) { fail bad_line(file, rows.error_line(), "{kind.message()}") }
 
-  // Decoding a row checks the header, but a file may have no rows.
+  // Each column that's read has to be there just once, even in a file with no rows.
   for column in csv.column_names<T>() {
-    if not rows.names.has(column) { fail bad_line(file, 1, "there's no column named {column}") }
+    copies = rows.names.count(name => name == column)
+    if copies == 0 { fail bad_line(file, 1, "there's no column named {column}") }
+    if copies > 1 { fail bad_line(file, 1, "two columns have the same name") }
   }
 }
 
