@@ -1,0 +1,22 @@
+#!/bin/sh
+# Reconciles files that are large in one way only. Each takes a second or two, and would take many
+# minutes if the work grew with the square of that size.
+set -eu
+
+scans_header=serial,date,time,event,distributor
+echo distributor,from,to,received,returned,held > statements.csv
+
+# Reconciles the scans on standard input, and checks how many lines of the report match a pattern.
+expect_lines() {
+  { echo $scans_header; cat; } > scans.csv
+  timeout 30 "$PROGRAM" reconcile scans.csv statements.csv --deposit 1 --as-of 2026-12-31 > report \
+    || { echo "$1: exit code $?, where 124 means too slow"; exit 1; }
+  found=$(grep -cE "$3" report || true)
+  test "$found" = "$2" || { echo "$1: expected $2 lines like '$3', but got $found"; exit 1; }
+}
+
+awk 'BEGIN {
+  for (n = 0; n < 100000; n++) {
+    printf "K%d,2026-01-05,08:00,ship,D%d\nK%d,2026-02-05,08:00,return,D%d\n", n, n, n, n + 1
+  }
+}' | expect_lines "many accounts, each returning another's keg" 100000 '^  D[0-9]+ +1 +0$'
