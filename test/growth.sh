@@ -20,3 +20,18 @@ awk 'BEGIN {
     printf "K%d,2026-01-05,08:00,ship,D%d\nK%d,2026-02-05,08:00,return,D%d\n", n, n, n, n + 1
   }
 }' | expect_lines "many accounts, each returning another's keg" 100000 '^  D[0-9]+ +1 +0$'
+
+awk 'BEGIN {
+  for (n = 0; n < 100000; n++) {
+    printf "K%d,2026-01-05,08:00,ship,D%d\nK%d,2026-02-05,08:00,return,Hub\n", n, n, n
+  }
+}' | expect_lines "one account that returns everyone's kegs" 100000 '^  D[0-9]+ +0 +1$'
+
+awk 'BEGIN { for (n = 0; n < 300000; n++) printf "K%d,2026-01-05,08:00,ship,North\n", n }' \
+  | expect_lines "one account with many lost kegs" 300000 '^  K[0-9]+ +2026-01-05 +360$'
+
+awk 'BEGIN {
+  for (year = 2025; year > 25; year--) for (month = 12; month > 0; month--) {
+    for (day = 28; day > 0; day--) printf "K1,%04d-%02d-%02d,08:00,ship,North\n", year, month, day
+  }
+}' | expect_lines "one keg with many scans, newest first" 1 '^  charged +672,000 '
