@@ -23,8 +23,11 @@ pub fn Accounts.name(self, id: AccountId) -> Str { @names[Int(id)] }
 
 pub fn Accounts.count(self) -> Size { @names.size }
 
-pub fn Accounts.by_name(self) -> List<AccountId> {
-  @by_key.entry_list().sorted_by(entry => entry.key[..]).map(entry => entry.value)
+pub fn Accounts.by_name(self) -> List<AccountId> { @in_order(@by_key.values()) }
+
+// Sorts some of the accounts by name.
+pub fn Accounts.in_order(self, ids: [AccountId]) -> List<AccountId> {
+  ids.sorted_by(id => spelling.key(@name(id)))
 }
 
 test "case and outer spaces don't make a second account" {

@@ -86,8 +86,8 @@ fn exchange_table(found: Review, names: Accounts) -> Text {
   var rows: List<List<Text>> = [
     ["Returns credited elsewhere", "returned by them", "returned for them"],
   ]
-  for other in names.by_name() {
-    exchange = found.exchanges.get(other) else continue
+  for other in names.in_order(found.exchanges.keys()) {
+    exchange = found.exchanges[other]
     rows.push([
       "  {names.name(other)}",
       exchange.returned_by_other.with_commas(),
