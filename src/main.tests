@@ -288,6 +288,21 @@ test "the report warns when a keg may still be on its way home" with scenarios {
   })
 }
 
+test "both commands warn when the order of the rows decides a deposit" with scenarios {
+  (fill, ship) = ("K1,2026-01-05,00:00,fill,\n", "K1,2026-01-05,00:00,ship,North\n")
+  warning = "different scans of K1 have the same date and time, so they're taken in the order of "
+    + "the file, which has to be oldest first. This affects 1 keg."
+  (rows, account) =
+    each((fill + ship, "North 1 0 30.00 none"), (ship + fill, "North 0 0 0.00 none"))
+  with_tool(() => {
+    write_file("scans", scans_header + rows + "K2,2026-01-05,00:00,fill,")
+    ran = reconcile_with([], "--as-of 2026-01-05")
+    expect has_line(ran, account) and has_line(ran, "Warning: {warning}")
+    expect run_command("trips scans").stderr == "kegs: warning: {warning}\n"
+    expect run_command("trips scans --keg K2") == listing([])
+  })
+}
+
 test "the ends of the calendar and the largest numbers are handled" with scenarios {
   with_tool(() => {
     write_file(
