@@ -563,3 +563,40 @@ test "a column that's read can't be given twice" with scenarios {
     expect run_command("trips bad") == refusal("bad: line 1: two columns have the same name")
   })
 }
+
+// There are so few instants that scans often share one. `rank` is the row's place in a shuffle.
+type Few = Int where 0 <= it <= 2
+data DrawnRow { day: Few, minute: Few, event: DrawnEvent, rank: u8 }
+type DrawnRows = List<DrawnRow> where it.size <= 8
+
+table DrawnEvent   | cells: Str {
+  fill             | "fill,"
+  ship_to_north    | "ship,North"
+  ship_to_south    | "ship,South"
+  return_via_north | "return,North"
+  return_via_south | "return,South"
+}
+
+fn run_on_rows(command: Str, rows: [DrawnRow]) -> CommandResult {
+  lines = rows.map(row => "K1,2026-01-0{row.day + 1},08:0{row.minute},{row.event.cells}\n")
+  write_file("scans", scans_header + lines.join(""))
+  run_command(command)
+}
+
+test "the order of the rows never matters without a warning" (rows: DrawnRows) with scenarios {
+  is_ambiguous = rows.any(
+    one => rows.any(
+      other => one.day == other.day and one.minute == other.minute and one.event != other.event
+    )
+  )
+
+  with_tool(() => {
+    for command in ["trips scans", "reconcile scans statements --deposit 30"] {
+      as_drawn = run_on_rows(command, rows)
+      shuffled = run_on_rows(command, rows.sorted_by(row => row.rank))
+      is_warned = (shuffled.stdout + shuffled.stderr).contains("the order of the file")
+      expect shuffled == as_drawn or is_warned
+      expect is_warned == is_ambiguous
+    }
+  })
+}
