@@ -24,7 +24,8 @@
 - Every scan is made at the brewery, so a new shipment implies a return just as a refill does.
 - The books count an inferred return, and release its deposit, on the last day of its range.
 - A scan after the day of settlement keeps a keg from being lost, but releases nothing yet.
-- Scans with the same date and time are taken in the order of the file.
+- Different scans of a keg with the same date and time are taken in the order of the file. Both
+  commands then warn, `trips` on standard error. The warning isn't narrowed by `--distributor`.
 - Of shipments in a row on one day, the last stands. Of returns in a row on one day, the first does.
 - A return with no shipment moves no deposit. The keg is taken to have gone out to whoever brought
   it back, at any time since its last scan.

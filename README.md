@@ -10,7 +10,8 @@ the deposit on each account. It only reads its two files, and works everything o
 
 ## The files
 Both are UTF-8 CSV with a header. Rows and columns may be in any order, and other columns are
-ignored. Dates are written as 2026-01-31, and times as 08:30 or 08:30:15.
+ignored. The exception is a keg's scans that have the same date and time, which have to be oldest
+first, and get a warning. Dates are written as 2026-01-31, and times as 08:30 or 08:30:15.
 
 - **[Scans](example/scans.csv):** `serial,date,time,event,distributor`. The event is `fill`, `ship`
   or `return`. The distributor is who got the keg or brought it back, and is blank for a fill. Give

@@ -38,7 +38,12 @@ pub fn read_fleet(file: cli.File, edit names: Accounts) -> Fleet {
     by_serial.get_or_insert(serial_of(row.serial), []).push(scan)
   })
 
-  var kegs = by_serial.map((serial, scans) => Keg { serial, history: trips.reconstruct(scans) })
+  var kegs = by_serial.map((serial, scans) => Keg {
+    serial,
+    history: trips.reconstruct(scans),
+    has_tie: trips.has_tie(scans),
+  })
+
   kegs.sort_by(keg => keg.serial[..])
   last_scans = by_serial.filter_map((_, scans) => scans.max_by(scan => scan.day)?.day)
   Fleet { kegs, last_scan: last_scans.max() }

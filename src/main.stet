@@ -83,7 +83,8 @@ fn reconcile(scans_file: cli.File, statements_file: cli.File, options: Reconcile
     reviews.push(Review(account, book, filed.get(account) else [], terms, options.transit))
   }
 
-  doubts = warnings.of_short_scans(fleet.last_scan, reviews, as_of, options.transit)
+  var doubts = warnings.of_short_scans(fleet.last_scan, reviews, as_of, options.transit)
+  if warnings.of_ties(fleet.kegs) is some(doubt) { doubts.push(doubt) }
   io.with_stdout(add => add(report.text(reviews, names, terms, doubts)))
   if reviews.all(found => found.is_explained()) { 0 } else { exit_unexplained }
 }
@@ -102,6 +103,8 @@ fn list_trips(scans: cli.File, options: TripsOptions) -> u8 {
     kegs.retain(keg => keg.serial == serial)
     if kegs.is_empty() { fail BadInput { message: "no keg has the serial {typed}" } }
   }
+
+  if warnings.of_ties(kegs) is some(doubt) { io.print_error("kegs: warning: {doubt}") }
 
   var sheet = csv.Writer.for_people(',', line_ending: :lf)
   io.with_stdout(add => {

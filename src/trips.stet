@@ -36,7 +36,7 @@ pub fn Trip.other_carrier(self) -> AccountId? {
 pub data UnmatchedReturn { via: AccountId, day: Day, last_seen: Day? }
 
 pub data History { trips: List<Trip>, unmatched: List<UnmatchedReturn> }
-pub data Keg { serial: Text, history: History }
+pub data Keg { serial: Text, history: History, has_tie: Bool = false }
 
 // The scans may be in any order. Those made at the same instant keep the order that they have.
 pub fn reconstruct(scans: [Scan]) -> History {
@@ -125,6 +125,17 @@ pub fn in_time_order(scans: [Scan]) -> List<Scan> {
   var ordered = copy scans
   ordered.sort_by_int(scan => scan.instant())
   ordered
+}
+
+// Whether two different scans share an instant, so that only their order says which came first.
+pub fn has_tie(scans: [Scan]) -> Bool {
+  ordered = in_time_order(scans)
+  for at in 1..ordered.size {
+    (before, scan) = (ordered[at - 1], ordered[at])
+    if before.instant() == scan.instant() and before.event != scan.event { return true }
+  }
+
+  false
 }
 
 spec fn is_earlier(one: Scan, other: Scan) -> Bool {

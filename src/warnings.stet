@@ -1,6 +1,7 @@
 // Says when the scans aren't good enough for the figures to be relied on.
 import ./days { Day, date_of }
 import ./review { Review }
+import ./trips { Keg }
 
 // The scans have to reach the settlement, and last until a keg that was sent home on a statement's
 // last day has arrived.
@@ -20,4 +21,11 @@ pub fn of_short_scans(last_scan: Day?, reviews: [Review], as_of: Day, transit: S
   }
 
   found
+}
+
+pub fn of_ties(kegs: [Keg]) -> Text? {
+  example = try kegs.first_where(keg => keg.has_tie)
+  affected = kegs.count(keg => keg.has_tie)
+  "different scans of {example.serial} have the same date and time, so they're taken in the order "
+    + "of the file, which has to be oldest first. This affects {affected.with_noun("keg")}."
 }
