@@ -67,6 +67,23 @@ test "a return with no shipment is listed only for whoever brought it back" with
   })
 }
 
+test "trips are listed by serial, and then by date" with scenarios {
+  with_tool(() => {
+    rows = [
+      "K2,2026-01-01,08:00,ship,North",
+      "K1,2026-01-09,08:00,return,South",
+      "K1,2026-01-05,08:00,return,North",
+      "K1,2026-01-02,08:00,ship,North",
+    ]
+    write_file("scans", scans_header + rows.join("\n"))
+    expect run_command("trips scans") == listing([
+      "K1,North,2026-01-02,returned,2026-01-05,2026-01-05,North",
+      "K1,,,unmatched,2026-01-09,2026-01-09,South",
+      "K2,North,2026-01-01,out,,,",
+    ])
+  })
+}
+
 test "a spreadsheet's export is read, whatever its case, spaces and order" with scenarios {
   with_tool(() => {
     write_file(
@@ -178,6 +195,43 @@ test "the exit code is for the chosen account, under the chosen limits" with sce
     expect run_command("{north} --lost-after 365").exit_code == 1
     expect reconcile_with(["South,2026-01-01,2026-03-31,1,1,0"]).exit_code == 0
     expect reconcile_with(["South,2026-01-01,2026-03-31,1,1,0"], "--transit 0").exit_code == 1
+  })
+}
+
+test "the settlement is at the end of the last statement, whoever sent it" with scenarios {
+  with_tool(() => {
+    ran = reconcile_with(["North,2026-01-01,2026-01-31,4,0,4", "South,2026-01-01,2026-09-30,2,1,1"])
+    expect ran.stdout.starts_with("Settled as of 2026-09-30,")
+    expect has_line(ran, "North 0 1 30.00 incomplete") and ran.exit_code == 0
+  })
+}
+
+test "a journey takes three days at most, unless --transit is given" with scenarios {
+  with_tool(() => {
+    expect reconcile_with(["North,2026-01-01,2026-01-07,0,0,0"]).exit_code == 0
+    expect reconcile_with(["North,2026-01-01,2026-01-08,0,0,0"]).exit_code == 1
+  })
+}
+
+test "two statements are refused exactly when they share a day" with scenarios {
+  (first, last) = (each(1..=6), each(1..=6))
+  with_tool(() => {
+    ran = reconcile_with([
+      "North,2025-01-03,2025-01-04,0,0,0",
+      "North,2025-01-0{first},2025-01-0{last},0,0,0",
+    ])
+    is_allowed = first <= last and (last < 3 or first > 4)
+    expect ran.exit_code == if is_allowed { 0 } else { 2 }
+  })
+}
+
+test "each run of statements has its total printed" with scenarios {
+  with_tool(() => {
+    rows = [1, 2, 4, 5].map(day => "North,2025-01-0{day},2025-01-0{day},0,0,0")
+    ran = reconcile_with([rows.join("\n")])
+    for dates in ["2025-01-01 to 2025-01-02", "2025-01-04 to 2025-01-05"] {
+      expect ran.stdout.contains("Statements added together\n{dates}")
+    }
   })
 }
 
