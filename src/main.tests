@@ -203,6 +203,21 @@ test "the settlement is at the end of the last statement, whoever sent it" with 
     ran = reconcile_with(["North,2026-01-01,2026-01-31,4,0,4", "South,2026-01-01,2026-09-30,2,1,1"])
     expect ran.stdout.starts_with("Settled as of 2026-09-30,")
     expect has_line(ran, "North 0 1 30.00 incomplete") and ran.exit_code == 0
+    expect ran.stdout.contains("on its way home on 2026-09-30")
+  })
+}
+
+test "an account's partners are listed by name" with scenarios {
+  with_tool(() => {
+    rows = [
+      "K1,2026-01-05,08:00,ship,North",
+      "K1,2026-01-09,08:00,return,West",
+      "K2,2026-01-05,08:00,ship,North",
+      "K2,2026-01-09,08:00,return,east",
+    ]
+    write_file("scans", scans_header + rows.join("\n"))
+    ran = reconcile_with([], "--as-of 2026-01-09 --distributor North")
+    expect ran.stdout.words().list().join(" ").contains("east 1 0 West 1 0")
   })
 }
 
