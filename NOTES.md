@@ -7,8 +7,35 @@
   (`--lost-after`), and costs its deposit. There's no replacement fee.
 - **What is "the deposit owed"?** Here it's what the distributor has been charged, less what has
   been released, since the scans began. The inputs have no payments, and one rate covers every keg.
-- **Is "still hold" a running balance or a stocktake?** Either is accepted. They differ only over
-  kegs that came back through another distributor, and kegs that are long absent.
+- **Is "still hold" a running balance or a stocktake?** Either is accepted, and so is any count
+  between them. They differ only over kegs that came back through another distributor, and kegs that
+  are long absent. After 10 of an account's kegs have gone home through others, it can state 0 to 10
+  too many for good. Choosing one method would close that.
+- **Should a statement have to agree with itself and its neighbors?** Here each count is compared
+  with the scans by itself, and so is the total of each whole run. So "received 1, returned 0, held
+  0" can be reconciled. A return that's claimed in both January and February is flagged, and then
+  passes once March is added, if a keg may be on its way home as March ends. Comparing every stretch
+  of a run would catch that, at a cost that grows with the square of the number of statements.
+- **Which of a keg's scans comes first when they have the same date and time?** Here the file's
+  order decides, with a warning. Taking them as return, fill, ship would suit any order of rows, but
+  would leave a keg out if it was loaded and unloaded in one minute.
+- **Should a keg that may have been sent home, and hasn't been scanned since, count as timing?**
+  Here it's unexplained. If its return scan was missed, that lasts until it's refilled, with no
+  warning. Allowing it would excuse any keg that's out.
+- **Does a second shipment show a return, with no refill between?** Here it does, unless both are on
+  one day. So a keg that's read twice across midnight makes two trips, and an honest statement is
+  unexplained. What's owed is the same. The alternative is a shortest possible trip.
+- **Should two refills in a row be reported?** The keg may have been out with neither scan, but no
+  account is known, so here nothing is inferred or listed.
+- **Which cause should be named when several fit?** Here timing comes before long absence, so a keg
+  on the road can take the blame for one that's listed as lost. No total or deposit depends on it.
+- **Are there opening balances?** Here there are none. A keg that went out before the scans began is
+  unexplained, unless its return is scanned. Movements before an account's first statement aren't
+  compared, and don't make it "incomplete".
+- **Who brought back a keg whose return wasn't scanned?** Here it's the account that got the keg. If
+  it was another distributor, that may show as unexplained on both.
+- **Should a scan dated in the future be refused?** Here the clock isn't read, so one mistyped year
+  keeps that keg from being lost, and silences the warnings that the scans end too soon.
 
 ## Rules that must always hold
 1. A keg is in only one party's hands at a time.
@@ -18,7 +45,7 @@
 5. No difference is hidden: its causes and what's unexplained add up to it, and no cause is blamed
    for more kegs than the scans allow.
 6. A distributor that counts truthfully has nothing unexplained, as long as the scans show who had
-   each keg.
+   each keg, and each keg that it sent home has been scanned since.
 
 ## Other rules that a user would notice
 - Every scan is made at the brewery, so a new shipment implies a return just as a refill does.
@@ -29,12 +56,9 @@
 - Of shipments in a row on one day, the last stands. Of returns in a row on one day, the first does.
 - A return with no shipment moves no deposit. The keg is taken to have gone out to whoever brought
   it back, at any time since its last scan.
-- There are no opening balances. A keg that went out before the scans began is unexplained, unless
-  its return is scanned.
-- A keg that's on its way home is unexplained until it's scanned, so the scans should run `--transit`
+- A keg that's on its way home is unexplained until it's scanned, so the scans should run
+  `--transit`
   days past the last statement that's compared. The report warns if they don't.
-- An inferred return is taken to have come through the account that got the keg. If another
-  distributor brought it back, that may show as unexplained on both.
 - Scanned returns through others, and returns with no shipment, are counted as causes first. What's
   left goes to timing, unscanned, long absent and elsewhere, in that order.
 - A keg may be long absent in a statement's period and yet not lost, because it was seen later.
@@ -48,4 +72,5 @@
   seen don't matter in serials, events or names. Leading zeros, inner spaces and accents do.
 - One bad row, or two statements of one distributor that overlap, refuses the whole run.
 - In the list of trips, a cell that a spreadsheet would run as a formula gets a leading `'`.
-- A control character in a name is printed as U+FFFD.
+- A control character in a name is printed as U+FFFD. A serial is printed in capitals, without the
+  characters that can't be seen.

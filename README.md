@@ -15,7 +15,8 @@ first, and get a warning. Dates are written as 2026-01-31, and times as 08:30 or
 
 - **[Scans](example/scans.csv):** `serial,date,time,event,distributor`. The event is `fill`, `ship`
   or `return`. The distributor is who got the keg or brought it back, and is blank for a fill. Give
-  the whole history up to today, since a later scan is what clears a keg of being lost.
+  the whole history up to today, since a later scan is what clears a keg of being lost. The report
+  warns unless the scans reach the settlement, and run `--transit` days past the last statement.
 - **[Statements](example/statements.csv):** `distributor,from,to,received,returned,held`. A period
   includes both of its dates, and `held` is the count at its end.
 
@@ -53,6 +54,7 @@ A statement has no serial numbers, so a cause is one that the scans allow, and n
 is *unexplained* is beyond all of them together. The deposits come from the scans alone.
 
 It exits with 1 if anything is unexplained, 2 for a bad file or option, and 3 if output was lost.
+A closed pipe ends it with 141.
 
 ## trips
 This lists the trips as CSV, for every keg or for one `--keg` or `--distributor`. The status is
@@ -96,13 +98,15 @@ Proved of the statements:
 The proofs start from scans and statements that have been read, and stop at the figures and the
 verdict that are to be printed. These are only tested:
 - Reading the files, which includes matching serials and names, and putting statements in order.
-- Giving each account its own book and statements under the options, printing, and the exit codes.
-  A simulated trade with missed scans is run through the whole command.
+- Giving each account its own book and statements under the options, printing, the warnings and the
+  exit codes. A simulated trade with missed scans is run through the whole command.
 - That the ranges are no wider than they need to be. For one keg on one trip, they're compared with
-  everything that could have happened to it.
+  everything that could have happened to it. For several kegs they can be wider: `held` may be
+  anywhere between a running balance and a stocktake.
 - Which cause is chosen when several could be, and that a gap is reported only where there is one.
 
 Overflow, account numbers and the order of a range's two dates are checked at run time. The proofs
 don't cover a run that stops at one of those checks.
 
-A year of 2 million kegs, with 22.5 million scans, takes about 10 seconds and 1.4 GB.
+A year of 2 million kegs, with 22.5 million scans, takes about 10 seconds and 1.4 GB. The time also
+grows with an account's trips multiplied by its statements.
