@@ -57,8 +57,7 @@
 - A return with no shipment moves no deposit. The keg is taken to have gone out to whoever brought
   it back, at any time since its last scan.
 - A keg that's on its way home is unexplained until it's scanned, so the scans should run
-  `--transit`
-  days past the last statement that's compared. The report warns if they don't.
+  `--transit` days past the last statement that's compared. The report warns if they don't.
 - Scanned returns through others, and returns with no shipment, are counted as causes first. What's
   left goes to timing, unscanned, long absent and elsewhere, in that order.
 - A keg may be long absent in a statement's period and yet not lost, because it was seen later.
