@@ -669,3 +669,48 @@ test "the order of the rows never matters without a warning" (rows: DrawnRows) w
     }
   })
 }
+
+fn expect_report(scans: [Str], filed: [Str], expected: CommandResult) {
+  with_tool(() => {
+    write_file("scans", scans_header + scans.join("\n"))
+    expect reconcile_with(filed) == expected
+  })
+}
+
+const midnight_read_report: Str = embed "expected/midnight_read.txt"
+
+test "a keg that's read on both sides of midnight is shipped once" with scenarios {
+  scans: List<Str> = [
+    "K1,2026-01-10,23:59,ship,North",
+    "K1,2026-01-11,00:01,ship,North",
+    "K9,2026-02-10,08:00,fill,",
+  ]
+  filed: List<Str> = ["North,2026-01-01,2026-01-31,1,0,1"]
+  expect_report(scans, filed, CommandResult { exit_code: 0, stdout: midnight_read_report })
+}
+
+test "trips leaves out a repeat across midnight, and nothing else" with scenarios {
+  scans = [
+    "K1,2026-01-10,20:00,ship,North",
+    "K1,2026-01-11,07:59:59,ship,South",
+    "K2,2026-01-10,20:00,ship,North",
+    "K2,2026-01-11,08:00,ship,North",
+    "K3,2026-01-05,08:00,ship,North",
+    "K3,2026-02-10,23:59,return,North",
+    "K3,2026-02-11,00:01,return,South",
+    "K4,2026-01-10,23:00,ship,North",
+    "K4,2026-01-11,01:00,fill,",
+    "K4,2026-01-11,02:00,ship,North",
+  ]
+  with_tool(() => {
+    write_file("scans", scans_header + scans.join("\n"))
+    expect run_command("trips scans") == listing([
+      "K1,South,2026-01-11,out,,,",
+      "K2,North,2026-01-10,inferred,2026-01-10,2026-01-11,",
+      "K2,North,2026-01-11,out,,,",
+      "K3,North,2026-01-05,returned,2026-02-10,2026-02-10,North",
+      "K4,North,2026-01-10,inferred,2026-01-10,2026-01-11,",
+      "K4,North,2026-01-11,out,,,",
+    ])
+  })
+}
