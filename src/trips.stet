@@ -47,8 +47,8 @@ pub fn reconstruct(scans: [Scan]) -> History {
 
   claim result.trips.size <= shipment_count(scans)
 
-  // No day's shipment is left without a trip.
-  claim every scan in scans { is_covered(scan, result.trips) }
+  // No day's shipment is left without a trip, which starts later only after a repeat overnight.
+  claim every scan in scans { is_covered(scan, scans, result.trips) }
 
   // A keg is in only one party's hands at a time.
   claim never_overlap(result.trips)
@@ -92,7 +92,7 @@ pub fn reconstruct(scans: [Scan]) -> History {
   // Each shipment that stands has exactly one trip, and the trips are in the same order.
   claim is_one_trip_each(timeline, standing_shipments(timeline, timeline.size), result.trips)
 
-  // Each return that ends no trip is listed once, unless it repeats a return on the same day.
+  // Each return that ends no trip is listed once, unless it repeats the return before it.
   claim is_one_return_each(timeline, unmatched_returns(timeline, timeline.size), result.unmatched)
 
   ordered = in_time_order(scans)
@@ -142,7 +142,7 @@ spec fn is_earlier(one: Scan, other: Scan) -> Bool {
   one.day < other.day or (one.day == other.day and one.ms < other.ms)
 }
 
-// The positions of the shipments before `end`. Of those in a row on one day, only the last stands.
+// The positions of the shipments before `end`. One that the next scan repeats doesn't stand.
 spec fn standing_shipments(timeline: [Scan], end: Int) -> [Int] {
   range_list(0, end).filter(at => is_standing_shipment(timeline, at))
 }
@@ -152,7 +152,11 @@ spec fn is_standing_shipment(timeline: [Scan], at: Int) -> Bool {
     and scan.event is :shipped(_)
     and not (timeline.get(at + 1) is some(next)
       and next.event is :shipped(_)
-      and next.day == scan.day)
+      and is_soon_after(scan, next))
+}
+
+spec fn is_soon_after(earlier: Scan, later: Scan) -> Bool {
+  later.day == earlier.day or (later.day == earlier.day + 1 and later.ms + 43_200_000 < earlier.ms)
 }
 
 spec fn is_one_trip_each(timeline: [Scan], starts: [Int], trips: [Trip]) -> Bool {
@@ -186,7 +190,7 @@ spec fn is_unmatched_return(timeline: [Scan], at: Int) -> Bool {
   scan = timeline.get(at) else return false
   if scan.event is not :returned(_) { return false }
   before = timeline.get(at - 1) else return true
-  before.event is :filled or (before.event is :returned(_) and before.day != scan.day)
+  before.event is :filled or (before.event is :returned(_) and not is_soon_after(before, scan))
 }
 
 spec fn is_one_return_each(timeline: [Scan], positions: [Int], listed: [UnmatchedReturn]) -> Bool {
@@ -215,9 +219,20 @@ pub spec fn is_start_of(scan: Scan, trip: Trip) -> Bool {
 
 spec fn shipment_count(scans: [Scan]) -> Int { scans.count(scan => scan.event is :shipped(_)) }
 
-spec fn is_covered(scan: Scan, trips: [Trip]) -> Bool {
+spec fn is_covered(scan: Scan, scans: [Scan], trips: [Trip]) -> Bool {
   if scan.event is :shipped(_) {
-    any trip in trips { trip.shipped == scan.day }
+    any trip in trips {
+      trip.shipped == scan.day
+        or (trip.shipped > scan.day and is_shipped_again_overnight(scans, scan.day))
+    }
+  }
+}
+
+spec fn is_shipped_again_overnight(scans: [Scan], day: Int) -> Bool {
+  any late in scans {
+    late.event is :shipped(_) and late.day == day and any early in scans {
+      early.event is :shipped(_) and early.day > day and is_soon_after(late, early)
+    }
   }
 }
 
@@ -231,7 +246,7 @@ fn find_trips(scans: [Scan]) -> List<Trip> {
   proved require is_in_order(scans)
   claim never_overlap(result)
   claim result.size <= shipment_count(scans)
-  claim every scan in scans { is_covered(scan, result) }
+  claim every scan in scans { is_covered(scan, scans, result) }
   claim every trip in result {
     any at in 0..scans.size { is_trip_from(scans, at, trip) }
   }
@@ -243,7 +258,7 @@ fn find_trips(scans: [Scan]) -> List<Trip> {
     invariant is_one_trip_each(scans, standing_shipments(scans, at), trips)
     invariant trips.size <= shipment_count(scans[..at])
     invariant every done in scans[..at] {
-      is_covered(done, trips) or (at < scans.size and replaces_shipment(scans[at], done.day))
+      is_covered(done, scans, trips) or (at < scans.size and replaces_shipment(scans[at], done.day))
     }
 
     :shipped(account) = scan.event else continue

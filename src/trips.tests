@@ -62,3 +62,53 @@ test "the order of the rows doesn't matter, apart from ties" (drawn: List<Scan>)
   scans.dedup_by(each_scan => (each_scan.day, each_scan.ms))
   expect reconstruct(scans.reversed()) == reconstruct(scans)
 }
+
+type MinuteOfDay = Int where 0 <= it < 24 * 60
+type GapMinutes = Int where 0 <= it <= 25 * 60
+data Reread { gap: GapMinutes, is_north: Bool }
+
+// Returns reads of one keg in a row, grouped so that each is with those that repeat it.
+fn bursts_of(
+  start: MinuteOfDay,
+  rereads: [Reread],
+  event: fn(AccountId) -> Event,
+) -> List<List<Scan>> {
+  var bursts = List<List<Scan>>(), minute: Int = start
+  for reread in rereads {
+    is_same_day = minute / 1440 == (minute + reread.gap) / 1440
+    if bursts.is_empty() or not (is_same_day or reread.gap < 12 * 60) { bursts.push([]) }
+    minute += reread.gap
+    named = if reread.is_north { north } else { south }
+    bursts[bursts.size - 1].push(scan(minute / 1440, event(named), ms: minute % 1440 * 60_000))
+  }
+
+  bursts
+}
+
+test "a shipment makes one trip, however often it's read" (
+  start: MinuteOfDay,
+  rereads: List<Reread>,
+) {
+  bursts = bursts_of(start, rereads, to => :shipped(to))
+  found = reconstruct(bursts.flat_map(burst => burst)).trips
+  expect found.map(one => (one.shipped, Event.shipped(one.account)))
+    == bursts.map(burst => burst[burst.size - 1]).map(last => (last.day, last.event))
+}
+
+test "a return is listed once, however often it's read" (
+  start: MinuteOfDay,
+  rereads: List<Reread>,
+) {
+  bursts = bursts_of(start, rereads, via => :returned(via))
+  found = reconstruct(bursts.flat_map(burst => burst)).unmatched
+  expect found.map(one => (one.day, Event.returned(one.via)))
+    == bursts.map(burst => (burst[0].day, burst[0].event))
+}
+
+test "across midnight, a repeat is less than 12 hours later" {
+  event = each(Event.shipped(north), Event.returned(north))
+  (day, hour) = (each(days.first_day, -1, days.last_day - 1), 3_600_000)
+  (ms, movements) = each((8 * hour - 1, 1), (8 * hour, 2))
+  history = reconstruct([scan(day, event, ms: 20 * hour), scan(day + 1, event, ms)])
+  expect history.trips.size + history.unmatched.size == movements
+}
