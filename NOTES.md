@@ -22,9 +22,6 @@
 - **Should a keg that may have been sent home, and hasn't been scanned since, count as timing?**
   Here it's unexplained. If its return scan was missed, that lasts until it's refilled, with no
   warning. Allowing it would excuse any keg that's out.
-- **Does a second shipment show a return, with no refill between?** Here it does, unless both are on
-  one day. So a keg that's read twice across midnight makes two trips, and an honest statement is
-  unexplained. What's owed is the same. The alternative is a shortest possible trip.
 - **Should two refills in a row be reported?** The keg may have been out with neither scan, but no
   account is known, so here nothing is inferred or listed.
 - **Which cause should be named when several fit?** Here timing comes before long absence, so a keg
@@ -48,12 +45,14 @@
    each keg, and each keg that it sent home has been scanned since.
 
 ## Other rules that a user would notice
-- Every scan is made at the brewery, so a new shipment implies a return just as a refill does.
+- Every scan is made at the brewery, so a new shipment implies a return just as a refill does,
+  unless it's a repeat.
 - The books count an inferred return, and release its deposit, on the last day of its range.
 - A scan after the day of settlement keeps a keg from being lost, but releases nothing yet.
 - Different scans of a keg with the same date and time are taken in the order of the file. Both
   commands then warn, `trips` on standard error. The warning isn't narrowed by `--distributor`.
-- Of shipments in a row on one day, the last stands. Of returns in a row on one day, the first does.
+- A repeat is measured from the scan just before it, even if that's a repeat too. So a row of them
+  may last more than 12 hours.
 - A return with no shipment moves no deposit. The keg is taken to have gone out to whoever brought
   it back, at any time since its last scan.
 - A keg that's on its way home is unexplained until it's scanned, so the scans should run

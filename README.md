@@ -20,6 +20,10 @@ first, and get a warning. Dates are written as 2026-01-31, and times as 08:30 or
 - **[Statements](example/statements.csv):** `distributor,from,to,received,returned,held`. A period
   includes both of its dates, and `held` is the count at its end.
 
+A keg's two shipments in a row, or two returns in a row, are a *repeat* if they're on one day or
+less than 12 hours apart. In both commands the last shipment stands, and the first return, whoever
+they name. Any other scan between them breaks the row.
+
 ## reconcile
 | Option | Meaning | Default |
 |-|-|-|
@@ -66,15 +70,15 @@ This lists the trips as CSV, for every keg or for one `--keg` or `--distributor`
 ## What's proved, and what's tested
 Proved, for any scans of a keg in any order:
 - Scans are taken by date and time, and ties in the order that they're given.
-- Each shipment has exactly one trip, unless the next scan is another shipment that day. There are
-  no other trips, and each is over by the day that the next one starts.
+- Each shipment has exactly one trip, unless the next scan repeats it. There are no other trips,
+  and each is over by the day that the next one starts.
 - The very next scan after the shipment ends the trip. A return scan gives it an exact date and a
   carrier. Any other scan gives it a range, from the day of the shipment to the day of that scan.
   With no next scan, the keg is still out.
 - A keg that's scanned after a shipment is never charged as lost on that trip.
 - A deposit is released only if that next scan was made by the day of settlement. It always is if
   the keg was scanned by then, on a later day than it was shipped.
-- Each return with no shipment is listed once, unless it repeats a return on the same day.
+- Each return with no shipment is listed once, unless it repeats the return before it.
 
 Proved of the accounts:
 - A trip is charged once, only to the account that it was shipped to, and releases its deposit at

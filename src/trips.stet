@@ -6,6 +6,7 @@ import ./days { Day, Span }
 pub type Event = filled | shipped(to: AccountId) | returned(via: AccountId)
 
 const ms_per_day = 86_400_000
+const repeat_window = 12h
 pub type MsOfDay = Int where 0 <= it < ms_per_day
 
 pub data Scan { day: Day, ms: MsOfDay, event: Event }
@@ -221,11 +222,12 @@ spec fn shipment_count(scans: [Scan]) -> Int { scans.count(scan => scan.event is
 
 spec fn is_covered(scan: Scan, scans: [Scan], trips: [Trip]) -> Bool {
   if scan.event is :shipped(_) {
-    any trip in trips {
-      trip.shipped == scan.day
-        or (trip.shipped > scan.day and is_shipped_again_overnight(scans, scan.day))
-    }
+    any trip in trips { may_leave_on(trip.shipped, scan, scans) }
   }
+}
+
+spec fn may_leave_on(day: Int, shipment: Scan, scans: [Scan]) -> Bool {
+  day == shipment.day or (day > shipment.day and is_shipped_again_overnight(scans, shipment.day))
 }
 
 spec fn is_shipped_again_overnight(scans: [Scan], day: Int) -> Bool {
@@ -258,7 +260,10 @@ fn find_trips(scans: [Scan]) -> List<Trip> {
     invariant is_one_trip_each(scans, standing_shipments(scans, at), trips)
     invariant trips.size <= shipment_count(scans[..at])
     invariant every done in scans[..at] {
-      is_covered(done, scans, trips) or (at < scans.size and replaces_shipment(scans[at], done.day))
+      is_covered(done, scans, trips)
+        or (at < scans.size
+          and scans[at].event is :shipped(_)
+          and may_leave_on(scans[at].day, done, scans))
     }
 
     :shipped(account) = scan.event else continue
@@ -267,16 +272,17 @@ fn find_trips(scans: [Scan]) -> List<Trip> {
       continue
     }
 
-    if replaces_shipment(next, scan.day) { continue }
+    if is_repeat(scan, next) { continue }
     trips.push(Trip { account, shipped: scan.day, back: return_shown_by(next, scan.day) })
   }
 
   trips
 }
 
-// A keg that's shipped twice in a row on one day was read twice, or was moved to another truck.
-fn replaces_shipment(next: Scan, shipped: Day) -> Bool {
-  next.event is :shipped(_) and next.day == shipped
+// Whether two scans in a row are of one movement: the keg was read twice, or put on another truck.
+fn is_repeat(scan: Scan, next: Scan) -> Bool {
+  (scan.event, next.event) is (:shipped(_), :shipped(_)) | (:returned(_), :returned(_))
+    and (next.day == scan.day or next.instant() - scan.instant() < repeat_window.ms())
 }
 
 fn return_shown_by(next: Scan, shipped: Day) -> Return {
@@ -287,6 +293,7 @@ fn return_shown_by(next: Scan, shipped: Day) -> Return {
 }
 
 fn find_unmatched_returns(scans: [Scan]) -> List<UnmatchedReturn> {
+  proved require is_in_order(scans)
   claim is_one_return_each(scans, unmatched_returns(scans, scans.size), result)
 
   var unmatched = List<UnmatchedReturn>()
@@ -294,8 +301,7 @@ fn find_unmatched_returns(scans: [Scan]) -> List<UnmatchedReturn> {
     :returned(via) = scan.event else continue
     previous = scans.get(at - 1)
     if previous is some(before) {
-      is_repeat = before.event is :returned(_) and before.day == scan.day
-      if is_repeat or before.event is :shipped(_) { continue }
+      if is_repeat(before, scan) or before.event is :shipped(_) { continue }
     }
 
     unmatched.push(UnmatchedReturn { via, day: scan.day, last_seen: previous?.day })
