@@ -714,3 +714,45 @@ test "trips leaves out a repeat across midnight, and nothing else" with scenario
     ])
   })
 }
+
+const written_off_report: Str = embed "expected/written_off.txt"
+
+test "a keg that was received and is no longer counted is long absent" with scenarios {
+  scans: List<Str> = [
+    "K1,2026-01-05,08:00,ship,North",
+    "K2,2026-09-29,08:00,ship,North",
+    "K9,2026-10-05,08:00,fill,",
+  ]
+  filed: List<Str> = ["North,2026-01-01,2026-09-30,2,0,1"]
+  expect_report(scans, filed, CommandResult { exit_code: 0, stdout: written_off_report })
+}
+
+const not_yet_received_report: Str = embed "expected/not_yet_received.txt"
+
+test "a statement that doesn't fall short has timing blamed first" with scenarios {
+  scans: List<Str> = [
+    "K1,2026-01-05,08:00,ship,North",
+    "K2,2026-09-29,08:00,ship,North",
+    "K9,2026-10-05,08:00,fill,",
+  ]
+  filed: List<Str> = ["North,2026-01-01,2026-09-30,1,0,1"]
+  expect_report(scans, filed, CommandResult { exit_code: 0, stdout: not_yet_received_report })
+}
+
+const written_off_later_report: Str = embed "expected/written_off_later.txt"
+
+test "long absence is blamed first from the statement that falls short" with scenarios {
+  scans: List<Str> = [
+    "K1,2026-01-05,08:00,ship,North",
+    "K2,2026-07-30,08:00,ship,North",
+    "K3,2026-08-30,08:00,ship,North",
+    "K4,2026-09-29,08:00,ship,North",
+    "K9,2026-10-05,08:00,fill,",
+  ]
+  filed: List<Str> = [
+    "North,2026-01-01,2026-07-31,1,0,1",
+    "North,2026-08-01,2026-08-31,2,0,2",
+    "North,2026-09-01,2026-09-30,1,0,3",
+  ]
+  expect_report(scans, filed, CommandResult { exit_code: 0, stdout: written_off_later_report })
+}

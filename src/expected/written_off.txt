@@ -1,0 +1,21 @@
+Settled as of 2026-09-30, at a deposit of 30.00 a keg. A keg is lost after 180 days.
+
+Account  kegs out  kegs lost  deposit owed  statements
+North           1          1         60.00  reconciled
+
+== North ==
+
+2026-01-01 to 2026-09-30  stated  books  diff  timing  unscanned  long absent  elsewhere  unexplained
+  received                     2      2     .       .          .            .          .            .
+  returned                     0      0     .       .          .            .          .            .
+  held                         1      2    -1       .          .           -1          .            .
+
+Lost kegs     shipped  days out
+  K1       2026-01-05       268
+
+Deposits                    kegs  amount
+  charged                      2   60.00
+  released                     0    0.00
+  owed                         2   60.00
+    on kegs still out          1   30.00
+    forfeited on lost kegs     1   30.00
