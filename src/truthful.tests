@@ -137,10 +137,10 @@ test "a truthful statement has nothing unexplained" (fleet: List<List<Plan>>, me
 }
 
 // A period's length in days, and whether the distributor sent its statement.
-type Length = Int where 1 <= it <= 30
-data Filing { length: Length, is_missing: Bool }
+pub type Length = Int where 1 <= it <= 30
+pub data Filing { length: Length, is_missing: Bool }
 
-fn periods_of(filings: [Filing]) -> List<Span> {
+pub fn periods_of(filings: [Filing]) -> List<Span> {
   var periods = List<Span>(), first = 0
   for filing in filings {
     if not filing.is_missing {
@@ -239,5 +239,31 @@ test "in the end, an account owes only for the kegs that never came back" (
     gone = outings.count(outing => outing.to == party and outing.mishap is :never_returned)
     settlement = deposits.settle(book.shipments, terms)
     expect settlement.lost.kegs == gone and settlement.owed.kegs == gone
+  }
+}
+
+// The stays are short, so the only kegs that are long absent are those that a stocktake gives up
+// on.
+test "the kegs that a truthful distributor has given up on all show as long absent" (
+  drawn: List<List<Plan>>,
+  lengths: List<Length>,
+) {
+  fleet = drawn.map(plans => plans.map(plan => Plan {
+    ..plan,
+    stay: plan.stay / 3,
+    mishap: if plan.mishap is :handed_to(_) | :shipment_missed { :no_mishap } else { plan.mishap },
+  }))
+
+  outings = fleet.flat_map(plans => outings_of(plans))
+  periods = periods_of(lengths.map(length => Filing { length, is_missing: false }))
+  terms = Terms { deposit: 1, lost_after: limits.long_absence, as_of: days.last_day }
+  for party, book in books_of(fleet) {
+    filed = periods.map(period => truthful_statement(outings, party, period, :stocktake))
+    gone = outings.filter(outing => outing.to == party and outing.mishap is :never_returned)
+    found = Review(AccountId(party), book, filed, terms, limits.transit)
+    for compared in found.comparisons + found.run_totals {
+      given_up = gone.count(outing => outing.shipped + limits.long_absence <= compared.period.last)
+      expect compared.held.explanation.share(:long_absent) == -given_up
+    }
   }
 }
