@@ -24,8 +24,6 @@
   warning. Allowing it would excuse any keg that's out.
 - **Should two refills in a row be reported?** The keg may have been out with neither scan, but no
   account is known, so here nothing is inferred or listed.
-- **Which cause should be named when several fit?** Here timing comes before long absence, so a keg
-  on the road can take the blame for one that's listed as lost. No total or deposit depends on it.
 - **Are there opening balances?** Here there are none. A keg that went out before the scans began is
   unexplained, unless its return is scanned. Movements before an account's first statement aren't
   compared, and don't make it "incomplete".
@@ -58,7 +56,7 @@
 - A keg that's on its way home is unexplained until it's scanned, so the scans should run
   `--transit` days past the last statement that's compared. The report warns if they don't.
 - Scanned returns through others, and returns with no shipment, are counted as causes first. What's
-  left goes to timing, unscanned, long absent and elsewhere, in that order.
+  left goes to the causes in the order that README.md gives.
 - A keg may be long absent in a statement's period and yet not lost, because it was seen later.
 - Each count is explained by itself. Statements with no gap between them are also compared added
   together, which catches a keg that's counted in two periods, unless the whole run's own causes can

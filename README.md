@@ -57,6 +57,13 @@ is the stated count less the brewery's, and is divided among its causes:
 A statement has no serial numbers, so a cause is one that the scans allow, and not a certainty. What
 is *unexplained* is beyond all of them together. The deposits come from the scans alone.
 
+Where several causes fit a keg, they're blamed in the order above. But a statement *falls short* if
+its `held` is less than its opening, plus its `received`, less its `returned`. Its opening is the
+`held` of the account's statement that ends the day before it begins, or 0 if there's none. In an
+account's first statement that falls short, and all its later ones, even after a gap, long absence
+is blamed just before timing. A total follows its last statement. This is still a guess, and changes
+neither what's unexplained nor any deposit.
+
 It exits with 1 if anything is unexplained, 2 for a bad file or option, and 3 if output was lost.
 A closed pipe ends it with 141.
 

@@ -1,7 +1,6 @@
 // Divides a difference among its causes. A statement has no serial numbers, so the scans give each
 // cause a range of kegs that it can account for, and not one exact figure.
 
-// Where several causes could account for a keg, the earliest here is given it.
 pub table Cause      | heading: Str {
   timing             | "timing"
   unscanned_shipment | "unscanned"
@@ -10,6 +9,12 @@ pub table Cause      | heading: Str {
 }
 
 const cause_count = 4
+
+// Where several causes could account for a keg, the earliest here is given it.
+pub table BlameOrder | causes: [Cause; cause_count] {
+  timing_first       | [:timing, :unscanned_shipment, :long_absent, :credited_elsewhere]
+  long_absence_first | [:long_absent, :timing, :unscanned_shipment, :credited_elsewhere]
+}
 
 // How one cause can move the distributor's count away from the books', in kegs.
 pub data Allowance {
@@ -31,7 +36,7 @@ pub data Explanation { shares: [Int; cause_count], unexplained: Int }
 pub fn Explanation.share(self, cause: Cause) -> Int { @shares[Int(cause)] }
 
 // `difference` is the distributor's count, less the books'.
-pub fn explain(difference: Int, allowances: Allowances) -> Explanation {
+pub fn explain(difference: Int, allowances: Allowances, order: BlameOrder) -> Explanation {
   // No part of the difference is hidden.
   claim result.shares.sum() + result.unexplained == difference
 
@@ -50,7 +55,8 @@ pub fn explain(difference: Int, allowances: Allowances) -> Explanation {
   }
 
   var unexplained = difference - shares.sum()
-  for at, allowance in allowances.by_cause {
+  for cause in order.causes {
+    (at, allowance) = (Int(cause), allowances.of(cause))
     wanted = shares[at] + unexplained
     shares[at] = wanted.clamp(allowance.least(), allowance.most())
     unexplained = wanted - shares[at]

@@ -64,10 +64,12 @@ pub fn Review.new(
 
   due = filed.filter(statement => statement.period.last <= terms.as_of)
   limits = Limits { transit, long_absence: terms.lost_after }
+  shortfall = statements.first_shortfall(due)
   Review {
     account,
-    comparisons: due.map(statement => statements.compare(statement, book, limits)),
-    run_totals: statements.run_totals(due).map(total => statements.compare(total, book, limits)),
+    comparisons: due.map(statement => statements.compare(statement, book, limits, shortfall)),
+    run_totals: statements.run_totals(due)
+      .map(total => statements.compare(total, book, limits, shortfall)),
     gaps: gaps_in(due, terms.as_of),
     exchanges: exchanges_in(book, terms.as_of),
     lost: book.never_seen_again.filter(((_, trip)) => deposits.standing(trip, terms) is :lost),

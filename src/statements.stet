@@ -5,7 +5,7 @@
 part ranges, fairness
 
 import ./books { Book }
-import ./causes { Allowances, Explanation }
+import ./causes { Allowances, BlameOrder, Explanation }
 import ./days { Day, Span }
 import ./trips { Return, Trip, UnmatchedReturn }
 
@@ -24,7 +24,7 @@ pub fn run_totals(in_order: [Statement]) -> List<Statement> {
     invariant 0 <= start <= at and not follows_on(in_order, start)
     invariant every inner in start + 1..at + 1 { follows_on(in_order, inner) }
 
-    if in_order.get(at + 1)?.period.first == statement.period.last + 1 { continue }
+    if continues_run(in_order, at + 1) { continue }
     run = in_order[start..at + 1]
     start = at + 1
     if run.size == 1 { continue }
@@ -80,6 +80,23 @@ spec fn is_total_of(total: Statement, filed: [Statement], first: Int, last: Int)
     and total.held == filed[last].held
 }
 
+// The end of the first statement that holds fewer kegs than its own counts leave it with. That
+// suggests that the distributor has stopped counting some, and will leave them out from then on.
+pub fn first_shortfall(in_order: [Statement]) -> Day? {
+  for at, statement in in_order {
+    opening = if continues_run(in_order, at) { in_order[at - 1].held } else { 0 }
+    if statement.held < opening + statement.received - statement.returned {
+      return statement.period.last
+    }
+  }
+
+  none
+}
+
+fn continues_run(in_order: [Statement], at: Int) -> Bool {
+  0 < at < in_order.size and in_order[at - 1].period.last + 1 == in_order[at].period.first
+}
+
 // In days: the longest journey between the brewery and a distributor, and a long absence.
 pub data Limits { transit: Size, long_absence: Int }
 
@@ -103,7 +120,12 @@ pub spec fn has_nothing_unexplained(compared: Comparison) -> Bool {
     and compared.held.explanation.unexplained == 0
 }
 
-pub fn compare(statement: Statement, book: Book, limits: Limits) -> Comparison {
+pub fn compare(
+  statement: Statement,
+  book: Book,
+  limits: Limits,
+  shortfall: Day? = none,
+) -> Comparison {
   claim every count in [result.received, result.returned, result.held] {
     count.booked + count.explanation.shares.sum() + count.explanation.unexplained == count.stated
   }
@@ -112,19 +134,22 @@ pub fn compare(statement: Statement, book: Book, limits: Limits) -> Comparison {
   claim is_comparison_of(result, statement, book, limits)
 
   period = statement.period
+  has_fallen_short = shortfall is some(day) and day <= period.last
+  order: BlameOrder = if has_fallen_short { :long_absence_first } else { :timing_first }
   Comparison {
     period,
-    received: tally_received(book, period, limits).against(statement.received),
-    returned: tally_returned(book, period, limits).against(statement.returned),
-    held: tally_held(book, period.last, limits).against(statement.held),
+    received: tally_received(book, period, limits).against(statement.received, order),
+    returned: tally_returned(book, period, limits).against(statement.returned, order),
+    held: tally_held(book, period.last, limits).against(statement.held, order),
   }
 }
 
 // One count in the books, and the ways in which the distributor's could fairly differ from it.
 data Tally { booked: Size = 0, allowances: Allowances = Allowances {} }
 
-fn Tally.against(self, stated: Size) -> Count {
-  Count { stated, booked: @booked, explanation: causes.explain(stated - @booked, @allowances) }
+fn Tally.against(self, stated: Size, order: BlameOrder) -> Count {
+  explanation = causes.explain(stated - @booked, @allowances, order)
+  Count { stated, booked: @booked, explanation }
 }
 
 // Counts a movement that the books have on one day, and the distributor on any of several.
