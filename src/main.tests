@@ -756,3 +756,54 @@ test "long absence is blamed first from the statement that falls short" with sce
   ]
   expect_report(scans, filed, CommandResult { exit_code: 0, stdout: written_off_later_report })
 }
+
+const claimed_twice_report: Str = embed "expected/claimed_twice.txt"
+
+test "a later statement doesn't clear a return that was claimed twice" with scenarios {
+  scans: List<Str> = [
+    "K1,2026-01-05,08:00,ship,North",
+    "K2,2026-01-05,08:00,ship,North",
+    "K1,2026-02-02,08:00,return,North",
+    "K2,2026-04-03,08:00,return,North",
+  ]
+  filed: List<Str> = [
+    "North,2026-01-01,2026-01-31,2,1,1",
+    "North,2026-02-01,2026-02-28,0,1,1",
+    "North,2026-03-01,2026-03-31,0,0,1",
+  ]
+  expect_report(scans, filed, CommandResult { exit_code: 1, stdout: claimed_twice_report })
+}
+
+const claimed_once_report: Str = embed "expected/claimed_once.txt"
+
+test "stretches with nothing unexplained aren't printed" with scenarios {
+  scans: List<Str> = [
+    "K1,2026-01-05,08:00,ship,North",
+    "K2,2026-01-05,08:00,ship,North",
+    "K1,2026-02-02,08:00,return,North",
+    "K2,2026-04-03,08:00,return,North",
+  ]
+  filed: List<Str> = [
+    "North,2026-01-01,2026-01-31,2,1,1",
+    "North,2026-02-01,2026-02-28,0,0,1",
+    "North,2026-03-01,2026-03-31,0,1,0",
+  ]
+  expect_report(scans, filed, CommandResult { exit_code: 0, stdout: claimed_once_report })
+}
+
+const two_miscounts_report: Str = embed "expected/two_miscounts.txt"
+
+test "a stretch is printed once, in order, and only if it's the smallest" with scenarios {
+  scans: List<Str> = [
+    "K1,2026-01-05,08:00,ship,North",
+    "K2,2026-02-27,08:00,ship,North",
+    "K9,2026-05-05,08:00,fill,",
+  ]
+  filed: List<Str> = [
+    "North,2026-01-01,2026-01-31,1,0,1",
+    "North,2026-02-01,2026-02-28,0,1,1",
+    "North,2026-03-01,2026-03-31,0,0,2",
+    "North,2026-04-01,2026-04-30,0,0,2",
+  ]
+  expect_report(scans, filed, CommandResult { exit_code: 1, stdout: two_miscounts_report })
+}
