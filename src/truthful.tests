@@ -120,7 +120,7 @@ fn holder(outing: Outing, day: Int) -> Party? {
   if day < outing.handed_over { outing.to } else if day < outing.left { outing.via } else { none }
 }
 
-fn books_of(fleet: [List<Plan>]) -> List<books.Book> {
+pub fn books_of(fleet: [List<Plan>]) -> List<books.Book> {
   kegs =
     fleet.map(plans => Keg { serial: "K", history: trips.reconstruct(scans_of(outings_of(plans))) })
   books.by_account(kegs, party_count)
