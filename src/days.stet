@@ -10,6 +10,8 @@ pub const last_day: Day = time.Date { year: 9999, month: 12, day: 31 }.day_numbe
 // A range of days that includes both of its ends.
 pub data Span { first: Day, last: Day } where first <= last
 
+pub fn only(day: Day) -> Span { Span { first: day, last: day } }
+
 pub fn Span.has(self, day: Day) -> Bool { @first <= day <= @last }
 pub fn Span.covers(self, other: Span) -> Bool { @first <= other.first and other.last <= @last }
 pub fn Span.overlaps(self, other: Span) -> Bool { @first <= other.last and other.first <= @last }

@@ -21,7 +21,10 @@ pub proof fn a_truthful_statement_has_nothing_unexplained(
   require is_truth_behind(book, limits, truth)
   require is_truthful(statement, truth, limits)
 
-  claim if compare(statement, book, limits) returns compared { compared.is_explained() }
+  claim if Ledger(book, limits, [statement]).compare(statement) returns compared {
+    compared.is_explained()
+  }
+
   claim every compared: Comparison {
     if is_comparison_of(compared, statement, book, limits) { has_nothing_unexplained(compared) }
   }

@@ -3,7 +3,7 @@
 import ./accounts { AccountId }
 import ./books { Book }
 import ./days { Day, Span }
-import ./statements { Limits, Statement }
+import ./statements { Ledger, Limits, Statement }
 import ./trips { Event, Keg, Scan }
 
 const north = AccountId(0)
@@ -90,7 +90,7 @@ test "a number received or returned is accepted only if it could be true" {
           held: 0,
         }
 
-        compared = statements.compare(statement, book, limits)
+        compared = Ledger(book, limits, [statement]).compare(statement)
         expect (compared.received.explanation.unexplained == 0) == received.has(stated)
         expect (compared.returned.explanation.unexplained == 0) == returned.has(stated)
       }
@@ -122,7 +122,7 @@ test "a number held is accepted only if it could be true" {
         held: stated,
       }
 
-      compared = statements.compare(statement, book, limits)
+      compared = Ledger(book, limits, [statement]).compare(statement)
       expect (compared.held.explanation.unexplained == 0) == held.has(stated)
     }
   }

@@ -3,7 +3,7 @@ import ./accounts { AccountId }
 import ./books { Book }
 import ./days { Day, Span }
 import ./deposits { Settlement, Terms }
-import ./statements { Comparison, Limits, Statement }
+import ./statements { Comparison, Ledger, Limits, Statement }
 import ./trips { Keg, Trip }
 
 pub data Review {
@@ -63,13 +63,11 @@ pub fn Review.new(
   proof only_unseen_kegs_are_lost(book.shipments, terms)
 
   due = filed.filter(statement => statement.period.last <= terms.as_of)
-  limits = Limits { transit, long_absence: terms.lost_after }
-  shortfall = statements.first_shortfall(due)
+  ledger = Ledger(book, Limits { transit, long_absence: terms.lost_after }, due)
   Review {
     account,
-    comparisons: due.map(statement => statements.compare(statement, book, limits, shortfall)),
-    run_totals: statements.run_totals(due)
-      .map(total => statements.compare(total, book, limits, shortfall)),
+    comparisons: due.map(statement => ledger.compare(statement)),
+    run_totals: statements.run_totals(due).map(total => ledger.compare(total)),
     gaps: gaps_in(due, terms.as_of),
     exchanges: exchanges_in(book, terms.as_of),
     lost: book.never_seen_again.filter(((_, trip)) => deposits.standing(trip, terms) is :lost),

@@ -4,8 +4,9 @@
 // and parts with it sooner, so each keg may fall on either side of the end of a period.
 part ranges, fairness
 
+import ./batches { Batch, overlapping, within }
 import ./books { Book }
-import ./causes { Allowances, BlameOrder, Explanation }
+import ./causes { Allowance, Allowances, BlameOrder, Explanation }
 import ./days { Day, Span }
 import ./trips { Return, Trip, UnmatchedReturn }
 
@@ -82,7 +83,7 @@ spec fn is_total_of(total: Statement, filed: [Statement], first: Int, last: Int)
 
 // The end of the first statement that holds fewer kegs than its own counts leave it with. That
 // suggests that the distributor has stopped counting some, and will leave them out from then on.
-pub fn first_shortfall(in_order: [Statement]) -> Day? {
+fn first_shortfall(in_order: [Statement]) -> Day? {
   for at, statement in in_order {
     opening = if continues_run(in_order, at) { in_order[at - 1].held } else { 0 }
     if statement.held < opening + statement.received - statement.returned {
@@ -120,27 +121,44 @@ pub spec fn has_nothing_unexplained(compared: Comparison) -> Bool {
     and compared.held.explanation.unexplained == 0
 }
 
-pub fn compare(
-  statement: Statement,
-  book: Book,
-  limits: Limits,
-  shortfall: Day? = none,
-) -> Comparison {
+// An account's book, arranged so that comparing a total doesn't go through its trips again.
+pub type Ledger {
+  pub readonly book: read Book,
+  pub readonly limits: Limits,
+  arrivals: Movements,
+  departures: Movements,
+  held_on: Map<Day, Tally>,  // a cache, for the last day of each statement
+  shortfall: Day?,
+}
+
+pub fn Ledger.new(book: Book, limits: Limits, in_order: [Statement]) -> Ledger {
+  Ledger {
+    book,
+    limits,
+    arrivals: arrivals_in(book, limits),
+    departures: departures_in(book, limits),
+    held_on: Map.of(in_order, one => (one.period.last, tally_held(book, one.period.last, limits))),
+    shortfall: first_shortfall(in_order),
+  }
+}
+
+pub fn Ledger.compare(self, statement: Statement) -> Comparison {
   claim every count in [result.received, result.returned, result.held] {
     count.booked + count.explanation.shares.sum() + count.explanation.unexplained == count.stated
   }
 
   // No cause is blamed for more kegs than the scans allow, and nothing within them is unexplained.
-  claim is_comparison_of(result, statement, book, limits)
+  claim is_comparison_of(result, statement, @book, @limits)
 
   period = statement.period
-  has_fallen_short = shortfall is some(day) and day <= period.last
+  has_fallen_short = @shortfall is some(day) and day <= period.last
   order: BlameOrder = if has_fallen_short { :long_absence_first } else { :timing_first }
+  held = @held_on.get(period.last) else tally_held(@book, period.last, @limits)
   Comparison {
     period,
-    received: tally_received(book, period, limits).against(statement.received, order),
-    returned: tally_returned(book, period, limits).against(statement.returned, order),
-    held: tally_held(book, period.last, limits).against(statement.held, order),
+    received: @arrivals.tally(period).against(statement.received, order),
+    returned: @departures.tally(period).against(statement.returned, order),
+    held: held.against(statement.held, order),
   }
 }
 
@@ -152,63 +170,64 @@ fn Tally.against(self, stated: Size, order: BlameOrder) -> Count {
   Count { stated, booked: @booked, explanation }
 }
 
-// Counts a movement that the books have on one day, and the distributor on any of several.
-fn Tally.add_movement(edit self, period: Span, booked: Day, possible: Span) {
-  if period.has(booked) {
-    @booked += 1
-    if not period.covers(possible) { @allowances.of(:timing).maybe_fewer += 1 }
-  } else if period.overlaps(possible) {
-    @allowances.of(:timing).maybe_more += 1
+// The kegs that reached a distributor, or those that left it.
+data Movements {
+  own: List<Batch>,
+  own_as_booked: List<Batch>,  // the same kegs, each on the one day that the books have
+  strayed: List<Batch> = [],   // booked to this account, but brought back by another
+  carried: List<Batch> = [],
+  unscanned: List<Batch>,
+}
+
+fn arrivals_in(book: Book, limits: Limits) -> Movements {
+  Movements {
+    own: batches.of(book.shipments.map(trip => arrival(trip, limits))),
+    own_as_booked: batches.of(book.shipments.map(trip => days.only(trip.shipped))),
+    unscanned: batches.of(book.unmatched.map(unmatched => time_away(unmatched))),
   }
 }
 
-// Allows for a movement of a keg that the books never saw leave. That's only ever likely, since
-// the evidence may be an empty keg that was scanned again in the yard.
-fn Tally.add_unscanned_movement(edit self, period: Span, possible: Span) {
-  if period.covers(possible) {
-    @allowances.of(:unscanned_shipment).likely += 1
-  } else if period.overlaps(possible) {
-    @allowances.of(:unscanned_shipment).maybe_more += 1
-  }
-}
-
-fn tally_received(book: Book, period: Span, limits: Limits) -> Tally {
-  claim is_tally_of(result, expected_received(book, period, limits))
-
-  var tally = Tally {}
-  for trip in book.shipments {
-    tally.add_movement(period, trip.shipped, arrival(trip, limits))
-  }
-
-  for unmatched in book.unmatched { tally.add_unscanned_movement(period, time_away(unmatched)) }
-  tally
-}
-
-fn tally_returned(book: Book, period: Span, limits: Limits) -> Tally {
-  claim is_tally_of(result, expected_returned(book, period, limits))
-
-  var tally = Tally {}
+fn departures_in(book: Book, limits: Limits) -> Movements {
+  var own = List<Span>(), own_as_booked = List<Span>(), strayed = List<Span>()
   for trip in book.shipments {
     back = trip.back else continue
     if trip.other_carrier() is none {
-      tally.add_movement(period, back.booked(), departure(trip.shipped, back, limits))
-    } else if period.has(back.booked()) {
-      tally.booked += 1
-      tally.allowances.of(:credited_elsewhere).certain -= 1
+      own.push(departure(trip.shipped, back, limits))
+      own_as_booked.push(days.only(back.booked()))
+    } else {
+      strayed.push(days.only(back.booked()))
     }
   }
 
-  for trip in book.carried {
-    possible = carried_departure(trip, limits)
-    if period.covers(possible) {
-      tally.allowances.of(:credited_elsewhere).certain += 1
-    } else if period.overlaps(possible) {
-      tally.allowances.of(:credited_elsewhere).maybe_more += 1
-    }
+  Movements {
+    own: batches.of(own),
+    own_as_booked: batches.of(own_as_booked),
+    strayed: batches.of(strayed),
+    carried: batches.of(book.carried.map(trip => carried_departure(trip, limits))),
+    unscanned: batches.of(book.unmatched.map(back => journey_home(time_away(back), limits))),
+  }
+}
+
+fn Movements.tally(self, period: Span) -> Tally {
+  (booked, strayed) = (within(@own_as_booked, period), within(@strayed, period))
+  var tally = Tally { booked: booked + strayed }
+  tally.allowances.of(:timing) = Allowance {
+    maybe_fewer: booked - within(@own, period),
+    maybe_more: overlapping(@own, period) - booked,
   }
 
-  for unmatched in book.unmatched {
-    tally.add_unscanned_movement(period, journey_home(time_away(unmatched), limits))
+  // This is only ever likely, since the evidence may be an empty keg that was scanned again in the
+  // yard.
+  unscanned = within(@unscanned, period)
+  tally.allowances.of(:unscanned_shipment) = Allowance {
+    likely: unscanned,
+    maybe_more: overlapping(@unscanned, period) - unscanned,
+  }
+
+  carried = within(@carried, period)
+  tally.allowances.of(:credited_elsewhere) = Allowance {
+    certain: carried - strayed,
+    maybe_more: overlapping(@carried, period) - carried,
   }
 
   tally

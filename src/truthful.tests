@@ -6,7 +6,7 @@ import ./books
 import ./days { Span }
 import ./deposits { Terms }
 import ./review { Review }
-import ./statements { Limits, Statement }
+import ./statements { Ledger, Limits, Statement }
 import ./trips { Event, Keg, Scan }
 
 const limits = Limits { transit: 3, long_absence: 20 }
@@ -131,7 +131,7 @@ test "a truthful statement has nothing unexplained" (fleet: List<List<Plan>>, me
   for party, book in books_of(fleet) {
     for first in 0..100 by 5 {
       statement = truthful_statement(outings, party, Span { first, last: first + 4 }, method)
-      expect statements.compare(statement, book, limits).is_explained()
+      expect Ledger(book, limits, [statement]).compare(statement).is_explained()
     }
   }
 }
@@ -207,7 +207,7 @@ test "with perfect scans and no journeys, one keg too many is caught" (drawn: Li
       padded.received += 1
       padded.returned += 1
       padded.held += 1
-      compared = statements.compare(padded, book, Limits { ..limits, transit: 0 })
+      compared = Ledger(book, Limits { ..limits, transit: 0 }, [padded]).compare(padded)
       for count in [compared.received, compared.returned, compared.held] {
         expect count.explanation.unexplained == 1
       }

@@ -1,0 +1,26 @@
+// Counts kegs by the days on which they may have moved. Most kegs share those days with many
+// others, so there are far fewer batches to go through than trips.
+import ./days { Span }
+
+pub data Batch { possible: Span, kegs: Size }
+
+// Takes a range of days for each keg.
+pub fn of(spans: [Span]) -> List<Batch> {
+  var kegs_by_span = Map<Span, Size>()
+  for span in spans { kegs_by_span.get_or_insert(span, 0) += 1 }
+  kegs_by_span.map((possible, kegs) => Batch { possible, kegs })
+}
+
+// The kegs that certainly moved in the period.
+pub fn within(batches: [Batch], period: Span) -> Size {
+  kegs_where(batches, possible => period.covers(possible))
+}
+
+// The kegs that may have.
+pub fn overlapping(batches: [Batch], period: Span) -> Size {
+  kegs_where(batches, possible => period.overlaps(possible))
+}
+
+pub fn kegs_where(batches: [Batch], is_counted: fn(Span) -> Bool) -> Size {
+  batches.sum(batch => if is_counted(batch.possible) { batch.kegs } else { 0 })
+}
