@@ -11,11 +11,6 @@
   between them. They differ only over kegs that came back through another distributor, and kegs that
   are long absent. After 10 of an account's kegs have gone home through others, it can state 0 to 10
   too many for good. Choosing one method would close that.
-- **Should a statement have to agree with itself and its neighbors?** Here each count is compared
-  with the scans by itself, and so is the total of each whole run. So "received 1, returned 0, held
-  0" can be reconciled. A return that's claimed in both January and February is flagged, and then
-  passes once March is added, if a keg may be on its way home as March ends. Comparing every stretch
-  of a run would catch that, at a cost that grows with the square of the number of statements.
 - **Which of a keg's scans comes first when they have the same date and time?** Here the file's
   order decides, with a warning. Taking them as return, fill, ship would suit any order of rows, but
   would leave a keg out if it was loaded and unloaded in one minute.
@@ -39,8 +34,10 @@
 4. A keg that's seen again later is never charged as lost on that trip.
 5. No difference is hidden: its causes and what's unexplained add up to it, and no cause is blamed
    for more kegs than the scans allow.
-6. A distributor that counts truthfully has nothing unexplained, as long as the scans show who had
-   each keg, and each keg that it sent home has been scanned since.
+6. A distributor that counts truthfully has nothing unexplained, in any statement or stretch, as
+   long as the scans show who had each keg, and each keg that it sent home has been scanned since.
+7. With the same scans and options, adding a statement never clears an account of being UNEXPLAINED.
+8. An account is UNEXPLAINED exactly when one of its printed tables shows something unexplained.
 
 ## Other rules that a user would notice
 - Every scan is made at the brewery, so a new shipment implies a return just as a refill does,
@@ -58,9 +55,7 @@
 - Scanned returns through others, and returns with no shipment, are counted as causes first. What's
   left goes to the causes in the order that README.md gives.
 - A keg may be long absent in a statement's period and yet not lost, because it was seen later.
-- Each count is explained by itself. Statements with no gap between them are also compared added
-  together, which catches a keg that's counted in two periods, unless the whole run's own causes can
-  account for it. Shorter stretches of a run aren't compared.
+- Each count is compared with the scans by itself, so a statement needn't agree with itself.
 - A statement that ends after the day of settlement is left out.
 - An account is "incomplete" if a day from its first statement to the settlement has no statement,
   and shows "none" if it has none at all. Neither changes the exit code, and nor does a warning.

@@ -64,6 +64,12 @@ account's first statement that falls short, and all its later ones, even after a
 is blamed just before timing. A total follows its last statement. This is still a guess, and changes
 neither what's unexplained nor any deposit.
 
+Statements with no gap between them are a *run*. Every stretch of two or more in a run is also added
+together and compared, which catches a keg that's counted in two periods or in neither. Anything
+unexplained in one makes the account UNEXPLAINED. A whole run's total is always printed. A shorter
+stretch is printed only if one of its counts is unexplained while that count is explained in every
+statement and smaller stretch inside it. Totals go in order of first day, then last day.
+
 It exits with 1 if anything is unexplained, 2 for a bad file or option, and 3 if output was lost.
 A closed pipe ends it with 141.
 

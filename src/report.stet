@@ -37,7 +37,7 @@ fn summary_table(reviews: [Review], names: Accounts) -> Text {
 
 fn verdict(found: Review) -> Text {
   // One unexplained keg, in any count of a statement or a total, is enough to flag the account.
-  spec is_clean = are_all_explained(found.comparisons) and are_all_explained(found.run_totals)
+  spec is_clean = are_all_explained(found.comparisons) and are_all_explained(found.totals)
   claim (result == "UNEXPLAINED") == (found.comparisons.size > 0 and not is_clean)
   claim (result == "reconciled")
     == (found.comparisons.size > 0 and is_clean and found.gaps.size == 0)
@@ -50,7 +50,7 @@ fn verdict(found: Review) -> Text {
 fn account_section(found: Review, names: Accounts, terms: Terms) -> List<Text> {
   var parts: List<Text> = [table_of([["== {names.name(found.account)} =="]])]
   for compared in found.comparisons { parts.push(statement_table(compared)) }
-  for total in found.run_totals {
+  for total in found.totals {
     parts.push("Statements added together\n" + statement_table(total))
   }
 

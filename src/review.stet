@@ -9,7 +9,7 @@ import ./trips { Keg, Trip }
 pub data Review {
   account: AccountId,
   comparisons: List<Comparison>,
-  run_totals: List<Comparison>,
+  totals: List<Comparison>,
   gaps: List<Span>,
   exchanges: Map<AccountId, Exchange>,
   lost: List<(Text, Trip)>,
@@ -20,7 +20,7 @@ pub data Review {
 pub data Exchange { returned_by_other: Size = 0, returned_for_other: Size = 0 }
 
 pub fn Review.is_explained(self) -> Bool {
-  (@comparisons + @run_totals).all(compared => compared.is_explained())
+  (@comparisons + @totals).all(compared => compared.is_explained())
 }
 
 // `filed` is in the order of its periods. Those that end after the settlement are left out.
@@ -37,7 +37,7 @@ pub fn Review.new(
   spec ended = filed.filter(statement => statement.period.last <= terms.as_of)
   claim if succeeds {
     are_comparisons_of(result.comparisons, ended, book, terms, transit)
-      and are_comparisons_of(result.run_totals, statements.run_totals(ended), book, terms, transit)
+      and are_comparisons_of(result.totals, statements.run_totals(ended), book, terms, transit)
       and leaves_out_no_day(ended, result.gaps, terms.as_of)
   }
 
@@ -67,7 +67,7 @@ pub fn Review.new(
   Review {
     account,
     comparisons: due.map(statement => ledger.compare(statement)),
-    run_totals: statements.run_totals(due).map(total => ledger.compare(total)),
+    totals: ledger.totals(due).map(total => ledger.compare(total)),
     gaps: gaps_in(due, terms.as_of),
     exchanges: exchanges_in(book, terms.as_of),
     lost: book.never_seen_again.filter(((_, trip)) => deposits.standing(trip, terms) is :lost),
@@ -89,8 +89,7 @@ pub proof fn a_truthful_account_has_nothing_unexplained(
   require every statement in filed { statements.is_truthful(statement, truth, limits) }
 
   claim if Review.new(account, book, filed, terms, transit) returns found {
-    statements.are_all_explained(found.comparisons)
-      and statements.are_all_explained(found.run_totals)
+    statements.are_all_explained(found.comparisons) and statements.are_all_explained(found.totals)
   }
 
   spec due = filed.filter(statement => statement.period.last <= terms.as_of)

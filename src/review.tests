@@ -39,7 +39,7 @@ test "long absence is blamed before timing exactly once a statement has fallen s
   for period in periods { shipped.push(period.last) }
   shipments = shipped.map(day => Trip { account: AccountId(0), shipped: day, back: none })
   found = review_of(Book { shipments }, filed)
-  for compared in found.comparisons + found.run_totals {
+  for compared in found.comparisons + found.totals {
     end = compared.period.last
     var room = [
       (Cause.timing, shipped.count(day => day <= end < day + limits.transit)),
@@ -138,7 +138,7 @@ fn expect_the_right_totals(book: Book, filed: [Statement]) {
 
   found = review_of(book, filed)
   expect found.is_explained() == stretches.all(stretch => stretch.1 == [0, 0, 0])
-  expect found.run_totals.map(total => (total.period, unexplained_of(total))) == expected
+  expect found.totals.map(total => (total.period, unexplained_of(total))) == expected
 }
 
 test "every stretch is compared, and the whole runs and smallest miscounts are shown" (

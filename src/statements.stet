@@ -2,9 +2,9 @@
 //
 // The books date everything by its scan at the brewery. The distributor gets a keg later than that
 // and parts with it sooner, so each keg may fall on either side of the end of a period.
-part ranges, fairness
+part stretches, ranges, fairness
 
-import ./batches { Batch, overlapping, within }
+import ./batches { Batch, kegs_where, overlapping, within }
 import ./books { Book }
 import ./causes { Allowance, Allowances, BlameOrder, Explanation }
 import ./days { Day, Span }
@@ -21,24 +21,26 @@ pub fn run_totals(in_order: [Statement]) -> List<Statement> {
   claim has_every_run(result, in_order, in_order.size)
 
   var totals = List<Statement>(), start = 0
-  for at, statement in in_order {
+  for at in 0..in_order.size {
     invariant 0 <= start <= at and not follows_on(in_order, start)
     invariant every inner in start + 1..at + 1 { follows_on(in_order, inner) }
 
     if continues_run(in_order, at + 1) { continue }
-    run = in_order[start..at + 1]
+    if start < at { totals.push(total_of(in_order, start, at)) }
     start = at + 1
-    if run.size == 1 { continue }
-
-    totals.push(Statement {
-      period: Span { first: run[0].period.first, last: statement.period.last },
-      received: run.sum(one => one.received),
-      returned: run.sum(one => one.returned),
-      held: statement.held,
-    })
   }
 
   totals
+}
+
+fn total_of(in_order: [Statement], first: Int, last: Int) -> Statement {
+  stretch = in_order[first..last + 1]
+  Statement {
+    period: Span { first: in_order[first].period.first, last: in_order[last].period.last },
+    received: stretch.sum(one => one.received),
+    returned: stretch.sum(one => one.returned),
+    held: in_order[last].held,
+  }
 }
 
 spec fn are_all_totals(totals: [Statement], filed: [Statement]) -> Bool {

@@ -165,7 +165,7 @@ test "truthful statements have nothing unexplained when they're added together" 
   for party, book in books_of(fleet) {
     filed = periods.map(period => truthful_statement(outings, party, period, method))
     found = Review(AccountId(party), book, filed, terms, limits.transit)
-    expect found.is_explained() and not found.run_totals.is_empty()
+    expect found.is_explained() and not found.totals.is_empty()
     for total in statements.run_totals(filed) {
       expect total == truthful_statement(outings, party, total.period, method)
     }
@@ -185,7 +185,7 @@ test "a keg that's counted twice is caught once the trade has come to rest" (
       var filed = periods.map(period => truthful_statement(outings, party, period, :stocktake))
       filed[padded].received += 1
       filed[padded].returned += 1
-      total = Review(AccountId(party), book, filed, terms, limits.transit).run_totals[0]
+      total = Review(AccountId(party), book, filed, terms, limits.transit).totals[0]
       expect total.received.explanation.unexplained == 1
       expect total.returned.explanation.unexplained == 1
     }
@@ -261,7 +261,7 @@ test "the kegs that a truthful distributor has given up on all show as long abse
     filed = periods.map(period => truthful_statement(outings, party, period, :stocktake))
     gone = outings.filter(outing => outing.to == party and outing.mishap is :never_returned)
     found = Review(AccountId(party), book, filed, terms, limits.transit)
-    for compared in found.comparisons + found.run_totals {
+    for compared in found.comparisons + found.totals {
       given_up = gone.count(outing => outing.shipped + limits.long_absence <= compared.period.last)
       expect compared.held.explanation.share(:long_absent) == -given_up
     }
