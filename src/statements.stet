@@ -2,9 +2,12 @@
 //
 // The books date everything by its scan at the brewery. The distributor gets a keg later than that
 // and parts with it sooner, so each keg may fall on either side of the end of a period.
-part stretches, ranges, fairness
+part movements, stretches, ranges, fairness
 
-import ./batches { Batch, kegs_where, overlapping, within }
+import ./batches {
+  Batch, kegs_overlapping, kegs_where, kegs_within, overlapping, spans_overlapping, spans_within,
+  within,
+}
 import ./books { Book }
 import ./causes { Allowance, Allowances, BlameOrder, Explanation }
 import ./days { Day, Span }
@@ -132,6 +135,13 @@ pub type Ledger {
   held_on: Map<Day, Tally>,  // a cache, for the last day of each statement
   shortfall: Day?,
 }
+  claim every period: Span {
+    @arrivals.expected(period) == expected_received(@book, period, @limits)
+  }
+  claim every period: Span {
+    @departures.expected(period) == expected_returned(@book, period, @limits)
+  }
+  claim every day, tally in @held_on { is_tally_of(tally, expected_held(@book, day, @limits)) }
 
 pub fn Ledger.new(book: Book, limits: Limits, in_order: [Statement]) -> Ledger {
   Ledger {
@@ -168,71 +178,12 @@ pub fn Ledger.compare(self, statement: Statement) -> Comparison {
 data Tally { booked: Size = 0, allowances: Allowances = Allowances {} }
 
 fn Tally.against(self, stated: Size, order: BlameOrder) -> Count {
+  claim every expected: Expected {
+    if is_tally_of(self, expected) { is_judged_by(result, stated, expected) }
+  }
+
   explanation = causes.explain(stated - @booked, @allowances, order)
   Count { stated, booked: @booked, explanation }
-}
-
-// The kegs that reached a distributor, or those that left it.
-data Movements {
-  own: List<Batch>,
-  own_as_booked: List<Batch>,  // the same kegs, each on the one day that the books have
-  strayed: List<Batch> = [],   // booked to this account, but brought back by another
-  carried: List<Batch> = [],
-  unscanned: List<Batch>,
-}
-
-fn arrivals_in(book: Book, limits: Limits) -> Movements {
-  Movements {
-    own: batches.of(book.shipments.map(trip => arrival(trip, limits))),
-    own_as_booked: batches.of(book.shipments.map(trip => days.only(trip.shipped))),
-    unscanned: batches.of(book.unmatched.map(unmatched => time_away(unmatched))),
-  }
-}
-
-fn departures_in(book: Book, limits: Limits) -> Movements {
-  var own = List<Span>(), own_as_booked = List<Span>(), strayed = List<Span>()
-  for trip in book.shipments {
-    back = trip.back else continue
-    if trip.other_carrier() is none {
-      own.push(departure(trip.shipped, back, limits))
-      own_as_booked.push(days.only(back.booked()))
-    } else {
-      strayed.push(days.only(back.booked()))
-    }
-  }
-
-  Movements {
-    own: batches.of(own),
-    own_as_booked: batches.of(own_as_booked),
-    strayed: batches.of(strayed),
-    carried: batches.of(book.carried.map(trip => carried_departure(trip, limits))),
-    unscanned: batches.of(book.unmatched.map(back => journey_home(time_away(back), limits))),
-  }
-}
-
-fn Movements.tally(self, period: Span) -> Tally {
-  (booked, strayed) = (within(@own_as_booked, period), within(@strayed, period))
-  var tally = Tally { booked: booked + strayed }
-  tally.allowances.of(:timing) = Allowance {
-    maybe_fewer: booked - within(@own, period),
-    maybe_more: overlapping(@own, period) - booked,
-  }
-
-  // This is only ever likely, since the evidence may be an empty keg that was scanned again in the
-  // yard.
-  unscanned = within(@unscanned, period)
-  tally.allowances.of(:unscanned_shipment) = Allowance {
-    likely: unscanned,
-    maybe_more: overlapping(@unscanned, period) - unscanned,
-  }
-
-  carried = within(@carried, period)
-  tally.allowances.of(:credited_elsewhere) = Allowance {
-    certain: carried - strayed,
-    maybe_more: overlapping(@carried, period) - carried,
-  }
-
-  tally
 }
 
 // A running balance is thrown out for good by a keg that goes home through someone else: the
