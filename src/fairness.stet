@@ -41,13 +41,13 @@ pub proof fn truthful_statements_have_truthful_totals(
   limits: Limits,
 ) {
   require every statement in filed { is_truthful(statement, truth, limits) }
-  claim if run_totals(filed) returns totals {
-    every total in totals { is_truthful(total, truth, limits) }
+  claim every total: Statement {
+    if is_total_of_a_stretch(total, filed) { is_truthful(total, truth, limits) }
   }
 
   prove every last in 0..filed.size {
-    every first in 0..last {
-      if is_whole_run(filed, first, last) { adds_up_to_the_truth(filed, first, last, truth) }
+    every first in 0..last + 1 {
+      if is_stretch(filed, first, last) { adds_up_to_the_truth(filed, first, last, truth) }
     }
   } by {
     a_truthful_run_adds_up(filed, first, last, truth, limits)

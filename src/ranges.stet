@@ -180,6 +180,13 @@ spec fn is_judged_by(count: Count, stated: Int, expected: Expected) -> Bool {
       == min(stated - reach(expected).least, 0) + max(stated - reach(expected).most, 0)
 }
 
+pub spec fn is_in_reach(statement: Statement, book: Book, limits: Limits) -> Bool {
+  Statement { period, received, returned, held } = statement
+  is_within(received, reach(expected_received(book, period, limits)))
+    and is_within(returned, reach(expected_returned(book, period, limits)))
+    and is_within(held, reach(expected_held(book, period.last, limits)))
+}
+
 // The counts that a distributor could fairly state.
 spec fn reach(expected: Expected) -> Range {
   Expected { booked, timing, unscanned, long_absent, elsewhere } = expected

@@ -33,12 +33,24 @@ pub fn Review.new(
 ) -> Review {
   proved require books.lists_its_unseen_kegs(book)
 
-  // Each statement that's due is compared under the terms given, and so is each run of them.
+  // Each statement that's due is compared under the terms given, and so is each total.
   spec ended = filed.filter(statement => statement.period.last <= terms.as_of)
+  spec limits = Limits { transit, long_absence: terms.lost_after }
   claim if succeeds {
     are_comparisons_of(result.comparisons, ended, book, terms, transit)
-      and are_comparisons_of(result.totals, statements.run_totals(ended), book, terms, transit)
+      and are_comparisons_of(
+        result.totals,
+        Ledger(book, limits, ended).totals(ended),
+        book,
+        terms,
+        transit,
+      )
       and leaves_out_no_day(ended, result.gaps, terms.as_of)
+  }
+
+  // A table shows something unexplained exactly when a statement, or any stretch, is miscounted.
+  claim if succeeds {
+    shows_nothing_unexplained(result) == statements.is_every_stretch_in_reach(ended, book, limits)
   }
 
   // The kegs that are listed as lost are exactly the ones that are charged as lost.
@@ -64,10 +76,16 @@ pub fn Review.new(
 
   due = filed.filter(statement => statement.period.last <= terms.as_of)
   ledger = Ledger(book, Limits { transit, long_absence: terms.lost_after }, due)
+  comparisons = due.map(statement => ledger.compare(statement))
+  added_up = ledger.totals(due)
+  totals = added_up.map(total => ledger.compare(total))
+  proof explained_means_in_reach(comparisons, due, book, terms, transit)
+  proof explained_means_in_reach(totals, added_up, book, terms, transit)
+
   Review {
     account,
-    comparisons: due.map(statement => ledger.compare(statement)),
-    totals: ledger.totals(due).map(total => ledger.compare(total)),
+    comparisons,
+    totals,
     gaps: gaps_in(due, terms.as_of),
     exchanges: exchanges_in(book, terms.as_of),
     lost: book.never_seen_again.filter(((_, trip)) => deposits.standing(trip, terms) is :lost),
@@ -106,6 +124,10 @@ pub proof fn a_truthful_account_has_nothing_unexplained(
   }
 }
 
+spec fn shows_nothing_unexplained(found: Review) -> Bool {
+  statements.are_all_explained(found.comparisons) and statements.are_all_explained(found.totals)
+}
+
 spec fn are_comparisons_of(
   compared: [Comparison],
   filed: [Statement],
@@ -117,6 +139,18 @@ spec fn are_comparisons_of(
   compared.size == filed.size and every at, statement in filed {
     statements.is_comparison_of(compared[at], statement, book, limits)
   }
+}
+
+proof fn explained_means_in_reach(
+  compared: [Comparison],
+  filed: [Statement],
+  book: Book,
+  terms: Terms,
+  transit: Size,
+) {
+  require are_comparisons_of(compared, filed, book, terms, transit)
+  claim statements.are_all_explained(compared)
+    == statements.are_in_reach(filed, book, Limits { transit, long_absence: terms.lost_after })
 }
 
 proof fn serials_do_not_affect_losses(listed: [(Text, Trip)], terms: Terms) {

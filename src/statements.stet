@@ -2,7 +2,7 @@
 //
 // The books date everything by its scan at the brewery. The distributor gets a keg later than that
 // and parts with it sooner, so each keg may fall on either side of the end of a period.
-part movements, stretches, ranges, fairness
+part movements, stretches, ranges, fairness, proofs/entries
 
 import ./batches {
   Batch, kegs_overlapping, kegs_where, kegs_within, overlapping, spans_overlapping, spans_within,
@@ -37,6 +37,8 @@ pub fn run_totals(in_order: [Statement]) -> List<Statement> {
 }
 
 fn total_of(in_order: [Statement], first: Int, last: Int) -> Statement {
+  claim if first <= last { is_total_of(result, in_order, first, last) }
+
   stretch = in_order[first..last + 1]
   Statement {
     period: Span { first: in_order[first].period.first, last: in_order[last].period.last },
@@ -78,7 +80,7 @@ spec fn follows_on(filed: [Statement], at: Int) -> Bool {
 }
 
 spec fn is_total_of(total: Statement, filed: [Statement], first: Int, last: Int) -> Bool {
-  0 <= first < last < filed.size
+  0 <= first <= last < filed.size
     and total.period.first == filed[first].period.first
     and total.period.last == filed[last].period.last
     and total.received == filed[first..last + 1].sum(one => one.received)
@@ -144,6 +146,8 @@ pub type Ledger {
   claim every day, tally in @held_on { is_tally_of(tally, expected_held(@book, day, @limits)) }
 
 pub fn Ledger.new(book: Book, limits: Limits, in_order: [Statement]) -> Ledger {
+  claim result.book == book and result.limits == limits
+
   Ledger {
     book,
     limits,
