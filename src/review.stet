@@ -124,6 +124,30 @@ pub proof fn a_truthful_account_has_nothing_unexplained(
   }
 }
 
+// Without --as-of, another statement may also make the settlement later.
+pub proof fn adding_statements_never_clears_an_account(
+  account: AccountId,
+  book: Book,
+  fewer: [Statement],
+  more: [Statement],
+  terms: Terms,
+  later: Day,
+  transit: Size,
+) {
+  require books.lists_its_unseen_kegs(book), terms.as_of <= later
+  require statements.are_in_order(more), every statement in fewer { more.has(statement) }
+
+  claim if Review.new(account, book, fewer, terms, transit) returns before
+      and Review.new(account, book, more, Terms { ..terms, as_of: later }, transit) returns after {
+    if not shows_nothing_unexplained(before) { not shows_nothing_unexplained(after) }
+  }
+
+  statements.more_statements_keep_every_stretch(
+    fewer.filter(statement => statement.period.last <= terms.as_of),
+    more.filter(statement => statement.period.last <= later),
+  )
+}
+
 spec fn shows_nothing_unexplained(found: Review) -> Bool {
   statements.are_all_explained(found.comparisons) and statements.are_all_explained(found.totals)
 }

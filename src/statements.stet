@@ -2,7 +2,7 @@
 //
 // The books date everything by its scan at the brewery. The distributor gets a keg later than that
 // and parts with it sooner, so each keg may fall on either side of the end of a period.
-part movements, stretches, ranges, fairness, proofs/entries
+part movements, stretches, ranges, fairness, proofs/entries, proofs/more_statements
 
 import ./batches {
   Batch, kegs_overlapping, kegs_where, kegs_within, overlapping, spans_overlapping, spans_within,
