@@ -807,3 +807,45 @@ test "a stretch is printed once, in order, and only if it's the smallest" with s
   ]
   expect_report(scans, filed, CommandResult { exit_code: 1, stdout: two_miscounts_report })
 }
+
+// K1 went home on one of the first two days, and K2 may have on the third.
+test "an account is flagged exactly when a printed table has something unexplained" with scenarios {
+  returned = [each(0..=2), each(0..=2), each(0..=2)]
+  scans = [
+    "K1,2026-01-01,08:00,ship,North",
+    "K2,2026-01-01,08:00,ship,North",
+    "K1,2026-01-02,08:00,fill,",
+    "K2,2026-01-06,08:00,return,North",
+  ]
+  with_tool(() => {
+    write_file("scans", scans_header + scans.join("\n"))
+    ran = reconcile_with([
+      "North,2026-01-01,2026-01-01,2,{returned[0]},1",
+      "North,2026-01-02,2026-01-02,0,{returned[1]},1",
+      "North,2026-01-03,2026-01-03,0,{returned[2]},1",
+    ])
+    is_shown = ran.stdout.lines().any(
+      line => line.words().first() is some("received" | "returned" | "held")
+        and not line.ends_with(" .")
+    )
+    expect is_shown == has_line(ran, "North 1 0 30.00 UNEXPLAINED")
+    expect ran.exit_code == if is_shown { 1 } else { 0 }
+    expect is_shown == (returned[0] + returned[1] != 1 or returned[2] > 1)
+  })
+}
+
+test "a missed scan flags an honest account, with no warning, until the keg is next scanned"
+    with scenarios {
+  (so_far, next, filed) = each(
+    ("ship,North", "fill,", "North,2026-01-01,2026-01-31,1,1,0"),
+    ("fill,", "return,North", "North,2026-01-01,2026-01-31,1,0,1"),
+  )
+  scans = scans_header + "K1,2026-01-05,08:00,{so_far}\nK9,2026-02-10,08:00,fill,\n"
+  with_tool(() => {
+    write_file("scans", scans)
+    ran = reconcile_with([filed])
+    expect ran.exit_code == 1 and not has_warning(ran)
+    write_file("scans", scans + "K1,2026-02-20,08:00,{next}")
+    expect reconcile_with([filed]).exit_code == 0
+  })
+}
