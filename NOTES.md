@@ -1,32 +1,5 @@
 # Notes
 
-## Open questions for the owner
-- **Who gets the deposit when a keg comes back through another distributor?** Here it goes to the
-  account that the keg was shipped to, which was charged it. The report names both parties.
-- **When is a keg lost, and what does that cost?** Here it's lost after 180 days with no scan
-  (`--lost-after`), and costs its deposit. There's no replacement fee.
-- **What is "the deposit owed"?** Here it's what the distributor has been charged, less what has
-  been released, since the scans began. The inputs have no payments, and one rate covers every keg.
-- **Is "still hold" a running balance or a stocktake?** Either is accepted, and so is any count
-  between them. They differ only over kegs that came back through another distributor, and kegs that
-  are long absent. After 10 of an account's kegs have gone home through others, it can state 0 to 10
-  too many for good. Choosing one method would close that.
-- **Which of a keg's scans comes first when they have the same date and time?** Here the file's
-  order decides, with a warning. Taking them as return, fill, ship would suit any order of rows, but
-  would leave a keg out if it was loaded and unloaded in one minute.
-- **Should a keg that may have been sent home, and hasn't been scanned since, count as timing?**
-  Here it's unexplained. If its return scan was missed, that lasts until it's refilled, with no
-  warning. Allowing it would excuse any keg that's out.
-- **Should two refills in a row be reported?** The keg may have been out with neither scan, but no
-  account is known, so here nothing is inferred or listed.
-- **Are there opening balances?** Here there are none. A keg that went out before the scans began is
-  unexplained, unless its return is scanned. Movements before an account's first statement aren't
-  compared, and don't make it "incomplete".
-- **Who brought back a keg whose return wasn't scanned?** Here it's the account that got the keg. If
-  it was another distributor, that may show as unexplained on both.
-- **Should a scan dated in the future be refused?** Here the clock isn't read, so one mistyped year
-  keeps that keg from being lost, and silences the warnings that the scans end too soon.
-
 ## Rules that must always hold
 1. A keg is in only one party's hands at a time.
 2. Each trip releases its deposit at most once, and only when the keg is back.
@@ -42,7 +15,17 @@
 ## Other rules that a user would notice
 - Every scan is made at the brewery, so a new shipment implies a return just as a refill does,
   unless it's a repeat.
+- Two refills in a row infer nothing and aren't listed, since no account is known.
+- A keg whose return wasn't scanned is taken to have been brought back by the account that got it.
+  If it was another distributor, that may show as unexplained on both.
 - The books count an inferred return, and release its deposit, on the last day of its range.
+- A keg that comes back through another distributor releases its deposit to the account that it was
+  shipped to. The report names both parties.
+- A keg is lost after `--lost-after` days with no scan, and costs its deposit, with no other fee.
+- The deposit owed is what was charged less what was released, since the scans began. There are no
+  payments, and one rate covers every keg.
+- The clock isn't read, so a scan dated in the future is accepted. One mistyped year keeps that keg
+  from being lost, and silences the warnings that the scans end too soon.
 - A scan after the day of settlement keeps a keg from being lost, but releases nothing yet.
 - Different scans of a keg with the same date and time are taken in the order of the file. Both
   commands then warn, `trips` on standard error. The warning isn't narrowed by `--distributor`.
@@ -51,11 +34,18 @@
 - A return with no shipment moves no deposit. The keg is taken to have gone out to whoever brought
   it back, at any time since its last scan.
 - A keg that's on its way home is unexplained until it's scanned, so the scans should run
-  `--transit` days past the last statement that's compared. The report warns if they don't.
+  `--transit` days past the last statement that's compared. The report warns if they don't. If its
+  return scan was missed, it's unexplained until its next scan, with no warning.
+- `held` may be a running balance, a stocktake or any count between them. After 10 of an account's
+  kegs have gone home through others, it can state 0 to 10 too many for good.
+- The books have no opening balances. A keg that went out before the scans began is unexplained,
+  unless its return is scanned. Movements before an account's first statement aren't compared, and
+  don't make it "incomplete".
 - Scanned returns through others, and returns with no shipment, are counted as causes first. What's
   left goes to the causes in the order that README.md gives.
 - A keg may be long absent in a statement's period and yet not lost, because it was seen later.
-- Each count is compared with the scans by itself, so a statement needn't agree with itself.
+- Each count is compared with the scans by itself, so a statement needn't agree with itself or with
+  the `held` of the one before it.
 - A statement that ends after the day of settlement is left out.
 - An account is "incomplete" if a day from its first statement to the settlement has no statement,
   and shows "none" if it has none at all. Neither changes the exit code, and nor does a warning.

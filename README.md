@@ -70,6 +70,11 @@ unexplained in one makes the account UNEXPLAINED. A whole run's total is always 
 stretch is printed only if one of its counts is unexplained while that count is explained in every
 statement and smaller stretch inside it. Totals go in order of first day, then last day.
 
+The verdict has two limits:
+- The brewery's own missed shipment or return scan can leave an honest account UNEXPLAINED by a few
+  kegs, with no warning. It often clears when those kegs are next scanned.
+- "Reconciled" doesn't mean that a statement's three counts agree with one another.
+
 It exits with 1 if anything is unexplained, 2 for a bad file or option, and 3 if output was lost.
 A closed pipe ends it with 141.
 
@@ -105,9 +110,12 @@ Proved of the statements:
   defines. A difference equals its causes plus what's unexplained. Each cause stays within its
   range, and exactly what those ranges can't reach is unexplained.
 - Each statement that ends by the settlement is compared, and so is the total of each whole run with
-  no gap. An account is called "reconciled" only if none of them has anything unexplained, and every
-  day from its first statement to the settlement has a statement.
-- Truthful statements leave nothing unexplained, singly or added together, whether `held` is a
+  no gap. An account is UNEXPLAINED exactly when one of those statements, or any stretch of them, has
+  a count beyond its ranges, and exactly then one of its tables has something unexplained.
+- Adding statements never clears an account of being UNEXPLAINED, even if the settlement moves later.
+- An account is called "reconciled" only if nothing is unexplained, and every day from its first
+  statement to the settlement has a statement.
+- Truthful statements leave nothing unexplained, singly or in any stretch, whether `held` is a
   running balance or a stocktake. This supposes that the scans show who had each keg, that no
   journey is longer than `--transit`, and that a keg that was sent home has been scanned since
   ([fairness.stet](src/fairness.stet)).
@@ -120,10 +128,13 @@ verdict that are to be printed. These are only tested:
 - That the ranges are no wider than they need to be. For one keg on one trip, they're compared with
   everything that could have happened to it. For several kegs they can be wider: `held` may be
   anywhere between a running balance and a stocktake.
-- Which cause is chosen when several could be, and that a gap is reported only where there is one.
+- Which cause is chosen when several could be, which includes finding a statement that falls short.
+- Which of the miscounted stretches are printed, and in what order.
+- That a gap is reported only where there is one.
 
-Overflow, account numbers and the order of a range's two dates are checked at run time. The proofs
-don't cover a run that stops at one of those checks.
+Overflow, negative counts, account numbers and the order of a range's two dates are checked at run
+time. The proofs don't cover a run that stops at one of those checks.
 
-A year of 2 million kegs, with 22.5 million scans, takes about 10 seconds and 1.4 GB. The time also
-grows with an account's trips multiplied by its statements.
+A year of 2 million kegs, with 22.5 million scans, takes about 10 seconds and 1.4 GB. Three years of
+weekly statements, for 20 accounts and 5 million scans, take about 6 seconds. The time also grows
+with an account's trips multiplied by its statements, and with the square of its statements.
