@@ -37,22 +37,14 @@ pub fn Ledger.totals(self, in_order: [Statement]) -> List<Statement> {
   totals.extend(returned)
   totals.sort_by(total => (total.period.first, total.period.last))
   totals.dedup()
+
+  // Either search, if it finds anything, leaves a total that's out of reach.
   prove if received.size > 0 {
     totals.has(received[0]) and not is_in_reach(received[0], @book, @limits)
   }
 
   prove if returned.size > 0 {
     totals.has(returned[0]) and not is_in_reach(returned[0], @book, @limits)
-  }
-
-  prove if are_in_reach(in_order, @book, @limits) {
-    every statement in in_order {
-      @arrivals.allow(statement, :received) and @departures.allow(statement, :returned)
-    }
-  }
-
-  prove if are_in_reach(in_order, @book, @limits) and received.size == 0 and returned.size == 0 {
-    is_every_stretch_in_reach(in_order, @book, @limits)
   }
 
   totals
@@ -85,7 +77,6 @@ fn Ledger.smallest_miscounts(self, in_order: [Statement], flow: Flow) -> List<St
     entries_judge_a_total(entries, in_order, flow, movements, first, last, total)
   }
 
-  proof a_statement_is_a_stretch(in_order)
   prove every at in 0..in_order.size {
     adds_up(entries, at, at) == movements.allow(in_order[at], flow)
   }

@@ -82,15 +82,8 @@ proof fn entries_add_up(
 
   if first < last {
     entries_add_up(entries, filed, flow, movements, first + 1, last)
-    prove follows_on(filed, first + 1)
   }
 
-  prove least_in(entries, first + 1, last) == kegs_within(
-    movements.own + movements.carried,
-    filed[first].period.last + 1,
-    filed[last].period.last,
-  )
-  prove is_entry_of(entries[first], filed[first], flow, movements)
   a_keg_starts_in_one_period(
     movements.own + movements.carried,
     filed[first].period,

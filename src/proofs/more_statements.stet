@@ -24,7 +24,6 @@ pub proof fn more_statements_keep_every_stretch(fewer: [Statement], more: [State
   } by {
     spec start = more.find_where(one => one == fewer[first]) else 0
     a_stretch_stays_together(fewer, more, first, last, start)
-    prove is_total_of(total, more, start, start + last - first)
   }
 }
 
@@ -47,7 +46,5 @@ proof fn a_stretch_stays_together(
 
   if first < last {
     a_stretch_stays_together(fewer, more, first, last - 1, start)
-    prove follows_on(fewer, last)
-    prove end < more.size and more[end] == fewer[last]
   }
 }
