@@ -110,9 +110,11 @@ Proved of the statements:
   defines. A difference equals its causes plus what's unexplained. Each cause stays within its
   range, and exactly what those ranges can't reach is unexplained.
 - Each statement that ends by the settlement is compared, and so is the total of each whole run with
-  no gap. An account is UNEXPLAINED exactly when one of those statements, or any stretch of them, has
-  a count beyond its ranges, and exactly then one of its tables has something unexplained.
-- Adding statements never clears an account of being UNEXPLAINED, even if the settlement moves later.
+  no gap. An account is UNEXPLAINED exactly when one of those statements, or any stretch of them,
+  has a count beyond its ranges. That's also exactly when one of its tables has something
+  unexplained.
+- Adding statements never clears an account of being UNEXPLAINED, even if that makes the settlement
+  later.
 - An account is called "reconciled" only if nothing is unexplained, and every day from its first
   statement to the settlement has a statement.
 - Truthful statements leave nothing unexplained, singly or in any stretch, whether `held` is a

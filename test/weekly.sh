@@ -6,7 +6,9 @@ set -eu
 awk 'BEGIN {
   split("31 28 31 30 31 30 31 31 30 31 30 31", days)
   for (year = 2025; year <= 2028; year++) for (month = 1; month <= 12; month++) {
-    for (day = 1; day <= days[month]; day++) date[count++] = sprintf("%d-%02d-%02d", year, month, day)
+    for (day = 1; day <= days[month]; day++) {
+      date[count++] = sprintf("%d-%02d-%02d", year, month, day)
+    }
   }
 
   # As each week ends, 540 kegs may be on their way to each account, or on their way home.
@@ -27,7 +29,7 @@ awk 'BEGIN {
   }
 }'
 
-# Takes the statements, and then the exit code, the verdict and the totals to expect for each account.
+# Takes the statements, the exit code to expect, and each account's verdict and number of totals.
 expect_report() {
   code=0
   timeout 60 "$PROGRAM" reconcile scans.csv "$1" --deposit 30 > report || code=$?
