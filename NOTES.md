@@ -1,16 +1,25 @@
 # Notes
 
+## Open questions
+- Will the ledger hold bills for anything but the scanned trips, such as an opening balance, or kegs
+  that went out before the scans began? The correction takes off every earlier bill, as the ticket
+  says, so it would credit those back. For now, a debt that's brought in has to be entered as a
+  negative payment.
+
 ## Rules that must always hold
 1. A keg is in only one party's hands at a time.
-2. Each trip releases its deposit at most once, and only when the keg is back.
+2. A trip releases exactly the deposit that it was charged, at most once, and only when the keg is
+   back.
 3. A keg that's refilled has come back, and that inferred return keeps its range of possible dates.
-4. A keg that's seen again later is never charged as lost on that trip.
+4. A keg that's seen again later is never charged as lost on that trip, and bears no fee on it.
 5. No difference is hidden: its causes and what's unexplained add up to it, and no cause is blamed
    for more kegs than the scans allow.
 6. A distributor that counts truthfully has nothing unexplained, in any statement or stretch, as
    long as the scans show who had each keg, and each keg that it sent home has been scanned since.
 7. With the same scans and options, adding a statement never clears an account of being UNEXPLAINED.
 8. An account is UNEXPLAINED exactly when one of its printed tables shows something unexplained.
+9. However the days are split, and however late scans arrive, an account's bills, each entered in
+   turn, add up to one bill for all those days on the latest scans and rates.
 
 ## Other rules that a user would notice
 - Every scan is made at the brewery, so a new shipment implies a return just as a refill does,
@@ -21,14 +30,26 @@
 - The books count an inferred return, and release its deposit, on the last day of its range.
 - A keg that comes back through another distributor releases its deposit to the account that it was
   shipped to. The report names both parties.
-- A keg is lost after `--lost-after` days with no scan, and costs its deposit, with no other fee.
-- The deposit owed is what was charged less what was released, since the scans began. There are no
-  payments, and one rate covers every keg.
+- A keg is lost after `--lost-after` days with no scan. It costs its deposit, and in a bill its fee.
+- The deposit owed in `reconcile` is what was charged less what was released, since the scans began.
+  It leaves out fees and payments.
+- An account's own rate never ends: a later row for everyone doesn't replace it.
+- A name that's only in the rates gets one warning, whatever `--distributor` is, and its rows are
+  checked like any others. For `reconcile`, the other files are the scans and the statements.
+- A name that's only in the ledger opens an account with no warning, even if it's a typing mistake.
+- An amount in a file may have only two characters after its point, so `1.500` is refused, and isn't
+  read as 1.50.
+- An account's first bill has all that came before `--from` as its correction. A change to an old
+  rate, or to `--lost-after`, also shows up as a correction.
+- A ledger bill inside the period is refused even if it's 0.00, or another row cancels it. If there
+  are several, the message gives the earliest.
+- Amounts are too large to add up if a figure in an account's bill or settlement would be beyond
+  92,233,720,368,547,758.07. `--detail` refuses whatever the bill would.
 - The clock isn't read, so a scan dated in the future is accepted. One mistyped year keeps that keg
   from being lost, and silences the warnings that the scans end too soon.
 - A scan after the day of settlement keeps a keg from being lost, but releases nothing yet.
-- Different scans of a keg with the same date and time are taken in the order of the file. Both
-  commands then warn, `trips` on standard error. The warning isn't narrowed by `--distributor`.
+- Different scans of a keg with the same date and time are taken in the order of the file. Every
+  command then warns, `trips` and `bill` on standard error. It isn't narrowed by `--distributor`.
 - A repeat is measured from the scan just before it, even if that's a repeat too. So a row of them
   may last more than 12 hours.
 - A return with no shipment moves no deposit. The keg is taken to have gone out to whoever brought
@@ -52,6 +73,7 @@
 - Case, outer spaces, the kind of a space, how an accent is encoded, and characters that can't be
   seen don't matter in serials, events or names. Leading zeros, inner spaces and accents do.
 - One bad row, or two statements of one distributor that overlap, refuses the whole run.
-- In the list of trips, a cell that a spreadsheet would run as a formula gets a leading `'`.
+- In the list of trips and in a bill, a name or a serial that a spreadsheet would run as a formula
+  gets a leading `'`, and every cell in its row may be quoted.
 - A control character in a name is printed as U+FFFD. A serial is printed in capitals, without the
   characters that can't be seen.
