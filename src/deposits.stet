@@ -1,13 +1,12 @@
 // Settles the deposits. Each trip is charged one when it's shipped, which is later released or
 // forfeited.
 import ./days { Day }
+import ./money { Money, Price }
 import ./trips { Scan, Trip }
 
-pub type Money = Decimal(2)
-pub type Deposit = Money where it >= 0, "can't be negative"
 pub type LostAfterDays = Int where it >= 1
 
-pub data Terms { deposit: Deposit, lost_after: LostAfterDays, as_of: Day }
+pub data Terms { deposit: Price, lost_after: LostAfterDays, as_of: Day }
 
 pub type Standing = not_yet_shipped | released | out | lost
 
@@ -105,7 +104,7 @@ pub fn settle(shipments: [Trip], terms: Terms) -> Settlement {
   }
 }
 
-fn line_of(kegs: Size, deposit: Deposit) -> Line {
+fn line_of(kegs: Size, deposit: Price) -> Line {
   cents = deposit.units.checked_mul(kegs) else fail AmountTooLarge {}
   Line { kegs, amount: Money.units(cents) }
 }

@@ -7,8 +7,9 @@ import time
 import ./accounts { AccountId, Accounts }
 import ./books
 import ./days { Day }
-import ./deposits { AmountTooLarge, Deposit, LostAfterDays, Terms }
+import ./deposits { AmountTooLarge, LostAfterDays, Terms }
 import ./input { BadInput }
+import ./money { Price }
 import ./report
 import ./review { Review }
 import ./statements { Statement }
@@ -21,7 +22,7 @@ type Command =
   | trips(scans: cli.File, TripsOptions)  // list each keg's trips, as CSV
 
 data ReconcileOptions {
-  deposit: Deposit,                 // the deposit on one keg
+  deposit: Price,                   // the deposit on one keg
   as_of: time.Date?,                // when to settle, if not at the end of the last statement
   transit: Size = 3,                // the longest journey to or from a distributor
   lost_after: LostAfterDays = 180,  // how long a keg may go unseen
