@@ -1,12 +1,13 @@
 // Settles the deposits. Each trip is charged one when it's shipped, which is later released or
 // forfeited.
 import ./days { Day }
-import ./money { Money, Price }
+import ./money { Line, Price, Tally }
+import ./rates { Rate, Rates }
 import ./trips { Scan, Trip }
 
 pub type LostAfterDays = Int where it >= 1
 
-pub data Terms { deposit: Price, lost_after: LostAfterDays, as_of: Day }
+pub data Terms { rates: Rates, lost_after: LostAfterDays, as_of: Day }
 
 pub type Standing = not_yet_shipped | released | out | lost
 
@@ -55,12 +56,7 @@ pub proof fn a_released_deposit_stays_released(trip: Trip, earlier: Terms, later
   claim if standing(trip, earlier) is :released { standing(trip, later) is :released }
 }
 
-// A number of kegs, and the deposits on them.
-pub data Line { kegs: Size, amount: Money }
-
 pub data Settlement { charged: Line, released: Line, out: Line, lost: Line, owed: Line }
-
-pub data AmountTooLarge {}
 
 pub fn settle(shipments: [Trip], terms: Terms) -> Settlement {
   // Each trip is charged one deposit, and releases it just once, when the keg is back.
@@ -70,10 +66,12 @@ pub fn settle(shipments: [Trip], terms: Terms) -> Settlement {
       and result.lost.kegs == shipments.count(trip => standing(trip, terms) is :lost)
   }
 
+  // Each trip counts at its own deposit, wherever it stands.
   claim if succeeds {
-    every line in [result.charged, result.released, result.out, result.lost, result.owed] {
-      line.amount.units == line.kegs * terms.deposit.units
-    }
+    result.charged.amount.units == deposits_charged(shipments, terms)
+      and result.released.amount.units == deposits_standing(shipments, terms, :released)
+      and result.out.amount.units == deposits_standing(shipments, terms, :out)
+      and result.lost.amount.units == deposits_standing(shipments, terms, :lost)
   }
 
   // No money appears or vanishes, and nobody gets back more than they were charged.
@@ -83,28 +81,71 @@ pub fn settle(shipments: [Trip], terms: Terms) -> Settlement {
       and result.released.amount <= result.charged.amount
   }
 
-  claim if shipments.size * terms.deposit.units <= Int.max_value() { succeeds }
+  claim succeeds == can_settle(shipments, terms)
 
-  var released = 0, out = 0, lost = 0
+  var released = Tally {}, out = Tally {}, lost = Tally {}
   for trip in shipments {
     match standing(trip, terms) {
       :not_yet_shipped => {}
-      :released => released += 1
-      :out => out += 1
-      :lost => lost += 1
+      :released => released.add(rate_of(trip, terms).deposit)
+      :out => out.add(rate_of(trip, terms).deposit)
+      :lost => lost.add(rate_of(trip, terms).deposit)
     }
   }
 
+  owed = out.plus(lost)
   Settlement {
-    charged: line_of(released + out + lost, terms.deposit),
-    released: line_of(released, terms.deposit),
-    out: line_of(out, terms.deposit),
-    lost: line_of(lost, terms.deposit),
-    owed: line_of(out + lost, terms.deposit),
+    charged: released.plus(owed).line(),
+    released: released.line(),
+    out: out.line(),
+    lost: lost.line(),
+    owed: owed.line(),
   }
 }
 
-fn line_of(kegs: Size, deposit: Price) -> Line {
-  cents = deposit.units.checked_mul(kegs) else fail AmountTooLarge {}
-  Line { kegs, amount: Money.units(cents) }
+pub data NoRate { trip: Trip }
+
+pub fn rate_of(trip: Trip, terms: Terms) -> Rate { terms.rates.of(trip) else fail NoRate { trip } }
+
+// In cents. This is 0 for a trip with no rate, which is refused wherever it would count.
+pub spec fn deposit_on(trip: Trip, rates: Rates) -> Int {
+  if rates.of(trip) is some(rate) { rate.deposit.units } else { 0 }
+}
+
+spec fn deposits_standing(shipments: [Trip], terms: Terms, wanted: Standing) -> Int {
+  shipments.sum(trip => if standing(trip, terms) == wanted {
+    deposit_on(trip, terms.rates)
+  } else {
+    0
+  })
+}
+
+pub spec fn deposits_charged(shipments: [Trip], terms: Terms) -> Int {
+  shipments.sum(trip => if trip.shipped <= terms.as_of { deposit_on(trip, terms.rates) } else { 0 })
+}
+
+pub spec fn all_have_rates(shipments: [Trip], terms: Terms) -> Bool {
+  every trip in shipments {
+    if trip.shipped <= terms.as_of { terms.rates.of(trip) is not none }
+  }
+}
+
+pub spec fn can_settle(shipments: [Trip], terms: Terms) -> Bool {
+  all_have_rates(shipments, terms) and deposits_charged(shipments, terms) <= Int.max_value()
+}
+
+pub proof fn a_flat_deposit_is_the_same_on_every_keg(
+  shipments: [Trip],
+  terms: Terms,
+  deposit: Price,
+) {
+  require terms.rates is :flat(given) and given == deposit
+
+  claim if settle(shipments, terms) returns found {
+    every line in [found.charged, found.released, found.out, found.lost, found.owed] {
+      line.amount.units == line.kegs * deposit.units
+    }
+  }
+
+  claim if shipments.size * deposit.units <= Int.max_value() { can_settle(shipments, terms) }
 }

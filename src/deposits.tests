@@ -1,8 +1,10 @@
 import ./accounts { AccountId }
 import ./days { Span }
+import ./money { AmountTooLarge, Money }
+import ./rates { DatedRate, Schedule }
 import ./trips { Return }
 
-const day_200 = Terms { deposit: 30.50, lost_after: 180, as_of: 200 }
+const day_200 = Terms { rates: :flat(30.50), lost_after: 180, as_of: 200 }
 
 fn shipment(shipped: Day, back: Return? = none) -> Trip {
   Trip { account: AccountId(0), shipped, back }
@@ -40,6 +42,29 @@ test "an account owes for the kegs that are out or lost" {
 }
 
 test "an amount that's too large to hold is refused" {
-  terms = Terms { ..day_200, deposit: Money.units(Int.max_value()) }
+  terms = Terms { ..day_200, rates: :flat(Money.units(Int.max_value())) }
   expect settle([shipment(1), shipment(2)], terms) fails AmountTooLarge {}
+}
+
+fn dated_terms(starts: [(Day, Price)]) -> Terms {
+  rows = starts.map(((from, deposit)) => DatedRate { from, rate: Rate { deposit, lost_fee: 90 } })
+  Terms { ..day_200, rates: :dated(Schedule(rows), Map()) }
+}
+
+test "each trip counts at the deposit that it was charged, with no fee" {
+  shipments = [shipment(1), shipment(100), refilled(1, 150), refilled(100, 150)]
+  expect settle(shipments, dated_terms([(1, 30), (100, 35)])) == Settlement {
+    charged: Line { kegs: 4, amount: 130 },
+    released: Line { kegs: 2, amount: 65 },
+    out: Line { kegs: 1, amount: 35 },
+    lost: Line { kegs: 1, amount: 30 },
+    owed: Line { kegs: 2, amount: 65 },
+  }
+}
+
+test "a trip needs a rate only if it was shipped by the settlement" {
+  terms = dated_terms([(300, 30)])
+  expect settle([shipment(201)], terms).charged.kegs == 0
+  expect settle([shipment(200)], terms) fails NoRate { .. }
+  expect settle([refilled(1, 2)], terms) fails NoRate { .. }
 }

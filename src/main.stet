@@ -6,14 +6,16 @@ import system
 import time
 import ./accounts { AccountId, Accounts }
 import ./books
-import ./days { Day }
-import ./deposits { AmountTooLarge, LostAfterDays, Terms }
+import ./days { Day, date_of }
+import ./deposits { LostAfterDays, NoRate, Terms }
 import ./input { BadInput }
-import ./money { Price }
+import ./money { AmountTooLarge, Price }
+import ./rates { Rates }
 import ./report
 import ./review { Review }
 import ./statements { Statement }
 import ./trip_list
+import ./trips { Keg }
 import ./warnings
 
 // Reconciles a brewery's keg scans with its distributors' statements.
@@ -22,12 +24,13 @@ type Command =
   | trips(scans: cli.File, TripsOptions)  // list each keg's trips, as CSV
 
 data ReconcileOptions {
-  deposit: Price,                   // the deposit on one keg
+  deposit: Price?,                  // the deposit on every keg
+  rates: cli.File?,                 // the deposits by date and distributor, in place of --deposit
   as_of: time.Date?,                // when to settle, if not at the end of the last statement
   transit: Size = 3,                // the longest journey to or from a distributor
   lost_after: LostAfterDays = 180,  // how long a keg may go unseen
   distributor: Text?,               // report only this account
-}
+} where (deposit is none) != (rates is none), "give exactly one of --deposit and --rates"
 
 data TripsOptions {
   keg: Text?,          // list only this keg
@@ -38,6 +41,7 @@ Command is cli.Cli
 
 ReconcileOptions is cli.Cli {
   deposit as "--deposit AMOUNT",
+  rates as "--rates FILE",
   as_of as "--as-of DATE",
   transit as "--transit DAYS",
   lost_after as "--lost-after DAYS",
@@ -55,7 +59,6 @@ fn main() -> u8 {
   run(command) catch failure {
     match failure {
       BadInput(bad) => io.report(exit_bad_input, "kegs: {system.unquoted_line(bad.message)}")
-      AmountTooLarge(_) => io.report(exit_bad_input, "kegs: --deposit is too large to add up")
       io.Error(e) => io.report(exit_output_lost, "kegs: the output is incomplete: {e}")
     }
   }
@@ -72,16 +75,29 @@ fn reconcile(scans_file: cli.File, statements_file: cli.File, options: Reconcile
   var names = Accounts()
   filed = input.read_statements(statements_file, edit names)
   fleet = input.read_fleet(scans_file, edit names)
+  rates: Rates = if options.rates is some(file) {
+    read_rates(file, names)
+  } else {
+    :flat(options.deposit else panic("one of the two options is given"))
+  }
+
   only = chosen_account(options.distributor, names)
   as_of = options.as_of?.day_number() else end_of_last_statement(filed)
-  terms = Terms { deposit: options.deposit, lost_after: options.lost_after, as_of }
+  terms = Terms { rates, lost_after: options.lost_after, as_of }
 
   all_books = books.by_account(fleet.kegs, names.count())
   var reviews = List<Review>()
   for account in names.by_name() {
     if only is not none and only != account { continue }
     book = all_books[Int(account)]
-    reviews.push(Review(account, book, filed.get(account) else [], terms, options.transit))
+    found = Review(account, book, filed.get(account) else [], terms, options.transit) catch e {
+      fail match e {
+        NoRate(missing) => no_rate(missing, fleet.kegs, names)
+        AmountTooLarge(_) => too_large(names.name(account), terms.rates)
+      }
+    }
+
+    reviews.push(found)
   }
 
   var doubts = warnings.of_short_scans(fleet.last_scan, reviews, as_of, options.transit)
@@ -89,6 +105,30 @@ fn reconcile(scans_file: cli.File, statements_file: cli.File, options: Reconcile
   io.with_stdout(add => add(report.text(reviews, names, terms, doubts)))
   if reviews.all(found => found.is_explained()) { 0 } else { exit_unexplained }
 }
+
+fn read_rates(file: cli.File, names: Accounts) -> Rates {
+  found = input.read_rates(file, names)
+  for name in found.unknown { warn(warnings.of_unknown_name(name)) }
+  found.rates
+}
+
+// The books don't keep each trip's serial, but any keg with the same trip has no rate either.
+fn no_rate(missing: NoRate, kegs: [Keg], names: Accounts) -> BadInput {
+  trip = missing.trip
+  keg = kegs.first_where(keg => keg.history.trips.has(trip)) else panic("each trip is a keg's")
+  shipment = "shipped to {names.name(trip.account)} on {date_of(trip.shipped)}"
+  BadInput { message: "there's no rate for keg {keg.serial}, {shipment}" }
+}
+
+fn too_large(account: Str, rates: Rates) -> BadInput {
+  if rates is :flat(_) {
+    return BadInput { message: "--deposit is too large to add up" }
+  }
+
+  BadInput { message: "the amounts for {account} are too large to add up" }
+}
+
+fn warn(doubt: Str) { io.print_error("kegs: warning: {doubt}") }
 
 fn end_of_last_statement(filed: Map<AccountId, List<Statement>>) -> Day {
   ends = filed.filter_map((_, in_order) => in_order.last()?.period.last)
@@ -105,7 +145,7 @@ fn list_trips(scans: cli.File, options: TripsOptions) -> u8 {
     if kegs.is_empty() { fail BadInput { message: "no keg has the serial {typed}" } }
   }
 
-  if warnings.of_ties(kegs) is some(doubt) { io.print_error("kegs: warning: {doubt}") }
+  if warnings.of_ties(kegs) is some(doubt) { warn(doubt) }
 
   var sheet = csv.Writer.for_people(',', line_ending: :lf)
   io.with_stdout(add => {

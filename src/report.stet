@@ -3,7 +3,8 @@ import unicode
 import ./accounts { Accounts }
 import ./causes { Cause }
 import ./days { date_of }
-import ./deposits { Line, Settlement, Terms }
+import ./deposits { Settlement, Terms }
+import ./money { Line }
 import ./review { Review }
 import ./statements { Comparison, Count, are_all_explained }
 
@@ -16,7 +17,12 @@ pub fn text(reviews: [Review], names: Accounts, terms: Terms, warnings: [Text]) 
 }
 
 fn heading(terms: Terms) -> Text {
-  "Settled as of {date_of(terms.as_of)}, at a deposit of {terms.deposit} a keg. "
+  basis: Text = match terms.rates {
+    :flat(deposit) => "a deposit of {deposit} a keg"
+    :dated(_, _) => "the rates given"
+  }
+
+  "Settled as of {date_of(terms.as_of)}, at {basis}. "
     + "A keg is lost after {terms.lost_after.with_noun("day")}.\n"
 }
 

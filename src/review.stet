@@ -69,7 +69,7 @@ pub fn Review.new(
     counts_each_once(result.exchanges, book.shipments, book.carried, terms.as_of)
   }
 
-  claim if book.shipments.size * terms.deposit.units <= Int.max_value() { succeeds }
+  claim if deposits.can_settle(book.shipments, terms) { succeeds }
 
   proof serials_do_not_affect_losses(book.never_seen_again, terms)
   proof only_unseen_kegs_are_lost(book.shipments, terms)

@@ -3,7 +3,7 @@ import ./causes { Cause }
 import ./truthful { Filing, Method, Plan }
 
 const limits = Limits { transit: 3, long_absence: 20 }
-const terms = Terms { deposit: 1, lost_after: limits.long_absence, as_of: days.last_day }
+const terms = Terms { rates: :flat(1), lost_after: limits.long_absence, as_of: days.last_day }
 
 fn review_of(book: Book, filed: [Statement]) -> Review {
   Review(AccountId(0), book, filed, terms, limits.transit)

@@ -161,7 +161,7 @@ test "truthful statements have nothing unexplained when they're added together" 
   week = Filing { length: 7, is_missing: false }
   periods = periods_of(drawn + [week, week])  // There's always a run to add up.
   outings = fleet.flat_map(plans => outings_of(plans))
-  terms = Terms { deposit: 1, lost_after: limits.long_absence, as_of: days.last_day }
+  terms = Terms { rates: :flat(1), lost_after: limits.long_absence, as_of: days.last_day }
   for party, book in books_of(fleet) {
     filed = periods.map(period => truthful_statement(outings, party, period, method))
     found = Review(AccountId(party), book, filed, terms, limits.transit)
@@ -179,7 +179,7 @@ test "a keg that's counted twice is caught once the trade has come to rest" (
 ) {
   periods = [Span { first: 0, last: split }, Span { first: split + 1, last: days.last_day }]
   outings = fleet.flat_map(plans => outings_of(plans))
-  terms = Terms { deposit: 1, lost_after: limits.long_absence, as_of: days.last_day }
+  terms = Terms { rates: :flat(1), lost_after: limits.long_absence, as_of: days.last_day }
   for party, book in books_of(fleet) {
     for padded in 0..2 {
       var filed = periods.map(period => truthful_statement(outings, party, period, :stocktake))
@@ -234,7 +234,7 @@ test "in the end, an account owes only for the kegs that never came back" (
   fleet: List<List<Plan>>,
 ) {
   outings = fleet.flat_map(plans => outings_of(plans))
-  terms = Terms { deposit: 1, lost_after: limits.long_absence, as_of: days.last_day }
+  terms = Terms { rates: :flat(1), lost_after: limits.long_absence, as_of: days.last_day }
   for party, book in books_of(fleet) {
     gone = outings.count(outing => outing.to == party and outing.mishap is :never_returned)
     settlement = deposits.settle(book.shipments, terms)
@@ -256,7 +256,7 @@ test "the kegs that a truthful distributor has given up on all show as long abse
 
   outings = fleet.flat_map(plans => outings_of(plans))
   periods = periods_of(lengths.map(length => Filing { length, is_missing: false }))
-  terms = Terms { deposit: 1, lost_after: limits.long_absence, as_of: days.last_day }
+  terms = Terms { rates: :flat(1), lost_after: limits.long_absence, as_of: days.last_day }
   for party, book in books_of(fleet) {
     filed = periods.map(period => truthful_statement(outings, party, period, :stocktake))
     gone = outings.filter(outing => outing.to == party and outing.mishap is :never_returned)

@@ -1,4 +1,5 @@
-// Says when the scans aren't good enough for the figures to be relied on.
+// Says when the files aren't good enough for the figures to be relied on.
+import printf
 import ./days { Day, date_of }
 import ./review { Review }
 import ./trips { Keg }
@@ -28,4 +29,8 @@ pub fn of_ties(kegs: [Keg]) -> Text? {
   affected = kegs.count(keg => keg.has_tie)
   "different scans of {example.serial} have the same date and time, so they're taken in the order "
     + "of the file, which has to be oldest first. This affects {affected.with_noun("keg")}."
+}
+
+pub fn of_unknown_name(name: Str) -> Text {
+  "{printf.replace_control_chars(name)} is in no file but the rates, so its rates aren't used."
 }
