@@ -74,6 +74,6 @@
   seen don't matter in serials, events or names. Leading zeros, inner spaces and accents do.
 - One bad row, or two statements of one distributor that overlap, refuses the whole run.
 - In the list of trips and in a bill, a name or a serial that a spreadsheet would run as a formula
-  gets a leading `'`, and every cell in its row may be quoted.
+  gets a leading `'`. Other cells in its row may then be quoted, but never an amount.
 - A control character in a name is printed as U+FFFD. A serial is printed in capitals, without the
   characters that can't be seen.

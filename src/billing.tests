@@ -8,6 +8,7 @@ table Input  | header: Str {
   scans      | "serial,date,time,event,distributor"
   statements | "distributor,from,to,received,returned,held"
   rates      | "from,distributor,deposit,lost_fee"
+  ledger     | "distributor,date,kind,amount"
 }
 
 fn Input.write(self, rows: [Str]) { write_file(@name, "{@header}\n{rows.join("\n")}") }
@@ -109,5 +110,151 @@ test "a bad rate is refused, with its line" with scenarios {
   with_tool(() => {
     expect reconcile_at(winter_rates + ["2026-01-01,Nort,1,1", bad.row])
       == refusal("rates: line 6: {bad.reason}")
+  })
+}
+
+const bill_header =
+  "distributor,shipped,charged,back,released,lost,fees,correction,bill,brought_forward,paid,due"
+
+fn sheet_of(header: Str, rows: [Str]) -> Text { "{header}\n" + rows.map(row => "{row}\n").join("") }
+
+fn bill_with(scans: [Str], rates: [Str], ledger: [Str], options: Str) -> CommandResult {
+  Input.scans.write(scans)
+  Input.rates.write(rates)
+  Input.ledger.write(ledger)
+  run_command("bill scans rates ledger {options}")
+}
+
+const february = "--from 2026-02-01 --to 2026-02-28"
+const june = "--from 2026-06-01 --to 2026-06-30"
+const july = "--from 2026-07-01 --to 2026-07-31"
+
+const winter_ledger: List<Str> = [
+  "NORTH,2026-01-31,bill,90",
+  "North,2026-01-20,payment,10",
+  "North,2026-02-28,Payment,50",
+  "North,2026-03-01,payment,30",
+  "South,2026-01-31,bill,25.50",
+  "South,2026-02-28,bill,999",
+  "West,2026-01-10,payment,1234.50",
+  "West,2026-02-01,payment,-200",
+]
+
+const summer_scans: List<Str> = [
+  "K1,2026-01-01,08:00,ship,North",
+  "K2,2026-01-02,08:00,ship,North",
+  "K3,2026-01-01,08:00,ship,North",
+  "K3,2026-07-02,08:00,fill,",
+]
+
+const summer_rates: List<Str> = ["2026-01-01,,30,90", "2026-06-01,,35,100"]
+
+test "each account in the scans or the ledger is billed" with scenarios {
+  with_tool(() => {
+    expect bill_with(winter_scans, winter_rates, winter_ledger, february) == CommandResult {
+      stdout: sheet_of(bill_header, [
+        "North,2,70.00,2,60.00,0,0.00,0.00,10.00,80.00,50.00,40.00",
+        "South,1,25.50,0,0.00,0,0.00,0.00,25.50,25.50,0.00,51.00",
+        "West,0,0.00,0,0.00,0,0.00,0.00,0.00,-1234.50,-200.00,-1034.50",
+      ]),
+    }
+  })
+}
+
+test "a first bill has the earlier days as its correction" with scenarios {
+  with_tool(() => {
+    expect bill_with(summer_scans, summer_rates + ["2026-01-01,Nort,20,50"], [], june)
+      == CommandResult {
+        stdout: sheet_of(bill_header, [
+          "North,0,0.00,0,0.00,1,90.00,90.00,180.00,0.00,0.00,180.00",
+        ]),
+        stderr: "kegs: warning: Nort is in no file but the rates, so its rates aren't used.\n",
+      }
+  })
+}
+
+test "a lost keg that turns up has its fee corrected and its deposit released" with scenarios {
+  scans = summer_scans + ["K1,2026-07-20,08:00,return,South", "K9,2026-08-03,08:00,fill,"]
+  ledger: List<Str> = ["North,2026-06-30,bill,180", "North,2026-07-15,payment,180"]
+  with_tool(() => {
+    expect bill_with(scans, summer_rates, ledger, july) == CommandResult {
+      stdout: sheet_of(bill_header, [
+        "North,0,0.00,2,60.00,1,90.00,-90.00,-60.00,180.00,180.00,-60.00",
+        "South,0,0.00,0,0.00,0,0.00,0.00,0.00,0.00,0.00,0.00",
+      ]),
+    }
+  })
+}
+
+test "a bill is refused only for trouble in an account that's to be printed" with scenarios {
+  scans = summer_scans + ["K8,2025-12-31,08:00,ship,South"]
+  huge = "West,2026-01-01,payment,90000000000000000"
+  with_tool(() => {
+    expect bill_with(scans, summer_rates, [], june)
+      == refusal("there's no rate for keg K8, shipped to South on 2025-12-31")
+    expect bill_with(summer_scans, summer_rates, ["North,2026-06-15,bill,90"], june)
+      == refusal("the ledger has a bill for North dated 2026-06-15, inside the period")
+    expect bill_with(summer_scans, summer_rates, [huge, huge], june)
+      == refusal("the amounts for West are too large to add up")
+
+    ledger: List<Str> = ["South,2026-06-15,bill,90", huge, huge]
+    expect bill_with(scans, summer_rates, ledger, "{june} --distributor north")
+      == bill_with(summer_scans, summer_rates, [], june)
+  })
+}
+
+test "a period needs both of its dates, in order" with scenarios {
+  with_tool(() => {
+    backwards = bill_with(summer_scans, summer_rates, [], "--from 2026-06-02 --to 2026-06-01")
+    expect backwards.exit_code == 2 and backwards.stdout.is_empty()
+    expect backwards.stderr.contains("--to is before --from")
+    expect run_command("bill scans rates ledger --from 2026-06-01").exit_code == 2
+    expect run_command("bill scans rates ledger --to 2026-06-01").exit_code == 2
+    expect run_command("bill scans rates ledger --from 2026-06-01 --to 2026-06-01").exit_code == 0
+  })
+}
+
+table BadPosting | row: Str                          | reason: Text {
+  nobody         | " ,2026-01-01,bill,1"             | "distributor: can't be blank"
+  date           | "North,2026-02-30,bill,1"         | "date: must be a date, such as 2026-01-02"
+  kind           | "North,2026-01-01,refund,1"       | "the kind must be bill or payment"
+  blank          | "North,2026-01-01,bill,"          | "amount: {not_an_amount}"
+  fraction       | "South,2027-01-01,payment,-0.001" | "amount: {not_an_amount}"
+}
+
+test "a bad row in the ledger is refused, even one that wouldn't be used" with scenarios {
+  bad = each(BadPosting.all)
+  with_tool(() => {
+    expect bill_with(summer_scans, summer_rates, [bad.row], "{june} --distributor North")
+      == refusal("ledger: line 2: {bad.reason}")
+  })
+}
+
+test "a bill warns of ties and of scans that end too soon, on standard error" with scenarios {
+  scans: List<Str> = ["K1,2026-06-29,08:00,fill,", "K1,2026-06-29,08:00,ship,North"]
+  with_tool(() => {
+    short = bill_with(scans, summer_rates, [], june)
+    expect short.stderr.contains("warning: the scans end on 2026-06-29")
+    expect short.stderr.contains("warning: different scans of K1 have the same date and time")
+    expect bill_with([scans[1], "K2,2026-06-30,08:00,fill,"], summer_rates, [], june)
+      == CommandResult { stdout: short.stdout }
+    expect bill_with([], [], [], june) == CommandResult {
+      stdout: sheet_of(bill_header, []),
+      stderr: "kegs: warning: there are no scans.\n",
+    }
+  })
+}
+
+test "a name is made safe for a spreadsheet, and an amount is left plain" with scenarios {
+  with_tool(() => {
+    ledger: List<Str> = [
+      "=1+1\u{1b},2026-06-01,payment,-1234.5",
+      `"Hill, Dale",2026-06-01,payment,5`,
+    ]
+    ran = bill_with([], [], ledger, june)
+    expect ran.stdout.lines()[1..] == [
+      "\"'=1+1\u{fffd}\",0,0.00,0,0.00,0,0.00,0.00,0.00,0.00,-1234.50,1234.50",
+      `"Hill, Dale",0,0.00,0,0.00,0,0.00,0.00,0.00,0.00,5.00,-5.00`,
+    ]
   })
 }

@@ -6,6 +6,7 @@ import io
 import time
 import unicode
 import ./accounts { AccountId, Accounts }
+import ./bills { Posting, PostingKind }
 import ./days { Day, Span }
 import ./money { Money, Price }
 import ./rates { DatedRate, Rate, Rates, Schedule }
@@ -136,6 +137,22 @@ pub fn read_rates(file: cli.File, names: Accounts) -> RatesFile {
 
   own = Map.of_pairs(by_account.map((account, rows) => (account, Schedule(rows))))
   RatesFile { rates: :dated(Schedule(for_everyone), own), unknown: unknown.values() }
+}
+
+data LedgerRow { distributor: Name, date: time.Date, kind: Text, amount: Text }
+
+LedgerRow is csv.Csv
+
+pub fn read_ledger(file: cli.File, edit names: Accounts) -> Map<AccountId, List<Posting>> {
+  var by_account = Map<AccountId, List<Posting>>()
+  each_record<LedgerRow>(file, row => {
+    kind = PostingKind.from_name(spelling.key(row.kind))
+      else fail BadRow { reason: "the kind must be bill or payment" }
+    posting = Posting { day: row.date.day_number(), kind, amount: amount_of(row.amount, "amount") }
+    by_account.get_or_insert(names.find_or_add(row.distributor), []).push(posting)
+  })
+
+  by_account
 }
 
 fn price_of(cell: Str, column: Str) -> Price {

@@ -5,6 +5,8 @@ import io
 import system
 import time
 import ./accounts { AccountId, Accounts }
+import ./bill_list
+import ./bills { AlreadyBilled, Bill, Posting }
 import ./books
 import ./days { Day, date_of }
 import ./deposits { LostAfterDays, NoRate, Terms }
@@ -18,19 +20,29 @@ import ./trip_list
 import ./trips { Keg }
 import ./warnings
 
-// Reconciles a brewery's keg scans with its distributors' statements.
+// Reconciles a brewery's keg scans with its distributors' statements, and bills them.
 type Command =
   | reconcile(scans: cli.File, statements: cli.File, ReconcileOptions)  // settle each account
+  | bill(scans: cli.File, rates: cli.File, ledger: cli.File, BillOptions)  // bill a period, as CSV
   | trips(scans: cli.File, TripsOptions)  // list each keg's trips, as CSV
 
+const default_lost_after = 180
+
 data ReconcileOptions {
-  deposit: Price?,                  // the deposit on every keg
-  rates: cli.File?,                 // the deposits by date and distributor, in place of --deposit
-  as_of: time.Date?,                // when to settle, if not at the end of the last statement
-  transit: Size = 3,                // the longest journey to or from a distributor
-  lost_after: LostAfterDays = 180,  // how long a keg may go unseen
-  distributor: Text?,               // report only this account
+  deposit: Price?,  // the deposit on every keg
+  rates: cli.File?,  // the deposits by date and distributor, in place of --deposit
+  as_of: time.Date?,  // when to settle, if not at the end of the last statement
+  transit: Size = 3,  // the longest journey to or from a distributor
+  lost_after: LostAfterDays = default_lost_after,  // how long a keg may go unseen
+  distributor: Text?,  // report only this account
 } where (deposit is none) != (rates is none), "give exactly one of --deposit and --rates"
+
+data BillOptions {
+  from: time.Date,                                 // the period's first day
+  to: time.Date,                                   // its last day
+  lost_after: LostAfterDays = default_lost_after,  // how long a keg may go unseen
+  distributor: Text?,                              // bill only this account
+} where from <= to, "--to is before --from"
 
 data TripsOptions {
   keg: Text?,          // list only this keg
@@ -44,6 +56,13 @@ ReconcileOptions is cli.Cli {
   rates as "--rates FILE",
   as_of as "--as-of DATE",
   transit as "--transit DAYS",
+  lost_after as "--lost-after DAYS",
+  distributor as "--distributor NAME"
+}
+
+BillOptions is cli.Cli {
+  from as "--from DATE",
+  to as "--to DATE",
   lost_after as "--lost-after DAYS",
   distributor as "--distributor NAME"
 }
@@ -67,6 +86,7 @@ fn main() -> u8 {
 fn run(command: Command) -> u8 {
   match command {
     :reconcile(scans, filed, options) => reconcile(scans, filed, options)
+    :bill(scans, rates, ledger, options) => bill(scans, rates, ledger, options)
     :trips(scans, options) => list_trips(scans, options)
   }
 }
@@ -104,6 +124,61 @@ fn reconcile(scans_file: cli.File, statements_file: cli.File, options: Reconcile
   if warnings.of_ties(fleet.kegs) is some(doubt) { doubts.push(doubt) }
   io.with_stdout(add => add(report.text(reviews, names, terms, doubts)))
   if reviews.all(found => found.is_explained()) { 0 } else { exit_unexplained }
+}
+
+fn bill(scans: cli.File, rates_file: cli.File, ledger_file: cli.File, options: BillOptions) -> u8 {
+  var names = Accounts()
+  fleet = input.read_fleet(scans, edit names)  // This comes first, so that its spellings win.
+  ledger = input.read_ledger(ledger_file, edit names)
+  rates = read_rates(rates_file, names)
+  only = chosen_account(options.distributor, names)
+  from = options.from.day_number()
+  terms = Terms { rates, lost_after: options.lost_after, as_of: options.to.day_number() }
+
+  // Every bill is worked out before any is printed, since a later one may be refused.
+  billed = bill_accounts(fleet.kegs, ledger, names, only, from, terms)
+  for doubt in warnings.of_short_scans(fleet.last_scan, [], terms.as_of, 0) { warn(doubt) }
+  if warnings.of_ties(fleet.kegs) is some(doubt) { warn(doubt) }
+
+  io.with_stdout(add => {
+    add(bill_list.header)
+    for (account, found) in billed { add(bill_list.bill_line(names.name(account), found)) }
+  })
+
+  0
+}
+
+fn bill_accounts(
+  kegs: [Keg],
+  ledger: Map<AccountId, List<Posting>>,
+  names: Accounts,
+  only: AccountId?,
+  from: Day,
+  terms: Terms,
+) -> List<(AccountId, Bill)> {
+  all_books = books.by_account(kegs, names.count())
+  var billed = List<(AccountId, Bill)>()
+  for account in names.by_name() {
+    if only is not none and only != account { continue }
+    shipments = all_books[Int(account)].shipments
+    found = bills.for_period(shipments, ledger.get(account) else [], from, terms) catch e {
+      fail match e {
+        AlreadyBilled(clash) => already_billed(names.name(account), clash.day)
+        NoRate(missing) => no_rate(missing, kegs, names)
+        AmountTooLarge(_) => too_large(names.name(account), terms.rates)
+      }
+    }
+
+    billed.push((account, found))
+  }
+
+  billed
+}
+
+fn already_billed(account: Str, day: Day) -> BadInput {
+  BadInput {
+    message: "the ledger has a bill for {account} dated {date_of(day)}, inside the period",
+  }
 }
 
 fn read_rates(file: cli.File, names: Accounts) -> Rates {
