@@ -258,3 +258,78 @@ test "a name is made safe for a spreadsheet, and an amount is left plain" with s
     ]
   })
 }
+
+const detail_header = "distributor,date,serial,entry,shipped,amount"
+
+test "the detail goes by account, date and serial" with scenarios {
+  with_tool(() => {
+    ran = bill_with(
+      winter_scans,
+      winter_rates,
+      winter_ledger,
+      "{february} --lost-after 40 --detail",
+    )
+    expect ran == CommandResult {
+      stdout: sheet_of(detail_header, [
+        "North,2026-02-01,K5,deposit,2026-02-01,35.00",
+        "North,2026-02-10,K1,release,2026-01-05,-30.00",
+        "North,2026-02-10,K1,deposit,2026-02-10,35.00",
+        "North,2026-02-15,K4,fee,2026-01-06,90.00",
+        "North,2026-02-28,K2,release,2026-01-31,-30.00",
+        "South,2026-02-14,K6,deposit,2026-02-14,25.50",
+      ]),
+    }
+  })
+}
+
+test "the detail ends with the correction, and leaves other accounts alone" with scenarios {
+  scans = summer_scans + ["K1,2026-07-20,08:00,return,South", "K8,2025-12-31,08:00,ship,South"]
+  ledger: List<Str> = ["North,2026-06-30,bill,180", "South,2026-07-15,bill,30"]
+  with_tool(() => {
+    ran = bill_with(scans, summer_rates, ledger, "{july} --distributor North --detail")
+    expect ran.exit_code == 0 and ran.stderr.contains("2026-07-20")
+    expect ran.stdout == sheet_of(detail_header, [
+      "North,2026-07-01,K2,fee,2026-01-02,90.00",
+      "North,2026-07-02,K3,release,2026-01-01,-30.00",
+      "North,2026-07-20,K1,release,2026-01-01,-30.00",
+      "North,2026-07-31,,correction,,-90.00",
+    ])
+    expect bill_with(scans, summer_rates, ledger, "{july} --detail")
+      == refusal("the ledger has a bill for South dated 2026-07-15, inside the period")
+  })
+}
+
+test "a keg's entries on one day are listed as they happened, even at 0.00" with scenarios {
+  scans: List<Str> = [
+    "k1,2026-06-30,12:00,ship,North",
+    "k1,2026-06-30,11:00,fill,",
+    "k1,2026-06-30,10:00,ship,North",
+    "k1,2026-06-30,09:00,return,South",
+    "k1,2026-06-29,08:00,ship,North",
+    "=k2,2026-06-29,08:00,ship,North",
+  ]
+  with_tool(() => {
+    expect bill_with(scans, ["2026-01-01,,0,0"], [], "{june} --lost-after 1 --detail")
+      == CommandResult {
+        stdout: sheet_of(detail_header, [
+          `"North","2026-06-29","'=K2","deposit","2026-06-29",0.00`,
+          "North,2026-06-29,K1,deposit,2026-06-29,0.00",
+          `"North","2026-06-30","'=K2","fee","2026-06-29",0.00`,
+          "North,2026-06-30,K1,release,2026-06-29,0.00",
+          "North,2026-06-30,K1,deposit,2026-06-30,0.00",
+          "North,2026-06-30,K1,release,2026-06-30,0.00",
+          "North,2026-06-30,K1,deposit,2026-06-30,0.00",
+        ]),
+      }
+  })
+}
+
+test "a bill may reach the ends of the calendar" with scenarios {
+  scans: List<Str> = ["K1,0000-01-01,00:00,ship,North", "K2,9999-12-31,23:59:59,ship,North"]
+  (lost_after, entries) = each((1, 3), (Int.max_value(), 2))
+  with_tool(() => {
+    options = "--from 0000-01-01 --to 9999-12-31 --lost-after {lost_after} --detail"
+    ran = bill_with(scans, ["0000-01-01,,30,90"], [], options)
+    expect ran.exit_code == 0 and ran.stdout.lines()[1..].size == entries
+  })
+}

@@ -1,4 +1,5 @@
 // Works out one account's bill for a period, which runs from `from` to the day of settlement.
+import ./books { Shipment }
 import ./days { Day }
 import ./deposits { Terms }
 import ./charges { Kind }
@@ -71,4 +72,24 @@ fn posted(kind: PostingKind, postings: [Posting], is_counted: fn(Day) -> Bool) -
   }
 
   cents
+}
+
+// One row of a bill's detail. A release's amount is negative.
+pub data Entry { day: Day, serial: Str, kind: Kind, shipped: Day, amount: Money }
+
+// The period's entries by day. Within a day, they keep the order of the shipments.
+pub fn entries(shipments: [Shipment], from: Day, terms: Terms) -> List<Entry> {
+  var listed = List<Entry>()
+  for Shipment { serial, trip } in shipments {
+    for kind in Kind.all {
+      day = kind.day_for(trip, terms) else continue
+      if day < from { continue }
+      price: Money = kind.price_at(deposits.rate_of(trip, terms))
+      amount = if kind is :release { -price } else { price }
+      listed.push(Entry { day, serial, kind, shipped: trip.shipped, amount })
+    }
+  }
+
+  listed.sort_by_int(entry => entry.day)
+  listed
 }

@@ -68,6 +68,20 @@ pub fn by_account(kegs: [Keg], account_count: Size) -> List<Book> {
   books
 }
 
+pub data Shipment { serial: Str, trip: Trip }
+
+// Each account's trips with their serials, which a Book leaves out to save memory.
+pub fn shipments_by_account(kegs: [Keg], account_count: Size) -> List<List<Shipment>> {
+  var shipments = List.filled(account_count, List<Shipment>())
+  for keg in kegs {
+    for trip in keg.history.trips {
+      shipments[Int(trip.account)].push(Shipment { serial: keg.serial, trip })
+    }
+  }
+
+  shipments
+}
+
 spec fn shipment_count(books: [Book]) -> Int { books.sum(book => book.shipments.size) }
 spec fn trip_count(kegs: [Keg]) -> Int { kegs.sum(keg => keg.history.trips.size) }
 

@@ -42,6 +42,7 @@ data BillOptions {
   to: time.Date,                                   // its last day
   lost_after: LostAfterDays = default_lost_after,  // how long a keg may go unseen
   distributor: Text?,                              // bill only this account
+  detail: Bool,                                    // list the entries that add up to each bill
 } where from <= to, "--to is before --from"
 
 data TripsOptions {
@@ -140,12 +141,44 @@ fn bill(scans: cli.File, rates_file: cli.File, ledger_file: cli.File, options: B
   for doubt in warnings.of_short_scans(fleet.last_scan, [], terms.as_of, 0) { warn(doubt) }
   if warnings.of_ties(fleet.kegs) is some(doubt) { warn(doubt) }
 
+  if options.detail {
+    print_detail(billed, fleet.kegs, names, from, terms)
+  } else {
+    print_bills(billed, names)
+  }
+
+  0
+}
+
+fn print_bills(billed: [(AccountId, Bill)], names: Accounts) {
   io.with_stdout(add => {
     add(bill_list.header)
     for (account, found) in billed { add(bill_list.bill_line(names.name(account), found)) }
   })
+}
 
-  0
+fn print_detail(
+  billed: [(AccountId, Bill)],
+  kegs: [Keg],
+  names: Accounts,
+  from: Day,
+  terms: Terms,
+) {
+  shipments = books.shipments_by_account(kegs, names.count())
+  io.with_stdout(add => {
+    add(bill_list.detail_header)
+    for (account, found) in billed {
+      name = names.name(account)
+      entries = bills.entries(shipments[Int(account)], from, terms) catch NoRate(_) {
+        panic("an account that has a bill has a rate for each trip")
+      }
+
+      for entry in entries { add(bill_list.entry_line(name, entry)) }
+      if found.correction != 0 {
+        add(bill_list.correction_line(name, terms.as_of, found.correction))
+      }
+    }
+  })
 }
 
 fn bill_accounts(
