@@ -2,7 +2,7 @@
 import server/scenarios { CommandResult, run_command, write_file }
 import ./main
 
-fn with_tool(scene: fn()) { scenarios.run(main.main, autostart: false, scene) }
+pub fn with_tool(scene: fn()) { scenarios.run(main.main, autostart: false, scene) }
 
 table Input  | header: Str {
   scans      | "serial,date,time,event,distributor"
@@ -118,7 +118,7 @@ const bill_header =
 
 fn sheet_of(header: Str, rows: [Str]) -> Text { "{header}\n" + rows.map(row => "{row}\n").join("") }
 
-fn bill_with(scans: [Str], rates: [Str], ledger: [Str], options: Str) -> CommandResult {
+pub fn bill_with(scans: [Str], rates: [Str], ledger: [Str], options: Str) -> CommandResult {
   Input.scans.write(scans)
   Input.rates.write(rates)
   Input.ledger.write(ledger)
