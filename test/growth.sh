@@ -35,3 +35,11 @@ awk 'BEGIN {
     for (day = 28; day > 0; day--) printf "K1,%04d-%02d-%02d,08:00,ship,North\n", year, month, day
   }
 }' | expect_lines "one keg with many scans, newest first" 1 '^  charged +672,000 '
+
+# That keg's account gets a rate and a payment for each of its trips.
+awk -F, 'BEGIN { print "from,distributor,deposit,lost_fee" } NR > 1 { print $2 ",North,1,5" }' \
+  scans.csv > rates.csv
+awk -F, 'BEGIN { print "distributor,date,kind,amount" } NR > 1 { print "North," $2 ",payment,1" }' \
+  scans.csv > ledger.csv
+timeout 30 "$PROGRAM" bill scans.csv rates.csv ledger.csv --from 0001-01-01 --to 2025-12-28 > bills
+grep -qx 'North,672000,672000.00,671999,671999.00,0,0.00,0.00,1.00,0.00,672000.00,-671999.00' bills

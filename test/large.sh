@@ -1,6 +1,6 @@
 #!/bin/sh
-# Reconciles a year of a large fleet with 500 distributors, whose answer is known. KEGS sets the
-# size of the fleet, as a multiple of 10,000.
+# Reconciles and bills a year of a large fleet with 500 distributors, whose answer is known.
+# KEGS sets the size of the fleet, as a multiple of 10,000.
 set -e
 kegs=${KEGS:-100000}
 
@@ -44,3 +44,21 @@ test "$(tr -d , < report | grep -cE "^D[0-9]+ +0 +$lost +$((lost * 30))\.00 +rec
 
 "$PROGRAM" trips scans.csv > trips.csv
 test "$(grep -c ',inferred,' trips.csv)" = $((kegs / 20 * 4))
+
+# The kegs that never come back went out in January, at the old rate, and are lost in July.
+printf '%s\n' from,distributor,deposit,lost_fee 2026-01-01,,30,90 2026-04-01,,35,100 > rates.csv
+echo distributor,date,kind,amount > ledger.csv
+"$PROGRAM" reconcile scans.csv statements.csv --rates rates.csv > report_at_rates
+test "$(tr -d , < report_at_rates | grep -cE "^D[0-9]+ +0 +$lost +$((lost * 30))\.00 ")" = 500
+
+bill() { "$PROGRAM" bill scans.csv rates.csv ledger.csv --from 2026-07-01 --to 2026-12-20 "$@"; }
+trips=$((lost * 19 * 2))
+moved="$trips,$((trips * 35)).00"
+total="$((lost * 120)).00"
+row="$moved,$moved,$lost,$((lost * 90)).00,$((lost * 30)).00,$total,0.00,0.00,$total"
+bill > bills.csv
+test "$(grep -c ",$row\$" bills.csv)" = 500
+
+bill --detail > detail.csv
+test "$(awk -F, 'NR > 1 { sum += $6 } END { printf "%d %d", NR - 1, sum }' detail.csv)" \
+  = "$((500 * (2 * trips + lost + 1))) $((500 * lost * 120))"
