@@ -63,6 +63,8 @@ pub fn settle(shipments: [Trip], terms: Terms) -> Settlement {
   claim if succeeds {
     result.charged.kegs == shipments.count(trip => trip.shipped <= terms.as_of)
       and result.released.kegs == shipments.count(trip => standing(trip, terms) is :released)
+      and result.out.kegs == shipments.count(trip => standing(trip, terms) is :out)
+      and result.owed.kegs == result.out.kegs + result.lost.kegs
       and result.lost.kegs == shipments.count(trip => standing(trip, terms) is :lost)
   }
 
@@ -84,7 +86,14 @@ pub fn settle(shipments: [Trip], terms: Terms) -> Settlement {
   claim succeeds == can_settle(shipments, terms)
 
   var released = Tally {}, out = Tally {}, lost = Tally {}
-  for trip in shipments {
+  for at, trip in shipments {
+    invariant released.cents == deposits_standing(shipments[..at], terms, :released)
+    invariant out.cents == deposits_standing(shipments[..at], terms, :out)
+    invariant lost.cents == deposits_standing(shipments[..at], terms, :lost)
+    invariant released.cents + out.cents + lost.cents == deposits_charged(shipments[..at], terms)
+    invariant released.cents >= 0 and out.cents >= 0 and lost.cents >= 0
+    invariant all_have_rates(shipments[..at], terms)
+
     match standing(trip, terms) {
       :not_yet_shipped => {}
       :released => released.add(rate_of(trip, terms).deposit)
@@ -148,4 +157,19 @@ pub proof fn a_flat_deposit_is_the_same_on_every_keg(
   }
 
   claim if shipments.size * deposit.units <= Int.max_value() { can_settle(shipments, terms) }
+
+  flat_sums(shipments, terms, deposit)
+}
+
+proof fn flat_sums(shipments: [Trip], terms: Terms, deposit: Price) {
+  require terms.rates is :flat(given) and given == deposit
+
+  claim deposits_charged(shipments, terms)
+    == shipments.count(trip => trip.shipped <= terms.as_of) * deposit.units
+  claim deposits_standing(shipments, terms, :released)
+    == shipments.count(trip => standing(trip, terms) is :released) * deposit.units
+  claim deposits_standing(shipments, terms, :out)
+    == shipments.count(trip => standing(trip, terms) is :out) * deposit.units
+  claim deposits_standing(shipments, terms, :lost)
+    == shipments.count(trip => standing(trip, terms) is :lost) * deposit.units
 }
