@@ -1,9 +1,11 @@
 // Works out one account's bill for a period, which runs from `from` to the day of settlement.
+part proofs/bill_sums
+
 import ./books { Shipment }
-import ./days { Day }
+import ./days { Day, first_day }
 import ./deposits { Terms }
-import ./charges { Kind }
-import ./money { Cents, Line, Money, Tally }
+import ./charges { Kind, cost, entered, is_entered, net }
+import ./money { AmountTooLarge, Cents, Line, Money, Tally }
 import ./trips { Trip }
 
 // A row of the brewery's ledger.
@@ -27,6 +29,48 @@ pub data AlreadyBilled { day: Day }
 pub fn for_period(shipments: [Trip], postings: [Posting], from: Day, terms: Terms) -> Bill {
   require from <= terms.as_of
 
+  spec to = terms.as_of
+  spec billed_before = ledger_sum(:bill, postings, first_day, from - 1)
+  claim if succeeds {
+    is_line_of(result.charged, :deposit, shipments, from, terms)
+      and is_line_of(result.released, :release, shipments, from, terms)
+      and is_line_of(result.fees, :fee, shipments, from, terms)
+  }
+
+  claim if succeeds {
+    result.correction.units == net_sum(shipments, first_day, from - 1, terms) - billed_before
+      and result.amount.units == net_sum(shipments, from, to, terms) + result.correction.units
+      and result.amount.units
+        == result.charged.amount.units
+          - result.released.amount.units
+          + result.fees.amount.units
+          + result.correction.units
+  }
+
+  claim if succeeds {
+    result.brought_forward.units
+        == billed_before - ledger_sum(:payment, postings, first_day, from - 1)
+      and result.paid.units == ledger_sum(:payment, postings, from, to)
+      and result.due.units == result.brought_forward.units + result.amount.units - result.paid.units
+  }
+
+  // Whatever was billed before, nobody ends up billed or owing for more or less than their trips.
+  spec total_cost = shipments.sum(trip => cost(trip, terms))
+  claim if succeeds {
+    billed_before + result.amount.units == total_cost
+      and result.due.units == total_cost - ledger_sum(:payment, postings, first_day, to)
+  }
+
+  spec is_billable = deposits.all_have_rates(shipments, terms)
+    and not postings.any(posting => posting.kind is :bill and from <= posting.day < to)
+  claim if is_billable { succeeds or fails AmountTooLarge } else { fails }
+  claim if is_billable and turnover(shipments, postings, terms) <= Int.max_value() { succeeds }
+
+  proof sums_are_within_the_turnover(shipments, postings, from, terms)
+  proof net_sums(shipments, from, terms)
+  proof net_by_kind(shipments, first_day, from - 1, terms)
+  proof net_by_kind(shipments, from, to, terms)
+
   inside = postings.filter(posting => posting.kind is :bill and from <= posting.day < terms.as_of)
   if inside.min_by(posting => posting.day) is some(clash) { fail AlreadyBilled { day: clash.day } }
 
@@ -34,11 +78,11 @@ pub fn for_period(shipments: [Trip], postings: [Posting], from: Day, terms: Term
   released = totals_of(:release, shipments, from, terms)
   fees = totals_of(:fee, shipments, from, terms)
 
-  billed = posted(:bill, postings, day => day < from)
+  billed = posted(:bill, postings, first_day, from - 1)
   correction = charged.earlier - released.earlier + fees.earlier - billed
   amount = charged.period.cents - released.period.cents + fees.period.cents + correction
-  brought_forward = billed - posted(:payment, postings, day => day < from)
-  paid = posted(:payment, postings, day => from <= day <= terms.as_of)
+  brought_forward = billed - posted(:payment, postings, first_day, from - 1)
+  paid = posted(:payment, postings, from, terms.as_of)
   Bill {
     charged: charged.period.line(),
     released: released.period.line(),
@@ -55,8 +99,15 @@ pub fn for_period(shipments: [Trip], postings: [Posting], from: Day, terms: Term
 data Totals { earlier: Cents = 0, period: Tally = Tally {} }
 
 fn totals_of(kind: Kind, shipments: [Trip], from: Day, terms: Terms) -> Totals {
+  require from <= terms.as_of
+  claim if succeeds { are_totals_of(result, kind, shipments, from, terms) }
+  claim if deposits.all_have_rates(shipments, terms) { succeeds } else if kind is :deposit { fails }
+
   var totals = Totals {}
-  for trip in shipments {
+  for at, trip in shipments {
+    invariant are_totals_of(totals, kind, shipments[..at], from, terms)
+    invariant if kind is :deposit { deposits.all_have_rates(shipments[..at], terms) }
+
     day = kind.day_for(trip, terms) else continue
     price = kind.price_at(deposits.rate_of(trip, terms))
     if day < from { totals.earlier += price.units } else { totals.period.add(price) }
@@ -65,10 +116,12 @@ fn totals_of(kind: Kind, shipments: [Trip], from: Day, terms: Terms) -> Totals {
   totals
 }
 
-fn posted(kind: PostingKind, postings: [Posting], is_counted: fn(Day) -> Bool) -> Cents {
+fn posted(kind: PostingKind, postings: [Posting], first: Int, last: Int) -> Cents {
+  claim result == ledger_sum(kind, postings, first, last)
+
   var cents: Cents = 0
   for posting in postings {
-    if posting.kind == kind and is_counted(posting.day) { cents += posting.amount.units }
+    if posting.kind == kind and first <= posting.day <= last { cents += posting.amount.units }
   }
 
   cents
