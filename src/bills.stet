@@ -132,8 +132,13 @@ pub data Entry { day: Day, serial: Str, kind: Kind, shipped: Day, amount: Money 
 
 // The period's entries by day. Within a day, they keep the order of the shipments.
 pub fn entries(shipments: [Shipment], from: Day, terms: Terms) -> List<Entry> {
+  // With the correction, they add up to the bill.
+  claim if succeeds { lists_the_period(result, shipments, from, terms) }
+
   var listed = List<Entry>()
-  for Shipment { serial, trip } in shipments {
+  for at, Shipment { serial, trip } in shipments {
+    invariant lists_the_period(listed, shipments[..at], from, terms)
+
     for kind in Kind.all {
       day = kind.day_for(trip, terms) else continue
       if day < from { continue }

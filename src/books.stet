@@ -72,14 +72,26 @@ pub data Shipment { serial: Str, trip: Trip }
 
 // Each account's trips with their serials, which a Book leaves out to save memory.
 pub fn shipments_by_account(kegs: [Keg], account_count: Size) -> List<List<Shipment>> {
+  claim result.size == account_count and are_shipments_of(result, all_trips(kegs))
+
   var shipments = List.filled(account_count, List<Shipment>())
-  for keg in kegs {
-    for trip in keg.history.trips {
+  for at, keg in kegs {
+    invariant are_shipments_of(shipments, all_trips(kegs[..at]))
+
+    for done, trip in keg.history.trips {
+      invariant are_shipments_of(shipments, all_trips(kegs[..at]) + keg.history.trips[..done])
+
       shipments[Int(trip.account)].push(Shipment { serial: keg.serial, trip })
     }
   }
 
   shipments
+}
+
+spec fn are_shipments_of(by_id: [List<Shipment>], trips: [Trip]) -> Bool {
+  every id, listed in by_id {
+    listed.map(shipment => shipment.trip) == trips.filter(trip => Int(trip.account) == id)
+  }
 }
 
 spec fn shipment_count(books: [Book]) -> Int { books.sum(book => book.shipments.size) }

@@ -38,6 +38,11 @@ spec fn are_totals_of(
     and totals.period.cents == entered_sum(kind, shipments, from, terms.as_of, terms)
 }
 
+spec fn lists_the_period(listed: [Entry], shipments: [Shipment], from: Day, terms: Terms) -> Bool {
+  listed.sum(entry => entry.amount.units)
+    == shipments.sum(one => net(one.trip, from, terms.as_of, terms))
+}
+
 // All of the account's amounts added together, without their signs.
 spec fn turnover(shipments: [Trip], postings: [Posting], terms: Terms) -> Int {
   entered_sum(:deposit, shipments, first_day, terms.as_of, terms)
@@ -125,5 +130,37 @@ pub proof fn a_period_can_be_run_again(
   claim if for_period(shipments, postings, from, terms) returns before
       and for_period(shipments, postings + since, from, terms) returns after {
     before == after
+  }
+}
+
+pub proof fn the_detail_adds_up_to_the_bill(
+  shipments: [Shipment],
+  postings: [Posting],
+  from: Day,
+  terms: Terms,
+) {
+  require from <= terms.as_of
+
+  claim if for_period(shipments.map(one => one.trip), postings, from, terms) returns bill
+      and entries(shipments, from, terms) returns listed {
+    listed.sum(entry => entry.amount.units) + bill.correction.units == bill.amount.units
+  }
+}
+
+// `reconcile` and `bill` agree on what an account owes, apart from fees and payments.
+pub proof fn the_bill_agrees_with_the_settlement(
+  shipments: [Trip],
+  postings: [Posting],
+  from: Day,
+  terms: Terms,
+) {
+  require from <= terms.as_of
+
+  claim if for_period(shipments, postings, from, terms) returns bill
+      and deposits.settle(shipments, terms) returns settled {
+    bill.due.units
+      == settled.owed.amount.units
+        + entered_sum(:fee, shipments, first_day, terms.as_of, terms)
+        - ledger_sum(:payment, postings, first_day, terms.as_of)
   }
 }
