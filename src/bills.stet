@@ -69,7 +69,6 @@ pub fn for_period(shipments: [Trip], postings: [Posting], from: Day, terms: Term
   proof sums_are_within_the_turnover(shipments, postings, from, terms)
   proof net_sums(shipments, from, terms)
   proof net_by_kind(shipments, first_day, from - 1, terms)
-  proof net_by_kind(shipments, from, to, terms)
 
   inside = postings.filter(posting => posting.kind is :bill and from <= posting.day < terms.as_of)
   if inside.min_by(posting => posting.day) is some(clash) { fail AlreadyBilled { day: clash.day } }

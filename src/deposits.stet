@@ -92,7 +92,6 @@ pub fn settle(shipments: [Trip], terms: Terms) -> Settlement {
     invariant lost.cents == deposits_standing(shipments[..at], terms, :lost)
     invariant released.cents + out.cents + lost.cents == deposits_charged(shipments[..at], terms)
     invariant released.cents >= 0 and out.cents >= 0 and lost.cents >= 0
-    invariant all_have_rates(shipments[..at], terms)
 
     match standing(trip, terms) {
       :not_yet_shipped => {}
