@@ -2,16 +2,20 @@
 
 `kegs` reconciles a brewery's keg scans with its distributors' count-only statements. It rebuilds
 each keg's trips, infers the returns that missed their scan, explains each difference, and settles
-the deposit on each account. It only reads its two files, and works everything out afresh each time.
+the deposit on each account. It also bills each account for a period. It only reads its files, and
+works everything out afresh each time.
 
     stet build -o tmp/kegs
     tmp/kegs reconcile example/scans.csv example/statements.csv --deposit 30
+    tmp/kegs bill example/scans.csv example/rates.csv example/ledger.csv \
+      --from 2026-04-01 --to 2026-09-30
     tmp/kegs trips example/scans.csv --keg K3
 
 ## The files
-Both are UTF-8 CSV with a header. Rows and columns may be in any order, and other columns are
+All are UTF-8 CSV with a header. Rows and columns may be in any order, and other columns are
 ignored. The exception is a keg's scans that have the same date and time, which have to be oldest
-first, and get a warning. Dates are written as 2026-01-31, and times as 08:30 or 08:30:15.
+first, and get a warning. Dates are written as 2026-01-31, and times as 08:30 or 08:30:15. Amounts
+have at most two decimals.
 
 - **[Scans](example/scans.csv):** `serial,date,time,event,distributor`. The event is `fill`, `ship`
   or `return`. The distributor is who got the keg or brought it back, and is blank for a fill. Give
@@ -19,15 +23,23 @@ first, and get a warning. Dates are written as 2026-01-31, and times as 08:30 or
   warns unless the scans reach the settlement, and run `--transit` days past the last statement.
 - **[Statements](example/statements.csv):** `distributor,from,to,received,returned,held`. A period
   includes both of its dates, and `held` is the count at its end.
+- **[Rates](example/rates.csv):** `from,distributor,deposit,lost_fee`. A blank distributor means
+  everyone. A trip takes its own account's latest row that had started by the day of shipment, or
+  failing that, the latest such row for everyone. It keeps both amounts for good, whoever brings it
+  back. A name that's in no other file opens no account, and gets a warning on standard error. A
+  negative rate is refused, and so are two with the same date and distributor.
+- **[Ledger](example/ledger.csv):** `distributor,date,kind,amount`. The kind is `bill` or `payment`.
+  Enter each bill yourself, dated its `--to`. Amounts may be negative, and rows on one day add up.
 
 A keg's two shipments in a row, or two returns in a row, are a *repeat* if they're on one day or
-less than 12 hours apart. In both commands the last shipment stands, and the first return, whoever
+less than 12 hours apart. In every command the last shipment stands, and the first return, whoever
 they name. Any other scan between them breaks the row.
 
 ## reconcile
 | Option | Meaning | Default |
 |-|-|-|
-| `--deposit AMOUNT` | the deposit on one keg | required |
+| `--deposit AMOUNT` | the deposit on every keg | one of these two is required |
+| `--rates FILE` | count each trip at its own deposit, with no fees | |
 | `--as-of DATE` | the day of settlement | the end of the last statement |
 | `--transit DAYS` | the longest journey to or from a distributor | 3 |
 | `--lost-after DAYS` | how long a keg may go unseen | 180 |
@@ -76,7 +88,47 @@ The verdict has two limits:
 - "Reconciled" doesn't mean that a statement's three counts agree with one another.
 
 It exits with 1 if anything is unexplained, 2 for a bad file or option, and 3 if output was lost.
-A closed pipe ends it with 141.
+A closed pipe ends it with 141. With `--rates`, it also exits with 2 if an account that's to be
+printed has a trip with no rate, shipped by the settlement.
+
+## bill
+This bills the days from `--from` to `--to`, including both. It takes `--lost-after` and
+`--distributor` as `reconcile` does. It prints CSV, with a row for each account in the scans or the
+ledger, by name. The scans' spelling wins.
+
+    distributor,shipped,charged,back,released,lost,fees,correction,bill,brought_forward,paid,due
+    North,0,0.00,1,30.00,1,90.00,0.00,60.00,60.00,60.00,60.00
+    South,0,0.00,0,0.00,1,80.00,0.00,80.00,55.50,0.00,135.50
+
+| Columns | Meaning |
+|-|-|
+| `shipped,charged` | trips shipped in the period, and their deposits |
+| `back,released` | trips whose deposits the books release in the period, and those deposits |
+| `lost,fees` | trips that become lost in the period, `--lost-after` days after shipment, and their fees, on top of the forfeited deposits |
+| `correction` | charged less released plus fees, for all days before `--from`, on today's scans and rates, less the ledger's bills dated before `--from` |
+| `bill` | charged less released, plus fees and correction |
+| `brought_forward` | the ledger's bills less its payments, dated before `--from` |
+| `paid` | payments dated in the period |
+| `due` | brought forward plus bill, less paid |
+
+So when a lost keg turns up, the next correction takes back its fee. Bills dated `--to` or later are
+ignored, as are payments after it, so a period can be run again.
+
+`--detail` prints instead the rows that add up to each bill, by account, date and serial, and then
+as they happened. The entry is `deposit`, `release` or `fee`, even if it's 0.00. A `correction` that
+isn't zero comes last in its account, dated `--to`.
+
+    distributor,date,serial,entry,shipped,amount
+    North,2026-04-15,K3,release,2026-01-05,-30.00
+    North,2026-07-04,K4,fee,2026-01-05,90.00
+    South,2026-09-27,K1,fee,2026-03-31,80.00
+
+It exits with 0 whatever is due, and warns on standard error of ties, and of scans that don't reach
+`--to`. It prints no rows and exits with 2 for a bad file or option, or if an account that's to be
+printed has any of these:
+- a trip with no rate, shipped by `--to`
+- a ledger bill that's dated in the period but before `--to`
+- amounts too large to add up
 
 ## trips
 This lists the trips as CSV, for every keg or for one `--keg` or `--distributor`. The status is
@@ -99,11 +151,23 @@ Proved, for any scans of a keg in any order:
 - Each return with no shipment is listed once, unless it repeats the return before it.
 
 Proved of the accounts:
-- A trip is charged once, only to the account that it was shipped to, and releases its deposit at
-  most once. What's owed is what was charged less what was released.
+- A trip takes its rate as "The files" says, however it ends.
+- A trip is charged once, only to the account that it was shipped to, and releases exactly that
+  deposit, at most once. What's owed is what was charged less what was released.
 - The kegs that are listed as lost are exactly those that are charged as lost.
 - A keg that's returned through another distributor by the day of settlement is counted once on
   each of the two accounts.
+
+Proved of an account's bill:
+- Each figure is what the table of columns says. A keg that's seen again bears no fee on that trip.
+- Whatever was billed for the earlier days, those bills and this one add up to one bill for all the
+  days, on the latest scans and rates. So it doesn't matter how the days were split, or how late the
+  scans came.
+- What's due is the settlement's deposit owed, plus all fees, less all payments up to `--to`.
+- Adding bills dated `--to` or later, or payments after it, changes no figure.
+- The detail's amounts and the correction add up to the bill.
+- A trip with no rate is refused, and so is a ledger bill inside the period. Nothing else is, so
+  long as the account's amounts can all be added up without their signs.
 
 Proved of the statements:
 - The books' three counts, and each cause's range, are those that [ranges.stet](src/ranges.stet)
@@ -122,11 +186,13 @@ Proved of the statements:
   journey is longer than `--transit`, and that a keg that was sent home has been scanned since
   ([fairness.stet](src/fairness.stet)).
 
-The proofs start from scans and statements that have been read, and stop at the figures and the
-verdict that are to be printed. These are only tested:
+The proofs start from files that have been read, and stop at the figures and the verdict that are to
+be printed. These are only tested:
 - Reading the files, which includes matching serials and names, and putting statements in order.
 - Giving each account its own book and statements under the options, printing, the warnings and the
   exit codes. A simulated trade with missed scans is run through the whole command.
+- Giving each account its own rates and ledger rows, and the detail's separate rows and their order.
+  Whole bills and their detail are compared with a slow model, and entered in turn with late scans.
 - That the ranges are no wider than they need to be. For one keg on one trip, they're compared with
   everything that could have happened to it. For several kegs they can be wider: `held` may be
   anywhere between a running balance and a stocktake.
@@ -137,6 +203,7 @@ verdict that are to be printed. These are only tested:
 Overflow, negative counts, account numbers and the order of a range's two dates are checked at run
 time. The proofs don't cover a run that stops at one of those checks.
 
-A year of 2 million kegs, with 22.5 million scans, takes about 10 seconds and 1.4 GB. Three years of
-weekly statements, for 20 accounts and 5 million scans, take about 6 seconds. The time also grows
-with an account's trips multiplied by its statements, and with the square of its statements.
+A year of 2 million kegs, with 22.5 million scans, takes about 10 seconds and 1.4 GB to reconcile or
+bill, and half as long again with `--detail`. Three years of weekly statements, for 20 accounts and
+5 million scans, take about 6 seconds. The time to reconcile also grows with an account's trips
+multiplied by its statements, and with the square of its statements.

@@ -333,3 +333,20 @@ test "a bill may reach the ends of the calendar" with scenarios {
     expect ran.exit_code == 0 and ran.stdout.lines()[1..].size == entries
   })
 }
+
+const readme: Str = embed "../README.md"
+const example_scans: Str = embed "../example/scans.csv"
+const example_rates: Str = embed "../example/rates.csv"
+const example_ledger: Str = embed "../example/ledger.csv"
+
+test "the example's bill and detail are as README.md shows them" with scenarios {
+  flag = each("", "--detail")
+  with_tool(() => {
+    write_file("scans", example_scans)
+    write_file("rates", example_rates)
+    write_file("ledger", example_ledger)
+    ran = run_command("bill scans rates ledger --from 2026-04-01 --to 2026-09-30 {flag}")
+    shown = ran.stdout.lines().map(line => "    {line}\n").join("")
+    expect readme.contains("\n\n{shown}\n") and ran.exit_code == 0
+  })
+}
