@@ -11,7 +11,8 @@
 2. A trip releases exactly the deposit that it was charged, at most once, and only when the keg is
    back.
 3. A keg that's refilled has come back, and that inferred return keeps its range of possible dates.
-4. A keg that's seen again later is never charged as lost on that trip, and bears no fee on it.
+4. A keg that's seen again later is never charged as lost on that trip, and bears no fee on it, even
+   if it was reported lost.
 5. No difference is hidden: its causes and what's unexplained add up to it, and no cause is blamed
    for more kegs than the scans allow.
 6. A distributor that counts truthfully has nothing unexplained, in any statement or stretch, as
@@ -20,6 +21,8 @@
 8. An account is UNEXPLAINED exactly when one of its printed tables shows something unexplained.
 9. However the days are split, and however late scans arrive, an account's bills, each entered in
    turn, add up to one bill for all those days on the latest scans and rates.
+10. A trip bears its fee at most once, however often it's reported lost.
+11. A report never implies a return. With no reports, only `--lost-after` makes a keg lost.
 
 ## Other rules that a user would notice
 - Every scan is made at the brewery, so a new shipment implies a return just as a refill does,
@@ -30,7 +33,16 @@
 - The books count an inferred return, and release its deposit, on the last day of its range.
 - A keg that comes back through another distributor releases its deposit to the account that it was
   shipped to. The report names both parties.
-- A keg is lost after `--lost-after` days with no scan. It costs its deposit, and in a bill its fee.
+- A keg is lost after `--lost-after` days with no scan, or on the day of its trip's first report if
+  that's sooner. It costs its deposit, and in a bill its fee.
+- For a report, a keg is out from the shipment that stands until its next scan, even if that scan
+  only infers the return. It isn't out between a shipment and its repeat, or before a return with no
+  shipment.
+- Each report of a keg that wasn't out gets its own warning, whatever its date and `--distributor`.
+- A serial that has only reports is no keg to `trips --keg`.
+- A reported keg that may still be on the road counts under timing, and not as long absent.
+- A report explains only `held`. A keg that's lost on its way out, and so is never counted as
+  received, is unexplained there.
 - The deposit owed in `reconcile` is what was charged less what was released, since the scans began.
   It leaves out fees and payments.
 - An account's own rate never ends: a later row for everyone doesn't replace it.
@@ -50,6 +62,7 @@
 - A scan after the day of settlement keeps a keg from being lost, but releases nothing yet.
 - Different scans of a keg with the same date and time are taken in the order of the file. Every
   command then warns, `trips` and `bill` on standard error. It isn't narrowed by `--distributor`.
+  The same goes for a report and a scan, but two reports are never a tie.
 - A repeat is measured from the scan just before it, even if that's a repeat too. So a row of them
   may last more than 12 hours.
 - A return with no shipment moves no deposit. The keg is taken to have gone out to whoever brought
