@@ -1,10 +1,7 @@
 # Notes
 
 ## Open questions
-- Will the ledger hold bills for anything but the scanned trips, such as an opening balance, or kegs
-  that went out before the scans began? The correction takes off every earlier bill, as the ticket
-  says, so it would credit those back. For now, a debt that's brought in has to be entered as a
-  negative payment.
+None.
 
 ## Rules that must always hold
 1. A keg is in only one party's hands at a time.

@@ -30,6 +30,8 @@ have at most two decimals.
   negative rate is refused, and so are two with the same date and distributor.
 - **[Ledger](example/ledger.csv):** `distributor,date,kind,amount`. The kind is `bill` or `payment`.
   Enter each bill yourself, dated its `--to`. Amounts may be negative, and rows on one day add up.
+  Its bills are only ever for the scanned trips, and the next correction would credit back any
+  other. Enter any other debt, such as an opening balance, as a negative payment.
 
 A keg's two shipments in a row, or two returns in a row, are a *repeat* if they're on one day or
 less than 12 hours apart. In every command the last shipment stands, and the first return, whoever
