@@ -4,14 +4,14 @@ import ./main
 
 pub fn with_tool(scene: fn()) { scenarios.run(main.main, autostart: false, scene) }
 
-table Input  | header: Str {
-  scans      | "serial,date,time,event,distributor"
-  statements | "distributor,from,to,received,returned,held"
-  rates      | "from,distributor,deposit,lost_fee"
-  ledger     | "distributor,date,kind,amount"
+pub table Input | header: Str {
+  scans         | "serial,date,time,event,distributor"
+  statements    | "distributor,from,to,received,returned,held"
+  rates         | "from,distributor,deposit,lost_fee"
+  ledger        | "distributor,date,kind,amount"
 }
 
-fn Input.write(self, rows: [Str]) { write_file(@name, "{@header}\n{rows.join("\n")}") }
+pub fn Input.write(self, rows: [Str]) { write_file(@name, "{@header}\n{rows.join("\n")}") }
 
 fn refusal(message: Str) -> CommandResult {
   CommandResult { exit_code: 2, stderr: "kegs: {message}\n" }
@@ -116,7 +116,9 @@ test "a bad rate is refused, with its line" with scenarios {
 const bill_header =
   "distributor,shipped,charged,back,released,lost,fees,correction,bill,brought_forward,paid,due"
 
-fn sheet_of(header: Str, rows: [Str]) -> Text { "{header}\n" + rows.map(row => "{row}\n").join("") }
+pub fn sheet_of(header: Str, rows: [Str]) -> Text {
+  "{header}\n" + rows.map(row => "{row}\n").join("")
+}
 
 pub fn bill_with(scans: [Str], rates: [Str], ledger: [Str], options: Str) -> CommandResult {
   Input.scans.write(scans)

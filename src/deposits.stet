@@ -26,7 +26,9 @@ pub fn standing(trip: Trip, terms: Terms) -> Standing {
 
 pub proof fn a_keg_seen_again_is_never_lost(scans: [Scan], terms: Terms) {
   claim every trip in trips.reconstruct(scans).trips {
-    if any scan in scans { scan.day > trip.shipped } { standing(trip, terms) is not :lost }
+    if any scan in scans { trips.is_sighting(scan) and scan.day > trip.shipped } {
+      standing(trip, terms) is not :lost
+    }
   }
 }
 
@@ -36,7 +38,9 @@ pub proof fn only_a_keg_seen_again_releases_its_deposit(scans: [Scan], terms: Te
   claim every trip in trips.reconstruct(scans).trips {
     if standing(trip, terms) is :released {
       any at in 0..timeline.size - 1 {
-        trips.is_start_of(timeline[at], trip) and timeline[at + 1].day <= terms.as_of
+        trips.is_start_of(timeline[at], trip)
+          and timeline.get(trips.next_sighting(timeline, at)) is some(next)
+          and next.day <= terms.as_of
       }
     }
   }
@@ -45,7 +49,9 @@ pub proof fn only_a_keg_seen_again_releases_its_deposit(scans: [Scan], terms: Te
 // Nor does the brewery keep the deposit on a keg that it has scanned since.
 pub proof fn a_keg_seen_again_in_time_releases_its_deposit(scans: [Scan], terms: Terms) {
   claim every trip in trips.reconstruct(scans).trips {
-    if any scan in scans { trip.shipped < scan.day <= terms.as_of } {
+    if any scan in scans {
+      trips.is_sighting(scan) and trip.shipped < scan.day <= terms.as_of
+    } {
       standing(trip, terms) is :released
     }
   }

@@ -45,11 +45,16 @@ pub fn read_fleet(file: cli.File, edit names: Accounts) -> Fleet {
     serial,
     history: trips.reconstruct(scans),
     has_tie: trips.has_tie(scans),
+    is_only_reported: scans.all(scan => scan.is_report()),
   })
 
   kegs.sort_by(keg => keg.serial[..])
-  last_scans = by_serial.filter_map((_, scans) => scans.max_by(scan => scan.day)?.day)
+  last_scans = by_serial.filter_map((_, scans) => last_day_seen(scans))
   Fleet { kegs, last_scan: last_scans.max() }
+}
+
+fn last_day_seen(scans: [Scan]) -> Day? {
+  scans.filter_map(scan => if scan.is_report() { none } else { scan.day }).max()
 }
 
 pub fn serial_of(typed: Str) -> Text { unicode.upper(spelling.key(typed)) }
@@ -59,7 +64,8 @@ fn event_of(row: ScanRow, edit names: Accounts) -> Event {
     "fill" => :filled
     "ship" => :shipped(distributor_of(row, edit names))
     "return" => :returned(distributor_of(row, edit names))
-    else => fail BadRow { reason: "the event must be fill, ship or return" }
+    "lost" => :reported_lost
+    else => fail BadRow { reason: "the event must be fill, ship, return or lost" }
   }
 }
 

@@ -249,7 +249,7 @@ fn list_trips(scans: cli.File, options: TripsOptions) -> u8 {
   only = chosen_account(options.distributor, names)
   if options.keg is some(typed) {
     serial = input.serial_of(typed)
-    kegs.retain(keg => keg.serial == serial)
+    kegs.retain(keg => keg.serial == serial and not keg.is_only_reported)
     if kegs.is_empty() { fail BadInput { message: "no keg has the serial {typed}" } }
   }
 

@@ -124,7 +124,7 @@ test "a name or a serial can't send control characters to the terminal" with sce
 }
 
 table BadScan | row: Str                     | reason: Str {
-  event       | "K1,2026-01-05,08:00,wash,"  | "the event must be fill, ship or return"
+  event       | "K1,2026-01-05,08:00,wash,"  | "the event must be fill, ship, return or lost"
   nobody      | "K1,2026-01-05,08:00,ship, " | "a ship scan needs a distributor"
   serial      | " ,2026-01-05,08:00,fill,"   | "serial: can't be blank"
   date        | "K1,2026-02-30,08:00,fill,"  | "date: must be a date, such as 2026-01-02"
@@ -425,6 +425,7 @@ fn scans_file(by_keg: [List<Scan>]) -> Text {
         :filled => "Fill,"
         :shipped(to) => "Ship,D{Int(to)}"
         :returned(via) => "Return,D{Int(via)}"
+        :reported_lost => "Lost,"
       }
 
       row = "K{keg},{date_of(scan.day)},08:00:{at.zero_pad(2)},{event}"
@@ -644,6 +645,7 @@ table DrawnEvent   | cells: Str {
   ship_to_south    | "ship,South"
   return_via_north | "return,North"
   return_via_south | "return,South"
+  lost             | "lost,"
 }
 
 fn run_on_rows(command: Str, rows: [DrawnRow]) -> CommandResult {
@@ -666,6 +668,16 @@ test "the order of the rows never matters without a warning" (rows: DrawnRows) w
       is_warned = (shuffled.stdout + shuffled.stderr).contains("the order of the file")
       expect shuffled == as_drawn or is_warned
       expect is_warned == is_ambiguous
+    }
+  })
+}
+
+test "trips lists the rows that it would without the reports" (rows: DrawnRows) with scenarios {
+  with_tool(() => {
+    for command in ["trips scans", "trips scans --keg K1"] {
+      with_reports = run_on_rows(command, rows)
+      without = run_on_rows(command, rows.filter(row => row.event is not :lost))
+      expect with_reports.stdout == without.stdout and with_reports.exit_code == without.exit_code
     }
   })
 }

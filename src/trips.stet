@@ -1,9 +1,10 @@
 // Reconstructs one keg's trips from its scans. Every scan is made at the brewery, so any scan shows
-// that the keg is back from the trip before it.
+// that the keg is back from the trip before it. A report that it's lost comes among the scans, but
+// is typed at a desk, so it shows no such thing.
 import ./accounts { AccountId }
 import ./days { Day, Span }
 
-pub type Event = filled | shipped(to: AccountId) | returned(via: AccountId)
+pub type Event = filled | shipped(to: AccountId) | returned(via: AccountId) | reported_lost
 
 const ms_per_day = 86_400_000
 const repeat_window = 12h
@@ -12,6 +13,8 @@ pub type MsOfDay = Int where 0 <= it < ms_per_day
 pub data Scan { day: Day, ms: MsOfDay, event: Event }
 
 pub fn Scan.instant(self) -> Int { @day * ms_per_day + @ms }
+
+pub fn Scan.is_report(self) -> Bool { @event is :reported_lost }
 
 pub type Return = scanned(day: Day, via: AccountId) | inferred(possible: Span)
 
@@ -23,8 +26,8 @@ pub fn Return.booked(self) -> Day {
   }
 }
 
-// `back` is none while the keg is still out.
-pub data Trip { account: AccountId, shipped: Day, back: Return? }
+// `back` is none while the keg is still out. `reported` is when it was first reported lost.
+pub data Trip { account: AccountId, shipped: Day, back: Return?, reported: Day? = none }
 
 pub fn Trip.is_back_by(self, day: Day) -> Bool { @back is some(back) and back.booked() <= day }
 
@@ -37,7 +40,13 @@ pub fn Trip.other_carrier(self) -> AccountId? {
 pub data UnmatchedReturn { via: AccountId, day: Day, last_seen: Day? }
 
 pub data History { trips: List<Trip>, unmatched: List<UnmatchedReturn> }
-pub data Keg { serial: Text, history: History, has_tie: Bool = false }
+
+pub data Keg {
+  serial: Text,
+  history: History,
+  has_tie: Bool = false,
+  is_only_reported: Bool = false,  // The brewery has never scanned it.
+}
 
 // The scans may be in any order. Those made at the same instant keep the order that they have.
 pub fn reconstruct(scans: [Scan]) -> History {
@@ -57,7 +66,7 @@ pub fn reconstruct(scans: [Scan]) -> History {
   // A keg that's seen after it was shipped is back from that trip, by the day that it was seen.
   claim every trip in result.trips {
     every scan in scans {
-      if scan.day > trip.shipped { trip.is_back_by(scan.day) }
+      if is_sighting(scan) and scan.day > trip.shipped { trip.is_back_by(scan.day) }
     }
   }
 
@@ -65,7 +74,9 @@ pub fn reconstruct(scans: [Scan]) -> History {
   claim every trip in result.trips {
     if trip.back is none {
       any latest in scans {
-        is_start_of(latest, trip) and every scan in scans { scan.instant() <= latest.instant() }
+        is_start_of(latest, trip) and every scan in scans {
+          if is_sighting(scan) { scan.instant() <= latest.instant() }
+        }
       }
     }
   }
@@ -80,7 +91,8 @@ pub fn reconstruct(scans: [Scan]) -> History {
   // An inferred return may have been on any day from the shipment to a scan of the keg.
   claim every trip in result.trips {
     if trip.back is some(:inferred(possible)) {
-      possible.first == trip.shipped and any scan in scans { scan.day == possible.last }
+      possible.first == trip.shipped
+        and any scan in scans { is_sighting(scan) and scan.day == possible.last }
     }
   }
 
@@ -102,13 +114,14 @@ pub fn reconstruct(scans: [Scan]) -> History {
 
 pub proof fn a_return_scan_gives_the_date_and_the_carrier(scans: [Scan], at: Size) {
   spec timeline = in_time_order(scans)
-  claim if at + 1 < timeline.size
+  spec next = next_sighting(timeline, at)
+  claim if next < timeline.size
       and timeline[at].event is :shipped(account)
-      and timeline[at + 1].event is :returned(via) {
+      and timeline[next].event is :returned(via) {
     any trip in reconstruct(scans).trips {
       trip.account == account
         and trip.shipped == timeline[at].day
-        and trip.back == Return.scanned(timeline[at + 1].day, via)
+        and trip.back == Return.scanned(timeline[next].day, via)
         and trip.other_carrier() == if via == account { none } else { via }
     }
   }
@@ -143,6 +156,29 @@ spec fn is_earlier(one: Scan, other: Scan) -> Bool {
   one.day < other.day or (one.day == other.day and one.ms < other.ms)
 }
 
+pub spec fn is_sighting(scan: Scan) -> Bool { scan.event is :filled | :shipped(_) | :returned(_) }
+
+spec fn is_report_at(timeline: [Scan], at: Int) -> Bool {
+  0 <= at < timeline.size and timeline[at].event is :reported_lost
+}
+
+// The nearest position on each side that isn't a report. It may be outside the timeline.
+pub spec fn next_sighting(timeline: [Scan], at: Int) -> Int {
+  claim result > at and not is_report_at(timeline, result)
+  claim every between in at + 1..result { is_report_at(timeline, between) }
+  decreases timeline.size - at
+
+  if is_report_at(timeline, at + 1) { next_sighting(timeline, at + 1) } else { at + 1 }
+}
+
+spec fn previous_sighting(timeline: [Scan], at: Int) -> Int {
+  claim result < at and not is_report_at(timeline, result)
+  claim every between in result + 1..at { is_report_at(timeline, between) }
+  decreases at
+
+  if is_report_at(timeline, at - 1) { previous_sighting(timeline, at - 1) } else { at - 1 }
+}
+
 // The positions of the shipments before `end`. One that the next scan repeats doesn't stand.
 spec fn standing_shipments(timeline: [Scan], end: Int) -> [Int] {
   range_list(0, end).filter(at => is_standing_shipment(timeline, at))
@@ -151,7 +187,7 @@ spec fn standing_shipments(timeline: [Scan], end: Int) -> [Int] {
 spec fn is_standing_shipment(timeline: [Scan], at: Int) -> Bool {
   timeline.get(at) is some(scan)
     and scan.event is :shipped(_)
-    and not (timeline.get(at + 1) is some(next)
+    and not (timeline.get(next_sighting(timeline, at)) is some(next)
       and next.event is :shipped(_)
       and is_soon_after(scan, next))
 }
@@ -165,18 +201,21 @@ spec fn is_one_trip_each(timeline: [Scan], starts: [Int], trips: [Trip]) -> Bool
     and every nth, trip in trips { is_trip_from(timeline, starts[nth], trip) }
 }
 
-// Whether the trip starts with the scan at this position, and ends as the next scan shows.
+// Whether the trip starts with the scan at this position, ends as the next scan shows, and has the
+// first of any reports between them.
 spec fn is_trip_from(timeline: [Scan], at: Int, trip: Trip) -> Bool {
+  next = next_sighting(timeline, at)
   0 <= at < timeline.size
     and is_start_of(timeline[at], trip)
-    and if at + 1 < timeline.size { is_end_of(timeline[at + 1], trip) } else { trip.back is none }
+    and (if next < timeline.size { is_end_of(timeline[next], trip) } else { trip.back is none })
+    and if next > at + 1 { trip.reported == timeline[at + 1].day } else { trip.reported is none }
 }
 
 spec fn is_end_of(scan: Scan, trip: Trip) -> Bool {
   match trip.back {
     none => false
     some(:scanned(day, via)) => scan.event == :returned(via) and day == scan.day
-    some(:inferred(possible)) => scan.event is not :returned(_)
+    some(:inferred(possible)) => scan.event is :filled | :shipped(_)
       and possible.first == trip.shipped
       and possible.last == scan.day
   }
@@ -190,7 +229,7 @@ spec fn unmatched_returns(timeline: [Scan], end: Int) -> [Int] {
 spec fn is_unmatched_return(timeline: [Scan], at: Int) -> Bool {
   scan = timeline.get(at) else return false
   if scan.event is not :returned(_) { return false }
-  before = timeline.get(at - 1) else return true
+  before = timeline.get(previous_sighting(timeline, at)) else return true
   before.event is :filled or (before.event is :returned(_) and not is_soon_after(before, scan))
 }
 
@@ -203,7 +242,7 @@ spec fn is_return_at(timeline: [Scan], at: Int, unmatched: UnmatchedReturn) -> B
   0 <= at < timeline.size
     and timeline[at].event == :returned(unmatched.via)
     and unmatched.day == timeline[at].day
-    and unmatched.last_seen == timeline.get(at - 1)?.day
+    and unmatched.last_seen == timeline.get(previous_sighting(timeline, at))?.day
 }
 
 // Each trip ends no sooner than it starts, and is over by the day that any later one starts.
@@ -261,22 +300,36 @@ fn find_trips(scans: [Scan]) -> List<Trip> {
     invariant trips.size <= shipment_count(scans[..at])
     invariant every done in scans[..at] {
       is_covered(done, scans, trips)
-        or (at < scans.size
-          and scans[at].event is :shipped(_)
-          and may_leave_on(scans[at].day, done, scans))
+        or (scans.get(next_sighting(scans, at - 1)) is some(again)
+          and again.event is :shipped(_)
+          and may_leave_on(again.day, done, scans))
     }
 
     :shipped(account) = scan.event else continue
-    next = scans.get(at + 1) else {
-      trips.push(Trip { account, shipped: scan.day, back: none })
-      continue
-    }
-
-    if is_repeat(scan, next) { continue }
-    trips.push(Trip { account, shipped: scan.day, back: return_shown_by(next, scan.day) })
+    next = scan_after(scans, at)
+    if next is some(again) and is_repeat(scan, again) { continue }
+    trips.push(Trip {
+      account,
+      shipped: scan.day,
+      back: next.map(seen => return_shown_by(seen, scan.day)),
+      reported: if scans.get(at + 1) is some(row) and row.is_report() { row.day } else { none },
+    })
   }
 
   trips
+}
+
+// These pass over reports, which neither end a trip nor break a row of repeats.
+fn scan_after(scans: [Scan], at: Size) -> Scan? {
+  claim result == scans.get(next_sighting(scans, at))
+
+  scans[at + 1..].first_where(scan => not scan.is_report())
+}
+
+fn scan_before(scans: [Scan], at: Size) -> Scan? {
+  claim result == scans.get(previous_sighting(scans, at))
+
+  scans[..at].last_where(scan => not scan.is_report())
 }
 
 // Whether two scans in a row are of one movement: the keg was read twice, or put on another truck.
@@ -289,6 +342,7 @@ fn return_shown_by(next: Scan, shipped: Day) -> Return {
   match next.event {
     :returned(via) => :scanned(next.day, via)
     :filled | :shipped(_) => :inferred(Span { first: shipped, last: next.day })
+    :reported_lost => panic("a report doesn't end a trip")
   }
 }
 
@@ -299,7 +353,7 @@ fn find_unmatched_returns(scans: [Scan]) -> List<UnmatchedReturn> {
   var unmatched = List<UnmatchedReturn>()
   for at, scan in scans {
     :returned(via) = scan.event else continue
-    previous = scans.get(at - 1)
+    previous = scan_before(scans, at)
     if previous is some(before) {
       if is_repeat(before, scan) or before.event is :shipped(_) { continue }
     }

@@ -112,3 +112,47 @@ test "across midnight, a repeat is less than 12 hours later" {
   history = reconstruct([scan(day, event, ms: 20 * hour), scan(day + 1, event, ms)])
   expect history.trips.size + history.unmatched.size == movements
 }
+
+fn report(day: Day, ms: MsOfDay = 0) -> Scan { scan(day, :reported_lost, ms) }
+
+fn days_reported(scans: [Scan]) -> List<Day?> { reconstruct(scans).trips.map(one => one.reported) }
+
+test "a trip keeps its earliest report, and stays out" {
+  expect reconstruct([report(20), scan(2, :shipped(north)), report(10), report(10)]).trips
+    == [Trip { ..trip(north, 2, none), reported: 10 }]
+}
+
+test "a report goes to the trip that the keg is on at that time of day" {
+  scans = [
+    scan(2, :shipped(north)),
+    scan(9, :returned(north), ms: 200),
+    scan(9, :shipped(south), ms: 400),
+  ]
+  expect days_reported(scans + [report(9, ms: 100)]) == [9, none]
+  expect days_reported(scans + [report(9, ms: 300)]) == [none, none]
+  expect days_reported(scans + [report(9, ms: 500)]) == [none, 9]
+}
+
+test "a report made at the instant of a scan is taken in the order of the file" {
+  out = scan(2, :shipped(north))
+  expect days_reported([out, report(2)]) == [2] and days_reported([report(2), out]) == [none]
+  expect has_tie([out, report(2)]) and not has_tie([out, report(3), report(3)])
+}
+
+test "a report between a shipment and its repeat is of no trip" {
+  scans = [scan(2, :shipped(north)), report(2, ms: 100), scan(2, :shipped(south), ms: 200)]
+  expect reconstruct(scans).trips == [trip(south, 2, none)]
+}
+
+// These are eight hours apart, so that there are ties, and repeats across midnight.
+type Shift = Int where 0 <= it <= 8
+
+test "reports change no trip's dates, and no return with no shipment" (
+  drawn: List<(Shift, Event)>,
+) {
+  scans = drawn.map(((shift, event)) => scan(shift / 3, event, ms: shift % 3 * 8 * 3_600_000))
+  found = reconstruct(scans)
+  without = reconstruct(scans.filter(one => one.event is not :reported_lost))
+  expect found.trips.map(one => Trip { ..one, reported: none }) == without.trips
+  expect found.unmatched == without.unmatched
+}
