@@ -113,7 +113,7 @@ test "a bad rate is refused, with its line" with scenarios {
   })
 }
 
-const bill_header =
+pub const bill_header =
   "distributor,shipped,charged,back,released,lost,fees,correction,bill,brought_forward,paid,due"
 
 pub fn sheet_of(header: Str, rows: [Str]) -> Text {
@@ -261,7 +261,7 @@ test "a name is made safe for a spreadsheet, and an amount is left plain" with s
   })
 }
 
-const detail_header = "distributor,date,serial,entry,shipped,amount"
+pub const detail_header = "distributor,date,serial,entry,shipped,amount"
 
 test "the detail goes by account, date and serial" with scenarios {
   with_tool(() => {

@@ -12,11 +12,12 @@ type Price = Int where 0 <= it <= 9999
 type Amount = Int where -9999 <= it <= 9999
 
 type Ending = returned(via: Party) | refilled | never_seen
-data Plan { wait: Few, to: Party, stay: Few, ending: Ending }
+type Reports = List<Few> where it.size <= 3  // days after the shipment
+data Plan { wait: Few, to: Party, stay: Few, ending: Ending, reports: Reports }
 type Plans = List<Plan> where it.size <= 4
 type Fleet = List<Plans> where it.size <= 6
 
-data Outing { keg: Int, to: Party, shipped: Int, home: Int, ending: Ending }
+data Outing { keg: Int, to: Party, shipped: Int, home: Int, ending: Ending, reported: List<Int> }
 
 fn outings_of(fleet: Fleet) -> List<Outing> {
   var outings = List<Outing>()
@@ -25,7 +26,8 @@ fn outings_of(fleet: Fleet) -> List<Outing> {
     for plan in plans {
       shipped = home + plan.wait
       home = shipped + plan.stay
-      outings.push(Outing { keg, to: plan.to, shipped, home, ending: plan.ending })
+      reported = plan.reports.map(days => shipped + days)
+      outings.push(Outing { keg, to: plan.to, shipped, home, ending: plan.ending, reported })
       if plan.ending is :never_seen { break }
     }
   }
@@ -33,11 +35,17 @@ fn outings_of(fleet: Fleet) -> List<Outing> {
   outings
 }
 
+// A report that's dated after its keg came home is left out, since it could be of the next outing.
 fn scan_rows(outings: [Outing]) -> List<Text> {
   var rows = List<Text>()
   for at, outing in outings {
     (keg, minute) = ("K{outing.keg}", "08:{at.zero_pad(2)}")
     rows.push("{keg},{date_of(outing.shipped)},{minute}:00,ship,D{outing.to}")
+    for day in outing.reported {
+      if day > outing.home and outing.ending is not :never_seen { continue }
+      rows.push("{keg},{date_of(day)},{minute}:15,lost,D{1 - outing.to}")
+    }
+
     event: Text = match outing.ending {
       :returned(via) => "return,D{via}"
       :refilled => "fill,"
@@ -83,9 +91,10 @@ fn events_of(outings: [Outing], rates: [RateRow], lost_after: Int) -> List<Event
   for outing in outings {
     rate = rate_for(outing, rates)
     events.push(Event { day: outing.shipped, outing, kind: "deposit", cents: rate.deposit })
+    lost = (outing.reported + [outing.shipped + lost_after]).sorted()[0]
     events.push(
       if outing.ending is :never_seen {
-        Event { day: outing.shipped + lost_after, outing, kind: "fee", cents: rate.fee }
+        Event { day: lost, outing, kind: "fee", cents: rate.fee }
       } else {
         Event { day: outing.home, outing, kind: "release", cents: -rate.deposit }
       }
@@ -178,8 +187,9 @@ test "the bills and their detail agree with a slow model" (
   })
 }
 
-// One period's run, on the rates as they then stood. Each bit of `late` holds back one scan.
-data Round { extra_days: Few, late: u64, rates: List<RateRow> }
+// One period's run, on the rates as they then stood. Each bit of `late` holds back one scan or
+// report.
+data Round { extra_days: Few, late: [u64; 2], rates: List<RateRow> }
 type Rounds = List<Round> where 1 <= it.size <= 5
 
 fn amounts_billed(stdout: Str) -> List<Money> {
@@ -198,7 +208,7 @@ test "bills that are entered in turn add up to one bill, however late the scans"
     for round in rounds {
       var scans = List<Text>()
       for at, scan in all_scans {
-        if ((round.late >> at) & 1) == 0 { scans.push(scan) }
+        if ((round.late[at / 64] >> (at % 64)) & 1) == 0 { scans.push(scan) }
       }
 
       (rates, to) = (rate_rows(rates_of(round.rates)), from + round.extra_days)

@@ -17,7 +17,7 @@ pub fn Kind.day_for(self, trip: Trip, terms: Terms) -> Day? {
     (_, :not_yet_shipped) => none
     (:deposit, _) => trip.shipped
     (:release, :released) => trip.back?.booked()
-    (:fee, :lost) => trip.shipped + terms.lost_after
+    (:fee, :lost) => trip.shipped + trip.days_until_missing(terms.lost_after)
     (:release | :fee, _) => none
   }
 }
@@ -34,7 +34,7 @@ pub spec fn is_entered(kind: Kind, trip: Trip, first: Int, last: Int, terms: Ter
   trip.shipped <= terms.as_of and match kind {
     :deposit => first <= trip.shipped <= last
     :release => trip.back is some(back) and first <= back.booked() <= last
-    :fee => trip.back is none and first <= trip.shipped + terms.lost_after <= last
+    :fee => trip.back is none and first <= deposits.day_lost(trip, terms) <= last
   }
 }
 

@@ -14,14 +14,22 @@ pub type Standing = not_yet_shipped | released | out | lost
 // Where a trip's deposit stands at the end of the day of settlement.
 pub fn standing(trip: Trip, terms: Terms) -> Standing {
   claim (result is :released) == (trip.shipped <= terms.as_of and trip.is_back_by(terms.as_of))
-  claim (result is :lost) == (trip.back is none and trip.shipped + terms.lost_after <= terms.as_of)
+  claim (result is :lost)
+    == (trip.back is none and trip.shipped <= terms.as_of and day_lost(trip, terms) <= terms.as_of)
 
   if trip.shipped > terms.as_of { return :not_yet_shipped }
   match trip.back {
     // A scan made after the day of settlement releases nothing yet, but shows that it isn't lost.
     some(back) => if back.booked() <= terms.as_of { :released } else { :out }
-    none => if terms.as_of - trip.shipped >= terms.lost_after { :lost } else { :out }
+    none if terms.as_of - trip.shipped >= trip.days_until_missing(terms.lost_after) => :lost
+    none => :out
   }
+}
+
+// When a keg that's never seen again becomes lost.
+pub spec fn day_lost(trip: Trip, terms: Terms) -> Int {
+  overdue = trip.shipped + terms.lost_after
+  if trip.reported is some(day) and day < overdue { day } else { overdue }
 }
 
 pub proof fn a_keg_seen_again_is_never_lost(scans: [Scan], terms: Terms) {

@@ -21,6 +21,13 @@ test "a keg is lost on the day that it has been out for the limit" {
   expect standing(shipment(201), day_200) is :not_yet_shipped
 }
 
+test "a reported keg is lost from its report, unless the limit comes first" {
+  expect standing(Trip { ..shipment(200), reported: 200 }, day_200) is :lost
+  expect standing(Trip { ..shipment(21), reported: 201 }, day_200) is :out
+  expect standing(Trip { ..shipment(20), reported: 201 }, day_200) is :lost
+  expect standing(Trip { ..refilled(1, 201), reported: 100 }, day_200) is :out
+}
+
 test "an inferred return releases the deposit once the keg is certainly back" {
   expect standing(refilled(1, 200), day_200) is :released
   expect standing(refilled(1, 201), day_200) is :out

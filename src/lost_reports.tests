@@ -1,6 +1,6 @@
 // These tests run the real main on a simulated machine, with kegs that are reported lost.
 import server/scenarios { CommandResult, run_command }
-import ./billing { Input, bill_with, sheet_of, with_tool }
+import ./billing { Input, bill_header, bill_with, detail_header, sheet_of, with_tool }
 
 const reported_scans: List<Str> = [
   "K1,2026-01-05,08:00,ship,North",
@@ -38,5 +38,90 @@ test "a report doesn't count towards how far the scans reach" with scenarios {
   with_tool(() => {
     expect bill_with(scans, rates, [], february).stderr.contains("the scans end on 2026-01-05")
     expect bill_with(scans[1..], rates, [], february).stderr.contains("there are no scans")
+  })
+}
+
+test "a keg bears its own trip's fee once, on the day of its first report" with scenarios {
+  ledger: List<Str> = ["North,2026-01-31,bill,60", "South,2026-01-31,bill,30"]
+  with_tool(() => {
+    expect bill_with(reported_scans, rates, ledger, february) == CommandResult {
+      stdout: sheet_of(bill_header, [
+        "North,1,35.00,0,0.00,2,190.00,0.00,225.00,60.00,0.00,285.00",
+        "South,0,0.00,0,0.00,0,0.00,0.00,0.00,30.00,0.00,30.00",
+      ]),
+    }
+
+    expect bill_with(reported_scans, rates, ledger, "{february} --detail") == CommandResult {
+      stdout: sheet_of(detail_header, [
+        "North,2026-02-03,K2,deposit,2026-02-03,35.00",
+        "North,2026-02-10,K1,fee,2026-01-05,90.00",
+        "North,2026-02-28,K2,fee,2026-02-03,100.00",
+      ]),
+    }
+  })
+}
+
+test "a report that's entered late is a correction, and one past the limit does nothing"
+    with scenarios {
+  scans: List<Str> = [
+    "K1,2026-01-05,08:00,ship,North",
+    "K1,2026-02-10,09:00,lost,",
+    "K4,2026-01-06,08:00,ship,North",
+    "K4,2026-07-20,09:00,lost,",
+    "K5,2026-03-01,08:00,ship,North",
+    "K5,2026-06-29,09:00,lost,",
+    "K9,2026-08-04,06:00,fill,",
+  ]
+  options = "--from 2026-07-01 --to 2026-07-31 --detail"
+  with_tool(() => {
+    expect bill_with(scans, rates, ["North,2026-06-30,bill,185"], options) == CommandResult {
+      stdout: sheet_of(detail_header, [
+        "North,2026-07-05,K4,fee,2026-01-06,90.00",
+        "North,2026-07-31,,correction,,100.00",
+      ]),
+    }
+  })
+}
+
+test "a reported keg that turns up has its fee taken back" with scenarios {
+  scans: List<Str> = [
+    "K1,2026-01-05,08:00,ship,North",
+    "K1,2026-01-20,09:00,lost,",
+    "K1,2026-03-05,06:00,{each("fill,", "return,South", "ship,South")}",
+  ]
+  with_tool(() => {
+    expect bill_with(scans, rates, ["North,2026-01-31,bill,120"], "{february} --detail")
+      == CommandResult { stdout: sheet_of(detail_header, ["North,2026-02-28,,correction,,-90.00"]) }
+  })
+}
+
+test "a report may span the calendar, under the largest limit" with scenarios {
+  scans: List<Str> = ["K1,0000-01-01,00:00,ship,North", "K1,9999-12-31,23:59:59,lost,"]
+  options = "--from 0000-01-01 --to 9999-12-31 --lost-after {Int.max_value()} --detail"
+  with_tool(() => {
+    expect bill_with(scans, ["0000-01-01,,30,90"], [], options).stdout
+      .ends_with("North,9999-12-31,K1,fee,0000-01-01,90.00\n")
+  })
+}
+
+fn reconcile_with(scans: [Str], filed: [Str], options: Str) -> CommandResult {
+  Input.scans.write(scans)
+  Input.statements.write(filed)
+  Input.rates.write(rates)
+  run_command("reconcile scans statements {options}")
+}
+
+const reported_later_report: Str = embed "expected/reported_later.txt"
+
+test "a report forfeits the deposit, but explains no earlier statement" with scenarios {
+  scans: List<Str> = [
+    "K3,2026-01-20,08:00,ship,South",
+    "K9,2026-02-27,06:00,fill,",
+    "K3,2026-03-04,09:00,lost,",
+  ]
+  filed: List<Str> = ["South,2026-01-01,2026-02-28,1,0,0"]
+  with_tool(() => {
+    expect reconcile_with(scans, filed, "--deposit 30 --as-of 2026-03-04")
+      == CommandResult { exit_code: 1, stdout: reported_later_report }
   })
 }

@@ -31,6 +31,11 @@ pub data Trip { account: AccountId, shipped: Day, back: Return?, reported: Day? 
 
 pub fn Trip.is_back_by(self, day: Day) -> Bool { @back is some(back) and back.booked() <= day }
 
+// How long after its shipment the keg is given up on, if it isn't back.
+pub fn Trip.days_until_missing(self, limit: Int) -> Int {
+  if @reported is some(day) { min(day - @shipped, limit) } else { limit }
+}
+
 // The distributor that brought the keg back, if it isn't the one that the keg was shipped to.
 pub fn Trip.other_carrier(self) -> AccountId? {
   if @back is some(:scanned(_, via)) and via != @account { via } else { none }
