@@ -114,11 +114,11 @@ spec fn stocktake(truth: Truth, day: Int, limits: Limits) -> Int {
     + unscanned_in_stock(truth, day)
 }
 
-// A stocktake may give up on a keg once it's long absent.
+// A stocktake may give up on a keg once it's long absent, or has been reported lost.
 spec fn is_in_stock(outing: Outing, day: Int, limits: Limits) -> Bool {
   gone = if went_astray(outing.trip) { outing.handed_over } else { outing.left }
   outing.arrived <= day < gone
-    and not (outing.is_written_off and outing.trip.shipped + limits.long_absence <= day)
+    and not (outing.is_written_off and is_long_absent(outing.trip, day, limits))
 }
 
 spec fn unscanned_in_stock(truth: Truth, day: Int) -> Int {
@@ -185,7 +185,7 @@ proof fn a_stocktake_is_in_reach(book: Book, day: Day, limits: Limits, truth: Tr
   spec expected = expected_held(book, day, limits)
   spec handed_on = book.shipments.count(
     trip => is_in_the_trade(trip, day, limits)
-      and trip.shipped + limits.long_absence > day
+      and not is_long_absent(trip, day, limits)
       and went_astray(trip)
   )
   spec own = truth.sent.count(outing => is_in_stock(outing, day, limits))

@@ -125,3 +125,17 @@ test "a report forfeits the deposit, but explains no earlier statement" with sce
       == CommandResult { exit_code: 1, stdout: reported_later_report }
   })
 }
+
+const reported_lost_report: Str = embed "expected/reported_lost.txt"
+
+test "a reported keg is listed as lost, and may be long absent" with scenarios {
+  filed: List<Str> = [
+    "North,2026-01-01,2026-01-31,2,0,2",
+    "North,2026-02-01,2026-02-28,1,0,1",
+    "South,2026-01-01,2026-02-28,1,0,1",
+  ]
+  with_tool(() => {
+    expect reconcile_with(reported_scans, filed, "--rates rates")
+      == CommandResult { stdout: reported_lost_report }
+  })
+}

@@ -465,7 +465,7 @@ fn true_losses(fleet: [Plans], party: Int) -> List<Text> {
   var rows = List<Text>()
   for keg, plans in fleet {
     for outing in truthful.outings_of(plans) {
-      if outing.to != party or outing.mishap is not :never_returned { continue }
+      if outing.to != party or outing.mishap is not :never_returned(_) { continue }
       rows.push("K{keg} {date_of(outing.shipped)} {trade_periods[2].last - outing.shipped}")
     }
   }

@@ -57,8 +57,15 @@ fn Fate.carrier(self) -> AccountId {
 }
 
 // The book also has two kegs whose count is certain, so that too few can be stated.
-fn book_of(party: AccountId, fate: Fate, home: Day, certain: [(Day, Event)]) -> Book {
+fn book_of(
+  party: AccountId,
+  fate: Fate,
+  home: Day,
+  reported: Day?,
+  certain: [(Day, Event)],
+) -> Book {
   var events: List<(Day, Event)> = [(start, fate.first)]
+  if reported is some(day) { events.push((day, :reported_lost)) }
   if fate.last is some(event) { events.push((home, event)) }
   books.by_account([keg_of(events), keg_of(certain), keg_of(certain)], 2)[Int(party)]
 }
@@ -74,10 +81,12 @@ fn one_if(is_counted: Bool) -> Int {
 
 test "a number received or returned is accepted only if it could be true" {
   (party, fate, home) = (each(north, south), each(Fate.all), start + each(0, 1, 3, 10))
+  reported: Day? = each(none, start + 1)
   possible = truths(fate, home)
   for first in start - 2..=end_of_search {
     for last in first..=end_of_search {
-      book = book_of(party, fate, home, [(last, :shipped(party)), (last, :returned(party))])
+      book =
+        book_of(party, fate, home, reported, [(last, :shipped(party)), (last, :returned(party))])
       received =
         possible.map(truth => 2 + one_if(party == north and first <= truth.arrived <= last))
       returned =
@@ -98,22 +107,33 @@ test "a number received or returned is accepted only if it could be true" {
   }
 }
 
-// A running balance, a stocktake, and a stocktake that has given up on a long-absent keg.
-fn fair_holdings(truth: Truth, party: AccountId, fate: Fate, day: Day) -> List<Int> {
+// A running balance, a stocktake, and a stocktake that has given up on a long-absent keg or
+// one that was reported lost.
+fn fair_holdings(
+  truth: Truth,
+  party: AccountId,
+  fate: Fate,
+  reported: Day?,
+  day: Day,
+) -> List<Int> {
   has_received = party == north and truth.arrived <= day
   is_carrier = party == fate.carrier()
   balance = one_if(has_received) - one_if(is_carrier and truth.left <= day)
   stock =
     one_if(if day < truth.handed_over { has_received } else { is_carrier and day < truth.left })
-  [balance, stock, if day < start + limits.long_absence { stock } else { 0 }]
+  is_reported = reported is some(told) and start <= told <= day
+  [balance, stock, if day < start + limits.long_absence and not is_reported { stock } else { 0 }]
 }
 
 test "a number held is accepted only if it could be true" {
   (party, fate, home) = (each(north, south), each(Fate.all), start + each(0, 1, 3, 10))
+  reported: Day? = each(none, start - 1, start, start + 4, start + 8)
   possible = truths(fate, home)
   for day in start - 2..=end_of_search {
-    book = book_of(party, fate, home, [(day - limits.transit, :shipped(party))])
-    held = possible.flat_map(truth => fair_holdings(truth, party, fate, day)).map(kegs => 2 + kegs)
+    book = book_of(party, fate, home, reported, [(day - limits.transit, :shipped(party))])
+    held = possible
+      .flat_map(truth => fair_holdings(truth, party, fate, reported, day))
+      .map(kegs => 2 + kegs)
     for stated in 0..=4 {
       statement = Statement {
         period: Span { first: day, last: day },

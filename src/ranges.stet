@@ -75,11 +75,11 @@ spec fn expected_held(book: Book, day: Int, limits: Limits) -> Expected {
   on_the_road = book.shipments.count(trip => may_be_on_the_road(trip, day, limits))
   unscanned = book.unmatched.count(back => back.day > day and may_have_gone_by(back, day))
   long_absent = book.shipments.count(
-    trip => is_in_the_trade(trip, day, limits) and trip.shipped + limits.long_absence <= day
+    trip => is_in_the_trade(trip, day, limits) and is_long_absent(trip, day, limits)
   )
   handed_on = book.shipments.count(
     trip => is_in_the_trade(trip, day, limits)
-      and trip.shipped + limits.long_absence > day
+      and not is_long_absent(trip, day, limits)
       and went_astray(trip)
   )
   drift = balance_drift(book, day)
@@ -135,6 +135,10 @@ spec fn may_be_on_the_road(trip: Trip, day: Int, limits: Limits) -> Bool {
 
 spec fn is_in_the_trade(trip: Trip, day: Int, limits: Limits) -> Bool {
   is_out(trip, day) and not may_be_on_the_road(trip, day, limits)
+}
+
+spec fn is_long_absent(trip: Trip, day: Int, limits: Limits) -> Bool {
+  trip.shipped + limits.long_absence <= day or (trip.reported is some(reported) and reported <= day)
 }
 
 spec fn may_have_gone_by(back: UnmatchedReturn, day: Int) -> Bool {

@@ -240,7 +240,7 @@ fn reason_not_held(trip: Trip, day: Day, limits: Limits) -> causes.Cause? {
   went_astray = trip.other_carrier() is not none
   may_have_left = trip.back is some(back) and departure(trip.shipped, back, limits).has(day)
   if day < arrival(trip, limits).last or (may_have_left and not went_astray) { return :timing }
-  if day - trip.shipped >= limits.long_absence { return :long_absent }
+  if day - trip.shipped >= trip.days_until_missing(limits.long_absence) { return :long_absent }
   if went_astray { :credited_elsewhere } else { none }
 }
 

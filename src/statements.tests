@@ -83,6 +83,22 @@ test "a missing keg is explained only once it's long absent" {
   expect findings(books_for([(11, :shipped(north))])[0], march, [0, 0, 0]) == "held -1 unexplained"
 }
 
+test "a reported keg may be long absent from that day, until it's back" {
+  book = books_for([(5, :shipped(north)), (31, :reported_lost), (70, :returned(north))])[0]
+  expect findings(book, Span { first: 1, last: 30 }, [1, 0, 0]) == "held -1 unexplained"
+  expect findings(book, january, [1, 0, 0]) == "held -1 long absent"
+  expect findings(book, january, [1, 0, 1]) == ""
+  expect findings(book, february, [0, 0, 0]) == "held -1 long absent"
+  expect findings(book, march, [0, 1, 0]) == ""
+}
+
+test "a keg that's reported on its way out is timing, and was still to be received" {
+  book = books_for([(30, :shipped(north)), (31, :reported_lost)])[0]
+  expect findings(book, january, [0, 0, 0]) == "received -1 timing, held -1 timing"
+  expect findings(book, Span { first: 1, last: 59 }, [0, 0, 0])
+    == "received -1 unexplained, held -1 long absent"
+}
+
 test "a return with no shipment explains a keg that the books never saw leave" {
   book = books_for([(35, :filled), (70, :returned(north))])[0]
   expect findings(book, january, [1, 0, 1]) == "received 1 unexplained, held 1 unexplained"

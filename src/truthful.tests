@@ -24,7 +24,7 @@ pub type Mishap =
   | return_missed
   | return_and_refill_missed
   | handed_to(Party)
-  | never_returned
+  | never_returned(is_reported: Bool)  // It's reported lost as its stay ends.
 
 pub data Plan { to: Party, journey_out: Journey, stay: Stay, journey_home: Journey, mishap: Mishap }
 
@@ -59,7 +59,7 @@ pub fn outings_of(plans: [Plan]) -> List<Outing> {
       mishap: plan.mishap,
     })
 
-    if plan.mishap is :never_returned { break }
+    if plan.mishap is :never_returned(_) { break }
     shipped = home + 2
   }
 
@@ -79,7 +79,8 @@ pub fn scans_of(outings: [Outing]) -> List<Scan> {
       :shipment_missed => [back, refill]
       :return_and_refill_missed if is_shipped_again => [out]
       :return_missed | :return_and_refill_missed => [out, refill]
-      :never_returned => [out]
+      :never_returned(false) => [out]
+      :never_returned(true) => [out, (outing.left, Event.reported_lost)]
     })
   }
 
@@ -96,7 +97,7 @@ pub fn truthful_statement(
 ) -> Statement {
   arrivals = outings.filter(outing => outing.to == party).map(outing => outing.arrived)
   departures = outings
-    .filter(outing => outing.via == party and outing.mishap is not :never_returned)
+    .filter(outing => outing.via == party and outing.mishap is not :never_returned(_))
     .map(outing => outing.left)
   balance = arrivals.count(day => day <= period.last) - departures.count(day => day <= period.last)
   Statement {
@@ -110,11 +111,16 @@ pub fn truthful_statement(
   }
 }
 
-// A stocktake gives up on a missing keg once it's long absent.
+// A stocktake gives up on a missing keg once it's long absent, or has been reported.
+fn day_given_up(outing: Outing) -> Int {
+  overdue = outing.shipped + limits.long_absence
+  if outing.mishap is :never_returned(true) { min(outing.left, overdue) } else { overdue }
+}
+
 fn holder(outing: Outing, day: Int) -> Party? {
   if day < outing.arrived { return none }
-  if outing.mishap is :never_returned {
-    return if day < outing.shipped + limits.long_absence { outing.to } else { none }
+  if outing.mishap is :never_returned(_) {
+    return if day < day_given_up(outing) { outing.to } else { none }
   }
 
   if day < outing.handed_over { outing.to } else if day < outing.left { outing.via } else { none }
@@ -223,7 +229,7 @@ test "each scanned outing is a trip, whose dates hold the real return" (plans: L
   for at, outing in scanned {
     expect found[at].account == AccountId(outing.to) and found[at].shipped == outing.shipped
     expect match found[at].back {
-      none => outing.mishap is :never_returned
+      none => outing.mishap is :never_returned(_)
       some(:scanned(day, via)) => day == outing.home and via == AccountId(outing.via)
       some(:inferred(possible)) => possible.first <= outing.home <= possible.last
     }
@@ -236,21 +242,21 @@ test "in the end, an account owes only for the kegs that never came back" (
   outings = fleet.flat_map(plans => outings_of(plans))
   terms = Terms { rates: :flat(1), lost_after: limits.long_absence, as_of: days.last_day }
   for party, book in books_of(fleet) {
-    gone = outings.count(outing => outing.to == party and outing.mishap is :never_returned)
+    gone = outings.count(outing => outing.to == party and outing.mishap is :never_returned(_))
     settlement = deposits.settle(book.shipments, terms)
     expect settlement.lost.kegs == gone and settlement.owed.kegs == gone
   }
 }
 
 // The stays are short, so the only kegs that are long absent are those that a stocktake gives up
-// on.
+// on. None is reported while it may still be on its way out, which would be timing.
 test "the kegs that a truthful distributor has given up on all show as long absent" (
   drawn: List<List<Plan>>,
   lengths: List<Length>,
 ) {
   fleet = drawn.map(plans => plans.map(plan => Plan {
     ..plan,
-    stay: plan.stay / 3,
+    stay: plan.stay / 3 + if plan.mishap is :never_returned(true) { limits.transit } else { 0 },
     mishap: if plan.mishap is :handed_to(_) | :shipment_missed { :no_mishap } else { plan.mishap },
   }))
 
@@ -259,10 +265,10 @@ test "the kegs that a truthful distributor has given up on all show as long abse
   terms = Terms { rates: :flat(1), lost_after: limits.long_absence, as_of: days.last_day }
   for party, book in books_of(fleet) {
     filed = periods.map(period => truthful_statement(outings, party, period, :stocktake))
-    gone = outings.filter(outing => outing.to == party and outing.mishap is :never_returned)
+    gone = outings.filter(outing => outing.to == party and outing.mishap is :never_returned(_))
     found = Review(AccountId(party), book, filed, terms, limits.transit)
     for compared in found.comparisons + found.totals {
-      given_up = gone.count(outing => outing.shipped + limits.long_absence <= compared.period.last)
+      given_up = gone.count(outing => day_given_up(outing) <= compared.period.last)
       expect compared.held.explanation.share(:long_absent) == -given_up
     }
   }
