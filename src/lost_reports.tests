@@ -139,3 +139,44 @@ test "a reported keg is listed as lost, and may be long absent" with scenarios {
       == CommandResult { stdout: reported_lost_report }
   })
 }
+
+fn stray_warning(serial: Str, date: Str) -> Text {
+  "kegs: warning: {serial} wasn't out when it was reported lost on {date}, "
+    + "so that report isn't used.\n"
+}
+
+test "a bill warns of a keg that was reported after it came back" with scenarios {
+  scans: List<Str> = [
+    "K1,2026-01-05,08:00,ship,North",
+    "K1,2026-02-10,08:00,return,North",
+    "K1,2026-02-10,09:00,lost,",
+    "K2,2026-01-05,08:00,ship,North",
+    "K9,2026-03-05,06:00,fill,",
+  ]
+  with_tool(() => {
+    expect bill_with(scans, rates, ["North,2026-01-31,bill,60"], february) == CommandResult {
+      stdout: sheet_of(bill_header, ["North,0,0.00,1,30.00,0,0.00,0.00,-30.00,60.00,0.00,30.00"]),
+      stderr: stray_warning("K1", "2026-02-10"),
+    }
+  })
+}
+
+test "each report of a keg that wasn't out gets a warning, and changes nothing else"
+    with scenarios {
+  strays: List<Str> = [
+    "k\u{1b}77,2026-02-01,09:00,lost,North",
+    "K9,2026-12-01,09:00,lost,",
+    "K4,2026-01-06,07:59,lost,",
+  ]
+  stderr = stray_warning("K4", "2026-01-06")
+    + stray_warning("K77", "2026-02-01")
+    + stray_warning("K9", "2026-12-01")
+  only = each("", "--distributor South")
+  settlement = "--rates rates --as-of 2026-02-28 {only}"
+  with_tool(() => {
+    expect bill_with(reported_scans + strays, rates, [], "{february} {only}")
+      == CommandResult { ..bill_with(reported_scans, rates, [], "{february} {only}"), stderr }
+    expect reconcile_with(reported_scans + strays, [], settlement)
+      == CommandResult { ..reconcile_with(reported_scans, [], settlement), stderr }
+  })
+}

@@ -121,6 +121,7 @@ fn reconcile(scans_file: cli.File, statements_file: cli.File, options: Reconcile
     reviews.push(found)
   }
 
+  for doubt in warnings.of_stray_reports(fleet.kegs) { warn(doubt) }
   var doubts = warnings.of_short_scans(fleet.last_scan, reviews, as_of, options.transit)
   if warnings.of_ties(fleet.kegs) is some(doubt) { doubts.push(doubt) }
   io.with_stdout(add => add(report.text(reviews, names, terms, doubts)))
@@ -140,6 +141,7 @@ fn bill(scans: cli.File, rates_file: cli.File, ledger_file: cli.File, options: B
   billed = bill_accounts(fleet.kegs, ledger, names, only, from, terms)
   for doubt in warnings.of_short_scans(fleet.last_scan, [], terms.as_of, 0) { warn(doubt) }
   if warnings.of_ties(fleet.kegs) is some(doubt) { warn(doubt) }
+  for doubt in warnings.of_stray_reports(fleet.kegs) { warn(doubt) }
 
   if options.detail {
     print_detail(billed, fleet.kegs, names, from, terms)

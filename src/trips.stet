@@ -44,7 +44,11 @@ pub fn Trip.other_carrier(self) -> AccountId? {
 // A return whose shipment missed its scan, or was made before the scans began.
 pub data UnmatchedReturn { via: AccountId, day: Day, last_seen: Day? }
 
-pub data History { trips: List<Trip>, unmatched: List<UnmatchedReturn> }
+pub data History {
+  trips: List<Trip>,
+  unmatched: List<UnmatchedReturn>,
+  stray_reports: List<Day> = [],  // It was reported lost on these days, but wasn't out.
+}
 
 pub data Keg {
   serial: Text,
@@ -113,8 +117,15 @@ pub fn reconstruct(scans: [Scan]) -> History {
   // Each return that ends no trip is listed once, unless it repeats the return before it.
   claim is_one_return_each(timeline, unmatched_returns(timeline, timeline.size), result.unmatched)
 
+  // Each report that falls in no trip is listed once.
+  claim are_days_of(timeline, stray_reports(timeline, timeline.size), result.stray_reports)
+
   ordered = in_time_order(scans)
-  History { trips: find_trips(ordered), unmatched: find_unmatched_returns(ordered) }
+  History {
+    trips: find_trips(ordered),
+    unmatched: find_unmatched_returns(ordered),
+    stray_reports: find_stray_reports(ordered),
+  }
 }
 
 pub proof fn a_return_scan_gives_the_date_and_the_carrier(scans: [Scan], at: Size) {
@@ -250,6 +261,20 @@ spec fn is_return_at(timeline: [Scan], at: Int, unmatched: UnmatchedReturn) -> B
     and unmatched.last_seen == timeline.get(previous_sighting(timeline, at))?.day
 }
 
+// The positions of the reports before `end` that fall in no trip.
+spec fn stray_reports(timeline: [Scan], end: Int) -> [Int] {
+  range_list(0, end).filter(at => is_report_at(timeline, at) and not is_out_before(timeline, at))
+}
+
+spec fn is_out_before(timeline: [Scan], at: Int) -> Bool {
+  is_standing_shipment(timeline, previous_sighting(timeline, at))
+}
+
+spec fn are_days_of(timeline: [Scan], positions: [Int], listed: [Day]) -> Bool {
+  listed.size == positions.size
+    and every nth, day in listed { timeline.get(positions[nth])?.day == day }
+}
+
 // Each trip ends no sooner than it starts, and is over by the day that any later one starts.
 spec fn never_overlap(trips: [Trip]) -> Bool {
   every later, trip in trips {
@@ -367,4 +392,22 @@ fn find_unmatched_returns(scans: [Scan]) -> List<UnmatchedReturn> {
   }
 
   unmatched
+}
+
+fn find_stray_reports(scans: [Scan]) -> List<Day> {
+  claim are_days_of(scans, stray_reports(scans, scans.size), result)
+
+  var strays = List<Day>(), is_out = false
+  for at, scan in scans {
+    invariant are_days_of(scans, stray_reports(scans, at), strays)
+    invariant is_out == is_out_before(scans, at)
+
+    match scan.event {
+      :filled | :returned(_) => is_out = false
+      :shipped(_) => is_out = not (scan_after(scans, at) is some(next) and is_repeat(scan, next))
+      :reported_lost => if not is_out { strays.push(scan.day) }
+    }
+  }
+
+  strays
 }

@@ -141,18 +141,41 @@ test "a report made at the instant of a scan is taken in the order of the file" 
 
 test "a report between a shipment and its repeat is of no trip" {
   scans = [scan(2, :shipped(north)), report(2, ms: 100), scan(2, :shipped(south), ms: 200)]
-  expect reconstruct(scans).trips == [trip(south, 2, none)]
+  expect reconstruct(scans)
+    == History { trips: [trip(south, 2, none)], unmatched: [], stray_reports: [2] }
 }
 
 // These are eight hours apart, so that there are ties, and repeats across midnight.
 type Shift = Int where 0 <= it <= 8
 
+fn scans_in_shifts(drawn: [(Shift, Event)]) -> List<Scan> {
+  drawn.map(((shift, event)) => scan(shift / 3, event, ms: shift % 3 * 8 * 3_600_000))
+}
+
+fn without_reports(scans: [Scan]) -> List<Scan> {
+  scans.filter(one => one.event is not :reported_lost)
+}
+
 test "reports change no trip's dates, and no return with no shipment" (
   drawn: List<(Shift, Event)>,
 ) {
-  scans = drawn.map(((shift, event)) => scan(shift / 3, event, ms: shift % 3 * 8 * 3_600_000))
+  scans = scans_in_shifts(drawn)
   found = reconstruct(scans)
-  without = reconstruct(scans.filter(one => one.event is not :reported_lost))
+  without = reconstruct(without_reports(scans))
   expect found.trips.map(one => Trip { ..one, reported: none }) == without.trips
   expect found.unmatched == without.unmatched
+}
+
+test "a report is stray exactly when, without the others, no trip takes it" (
+  drawn: List<(Shift, Event)>,
+) {
+  scans = in_time_order(scans_in_shifts(drawn))
+  var strays = List<Day>()
+  for at, one in scans {
+    if one.event is not :reported_lost { continue }
+    alone = without_reports(scans[..at]) + [one] + without_reports(scans[at + 1..])
+    if days_reported(alone).all(day => day is none) { strays.push(one.day) }
+  }
+
+  expect reconstruct(scans).stray_reports == strays
 }

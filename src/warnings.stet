@@ -31,6 +31,15 @@ pub fn of_ties(kegs: [Keg]) -> Text? {
     + "of the file, which has to be oldest first. This affects {affected.with_noun("keg")}."
 }
 
+pub fn of_stray_reports(kegs: [Keg]) -> List<Text> {
+  kegs.flat_map(
+    keg => keg.history.stray_reports.map(
+      day => "{keg.serial} wasn't out when it was reported lost on {date_of(day)}, "
+        + "so that report isn't used."
+    )
+  )
+}
+
 pub fn of_unknown_name(name: Str) -> Text {
   "{printf.replace_control_chars(name)} is in no file but the rates, so its rates aren't used."
 }
