@@ -43,3 +43,9 @@ awk -F, 'BEGIN { print "distributor,date,kind,amount" } NR > 1 { print "North," 
   scans.csv > ledger.csv
 timeout 30 "$PROGRAM" bill scans.csv rates.csv ledger.csv --from 0001-01-01 --to 2025-12-28 > bills
 grep -qx 'North,672000,672000.00,671999,671999.00,0,0.00,0.00,1.00,0.00,672000.00,-671999.00' bills
+
+awk 'BEGIN {
+  print "K1,2026-12-01,08:00,ship,North"
+  for (n = 0; n < 300000; n++) print "K1,2026-11-01,08:00,lost,\nK1,2026-12-02,08:00,lost,"
+}' | expect_lines "one keg with many reports, in and out" 1 '^  K1 +2026-12-01 +30$' 2> warnings
+test "$(grep -c "K1 wasn't out" warnings)" = 300000

@@ -62,3 +62,14 @@ test "$(grep -c ",$row\$" bills.csv)" = 500
 bill --detail > detail.csv
 test "$(awk -F, 'NR > 1 { sum += $6 } END { printf "%d %d", NR - 1, sum }' detail.csv)" \
   = "$((500 * (2 * trips + lost + 1))) $((500 * lost * 120))"
+
+# Each of those kegs is reported twice in June, which moves its fee into the correction.
+awk -v kegs="$kegs" 'BEGIN {
+  for (keg = 0; keg < kegs; keg++) {
+    if (int(keg / 500) % 20 != 2) continue
+    printf "K%08d,2026-06-30,09:00,lost,\nK%08d,2026-06-01,09:00,lost,\n", keg, keg
+  }
+}' >> scans.csv
+bill > bills.csv
+test "$(grep -c ",$moved,$moved,0,0.00,$total,$total,0.00,0.00,$total\$" bills.csv)" = 500
+"$PROGRAM" trips scans.csv | cmp - trips.csv
