@@ -40,6 +40,13 @@ pub proof fn a_keg_seen_again_is_never_lost(scans: [Scan], terms: Terms) {
   }
 }
 
+pub proof fn with_no_reports_only_the_limit_loses_a_keg(scans: [Scan], terms: Terms) {
+  require every scan in scans { trips.is_sighting(scan) }
+  claim every trip in trips.reconstruct(scans).trips {
+    trip.reported is none and day_lost(trip, terms) == trip.shipped + terms.lost_after
+  }
+}
+
 // Nobody gets a deposit back unless the keg was scanned again by the day of settlement.
 pub proof fn only_a_keg_seen_again_releases_its_deposit(scans: [Scan], terms: Terms) {
   spec timeline = trips.in_time_order(scans)

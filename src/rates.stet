@@ -63,6 +63,11 @@ spec fn is_latest(rate: Rate, schedule: Schedule, day: Day) -> Bool {
   }
 }
 
-pub proof fn how_a_trip_ends_never_changes_its_rate(rates: Rates, trip: Trip, back: Return?) {
-  claim rates.of(Trip { ..trip, back }) == rates.of(trip)
+pub proof fn how_a_trip_ends_never_changes_its_rate(
+  rates: Rates,
+  trip: Trip,
+  back: Return?,
+  reported: Day?,
+) {
+  claim rates.of(Trip { ..trip, back, reported }) == rates.of(trip)
 }

@@ -105,6 +105,26 @@ pub fn reconstruct(scans: [Scan]) -> History {
     }
   }
 
+  // No report is made up, or held against a trip that hadn't started or was already over.
+  claim every trip in result.trips {
+    if trip.reported is some(day) {
+      trip.shipped <= day
+        and (if trip.back is some(back) { day <= back.booked() })
+        and any scan in scans { scan.event is :reported_lost and scan.day == day }
+    }
+  }
+
+  // A keg that's reported while it's out doesn't have to wait for a later report.
+  claim every trip in result.trips {
+    every scan in scans {
+      if scan.event is :reported_lost
+          and scan.day > trip.shipped
+          and not trip.is_back_by(scan.day) {
+        trip.reported is some(day) and day <= scan.day
+      }
+    }
+  }
+
   // What ends a trip is the very next scan after its shipment, and never the shipment's own.
   spec timeline = in_time_order(scans)
   claim every trip in result.trips {
@@ -395,6 +415,7 @@ fn find_unmatched_returns(scans: [Scan]) -> List<UnmatchedReturn> {
 }
 
 fn find_stray_reports(scans: [Scan]) -> List<Day> {
+  proved require is_in_order(scans)
   claim are_days_of(scans, stray_reports(scans, scans.size), result)
 
   var strays = List<Day>(), is_out = false

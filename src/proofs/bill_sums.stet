@@ -113,6 +113,23 @@ pub proof fn bills_in_turn_add_up_to_one_bill(
   }
 }
 
+// The earlier bills may have charged the fee on any day, from any of the reports.
+pub proof fn a_trip_bears_its_fee_at_most_once(
+  trip: Trip,
+  postings: [Posting],
+  from: Day,
+  terms: Terms,
+) {
+  require from <= terms.as_of
+
+  claim if for_period([trip], postings, from, terms) returns bill
+      and terms.rates.of(trip) is some(rate) {
+    bill.fees.kegs <= 1
+      and ledger_sum(:bill, postings, first_day, from - 1) + bill.amount.units
+        <= rate.deposit.units + rate.lost_fee.units
+  }
+}
+
 pub proof fn a_period_can_be_run_again(
   shipments: [Trip],
   postings: [Posting],
