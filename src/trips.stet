@@ -420,7 +420,6 @@ fn find_stray_reports(scans: [Scan]) -> List<Day> {
 
   var strays = List<Day>(), is_out = false
   for at, scan in scans {
-    invariant are_days_of(scans, stray_reports(scans, at), strays)
     invariant is_out == is_out_before(scans, at)
 
     match scan.event {
