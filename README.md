@@ -17,10 +17,11 @@ ignored. The exception is a keg's scans that have the same date and time, which 
 first, and get a warning. Dates are written as 2026-01-31, and times as 08:30 or 08:30:15. Amounts
 have at most two decimals.
 
-- **[Scans](example/scans.csv):** `serial,date,time,event,distributor`. The event is `fill`, `ship`
-  or `return`. The distributor is who got the keg or brought it back, and is blank for a fill. Give
-  the whole history up to today, since a later scan is what clears a keg of being lost. The report
-  warns unless the scans reach the settlement, and run `--transit` days past the last statement.
+- **[Scans](example/scans.csv):** `serial,date,time,event,distributor`. The event is `fill`,
+  `ship`, `return` or `lost`. The distributor is who got the keg or brought it back, and is ignored
+  for a fill or a loss. Give the whole history up to today, since a later scan is what clears a keg
+  of being lost. `reconcile` warns unless the scans reach the settlement, and run `--transit` days
+  past the last statement.
 - **[Statements](example/statements.csv):** `distributor,from,to,received,returned,held`. A period
   includes both of its dates, and `held` is the count at its end.
 - **[Rates](example/rates.csv):** `from,distributor,deposit,lost_fee`. A blank distributor means
@@ -36,6 +37,20 @@ have at most two decimals.
 A keg's two shipments in a row, or two returns in a row, are a *repeat* if they're on one day or
 less than 12 hours apart. In every command the last shipment stands, and the first return, whoever
 they name. Any other scan between them breaks the row.
+
+### Reporting a keg lost
+When a distributor says that a keg was destroyed or stolen, add a *report* to the scans:
+
+    K1,2026-02-10,09:00,lost,
+
+The trip that the keg is on at that date and time becomes lost on the earliest of its reports and
+its `--lost-after` day. It forfeits its deposit and bears its fee once, however often it's reported.
+If the keg is scanned again it isn't lost after all, and the next correction takes back the fee.
+
+A report is typed at a desk, so it doesn't count as a scan. It implies no return, breaks no row of
+repeats, and doesn't count towards how far the scans reach. But if it has the same date and time as
+a scan, the two have to be oldest first. A report of a keg that wasn't out changes no figure, and
+`reconcile` and `bill` warn of it on standard error.
 
 ## reconcile
 | Option | Meaning | Default |
@@ -65,7 +80,8 @@ is the stated count less the brewery's, and is divided among its causes:
 - **timing:** a keg was on the road as the period began or ended, or an inferred return's range of
   dates crosses that day.
 - **unscanned:** a keg came back with no scan of its going out.
-- **long absent:** a keg had been out for `--lost-after` days, and the distributor doesn't count it.
+- **long absent:** a keg had been out for `--lost-after` days or had been reported lost, and the
+  distributor doesn't count it.
 - **elsewhere:** a keg went out to one distributor and came back through another.
 
 A statement has no serial numbers, so a cause is one that the scans allow, and not a certainty. What
@@ -106,15 +122,16 @@ ledger, by name. The scans' spelling wins.
 |-|-|
 | `shipped,charged` | trips shipped in the period, and their deposits |
 | `back,released` | trips whose deposits the books release in the period, and those deposits |
-| `lost,fees` | trips that become lost in the period, `--lost-after` days after shipment, and their fees, on top of the forfeited deposits |
+| `lost,fees` | trips that become lost in the period, when first reported or `--lost-after` days after shipment if that's sooner, and their fees, on top of the forfeited deposits |
 | `correction` | charged less released plus fees, for all days before `--from`, on today's scans and rates, less the ledger's bills dated before `--from` |
 | `bill` | charged less released, plus fees and correction |
 | `brought_forward` | the ledger's bills less its payments, dated before `--from` |
 | `paid` | payments dated in the period |
 | `due` | brought forward plus bill, less paid |
 
-So when a lost keg turns up, the next correction takes back its fee. Bills dated `--to` or later are
-ignored, as are payments after it, so a period can be run again.
+So when a lost keg turns up, the next correction takes back its fee. A report that's entered after
+its period was billed shows up there too. Bills dated `--to` or later are ignored, as are payments
+after it, so a period can be run again.
 
 `--detail` prints instead the rows that add up to each bill, by account, date and serial, and then
 as they happened. The entry is `deposit`, `release` or `fee`, even if it's 0.00. A `correction` that
@@ -125,34 +142,39 @@ isn't zero comes last in its account, dated `--to`.
     North,2026-07-04,K4,fee,2026-01-05,90.00
     South,2026-09-27,K1,fee,2026-03-31,80.00
 
-It exits with 0 whatever is due, and warns on standard error of ties, and of scans that don't reach
-`--to`. It prints no rows and exits with 2 for a bad file or option, or if an account that's to be
-printed has any of these:
+It exits with 0 whatever is due, and warns on standard error of ties, of reports of kegs that weren't
+out, and of scans that don't reach `--to`. It prints no rows and exits with 2 for a bad file or
+option, or if an account that's to be printed has any of these:
 - a trip with no rate, shipped by `--to`
 - a ledger bill that's dated in the period but before `--to`
 - amounts too large to add up
 
 ## trips
 This lists the trips as CSV, for every keg or for one `--keg` or `--distributor`. The status is
-`out`, `returned`, `inferred`, or `unmatched` for a return with no shipment.
+`out`, `returned`, `inferred`, or `unmatched` for a return with no shipment. Reports change no row.
 
     serial,distributor,shipped,status,back_earliest,back_latest,back_via
     K3,North,2026-01-05,inferred,2026-01-05,2026-04-15,
 
 ## What's proved, and what's tested
-Proved, for any scans of a keg in any order:
-- Scans are taken by date and time, and ties in the order that they're given.
+Proved, for any scans and reports of a keg in any order, where a report isn't a scan:
+- Scans and reports are taken by date and time, and ties in the order that they're given.
 - Each shipment has exactly one trip, unless the next scan repeats it. There are no other trips,
   and each is over by the day that the next one starts.
 - The very next scan after the shipment ends the trip. A return scan gives it an exact date and a
   carrier. Any other scan gives it a range, from the day of the shipment to the day of that scan.
   With no next scan, the keg is still out.
-- A keg that's scanned after a shipment is never charged as lost on that trip.
+- A keg that's scanned after a shipment is never charged as lost on that trip, even if it was
+  reported.
 - A deposit is released only if that next scan was made by the day of settlement. It always is if
   the keg was scanned by then, on a later day than it was shipped.
 - Each return with no shipment is listed once, unless it repeats the return before it.
+- A trip takes the first report between its shipment and the next scan, and no other. Each report
+  that falls in no trip is set aside for a warning.
 
 Proved of the accounts:
+- A keg that's never seen again is lost from the earlier of that report and its `--lost-after` day.
+  With no reports, it's the `--lost-after` day.
 - A trip takes its rate as "The files" says, however it ends.
 - A trip is charged once, only to the account that it was shipped to, and releases exactly that
   deposit, at most once. What's owed is what was charged less what was released.
@@ -162,6 +184,8 @@ Proved of the accounts:
 
 Proved of an account's bill:
 - Each figure is what the table of columns says. A keg that's seen again bears no fee on that trip.
+- A trip's earlier bills and this one never add up to more than one deposit and one fee, however
+  often it's reported.
 - Whatever was billed for the earlier days, those bills and this one add up to one bill for all the
   days, on the latest scans and rates. So it doesn't matter how the days were split, or how late the
   scans came.
@@ -184,9 +208,9 @@ Proved of the statements:
 - An account is called "reconciled" only if nothing is unexplained, and every day from its first
   statement to the settlement has a statement.
 - Truthful statements leave nothing unexplained, singly or in any stretch, whether `held` is a
-  running balance or a stocktake. This supposes that the scans show who had each keg, that no
-  journey is longer than `--transit`, and that a keg that was sent home has been scanned since
-  ([fairness.stet](src/fairness.stet)).
+  running balance or a stocktake, which may leave out long-absent and reported kegs. This supposes
+  that the scans show who had each keg, that no journey is longer than `--transit`, and that a keg
+  that was sent home has been scanned since ([fairness.stet](src/fairness.stet)).
 
 The proofs start from files that have been read, and stop at the figures and the verdict that are to
 be printed. These are only tested:
@@ -201,11 +225,13 @@ be printed. These are only tested:
 - Which cause is chosen when several could be, which includes finding a statement that falls short.
 - Which of the miscounted stretches are printed, and in what order.
 - That a gap is reported only where there is one.
+- That `trips` prints the same rows with and without the reports, and that reports don't count
+  towards how far the scans reach.
 
 Overflow, negative counts, account numbers and the order of a range's two dates are checked at run
 time. The proofs don't cover a run that stops at one of those checks.
 
-A year of 2 million kegs, with 22.5 million scans, takes about 10 seconds and 1.4 GB to reconcile or
+A year of 2 million kegs, with 22.5 million scans, takes about 10 seconds and 1.5 GB to reconcile or
 bill, and half as long again with `--detail`. Three years of weekly statements, for 20 accounts and
 5 million scans, take about 6 seconds. The time to reconcile also grows with an account's trips
 multiplied by its statements, and with the square of its statements.
