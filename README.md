@@ -157,7 +157,9 @@ This lists the trips as CSV, for every keg or for one `--keg` or `--distributor`
     K3,North,2026-01-05,inferred,2026-01-05,2026-04-15,
 
 ## What's proved, and what's tested
-Proved, for any scans and reports of a keg in any order, where a report isn't a scan:
+A *report* here is a `lost` row, and a *scan* is any other row of the scans file.
+
+Proved of one keg, whatever the order of its rows:
 - Scans and reports are taken by date and time, and ties in the order that they're given.
 - Each shipment has exactly one trip, unless the next scan repeats it. There are no other trips,
   and each is over by the day that the next one starts.
@@ -166,15 +168,14 @@ Proved, for any scans and reports of a keg in any order, where a report isn't a 
   With no next scan, the keg is still out.
 - A keg that's scanned after a shipment is never charged as lost on that trip, even if it was
   reported.
-- A deposit is released only if that next scan was made by the day of settlement. It always is if
-  the keg was scanned by then, on a later day than it was shipped.
+- A deposit is released exactly when the scan that ends its trip was made by the day of settlement.
 - Each return with no shipment is listed once, unless it repeats the return before it.
 - A trip takes the first report between its shipment and the next scan, and no other. Each report
   that falls in no trip is set aside for a warning.
 
 Proved of the accounts:
-- A keg that's never seen again is lost from the earlier of that report and its `--lost-after` day.
-  With no reports, it's the `--lost-after` day.
+- A keg that's never seen again is lost from its `--lost-after` day, or from its trip's first report
+  if that's sooner.
 - A trip takes its rate as "The files" says, however it ends.
 - A trip is charged once, only to the account that it was shipped to, and releases exactly that
   deposit, at most once. What's owed is what was charged less what was released.
@@ -182,7 +183,8 @@ Proved of the accounts:
 - A keg that's returned through another distributor by the day of settlement is counted once on
   each of the two accounts.
 
-Proved of an account's bill:
+Proved of an account's bill, where its earlier bills are those in the ledger. One that was sent but
+not entered, or entered under another name, is charged again:
 - Each figure is what the table of columns says. A keg that's seen again bears no fee on that trip.
 - A trip's earlier bills and this one never add up to more than one deposit and one fee, however
   often it's reported.
@@ -192,8 +194,8 @@ Proved of an account's bill:
 - What's due is the settlement's deposit owed, plus all fees, less all payments up to `--to`.
 - Adding bills dated `--to` or later, or payments after it, changes no figure.
 - The detail's amounts and the correction add up to the bill.
-- A trip with no rate is refused, and so is a ledger bill inside the period. Nothing else is, so
-  long as the account's amounts can all be added up without their signs.
+- The bill is refused if a trip that was shipped by `--to` has no rate, or a ledger bill is dated in
+  the period but before `--to`. Otherwise it's refused only for amounts too large to add up.
 
 Proved of the statements:
 - The books' three counts, and each cause's range, are those that [ranges.stet](src/ranges.stet)
@@ -207,10 +209,14 @@ Proved of the statements:
   later.
 - An account is called "reconciled" only if nothing is unexplained, and every day from its first
   statement to the settlement has a statement.
-- Truthful statements leave nothing unexplained, singly or in any stretch, whether `held` is a
-  running balance or a stocktake, which may leave out long-absent and reported kegs. This supposes
-  that the scans show who had each keg, that no journey is longer than `--transit`, and that a keg
-  that was sent home has been scanned since ([fairness.stet](src/fairness.stet)).
+- Truthful statements leave nothing unexplained, singly or in any stretch. `held` may be a running
+  balance with nothing written off, or a stocktake that may leave out long-absent and reported kegs.
+  [The proof](src/fairness.stet) supposes that:
+  - The scans show who had each keg, and no journey is longer than `--transit`.
+  - Every keg that was shipped arrived, and every keg that was sent home has been scanned since. So
+    a keg that's lost on the road can leave an honest account UNEXPLAINED, even if it's reported.
+  - A keg with an inferred return was sent home by the account that got it. So a stolen keg that
+    turns up with no return scan can do the same.
 
 The proofs start from files that have been read, and stop at the figures and the verdict that are to
 be printed. These are only tested:
