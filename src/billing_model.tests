@@ -225,3 +225,22 @@ test "bills that are entered in turn add up to one bill, however late the scans"
     }
   })
 }
+
+test "a bill's own scans can't all be left out without a warning" (fleet: Fleet, billed_to: Date)
+    with scenarios {
+  (all_scans, rates) = (scan_rows(outings_of(fleet)), rate_rows(rates_of([])))
+  later_scans = all_scans.filter(row => row.split(',').list()[1] > date_of(billed_to))
+  with_tool(() => {
+    amounts =
+      amounts_billed(bill_with(all_scans, rates, ledger_rows([]), period(0, billed_to, 5)).stdout)
+    var ledger = ledger_rows([])
+    for party, amount in amounts { ledger.push("D{party},{date_of(billed_to)},bill,{amount}") }
+
+    next = period(billed_to + 1, billed_to + 10, 5)
+    expect not bill_with(all_scans, rates, ledger, next).stderr.contains("old scans")
+    cut = bill_with(later_scans, rates, ledger, next)
+    expect amounts.all(amount => amount == 0)
+      or cut.stderr.contains("old scans may be missing")
+      or cut.stderr.contains("there are no scans")
+  })
+}

@@ -1,6 +1,8 @@
 // These tests run the real main on a simulated machine, with ledgers that don't fit the scans.
 import server/scenarios { CommandResult }
 import ./billing { bill_header, bill_with, sheet_of, with_tool }
+import ./days { date_of }
+import ./money { Money }
 
 const rates: List<Str> = ["2026-01-01,,30,90"]
 const february = "--from 2026-02-01 --to 2026-02-28"
@@ -18,4 +20,58 @@ test "one month's scans don't credit back the old bills without a warning" with 
       stderr: old_bill_warning("2026-01-31"),
     }
   })
+}
+
+// There are so few days that a bill is often on the day of the earliest scan, or next to it.
+type Date = Int where 0 <= it <= 5
+type Cents = Int where -1 <= it <= 1
+type Event = fill | ship | back | lost
+
+table Party | spelled: Str {
+  north     | "North"
+  south     | "South"
+  west      | "West"
+}
+
+data ScanRow { keg: Bool, day: Date, event: Event, party: Party }
+data LedgerRow { party: Party, day: Date, is_bill: Bool, cents: Cents }
+type ScanRows = List<ScanRow> where it.size <= 5
+type LedgerRows = List<LedgerRow> where it.size <= 5
+
+// The period is one day long, so that no bill in the ledger can be inside it.
+data Run { scans: ScanRows, ledger: LedgerRows, day: Date, is_detail: Bool, is_for_one: Bool }
+
+// The warnings that have these words.
+fn Run.warnings(self, words: Str) -> Text {
+  scans = @scans.map(row => {
+    event: Str = if row.event is :back { "return" } else { row.event.name }
+    "K{row.keg},{date_of(row.day)},08:00,{event},{row.party.spelled}"
+  })
+
+  ledger = @ledger.map(row => {
+    kind = if row.is_bill { "bill" } else { "payment" }
+    "{row.party.spelled},{date_of(row.day)},{kind},{Money.units(row.cents)}"
+  })
+
+  var options = "--from {date_of(@day)} --to {date_of(@day)}"
+  if @is_detail { options.add(" --detail") }
+  if @is_for_one and @ledger.last() is some(row) {
+    options.add(" --distributor {row.party.spelled}")
+  }
+
+  ran = bill_with(scans, ["1970-01-01,,30,90"], ledger, options)
+  expect ran.exit_code == 0
+  ran.stderr.lines().filter(line => line.contains(words)).map(line => "{line}\n").join("")
+}
+
+test "the earliest bill that's older than every scan gets one warning, on any run" (run: Run)
+    with scenarios {
+  seen = run.scans.filter(scan => scan.event is not :lost)
+  old_bills = run.ledger.filter(
+    row => row.is_bill and row.cents != 0 and seen.all(scan => row.day < scan.day)
+  )
+
+  earliest = if seen.is_empty() { none } else { old_bills.map(row => row.day).min() }
+  expected = earliest.map(day => old_bill_warning(date_of(day))) else ""
+  with_tool(() => { expect run.warnings("old scans") == expected })
 }
