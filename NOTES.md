@@ -20,6 +20,7 @@ None.
    turn, add up to one bill for all those days on the latest scans and rates.
 10. A trip bears its fee at most once, however often it's reported lost.
 11. A report never implies a return. With no reports, only `--lost-after` makes a keg lost.
+12. A warning changes no figure and no exit code.
 
 ## Other rules that a user would notice
 - Every scan is made at the brewery, so a new shipment implies a return just as a refill does,
@@ -46,6 +47,8 @@ None.
 - A name that's only in the rates gets one warning, whatever `--distributor` is, and its rows are
   checked like any others. For `reconcile`, the other files are the scans and the statements.
 - A name that's only in the ledger opens an account with no warning, even if it's a typing mistake.
+- The warning of a bill that's older than the scans goes by each row of the ledger, so it comes even
+  if another row cancels that bill. With no scans at all, `bill` says that in its place.
 - An amount in a file may have only two characters after its point, so `1.500` is refused, and isn't
   read as 1.50.
 - An account's first bill has all that came before `--from` as its correction. A change to an old

@@ -149,6 +149,13 @@ option, or if an account that's to be printed has any of these:
 - a ledger bill that's dated in the period but before `--to`
 - amounts too large to add up
 
+It also warns if the ledger doesn't fit the scans. That looks at the whole ledger, whatever the
+period and `--distributor` are, and changes no figure:
+- **A bill other than 0.00 is dated before the earliest scan.** Old scans may be missing, and the
+  correction credits back whatever was billed for them. The warning gives the earliest such bill's
+  date. A history that's cut any later isn't noticed: one scan on or before that date is enough to
+  silence it.
+
 ## trips
 This lists the trips as CSV, for every keg or for one `--keg` or `--distributor`. The status is
 `out`, `returned`, `inferred`, or `unmatched` for a return with no shipment. Reports change no row.

@@ -31,14 +31,18 @@ data ScanRow {
 ScanRow is csv.Csv
 
 // The kegs are in the order of their serial numbers.
-pub data Fleet { kegs: List<Keg>, last_scan: Day? }
+pub data Fleet { kegs: List<Keg>, first_scan: Day?, last_scan: Day? }
 
 pub fn read_fleet(file: cli.File, edit names: Accounts) -> Fleet {
-  var by_serial = Map<Text, List<Scan>>()
+  var by_serial = Map<Text, List<Scan>>(), first_scan: Day? = none, last_scan: Day? = none
   each_record<ScanRow>(file, row => {
     event = event_of(row, edit names)
     scan = Scan { day: row.date.day_number(), ms: row.time.ms_since_midnight(), event }
     by_serial.get_or_insert(serial_of(row.serial), []).push(scan)
+    if not scan.is_report() {
+      first_scan = min(scan.day, first_scan else scan.day)
+      last_scan = max(scan.day, last_scan else scan.day)
+    }
   })
 
   var kegs = by_serial.map((serial, scans) => Keg {
@@ -49,12 +53,7 @@ pub fn read_fleet(file: cli.File, edit names: Accounts) -> Fleet {
   })
 
   kegs.sort_by(keg => keg.serial[..])
-  last_scans = by_serial.filter_map((_, scans) => last_day_seen(scans))
-  Fleet { kegs, last_scan: last_scans.max() }
-}
-
-fn last_day_seen(scans: [Scan]) -> Day? {
-  scans.filter_map(scan => if scan.is_report() { none } else { scan.day }).max()
+  Fleet { kegs, first_scan, last_scan }
 }
 
 pub fn serial_of(typed: Str) -> Text { unicode.upper(spelling.key(typed)) }

@@ -1,5 +1,7 @@
 // Says when the files aren't good enough for the figures to be relied on.
 import printf
+import ./accounts { AccountId }
+import ./bills { Posting }
 import ./days { Day, date_of }
 import ./review { Review }
 import ./trips { Keg }
@@ -22,6 +24,16 @@ pub fn of_short_scans(last_scan: Day?, reviews: [Review], as_of: Day, transit: S
   }
 
   found
+}
+
+// If the scans behind a bill are left out, the correction credits that bill back.
+pub fn of_old_bills(ledger: Map<AccountId, List<Posting>>, first_scan: Day?) -> Text? {
+  postings = ledger.values().flat_map(own => own)
+  billed = postings.filter(posting => posting.kind is :bill and posting.amount != 0)
+  earliest = try billed.map(posting => posting.day).min()
+  if earliest >= try first_scan { return none }
+  "the ledger has a bill dated {date_of(earliest)}, before the earliest scan, "
+    + "so old scans may be missing."
 }
 
 pub fn of_ties(kegs: [Keg]) -> Text? {
