@@ -1,7 +1,11 @@
 # Notes
 
 ## Open questions
-None.
+Should a row of several lines be refused if its cells have a row's commas between them, though no
+one cell does? Ditto marks in three columns can still hide a row, against rule 13. If one row ends
+`,",","` and the next ends `,x,",x`, they're read as one row with two quoted notes, and the longer is
+a comma short. For now it's read that way, since the owner asked that other quoted cells be read as
+before, and the wider rule would refuse more innocent notes.
 
 ## Rules that must always hold
 1. A keg is in only one party's hands at a time.
@@ -21,6 +25,7 @@ None.
 10. A trip bears its fee at most once, however often it's reported lost.
 11. A report never implies a return. With no reports, only `--lost-after` makes a keg lost.
 12. A warning changes no figure and no exit code.
+13. Every row of every file is read, or the run is refused.
 
 ## Other rules that a user would notice
 - Every scan is made at the brewery, so a new shipment implies a return just as a refill does,
@@ -86,6 +91,8 @@ None.
 - Case, outer spaces, the kind of a space, how an accent is encoded, and characters that can't be
   seen don't matter in serials, events or names. Leading zeros, inner spaces and accents do.
 - One bad row, or two statements of one distributor that overlap, refuses the whole run.
+- The rule on a cell with a line break and a row's commas covers the header too, and a CR by itself
+  counts as a line break.
 - In the list of trips and in a bill, a name or a serial that a spreadsheet would run as a formula
   gets a leading `'`. Other cells in its row may then be quoted, but never an amount.
 - A control character in a name is printed as U+FFFD. A serial is printed in capitals, without the

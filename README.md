@@ -17,6 +17,12 @@ ignored. The exception is a keg's scans that have the same date and time, which 
 first, and get a warning. Dates are written as 2026-01-31, and times as 08:30 or 08:30:15. Amounts
 have at most two decimals.
 
+A quoted cell may have commas or several lines. But a file is refused if any cell, read or not, has
+both a line break and enough commas for a row: one fewer than the header has columns, or more. That's
+how two ditto marks (`"`) in a column look, and they'd hide a row. If it's an innocent note, put it
+on one line or take out some commas. Ditto marks that are spread over three columns can get past this
+rule, so it's best to use none.
+
 - **[Scans](example/scans.csv):** `serial,date,time,event,distributor`. The event is `fill`,
   `ship`, `return` or `lost`. The distributor is who got the keg or brought it back, and is ignored
   for a fill or a loss. Give the whole history up to today, since a later scan is what clears a keg
