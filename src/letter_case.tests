@@ -1,0 +1,46 @@
+// These tests run the real main on a simulated machine, with names and serials in another case.
+import server/scenarios { CommandResult, run_command }
+import ./billing { Input, bill_header, bill_with, sheet_of, with_tool }
+
+const rates: List<Str> = ["2026-01-01,,30,90"]
+const february = "--from 2026-02-01 --to 2026-02-28"
+const trips_header = "serial,distributor,shipped,status,back_earliest,back_latest,back_via"
+
+test "a Turkish name in capitals is the same account, and sorts under i" with scenarios {
+  scans: List<Str> = [
+    "K1,2026-01-05,08:00,ship,Yıldız",
+    "K2,2026-01-05,08:00,ship,İzmir",
+    "K3,2026-02-05,08:00,ship,Kent",
+    "K9,2026-03-02,06:00,fill,",
+  ]
+  ledger: List<Str> = [
+    "YILDIZ,2026-01-31,bill,30",
+    "YILDIZ,2026-02-10,payment,30",
+    "İZMİR,2026-01-31,bill,30",
+  ]
+  with_tool(() => {
+    expect bill_with(scans, rates, ledger, february) == CommandResult {
+      stdout: sheet_of(bill_header, [
+        "İzmir,0,0.00,0,0.00,0,0.00,0.00,0.00,30.00,0.00,30.00",
+        "Kent,1,30.00,0,0.00,0,0.00,0.00,30.00,0.00,0.00,30.00",
+        "Yıldız,0,0.00,0,0.00,0,0.00,0.00,0.00,30.00,30.00,0.00",
+      ]),
+    }
+  })
+}
+
+test "a serial is one keg with or without the dot on its i" with scenarios {
+  with_tool(() => {
+    Input.scans.write([
+      "İZ1,2026-01-05,08:00,ship,North",
+      "iz1,2026-02-05,08:00,return,North",
+      "ız1,2026-02-09,08:00,ship,South",
+    ])
+    expect run_command("trips scans") == CommandResult {
+      stdout: sheet_of(trips_header, [
+        "IZ1,North,2026-01-05,returned,2026-02-05,2026-02-05,North",
+        "IZ1,South,2026-02-09,out,,,",
+      ]),
+    }
+  })
+}
