@@ -44,3 +44,38 @@ test "a serial is one keg with or without the dot on its i" with scenarios {
     }
   })
 }
+
+// Each file and option has its own form of the letter, wherever case doesn't matter.
+fn results_with(forms: [Str]) -> List<CommandResult> {
+  [out, back, stated, rated, posted, asked] = forms else panic("there are six forms")
+  Input.scans.write([
+    "K{out}1,2026-01-05,08:00,sh{out}p,Kir",
+    "K{back}1,2026-02-05,08:00,return,K{back}r",
+    "K{back}1,2026-03-05,08:00,f{back}ll,",
+  ])
+  Input.statements.write(["K{stated}r,2026-01-01,2026-02-28,1,1,0"])
+  Input.rates.write(["2026-01-01,K{rated}r,30,90"])
+  Input.ledger.write(["K{posted}r,2026-01-31,b{posted}ll,30"])
+  commands: List<Text> = [
+    "trips scans --keg K{asked}1",
+    "reconcile scans statements --rates rates",
+    "bill scans rates ledger {february} --detail",
+  ]
+
+  // `reconcile` prints the statements' spelling.
+  commands.map(command => {
+    ran = run_command("{command} --distributor K{asked}r")
+    CommandResult { ..ran, stdout: ran.stdout.replace("K{stated}r", "Kir") }
+  })
+}
+
+type Form = Int where 0 <= it <= 3
+
+test "which i is typed changes nothing, in any file or option" (drawn: [Form; 6]) with scenarios {
+  forms: List<Str> = ["i", "I", "ı", "İ"]
+  with_tool(() => {
+    plain = results_with(["i"; 6])
+    expect plain.all(ran => ran.exit_code == 0 and ran.stderr.is_empty())
+    expect results_with(drawn.map(form => forms[form])) == plain
+  })
+}
