@@ -26,6 +26,7 @@ before, and the wider rule would refuse more innocent notes.
 11. A report never implies a return. With no reports, only `--lost-after` makes a keg lost.
 12. A warning changes no figure and no exit code.
 13. Every row of every file is read, or the run is refused.
+14. Spellings that differ only in case are one account, or one keg.
 
 ## Other rules that a user would notice
 - Every scan is made at the brewery, so a new shipment implies a return just as a refill does,
@@ -89,7 +90,8 @@ before, and the wider rule would refuse more innocent notes.
 - An account is "incomplete" if a day from its first statement to the settlement has no statement,
   and shows "none" if it has none at all. Neither changes the exit code, and nor does a warning.
 - Case, outer spaces, the kind of a space, how an accent is encoded, and characters that can't be
-  seen don't matter in serials, events or names. Leading zeros, inner spaces and accents do.
+  seen don't matter in serials, events or names. Leading zeros, inner spaces and accents do, apart
+  from a dot above an i.
 - One bad row, or two statements of one distributor that overlap, refuses the whole run.
 - The rule on a cell with a line break and a row's commas covers the header too, and a CR by itself
   counts as a line break.

@@ -40,6 +40,10 @@ rule, so it's best to use none.
   Its bills are only ever for the scanned trips, and the next correction would credit back any
   other. Enter any other debt, such as an opening balance, as a negative payment.
 
+Case doesn't matter in serials, names, events or kinds. So that this holds in Turkish too, `i`, `I`,
+`ı` and `İ` are one letter, which sorts as `i` and is printed as `I` in a serial. `Kır` and `Kir` are
+therefore one account. Other accents matter.
+
 A keg's two shipments in a row, or two returns in a row, are a *repeat* if they're on one day or
 less than 12 hours apart. In every command the last shipment stands, and the first return, whoever
 they name. Any other scan between them breaks the row.

@@ -13,7 +13,23 @@ pub fn key(typed: Str) -> Text {
     if c.is_space() { visible.push(' ') } else if not is_invisible(c) { visible.push_char(c) }
   }
 
-  unicode.name_key(visible)
+  with_one_i(unicode.name_key(visible))
+}
+
+const dot_above = '\u{307}'
+
+// Turkish pairs i with İ and ı with I, where other languages pair i with I, so all four have to be
+// one letter. Folding has left ı as it was, and made İ an i with a separate dot among its accents.
+fn with_one_i(take folded: Text) -> Text {
+  if not folded.chars.any(c => c == 'ı' or c == dot_above) { return folded }
+
+  var plain = "", is_on_i = false
+  for c in unicode.nfd(folded.replace("ı", "i")).chars {
+    if unicode.category(c) is not :nonspacing_mark | :spacing_mark { is_on_i = c == 'i' }
+    if not (is_on_i and c == dot_above) { plain.push_char(c) }
+  }
+
+  unicode.nfc(plain)
 }
 
 pub fn is_blank(typed: Str) -> Bool { typed.chars.all(c => c.is_space() or is_invisible(c)) }

@@ -34,7 +34,7 @@ table Letter | sign: Char {
 
 test "the four forms of i are one letter, which keeps its other accents" {
   letter = each(Letter.all)
-  accents = each("", "\u{301}", "\u{302}", "\u{323}", "\u{328}\u{303}")
+  accents = each("", "\u{301}", "\u{302}", "\u{323}", "\u{328}\u{303}", "\u{302e}")
   typed = "K{letter.sign}{accents}r"
   for cell in [typed, unicode.nfc(typed), unicode.nfd(typed)] {
     expect key(cell) == unicode.nfc("ki{accents}r")
