@@ -75,3 +75,24 @@ test "the earliest bill that's older than every scan gets one warning, on any ru
   expected = earliest.map(day => old_bill_warning(date_of(day))) else ""
   with_tool(() => { expect run.warnings("old scans") == expected })
 }
+
+pub fn unscanned_warning(name: Str) -> Text {
+  "kegs: warning: {name} is in the ledger, but on no shipment or return in the scans, "
+    + "so it may be mistyped.\n"
+}
+
+test "a mistyped name in the ledger doesn't bill an account twice without a warning"
+    with scenarios {
+  (name, mistyped) = each(("North", "Nroth"), ("O'Neil", "O’Neil"))
+  scans: List<Str> = ["K1,2026-01-05,08:00,ship,{name}", "K9,2026-03-02,06:00,fill,"]
+  ledger: List<Str> = ["{mistyped},2026-01-31,bill,30"]
+  billed_again = "{name},0,0.00,0,0.00,0,0.00,30.00,30.00,0.00,0.00,30.00"
+  credited = "{mistyped},0,0.00,0,0.00,0,0.00,-30.00,-30.00,30.00,0.00,0.00"
+  with_tool(() => {
+    stderr = unscanned_warning(mistyped)
+    expect bill_with(scans, rates, ledger, "{february} --distributor \"{name}\"")
+      == CommandResult { stdout: sheet_of(bill_header, [billed_again]), stderr }
+    expect bill_with(scans, rates, ledger, february)
+      == CommandResult { stdout: sheet_of(bill_header, [billed_again, credited]), stderr }
+  })
+}
