@@ -34,9 +34,13 @@ table Party | spelled: Str {
 }
 
 data ScanRow { keg: Bool, day: Date, event: Event, party: Party }
-data LedgerRow { party: Party, day: Date, is_bill: Bool, cents: Cents }
+data LedgerRow { party: Party, day: Date, is_bill: Bool, cents: Cents, is_in_capitals: Bool }
 type ScanRows = List<ScanRow> where it.size <= 5
 type LedgerRows = List<LedgerRow> where it.size <= 5
+
+fn LedgerRow.name(self) -> Text {
+  if @is_in_capitals { @party.spelled.upper_ascii() } else { @party.spelled }
+}
 
 // The period is one day long, so that no bill in the ledger can be inside it.
 data Run { scans: ScanRows, ledger: LedgerRows, day: Date, is_detail: Bool, is_for_one: Bool }
@@ -50,7 +54,7 @@ fn Run.warnings(self, words: Str) -> Text {
 
   ledger = @ledger.map(row => {
     kind = if row.is_bill { "bill" } else { "payment" }
-    "{row.party.spelled},{date_of(row.day)},{kind},{Money.units(row.cents)}"
+    "{row.name()},{date_of(row.day)},{kind},{Money.units(row.cents)}"
   })
 
   var options = "--from {date_of(@day)} --to {date_of(@day)}"
@@ -94,5 +98,26 @@ test "a mistyped name in the ledger doesn't bill an account twice without a warn
       == CommandResult { stdout: sheet_of(bill_header, [billed_again]), stderr }
     expect bill_with(scans, rates, ledger, february)
       == CommandResult { stdout: sheet_of(bill_header, [billed_again, credited]), stderr }
+  })
+}
+
+test "each ledger name that no keg went to or came from gets one warning, on any run" (run: Run)
+    with scenarios {
+  var expected = ""
+  for at, row in run.ledger {
+    is_first = run.ledger[..at].all(earlier => earlier.party != row.party)
+    is_scanned = run.scans.any(scan => scan.party == row.party and scan.event is :ship | :back)
+    if is_first and not is_scanned { expected.add(unscanned_warning(row.name())) }
+  }
+
+  with_tool(() => { expect run.warnings("is in the ledger") == expected })
+}
+
+test "a rate doesn't vouch for a ledger name, which can't add lines to its warning" with scenarios {
+  scans: List<Str> = ["K9,2026-03-02,06:00,fill,"]
+  ledger: List<Str> = ["\" We\ns\u{1b}t \",2026-01-31,payment,30"]
+  with_tool(() => {
+    ran = bill_with(scans, ["2026-01-01,\"We\nst\",30,90"], ledger, february)
+    expect ran.stderr == unscanned_warning("We\u{fffd}s\u{fffd}t")
   })
 }
