@@ -52,7 +52,9 @@ before, and the wider rule would refuse more innocent notes.
 - An account's own rate never ends: a later row for everyone doesn't replace it.
 - A name that's only in the rates gets one warning, whatever `--distributor` is, and its rows are
   checked like any others. For `reconcile`, the other files are the scans and the statements.
-- A name that's only in the ledger opens an account with no warning, even if it's a typing mistake.
+- A ledger name that's on no shipment or return gets its warning even if there are no scans, or it's
+  in the rates. A shipment or a return counts even if it's a repeat, or is dated after `--to`.
+- A bill that's refused gets no warnings about the ledger.
 - The warning of a bill that's older than the scans goes by each row of the ledger, so it comes even
   if another row cancels that bill. With no scans at all, `bill` says that in its place.
 - An amount in a file may have only two characters after its point, so `1.500` is refused, and isn't

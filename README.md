@@ -165,6 +165,9 @@ period and `--distributor` are, and changes no figure:
   correction credits back whatever was billed for them. The warning gives the earliest such bill's
   date. A history that's cut any later isn't noticed: one scan on or before that date is enough to
   silence it.
+- **A name is on no shipment or return in the scans.** If it's mistyped, its bills are charged again
+  under the right name. Each such name gets one warning, as the ledger first spells it, and still
+  has its account and its row.
 
 ## trips
 This lists the trips as CSV, for every keg or for one `--keg` or `--distributor`. The status is

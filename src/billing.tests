@@ -142,6 +142,9 @@ const winter_ledger: List<Str> = [
   "West,2026-02-01,payment,-200",
 ]
 
+const west_warning = "kegs: warning: West is in the ledger, but on no shipment or return in the "
+  + "scans, so it may be mistyped.\n"
+
 const summer_scans: List<Str> = [
   "K1,2026-01-01,08:00,ship,North",
   "K2,2026-01-02,08:00,ship,North",
@@ -159,6 +162,7 @@ test "each account in the scans or the ledger is billed" with scenarios {
         "South,1,25.50,0,0.00,0,0.00,0.00,25.50,25.50,0.00,51.00",
         "West,0,0.00,0,0.00,0,0.00,0.00,0.00,-1234.50,-200.00,-1034.50",
       ]),
+      stderr: west_warning,
     }
   })
 }
@@ -201,7 +205,7 @@ test "a bill is refused only for trouble in an account that's to be printed" wit
 
     ledger: List<Str> = ["South,2026-06-15,bill,90", huge, huge]
     expect bill_with(scans, summer_rates, ledger, "{june} --distributor north")
-      == bill_with(summer_scans, summer_rates, [], june)
+      == CommandResult { ..bill_with(summer_scans, summer_rates, [], june), stderr: west_warning }
   })
 }
 
@@ -280,6 +284,7 @@ test "the detail goes by account, date and serial" with scenarios {
         "North,2026-02-28,K2,release,2026-01-31,-30.00",
         "South,2026-02-14,K6,deposit,2026-02-14,25.50",
       ]),
+      stderr: west_warning,
     }
   })
 }

@@ -150,16 +150,22 @@ data LedgerRow { distributor: Name, date: time.Date, kind: Text, amount: Text }
 
 LedgerRow is csv.Csv
 
-pub fn read_ledger(file: cli.File, edit names: Accounts) -> Map<AccountId, List<Posting>> {
-  var by_account = Map<AccountId, List<Posting>>()
+// `opened` has the accounts that no earlier file named.
+pub data LedgerFile { postings: Map<AccountId, List<Posting>>, opened: List<AccountId> }
+
+pub fn read_ledger(file: cli.File, edit names: Accounts) -> LedgerFile {
+  var postings = Map<AccountId, List<Posting>>(), opened = List<AccountId>()
   each_record<LedgerRow>(file, row => {
     kind = PostingKind.from_name(spelling.key(row.kind))
       else fail BadRow { reason: "the kind must be bill or payment" }
     posting = Posting { day: row.date.day_number(), kind, amount: amount_of(row.amount, "amount") }
-    by_account.get_or_insert(names.find_or_add(row.distributor), []).push(posting)
+    is_new = names.find(row.distributor) is none
+    account = names.find_or_add(row.distributor)
+    if is_new { opened.push(account) }
+    postings.get_or_insert(account, []).push(posting)
   })
 
-  by_account
+  LedgerFile { postings, opened }
 }
 
 fn price_of(cell: Str, column: Str) -> Price {

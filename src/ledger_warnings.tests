@@ -80,7 +80,7 @@ test "the earliest bill that's older than every scan gets one warning, on any ru
   with_tool(() => { expect run.warnings("old scans") == expected })
 }
 
-pub fn unscanned_warning(name: Str) -> Text {
+fn unscanned_warning(name: Str) -> Text {
   "kegs: warning: {name} is in the ledger, but on no shipment or return in the scans, "
     + "so it may be mistyped.\n"
 }

@@ -138,9 +138,10 @@ fn bill(scans: cli.File, rates_file: cli.File, ledger_file: cli.File, options: B
   terms = Terms { rates, lost_after: options.lost_after, as_of: options.to.day_number() }
 
   // Every bill is worked out before any is printed, since a later one may be refused.
-  billed = bill_accounts(fleet.kegs, ledger, names, only, from, terms)
+  billed = bill_accounts(fleet.kegs, ledger.postings, names, only, from, terms)
   for doubt in warnings.of_short_scans(fleet.last_scan, [], terms.as_of, 0) { warn(doubt) }
-  if warnings.of_old_bills(ledger, fleet.first_scan) is some(doubt) { warn(doubt) }
+  if warnings.of_old_bills(ledger.postings, fleet.first_scan) is some(doubt) { warn(doubt) }
+  for account in ledger.opened { warn(warnings.of_unscanned_name(names.name(account))) }
   if warnings.of_ties(fleet.kegs) is some(doubt) { warn(doubt) }
   for doubt in warnings.of_stray_reports(fleet.kegs) { warn(doubt) }
 

@@ -55,3 +55,9 @@ pub fn of_stray_reports(kegs: [Keg]) -> List<Text> {
 pub fn of_unknown_name(name: Str) -> Text {
   "{printf.replace_control_chars(name)} is in no file but the rates, so its rates aren't used."
 }
+
+// A bill that's entered under the wrong name is charged to the right one again.
+pub fn of_unscanned_name(name: Str) -> Text {
+  "{printf.replace_control_chars(name)} is in the ledger, but on no shipment or return in the "
+    + "scans, so it may be mistyped."
+}
