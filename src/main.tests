@@ -84,6 +84,25 @@ test "trips are listed by serial, and then by date" with scenarios {
   })
 }
 
+test "a keg's rows on one day are listed in the order of their scans" with scenarios {
+  with_tool(() => {
+    rows = [
+      "K1,2026-01-05,09:00,ship,North",
+      "K1,2026-01-05,10:00,fill,",
+      "K1,2026-01-05,11:00,return,South",
+      "K2,2026-01-05,09:00,ship,North",
+      "K2,2026-01-05,07:00,return,South",
+    ]
+    write_file("scans", scans_header + rows.join("\n"))
+    expect run_command("trips scans") == listing([
+      "K1,North,2026-01-05,inferred,2026-01-05,2026-01-05,",
+      "K1,,,unmatched,2026-01-05,2026-01-05,South",
+      "K2,,,unmatched,2026-01-05,2026-01-05,South",
+      "K2,North,2026-01-05,out,,,",
+    ])
+  })
+}
+
 test "a spreadsheet's export is read, whatever its case, spaces and order" with scenarios {
   with_tool(() => {
     write_file(
