@@ -701,6 +701,44 @@ test "trips lists the rows that it would without the reports" (rows: DrawnRows) 
   })
 }
 
+fn DrawnRow.is_shipment(self) -> Bool { @event is :ship_to_north | :ship_to_south }
+fn DrawnRow.is_return(self) -> Bool { @event is :return_via_north | :return_via_south }
+
+// The scans that begin a row, as they happened. Drawn scans can only repeat on the same day.
+fn beginnings_of(rows: [DrawnRow]) -> List<DrawnRow> {
+  seen = rows.filter(row => row.event is not :lost).sorted_by(row => (row.day, row.minute))
+  var beginnings = List<DrawnRow>()
+  for at, row in seen {
+    is_replaced = seen.get(at + 1) is some(next) and next.is_shipment() and next.day == row.day
+    is_accounted_for = seen.get(at - 1) is some(before)
+      and (before.is_shipment() or (before.is_return() and before.day == row.day))
+    if (row.is_shipment() and not is_replaced) or (row.is_return() and not is_accounted_for) {
+      beginnings.push(row)
+    }
+  }
+
+  beginnings
+}
+
+test "trips lists a keg's rows in the order of the scans that begin them" (rows: DrawnRows)
+    with scenarios {
+  with_tool(() => {
+    ran = run_on_rows("trips scans", rows)
+    lines = ran.stdout.lines()[1..]
+    listed = lines.map(line => match line.split(',').list() {
+      [_, _, _, "unmatched", date, _, via] => "{date},return,{via}"
+      [_, to, date, ..] => "{date},ship,{to}"
+      else => panic("a row has seven cells")
+    })
+
+    expect listed == beginnings_of(rows).map(row => "2026-01-0{row.day + 1},{row.event.cells}")
+    if rows.any(row => row.event is :ship_to_south | :return_via_south) {
+      expect run_command("trips scans --distributor South").stdout.lines()[1..]
+        == lines.filter(line => line.contains("South"))
+    }
+  })
+}
+
 fn expect_report(scans: [Str], filed: [Str], expected: CommandResult) {
   with_tool(() => {
     write_file("scans", scans_header + scans.join("\n"))
