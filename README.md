@@ -172,6 +172,8 @@ period and `--distributor` are, and changes no figure:
 ## trips
 This lists the trips as CSV, for every keg or for one `--keg` or `--distributor`. The status is
 `out`, `returned`, `inferred`, or `unmatched` for a return with no shipment. Reports change no row.
+Each keg's rows are in the order of the scans that begin them: the shipment that stands, or the
+unmatched return.
 
     serial,distributor,shipped,status,back_earliest,back_latest,back_via
     K3,North,2026-01-05,inferred,2026-01-05,2026-04-15,
@@ -189,7 +191,9 @@ Proved of one keg, whatever the order of its rows:
 - A keg that's scanned after a shipment is never charged as lost on that trip, even if it was
   reported.
 - A deposit is released exactly when the scan that ends its trip was made by the day of settlement.
-- Each return with no shipment is listed once, unless it repeats the return before it.
+- Each return with no shipment is listed once, unless it repeats the return before it. It's put
+  after exactly those trips whose shipments came before it. Printing them in that order is only
+  tested.
 - A trip takes the first report between its shipment and the next scan, and no other. Each report
   that falls in no trip is set aside for a warning.
 

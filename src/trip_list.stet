@@ -1,31 +1,33 @@
 // The rows that the trips command prints.
 import printf
 import ./accounts { AccountId, Accounts }
-import ./days { Day, date_of }
+import ./days { date_of }
 import ./trips { Keg, Trip, UnmatchedReturn }
 
 pub const header: List<Text> = [
   "serial", "distributor", "shipped", "status", "back_earliest", "back_latest", "back_via",
 ]
 
-// Returns the keg's rows by date. If `only` is given, they're those that involve that account.
+// Returns the keg's rows in the order of the scans that begin them. If `only` is given, they're
+// those that involve that account.
 pub fn rows(keg: Keg, names: Accounts, only: AccountId?) -> List<List<Text>> {
-  var dated = List<(Day, List<Text>)>()
+  // Each row goes with the number of trips before it. On a tie, the unmatched returns stay first.
+  var placed = List<(Size, List<Text>)>()
   for unmatched in keg.history.unmatched {
     if only is some(account) and unmatched.via != account { continue }
-    dated.push((unmatched.day, unmatched_row(keg.serial, unmatched, names)))
+    placed.push((unmatched.trips_before, unmatched_row(keg.serial, unmatched, names)))
   }
 
-  for trip in keg.history.trips {
+  for trips_before, trip in keg.history.trips {
     if only is some(account) and trip.account != account and trip.other_carrier() != account {
       continue
     }
 
-    dated.push((trip.shipped, trip_row(keg.serial, trip, names)))
+    placed.push((trips_before, trip_row(keg.serial, trip, names)))
   }
 
-  dated.sort_by(((day, _)) => day)
-  dated.map(((_, row)) => row.map(cell => printf.replace_control_chars(cell)))
+  placed.sort_by(((trips_before, _)) => trips_before)
+  placed.map(((_, row)) => row.map(cell => printf.replace_control_chars(cell)))
 }
 
 fn trip_row(serial: Str, trip: Trip, names: Accounts) -> List<Text> {

@@ -42,7 +42,12 @@ pub fn Trip.other_carrier(self) -> AccountId? {
 }
 
 // A return whose shipment missed its scan, or was made before the scans began.
-pub data UnmatchedReturn { via: AccountId, day: Day, last_seen: Day? }
+pub data UnmatchedReturn {
+  via: AccountId,
+  day: Day,
+  last_seen: Day?,
+  trips_before: Size,  // how many of the keg's trips had begun, which the day alone can't tell
+}
 
 pub data History {
   trips: List<Trip>,
@@ -134,7 +139,8 @@ pub fn reconstruct(scans: [Scan]) -> History {
   // Each shipment that stands has exactly one trip, and the trips are in the same order.
   claim is_one_trip_each(timeline, standing_shipments(timeline, timeline.size), result.trips)
 
-  // Each return that ends no trip is listed once, unless it repeats the return before it.
+  // Each return that ends no trip is listed once, unless it repeats the return before it. It
+  // has its place among the trips.
   claim is_one_return_each(timeline, unmatched_returns(timeline, timeline.size), result.unmatched)
 
   // Each report that falls in no trip is listed once.
@@ -279,6 +285,7 @@ spec fn is_return_at(timeline: [Scan], at: Int, unmatched: UnmatchedReturn) -> B
     and timeline[at].event == :returned(unmatched.via)
     and unmatched.day == timeline[at].day
     and unmatched.last_seen == timeline.get(previous_sighting(timeline, at))?.day
+    and unmatched.trips_before == standing_shipments(timeline, at).size
 }
 
 // The positions of the reports before `end` that fall in no trip.
@@ -388,6 +395,11 @@ fn is_repeat(scan: Scan, next: Scan) -> Bool {
     and (next.day == scan.day or next.instant() - scan.instant() < repeat_window.ms())
 }
 
+fn begins_a_trip(scans: [Scan], at: Size) -> Bool {
+  scans[at].event is :shipped(_)
+    and not (scan_after(scans, at) is some(next) and is_repeat(scans[at], next))
+}
+
 fn return_shown_by(next: Scan, shipped: Day) -> Return {
   match next.event {
     :returned(via) => :scanned(next.day, via)
@@ -400,15 +412,18 @@ fn find_unmatched_returns(scans: [Scan]) -> List<UnmatchedReturn> {
   proved require is_in_order(scans)
   claim is_one_return_each(scans, unmatched_returns(scans, scans.size), result)
 
-  var unmatched = List<UnmatchedReturn>()
+  var unmatched = List<UnmatchedReturn>(), trips_before: Size = 0
   for at, scan in scans {
+    invariant trips_before == standing_shipments(scans, at).size
+
+    if begins_a_trip(scans, at) { trips_before += 1 }
     :returned(via) = scan.event else continue
     previous = scan_before(scans, at)
     if previous is some(before) {
       if is_repeat(before, scan) or before.event is :shipped(_) { continue }
     }
 
-    unmatched.push(UnmatchedReturn { via, day: scan.day, last_seen: previous?.day })
+    unmatched.push(UnmatchedReturn { via, day: scan.day, last_seen: previous?.day, trips_before })
   }
 
   unmatched
@@ -424,7 +439,7 @@ fn find_stray_reports(scans: [Scan]) -> List<Day> {
 
     match scan.event {
       :filled | :returned(_) => is_out = false
-      :shipped(_) => is_out = not (scan_after(scans, at) is some(next) and is_repeat(scan, next))
+      :shipped(_) => is_out = begins_a_trip(scans, at)
       :reported_lost => if not is_out { strays.push(scan.day) }
     }
   }

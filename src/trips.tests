@@ -52,8 +52,8 @@ test "a return with no shipment is kept apart from the trips" {
   history = reconstruct([scan(1, :returned(north)), scan(2, :filled), scan(9, :returned(south))])
   expect history.trips.is_empty()
   expect history.unmatched == [
-    UnmatchedReturn { via: north, day: 1, last_seen: none },
-    UnmatchedReturn { via: south, day: 9, last_seen: 2 },
+    UnmatchedReturn { via: north, day: 1, last_seen: none, trips_before: 0 },
+    UnmatchedReturn { via: south, day: 9, last_seen: 2, trips_before: 0 },
   ]
 }
 
