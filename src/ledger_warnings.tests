@@ -22,6 +22,16 @@ test "one month's scans don't credit back the old bills without a warning" with 
   })
 }
 
+test "a bill on the day of the earliest scan gets no warning, and one the day before does"
+    with scenarios {
+  scans: List<Str> = ["K1,2026-01-31,23:59,fill,", "K1,2026-03-02,06:00,ship,North"]
+  with_tool(() => {
+    expect bill_with(scans, rates, ["North,2026-01-31,bill,0.01"], february).stderr == ""
+    expect bill_with(scans, rates, ["North,2026-01-30,bill,0.01"], february).stderr
+      == old_bill_warning("2026-01-30")
+  })
+}
+
 // There are so few days that a bill is often on the day of the earliest scan, or next to it.
 type Date = Int where 0 <= it <= 5
 type Cents = Int where -1 <= it <= 1

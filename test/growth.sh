@@ -49,3 +49,12 @@ awk 'BEGIN {
   for (n = 0; n < 300000; n++) print "K1,2026-11-01,08:00,lost,\nK1,2026-12-02,08:00,lost,"
 }' | expect_lines "one keg with many reports, in and out" 1 '^  K1 +2026-12-01 +30$' 2> warnings
 test "$(grep -c "K1 wasn't out" warnings)" = 300000
+
+# Each of many names is only in the ledger, with two bills that are older than the scans.
+awk 'BEGIN {
+  print "distributor,date,kind,amount"
+  for (n = 0; n < 200000; n++) printf "D%d,2025-01-31,bill,1\n", n % 100000
+}' > ledger.csv
+timeout 30 "$PROGRAM" bill scans.csv rates.csv ledger.csv --from 2026-12-01 --to 2026-12-01 \
+  > bills 2> warnings
+test "$(grep -c 'is in the ledger' warnings) $(grep -c 'old scans' warnings)" = "100000 1"

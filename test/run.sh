@@ -33,6 +33,16 @@ expect_text err 'no such file or folder'
 if [ -c /dev/full ]; then
   expect_exit 3 sh -c '"$0" trips scans.csv > /dev/full' "$PROGRAM"
   expect_text err 'the output is incomplete'
+
+  # A warning that can't be written changes neither the bill nor the exit code.
+  printf '%s\n' from,distributor,deposit,lost_fee 2026-01-01,,30,90 > rates.csv
+  printf '%s\n' distributor,date,kind,amount Nroth,2025-12-31,bill,30 > ledger.csv
+  bill='"$0" bill scans.csv rates.csv ledger.csv --from 2026-01-01 --to 2026-01-31'
+  expect_exit 0 sh -c "$bill > warned" "$PROGRAM"
+  expect_text err 'old scans may be missing'
+  expect_text err 'Nroth is in the ledger'
+  expect_exit 0 sh -c "$bill 2> /dev/full" "$PROGRAM"
+  cmp out warned
 fi
 
 expect_exit 0 "$PROGRAM" --help
