@@ -3,9 +3,9 @@
 ## Open questions
 Should a row of several lines be refused if its cells have a row's commas between them, though no
 one cell does? Ditto marks in three columns can still hide a row, against rule 13. If one row ends
-`,",","` and the next ends `,x,",x`, they're read as one row with two quoted notes, and the longer is
-a comma short. For now it's read that way, since the owner asked that other quoted cells be read as
-before, and the wider rule would refuse more innocent notes.
+`,",","` and the next ends `,x,",x`, they're read as one row with two quoted notes, and the longer
+is a comma short. For now it's read that way, since the owner asked that other quoted cells be read
+as before, and the wider rule would refuse more innocent notes.
 
 ## Rules that must always hold
 1. A keg is in only one party's hands at a time.
@@ -56,7 +56,7 @@ before, and the wider rule would refuse more innocent notes.
   in the rates. A shipment or a return counts even if it's a repeat, or is dated after `--to`.
 - A bill that's refused gets no warnings about the ledger.
 - The warning of a bill that's older than the scans goes by each row of the ledger, so it comes even
-  if another row cancels that bill. With no scans at all, `bill` says that in its place.
+  if another row cancels that bill. With no scans at all, it's replaced by the warning of that.
 - An amount in a file may have only two characters after its point, so `1.500` is refused, and isn't
   read as 1.50.
 - An account's first bill has all that came before `--from` as its correction. A change to an old
@@ -90,7 +90,7 @@ before, and the wider rule would refuse more innocent notes.
   the `held` of the one before it.
 - A statement that ends after the day of settlement is left out.
 - An account is "incomplete" if a day from its first statement to the settlement has no statement,
-  and shows "none" if it has none at all. Neither changes the exit code, and nor does a warning.
+  and shows "none" if it has none at all. Neither changes the exit code.
 - Case, outer spaces, the kind of a space, how an accent is encoded, and characters that can't be
   seen don't matter in serials, events or names. Leading zeros, inner spaces and accents do, apart
   from a dot above an i.

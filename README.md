@@ -18,10 +18,10 @@ first, and get a warning. Dates are written as 2026-01-31, and times as 08:30 or
 have at most two decimals.
 
 A quoted cell may have commas or several lines. But a file is refused if any cell, read or not, has
-both a line break and enough commas for a row: one fewer than the header has columns, or more. That's
-how two ditto marks (`"`) in a column look, and they'd hide a row. If it's an innocent note, put it
-on one line or take out some commas. Ditto marks that are spread over three columns can get past this
-rule, so it's best to use none.
+both a line break and enough commas for a row: one fewer than the header has columns, or more.
+That's how two ditto marks (`"`) in a column look, and they'd hide a row. If it's an innocent note,
+put it on one line or take out some commas. Ditto marks that are spread over three columns can get
+past this rule, so it's best to use none.
 
 - **[Scans](example/scans.csv):** `serial,date,time,event,distributor`. The event is `fill`,
   `ship`, `return` or `lost`. The distributor is who got the keg or brought it back, and is ignored
@@ -41,8 +41,8 @@ rule, so it's best to use none.
   other. Enter any other debt, such as an opening balance, as a negative payment.
 
 Case doesn't matter in serials, names, events or kinds. So that this holds in Turkish too, `i`, `I`,
-`ı` and `İ` are one letter, which sorts as `i` and is printed as `I` in a serial. `Kır` and `Kir` are
-therefore one account. Other accents matter.
+`ı` and `İ` are one letter, which sorts as `i` and is printed as `I` in a serial. `Kır` and `Kir`
+are therefore one account. Other accents matter.
 
 A keg's two shipments in a row, or two returns in a row, are a *repeat* if they're on one day or
 less than 12 hours apart. In every command the last shipment stands, and the first return, whoever
@@ -159,8 +159,8 @@ option, or if an account that's to be printed has any of these:
 - a ledger bill that's dated in the period but before `--to`
 - amounts too large to add up
 
-It also warns if the ledger doesn't fit the scans. That looks at the whole ledger, whatever the
-period and `--distributor` are, and changes no figure:
+It also warns on standard error if the ledger doesn't fit the scans. That looks at the whole ledger,
+whatever the period and `--distributor` are, and changes no figure:
 - **A bill other than 0.00 is dated before the earliest scan.** Old scans may be missing, and the
   correction credits back whatever was billed for them. The warning gives the earliest such bill's
   date. A history that's cut any later isn't noticed: one scan on or before that date is enough to
@@ -191,9 +191,9 @@ Proved of one keg, whatever the order of its rows:
 - A keg that's scanned after a shipment is never charged as lost on that trip, even if it was
   reported.
 - A deposit is released exactly when the scan that ends its trip was made by the day of settlement.
-- Each return with no shipment is listed once, unless it repeats the return before it. It's put
-  after exactly those trips whose shipments came before it. Printing them in that order is only
-  tested.
+- Each return with no shipment is listed once, unless it repeats the return before it. Its place
+  is after exactly those trips whose shipments came before it. Printing the rows in that order is
+  only tested.
 - A trip takes the first report between its shipment and the next scan, and no other. Each report
   that falls in no trip is set aside for a warning.
 
