@@ -1,12 +1,5 @@
 # Notes
 
-## Open questions
-Should a row of several lines be refused if its cells have a row's commas between them, though no
-one cell does? Ditto marks in three columns can still hide a row, against rule 13. If one row ends
-`,",","` and the next ends `,x,",x`, they're read as one row with two quoted notes, and the longer
-is a comma short. For now it's read that way, since the owner asked that other quoted cells be read
-as before, and the wider rule would refuse more innocent notes.
-
 ## Rules that must always hold
 1. A keg is in only one party's hands at a time.
 2. A trip releases exactly the deposit that it was charged, at most once, and only when the keg is
@@ -25,7 +18,8 @@ as before, and the wider rule would refuse more innocent notes.
 10. A trip bears its fee at most once, however often it's reported lost.
 11. A report never implies a return. With no reports, only `--lost-after` makes a keg lost.
 12. A warning changes no figure and no exit code.
-13. Every row of every file is read, or the run is refused.
+13. Every row of every file is read, or the run is refused, unless quote marks join it to another
+    row and leave no one cell with both a line break and a row's commas.
 14. Spellings that differ only in case are one account, or one keg.
 
 ## Other rules that a user would notice

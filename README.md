@@ -20,8 +20,9 @@ have at most two decimals.
 A quoted cell may have commas or several lines. But a file is refused if any cell, read or not, has
 both a line break and enough commas for a row: one fewer than the header has columns, or more.
 That's how two ditto marks (`"`) in a column look, and they'd hide a row. If it's an innocent note,
-put it on one line or take out some commas. Ditto marks that are spread over three columns can get
-past this rule, so it's best to use none.
+put it on one line or take out some commas. Commas are counted cell by cell, so ditto marks in three
+columns can get past this rule. Two rows that each end `,",","` are read as one, and the second is
+lost without a warning. It's best to use none.
 
 - **[Scans](example/scans.csv):** `serial,date,time,event,distributor`. The event is `fill`,
   `ship`, `return` or `lost`. The distributor is who got the keg or brought it back, and is ignored

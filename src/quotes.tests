@@ -143,3 +143,15 @@ test "ditto marks are blamed in a column that's read, and in two different colum
 
   with_tool(() => { expect run_with(input, lines) == refusal(input.name, 2) })
 }
+
+// README.md warns of this.
+test "commas are counted cell by cell, so ditto marks in three columns can hide a row"
+    with scenarios {
+  rows: List<Str> = [`K1,2026-01-05,08:00,ship,North,",","`, `K2,2026-01-06,08:00,ship,North,",","`]
+  with_tool(() => {
+    write_file("scans", sheet_of("serial,date,time,event,distributor,site,truck,note", rows))
+    ran = run_command("trips scans")
+    expect ran.exit_code == 0 and ran.stderr.is_empty()
+    expect ran.stdout.lines()[1..] == ["K1,North,2026-01-05,out,,,"]
+  })
+}
