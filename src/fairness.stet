@@ -21,7 +21,7 @@ pub proof fn a_truthful_statement_has_nothing_unexplained(
   require is_truth_behind(book, limits, truth)
   require is_truthful(statement, truth, limits)
 
-  claim if Ledger(book, limits, [statement]).compare(statement) returns compared {
+  claim if IndexedBook(book, limits, [statement]).compare(statement) returns compared {
     compared.is_explained()
   }
 

@@ -1,4 +1,4 @@
-// Tallies the kegs received and returned in any period, from one pass over an account's book.
+// Counts the kegs received and returned in any period, from one pass over an account's book.
 part of statements
 
 // The kegs that reached a distributor, or those that left it.
@@ -83,12 +83,12 @@ fn departures_in(book: Book, limits: Limits) -> Movements {
   }
 }
 
-fn Movements.tally(self, period: Span) -> Tally {
-  claim is_tally_of(result, @expected(period))
+fn Movements.count_in(self, period: Span) -> BookedCount {
+  claim is_count_of(result, @expected(period))
 
   (booked, strayed) = (within(@own_as_booked, period), within(@strayed, period))
-  var tally = Tally { booked: booked + strayed }
-  tally.allowances.of(:timing) = Allowance {
+  var count = BookedCount { booked: booked + strayed }
+  count.allowances.of(:timing) = Allowance {
     maybe_fewer: booked - within(@own, period),
     maybe_more: overlapping(@own, period) - booked,
   }
@@ -96,18 +96,18 @@ fn Movements.tally(self, period: Span) -> Tally {
   // This is only ever likely, since the evidence may be an empty keg that was scanned again in the
   // yard.
   unscanned = within(@unscanned, period)
-  tally.allowances.of(:unscanned_shipment) = Allowance {
+  count.allowances.of(:unscanned_shipment) = Allowance {
     likely: unscanned,
     maybe_more: overlapping(@unscanned, period) - unscanned,
   }
 
   carried = within(@carried, period)
-  tally.allowances.of(:credited_elsewhere) = Allowance {
+  count.allowances.of(:credited_elsewhere) = Allowance {
     certain: carried - strayed,
     maybe_more: overlapping(@carried, period) - carried,
   }
 
-  tally
+  count
 }
 
 spec fn is_listed_so_far(

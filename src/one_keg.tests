@@ -3,7 +3,7 @@
 import ./accounts { AccountId }
 import ./books { Book }
 import ./days { Day, Span }
-import ./statements { Ledger, Limits, Statement }
+import ./statements { IndexedBook, Limits, Statement }
 import ./trips { Event, Keg, Scan }
 
 const north = AccountId(0)
@@ -99,7 +99,7 @@ test "a number received or returned is accepted only if it could be true" {
           held: 0,
         }
 
-        compared = Ledger(book, limits, [statement]).compare(statement)
+        compared = IndexedBook(book, limits, [statement]).compare(statement)
         expect (compared.received.explanation.unexplained == 0) == received.has(stated)
         expect (compared.returned.explanation.unexplained == 0) == returned.has(stated)
       }
@@ -142,7 +142,7 @@ test "a number held is accepted only if it could be true" {
         held: stated,
       }
 
-      compared = Ledger(book, limits, [statement]).compare(statement)
+      compared = IndexedBook(book, limits, [statement]).compare(statement)
       expect (compared.held.explanation.unexplained == 0) == held.has(stated)
     }
   }

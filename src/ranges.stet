@@ -1,5 +1,5 @@
 // What the books should count, and how far each cause may move that count. These definitions share
-// no helper with the tallies that they check, so that one slip can't change both.
+// no helper with the code that they check, so that one slip can't change both.
 part of statements
 
 spec data Range { least: Int, most: Int }
@@ -153,18 +153,18 @@ spec fn went_astray(trip: Trip) -> Bool {
   trip.back is some(:scanned(_, via)) and via != trip.account
 }
 
-spec fn is_tally_of(tally: Tally, expected: Expected) -> Bool {
-  tally.booked == expected.booked
-    and spans(tally.allowances.of(:timing), expected.timing)
-    and spans(tally.allowances.of(:unscanned_shipment), expected.unscanned)
-    and spans(tally.allowances.of(:long_absent), expected.long_absent)
-    and spans(tally.allowances.of(:credited_elsewhere), expected.elsewhere)
+spec fn is_count_of(count: BookedCount, expected: Expected) -> Bool {
+  count.booked == expected.booked
+    and spans(count.allowances.of(:timing), expected.timing)
+    and spans(count.allowances.of(:unscanned_shipment), expected.unscanned)
+    and spans(count.allowances.of(:long_absent), expected.long_absent)
+    and spans(count.allowances.of(:credited_elsewhere), expected.elsewhere)
 }
 
-spec fn is_held_so_far(tally: Tally, done: Book, day: Int, limits: Limits) -> Bool {
-  is_tally_of(tally, expected_held(done, day, limits))
-    and tally.allowances.of(:credited_elsewhere).likely == balance_drift(done, day)
-    and tally.allowances.of(:unscanned_shipment) == causes.Allowance {}
+spec fn is_held_so_far(count: BookedCount, done: Book, day: Int, limits: Limits) -> Bool {
+  is_count_of(count, expected_held(done, day, limits))
+    and count.allowances.of(:credited_elsewhere).likely == balance_drift(done, day)
+    and count.allowances.of(:unscanned_shipment) == causes.Allowance {}
 }
 
 spec fn spans(allowance: causes.Allowance, range: Range) -> Bool {

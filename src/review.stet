@@ -3,7 +3,7 @@ import ./accounts { AccountId }
 import ./books { Book }
 import ./days { Day, Span }
 import ./deposits { Settlement, Terms }
-import ./statements { Comparison, Ledger, Limits, Statement }
+import ./statements { Comparison, IndexedBook, Limits, Statement }
 import ./trips { Keg, Trip }
 
 pub data Review {
@@ -40,7 +40,7 @@ pub fn Review.new(
     are_comparisons_of(result.comparisons, ended, book, terms, transit)
       and are_comparisons_of(
         result.totals,
-        Ledger(book, limits, ended).totals(ended),
+        IndexedBook(book, limits, ended).totals(ended),
         book,
         terms,
         transit,
@@ -75,14 +75,14 @@ pub fn Review.new(
   proof only_unseen_kegs_are_lost(book.shipments, terms)
 
   due = filed.filter(statement => statement.period.last <= terms.as_of)
-  ledger = Ledger(book, Limits { transit, long_absence: terms.lost_after }, due)
-  comparisons = due.map(statement => ledger.compare(statement))
+  indexed = IndexedBook(book, Limits { transit, long_absence: terms.lost_after }, due)
+  comparisons = due.map(statement => indexed.compare(statement))
   proof explained_means_in_reach(comparisons, due, book, terms, transit)
 
   Review {
     account,
     comparisons,
-    totals: ledger.totals(due).map(total => ledger.compare(total)),
+    totals: indexed.totals(due).map(total => indexed.compare(total)),
     gaps: gaps_in(due, terms.as_of),
     exchanges: exchanges_in(book, terms.as_of),
     lost: book.never_seen_again.filter(((_, trip)) => deposits.standing(trip, terms) is :lost),

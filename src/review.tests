@@ -103,7 +103,7 @@ fn unexplained_of(compared: Comparison) -> List<Int> {
 }
 
 fn unexplained_in(statement: Statement, book: Book) -> List<Int> {
-  unexplained_of(Ledger(book, limits, [statement]).compare(statement))
+  unexplained_of(IndexedBook(book, limits, [statement]).compare(statement))
 }
 
 // Every statement and every stretch, by first day and then last, with what's unexplained in it.

@@ -2,7 +2,7 @@
 //
 // The books date everything by its scan at the brewery. The distributor gets a keg later than that
 // and parts with it sooner, so each keg may fall on either side of the end of a period.
-part movements, stretches, ranges, fairness, proofs/entries, proofs/more_statements
+part movements, stretches, ranges, fairness, proofs/period_flows, proofs/more_statements
 
 import ./batches {
   Batch, kegs_overlapping, kegs_where, kegs_within, overlapping, spans_overlapping, spans_within,
@@ -129,12 +129,12 @@ pub spec fn has_nothing_unexplained(compared: Comparison) -> Bool {
 }
 
 // An account's book, arranged so that comparing a total doesn't go through its trips again.
-pub type Ledger {
+pub type IndexedBook {
   pub readonly book: read Book,
   pub readonly limits: Limits,
   arrivals: Movements,
   departures: Movements,
-  held_on: Map<Day, Tally>,  // a cache, for the last day of each statement
+  held_on: Map<Day, BookedCount>,  // a cache, for the last day of each statement
   shortfall: Day?,
 }
   claim every period: Span {
@@ -143,22 +143,22 @@ pub type Ledger {
   claim every period: Span {
     @departures.expected(period) == expected_returned(@book, period, @limits)
   }
-  claim every day, tally in @held_on { is_tally_of(tally, expected_held(@book, day, @limits)) }
+  claim every day, count in @held_on { is_count_of(count, expected_held(@book, day, @limits)) }
 
-pub fn Ledger.new(book: Book, limits: Limits, in_order: [Statement]) -> Ledger {
+pub fn IndexedBook.new(book: Book, limits: Limits, in_order: [Statement]) -> IndexedBook {
   claim result.book == book and result.limits == limits
 
-  Ledger {
+  IndexedBook {
     book,
     limits,
     arrivals: arrivals_in(book, limits),
     departures: departures_in(book, limits),
-    held_on: Map.of(in_order, one => (one.period.last, tally_held(book, one.period.last, limits))),
+    held_on: Map.of(in_order, one => (one.period.last, count_held(book, one.period.last, limits))),
     shortfall: first_shortfall(in_order),
   }
 }
 
-pub fn Ledger.compare(self, statement: Statement) -> Comparison {
+pub fn IndexedBook.compare(self, statement: Statement) -> Comparison {
   claim every count in [result.received, result.returned, result.held] {
     count.booked + count.explanation.shares.sum() + count.explanation.unexplained == count.stated
   }
@@ -169,21 +169,21 @@ pub fn Ledger.compare(self, statement: Statement) -> Comparison {
   period = statement.period
   has_fallen_short = @shortfall is some(day) and day <= period.last
   order: BlameOrder = if has_fallen_short { :long_absence_first } else { :timing_first }
-  held = @held_on.get(period.last) else tally_held(@book, period.last, @limits)
+  held = @held_on.get(period.last) else count_held(@book, period.last, @limits)
   Comparison {
     period,
-    received: @arrivals.tally(period).against(statement.received, order),
-    returned: @departures.tally(period).against(statement.returned, order),
+    received: @arrivals.count_in(period).against(statement.received, order),
+    returned: @departures.count_in(period).against(statement.returned, order),
     held: held.against(statement.held, order),
   }
 }
 
 // One count in the books, and the ways in which the distributor's could fairly differ from it.
-data Tally { booked: Size = 0, allowances: Allowances = Allowances {} }
+data BookedCount { booked: Size = 0, allowances: Allowances = Allowances {} }
 
-fn Tally.against(self, stated: Size, order: BlameOrder) -> Count {
+fn BookedCount.against(self, stated: Size, order: BlameOrder) -> Count {
   claim every expected: Expected {
-    if is_tally_of(self, expected) { is_judged_by(result, stated, expected) }
+    if is_count_of(self, expected) { is_judged_by(result, stated, expected) }
   }
 
   explanation = causes.explain(stated - @booked, @allowances, order)
@@ -193,34 +193,34 @@ fn Tally.against(self, stated: Size, order: BlameOrder) -> Count {
 // A running balance is thrown out for good by a keg that goes home through someone else: the
 // account that got it stays one too high, and the carrier one too low. A stocktake differs only
 // while the keg is with the carrier.
-fn tally_held(book: Book, day: Day, limits: Limits) -> Tally {
-  claim is_tally_of(result, expected_held(book, day, limits))
+fn count_held(book: Book, day: Day, limits: Limits) -> BookedCount {
+  claim is_count_of(result, expected_held(book, day, limits))
 
-  var tally = Tally {}
+  var count = BookedCount {}
   for at, trip in book.shipments {
-    invariant is_held_so_far(tally, Book { shipments: book.shipments[..at] }, day, limits)
+    invariant is_held_so_far(count, Book { shipments: book.shipments[..at] }, day, limits)
 
     if trip.shipped > day { continue }
     if trip.is_back_by(day) {
-      if trip.other_carrier() is not none { tally.allowances.of(:credited_elsewhere).likely += 1 }
+      if trip.other_carrier() is not none { count.allowances.of(:credited_elsewhere).likely += 1 }
       continue
     }
 
-    tally.booked += 1
+    count.booked += 1
     if reason_not_held(trip, day, limits) is some(cause) {
-      tally.allowances.of(cause).maybe_fewer += 1
+      count.allowances.of(cause).maybe_fewer += 1
     }
   }
 
   for at, trip in book.carried {
     invariant is_held_so_far(
-      tally,
+      count,
       Book { shipments: book.shipments, carried: book.carried[..at] },
       day,
       limits,
     )
 
-    edit elsewhere = tally.allowances.of(:credited_elsewhere)
+    edit elsewhere = count.allowances.of(:credited_elsewhere)
     if trip.is_back_by(day) {
       elsewhere.likely -= 1
     } else if trip.shipped <= day {
@@ -229,10 +229,10 @@ fn tally_held(book: Book, day: Day, limits: Limits) -> Tally {
     }
   }
 
-  tally.allowances.of(:unscanned_shipment).maybe_more =
+  count.allowances.of(:unscanned_shipment).maybe_more =
     book.unmatched.count(unmatched => time_away(unmatched).first <= day < unmatched.day)
 
-  tally
+  count
 }
 
 // Why a distributor might not count a keg that the books have in its hands at the end of the day.

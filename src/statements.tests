@@ -16,7 +16,8 @@ fn books_for(events: [(Day, Event)]) -> List<Book> {
 // Takes the counts received, returned and held, and lists what's found about each.
 fn findings(book: Book, period: Span, stated: [Size; 3]) -> Text {
   statement = Statement { period, received: stated[0], returned: stated[1], held: stated[2] }
-  compared = Ledger(book, Limits { transit: 3, long_absence: 80 }, [statement]).compare(statement)
+  compared =
+    IndexedBook(book, Limits { transit: 3, long_absence: 80 }, [statement]).compare(statement)
   counts = [
     ("received", compared.received),
     ("returned", compared.returned),

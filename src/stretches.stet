@@ -12,7 +12,7 @@ fn Statement.stated(self, flow: Flow) -> Size {
   }
 }
 
-fn Ledger.movements(self, flow: Flow) -> read Movements {
+fn IndexedBook.movements(self, flow: Flow) -> read Movements {
   match flow {
     :received => @arrivals
     :returned => @departures
@@ -20,7 +20,7 @@ fn Ledger.movements(self, flow: Flow) -> read Movements {
 }
 
 // The totals to print: each whole run's, and those of the smallest stretches that are miscounted.
-pub fn Ledger.totals(self, in_order: [Statement]) -> List<Statement> {
+pub fn IndexedBook.totals(self, in_order: [Statement]) -> List<Statement> {
   claim every total in result { is_total_of_a_stretch(total, in_order) }
   claim has_every_run(result, in_order, in_order.size)
 
@@ -52,7 +52,7 @@ pub fn Ledger.totals(self, in_order: [Statement]) -> List<Statement> {
 
 // Adds up each stretch in which the count is unexplained, though it's explained in every statement
 // and smaller stretch inside it.
-fn Ledger.smallest_miscounts(self, in_order: [Statement], flow: Flow) -> List<Statement> {
+fn IndexedBook.smallest_miscounts(self, in_order: [Statement], flow: Flow) -> List<Statement> {
   spec movements = @movements(flow)
   claim every total in result {
     is_total_of_a_stretch(total, in_order) and not movements.allow(total, flow)
@@ -64,21 +64,21 @@ fn Ledger.smallest_miscounts(self, in_order: [Statement], flow: Flow) -> List<St
     }
   }
 
-  entries = entries_of(in_order, flow, @movements(flow))
+  periods = flows_by_period(in_order, flow, @movements(flow))
   prove every last in 0..in_order.size {
     every first in 0..last + 1 {
       every total: Statement {
         if is_stretch(in_order, first, last) and is_total_of(total, in_order, first, last) {
-          adds_up(entries, first, last) == movements.allow(total, flow)
+          adds_up(periods, first, last) == movements.allow(total, flow)
         }
       }
     }
   } by {
-    entries_judge_a_total(entries, in_order, flow, movements, first, last, total)
+    period_flows_judge_a_total(periods, in_order, flow, movements, first, last, total)
   }
 
   prove every at in 0..in_order.size {
-    adds_up(entries, at, at) == movements.allow(in_order[at], flow)
+    adds_up(periods, at, at) == movements.allow(in_order[at], flow)
   }
 
   var totals = List<Statement>()
@@ -89,16 +89,16 @@ fn Ledger.smallest_miscounts(self, in_order: [Statement], flow: Flow) -> List<St
       is_total_of_a_stretch(total, in_order) and not movements.allow(total, flow)
     }
 
-    invariant if totals.size == 0 and every at in 0..last { adds_up(entries, at, at) } {
+    invariant if totals.size == 0 and every at in 0..last { adds_up(periods, at, at) } {
       not follows_on(in_order, start) and every end in 0..last {
         every begin in 0..end + 1 {
-          if is_stretch(in_order, begin, end) { adds_up(entries, begin, end) }
+          if is_stretch(in_order, begin, end) { adds_up(periods, begin, end) }
         }
       }
     }
 
     if not continues_run(in_order, last) { start = last }
-    first = start_of_miscount(entries, start, last) else continue
+    first = start_of_miscount(periods, start, last) else continue
     if first < last { totals.push(total_of(in_order, first, last)) }
     start = first + 1
   }
@@ -107,7 +107,7 @@ fn Ledger.smallest_miscounts(self, in_order: [Statement], flow: Flow) -> List<St
 }
 
 // One count of a statement, with what's needed to judge any stretch that it's in.
-data Entry {
+data PeriodFlow {
   stated: Size,
   last_day: Day,
   starting: List<Batch>,  // the kegs that have to be counted, and whose days begin in this period
@@ -115,15 +115,15 @@ data Entry {
   finished_before: Size,  // how many of those can't have moved in it
 }
 
-fn entries_of(in_order: [Statement], flow: Flow, movements: Movements) -> List<Entry> {
+fn flows_by_period(in_order: [Statement], flow: Flow, movements: Movements) -> List<PeriodFlow> {
   claim result.size == in_order.size
-  claim every at, entry in result { is_entry_of(entry, in_order[at], flow, movements) }
+  claim every at, one in result { is_flow_of(one, in_order[at], flow, movements) }
 
   required = movements.own + movements.carried
   allowed = required + movements.unscanned
   in_order.map(statement => {
     period = statement.period
-    Entry {
+    PeriodFlow {
       stated: statement.stated(flow),
       last_day: period.last,
       starting: required.filter(batch => period.has(batch.possible.first)),
@@ -135,23 +135,23 @@ fn entries_of(in_order: [Statement], flow: Flow, movements: Movements) -> List<E
 
 // Finds the shortest stretch that ends at `last` and whose count is unexplained, looking back as
 // far as `start`. It may be that one statement.
-fn start_of_miscount(entries: [Entry], start: Size, last: Size) -> Int? {
-  proved require start <= last < entries.size
+fn start_of_miscount(periods: [PeriodFlow], start: Size, last: Size) -> Int? {
+  proved require start <= last < periods.size
   claim match result {
-    some(first) => start <= first <= last and not adds_up(entries, first, last)
-    none => every first in start..last + 1 { adds_up(entries, first, last) }
+    some(first) => start <= first <= last and not adds_up(periods, first, last)
+    none => every first in start..last + 1 { adds_up(periods, first, last) }
   }
 
-  end = entries[last]
+  end = periods[last]
   var stated = 0, least = 0
   for first in reverse start..last + 1 {
-    invariant stated == stated_in(entries, first, last) and least == least_in(entries, first, last)
-    invariant every later in first..last + 1 { adds_up(entries, later, last) }
+    invariant stated == stated_in(periods, first, last) and least == least_in(periods, first, last)
+    invariant every later in first..last + 1 { adds_up(periods, later, last) }
 
-    entry = entries[first]
-    stated += entry.stated
-    least += kegs_where(entry.starting, possible => possible.last <= end.last_day)
-    most = end.started - entry.finished_before
+    one = periods[first]
+    stated += one.stated
+    least += kegs_where(one.starting, possible => possible.last <= end.last_day)
+    most = end.started - one.finished_before
     if not (least <= stated <= most) { return first }
   }
 

@@ -6,7 +6,7 @@ import ./books
 import ./days { Span }
 import ./deposits { Terms }
 import ./review { Review }
-import ./statements { Ledger, Limits, Statement }
+import ./statements { IndexedBook, Limits, Statement }
 import ./trips { Event, Keg, Scan }
 
 const limits = Limits { transit: 3, long_absence: 20 }
@@ -137,7 +137,7 @@ test "a truthful statement has nothing unexplained" (fleet: List<List<Plan>>, me
   for party, book in books_of(fleet) {
     for first in 0..100 by 5 {
       statement = truthful_statement(outings, party, Span { first, last: first + 4 }, method)
-      expect Ledger(book, limits, [statement]).compare(statement).is_explained()
+      expect IndexedBook(book, limits, [statement]).compare(statement).is_explained()
     }
   }
 }
@@ -213,7 +213,7 @@ test "with perfect scans and no journeys, one keg too many is caught" (drawn: Li
       padded.received += 1
       padded.returned += 1
       padded.held += 1
-      compared = Ledger(book, Limits { ..limits, transit: 0 }, [padded]).compare(padded)
+      compared = IndexedBook(book, Limits { ..limits, transit: 0 }, [padded]).compare(padded)
       for count in [compared.received, compared.returned, compared.held] {
         expect count.explanation.unexplained == 1
       }
