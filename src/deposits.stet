@@ -3,7 +3,7 @@
 import ./days { Day }
 import ./money { Line, Price, Tally }
 import ./rates { Rate, Rates }
-import ./trips { Scan, Trip }
+import ./trips { Record, Trip }
 
 pub type LostAfterDays = Int where it >= 1
 
@@ -32,29 +32,29 @@ pub spec fn day_lost(trip: Trip, terms: Terms) -> Int {
   if trip.reported is some(day) and day < overdue { day } else { overdue }
 }
 
-pub proof fn a_keg_seen_again_is_never_lost(scans: [Scan], terms: Terms) {
-  claim every trip in trips.reconstruct(scans).trips {
-    if any scan in scans { trips.is_sighting(scan) and scan.day > trip.shipped } {
+pub proof fn a_keg_seen_again_is_never_lost(records: [Record], terms: Terms) {
+  claim every trip in trips.reconstruct(records).trips {
+    if any record in records { trips.is_scan(record) and record.day > trip.shipped } {
       standing(trip, terms) is not :lost
     }
   }
 }
 
-pub proof fn with_no_reports_only_the_limit_loses_a_keg(scans: [Scan], terms: Terms) {
-  require every scan in scans { trips.is_sighting(scan) }
-  claim every trip in trips.reconstruct(scans).trips {
+pub proof fn with_no_reports_only_the_limit_loses_a_keg(records: [Record], terms: Terms) {
+  require every record in records { trips.is_scan(record) }
+  claim every trip in trips.reconstruct(records).trips {
     trip.reported is none and day_lost(trip, terms) == trip.shipped + terms.lost_after
   }
 }
 
 // Nobody gets a deposit back unless the keg was scanned again by the day of settlement.
-pub proof fn only_a_keg_seen_again_releases_its_deposit(scans: [Scan], terms: Terms) {
-  spec timeline = trips.in_time_order(scans)
-  claim every trip in trips.reconstruct(scans).trips {
+pub proof fn only_a_keg_seen_again_releases_its_deposit(records: [Record], terms: Terms) {
+  spec timeline = trips.in_time_order(records)
+  claim every trip in trips.reconstruct(records).trips {
     if standing(trip, terms) is :released {
       any at in 0..timeline.size - 1 {
         trips.is_start_of(timeline[at], trip)
-          and timeline.get(trips.next_sighting(timeline, at)) is some(next)
+          and timeline.get(trips.next_scan(timeline, at)) is some(next)
           and next.day <= terms.as_of
       }
     }
@@ -62,10 +62,10 @@ pub proof fn only_a_keg_seen_again_releases_its_deposit(scans: [Scan], terms: Te
 }
 
 // Nor does the brewery keep the deposit on a keg that it has scanned since.
-pub proof fn a_keg_seen_again_in_time_releases_its_deposit(scans: [Scan], terms: Terms) {
-  claim every trip in trips.reconstruct(scans).trips {
-    if any scan in scans {
-      trips.is_sighting(scan) and trip.shipped < scan.day <= terms.as_of
+pub proof fn a_keg_seen_again_in_time_releases_its_deposit(records: [Record], terms: Terms) {
+  claim every trip in trips.reconstruct(records).trips {
+    if any record in records {
+      trips.is_scan(record) and trip.shipped < record.day <= terms.as_of
     } {
       standing(trip, terms) is :released
     }

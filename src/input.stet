@@ -12,7 +12,7 @@ import ./money { Money, Price }
 import ./rates { DatedRate, Rate, Rates, Schedule }
 import ./spelling
 import ./statements { Statement }
-import ./trips { Event, Keg, Scan }
+import ./trips { Event, Keg, Record }
 
 pub data BadInput { message: Text }
 
@@ -36,22 +36,22 @@ ScanRow is csv.Csv
 pub data Fleet { kegs: List<Keg>, first_scan: Day?, last_scan: Day? }
 
 pub fn read_fleet(file: cli.File, edit names: Accounts) -> Fleet {
-  var by_serial = Map<Text, List<Scan>>(), first_scan: Day? = none, last_scan: Day? = none
-  each_record<ScanRow>(file, row => {
+  var by_serial = Map<Text, List<Record>>(), first_scan: Day? = none, last_scan: Day? = none
+  each_row<ScanRow>(file, row => {
     event = event_of(row, edit names)
-    scan = Scan { day: row.date.day_number(), ms: row.time.ms_since_midnight(), event }
-    by_serial.get_or_insert(serial_of(row.serial), []).push(scan)
-    if not scan.is_report() {
-      first_scan = min(scan.day, first_scan else scan.day)
-      last_scan = max(scan.day, last_scan else scan.day)
+    record = Record { day: row.date.day_number(), ms: row.time.ms_since_midnight(), event }
+    by_serial.get_or_insert(serial_of(row.serial), []).push(record)
+    if not record.is_report() {
+      first_scan = min(record.day, first_scan else record.day)
+      last_scan = max(record.day, last_scan else record.day)
     }
   })
 
-  var kegs = by_serial.map((serial, scans) => Keg {
+  var kegs = by_serial.map((serial, records) => Keg {
     serial,
-    history: trips.reconstruct(scans),
-    has_tie: trips.has_tie(scans),
-    is_only_reported: scans.all(scan => scan.is_report()),
+    history: trips.reconstruct(records),
+    has_tie: trips.has_tie(records),
+    is_only_reported: records.all(record => record.is_report()),
   })
 
   kegs.sort_by(keg => keg.serial[..])
@@ -93,7 +93,7 @@ StatementRow is csv.Csv
 // Returns each account's statements in the order of their periods, which don't overlap.
 pub fn read_statements(file: cli.File, edit names: Accounts) -> Map<AccountId, List<Statement>> {
   var by_account = Map<AccountId, List<Statement>>()
-  each_record<StatementRow>(file, row => {
+  each_row<StatementRow>(file, row => {
     if row.to < row.from { fail BadRow { reason: "the period ends before it starts" } }
     period = Span { first: row.from.day_number(), last: row.to.day_number() }
     edit filed = by_account.get_or_insert(names.find_or_add(row.distributor), [])
@@ -119,7 +119,7 @@ pub data RatesFile { rates: Rates, unknown: List<Text> }
 pub fn read_rates(file: cli.File, names: Accounts) -> RatesFile {
   var for_everyone = List<DatedRate>(), by_account = Map<AccountId, List<DatedRate>>()
   var unknown = Map<Text, Text>(), seen = Set<(Text, Day)>()
-  each_record<RateRow>(file, row => {
+  each_row<RateRow>(file, row => {
     rate = Rate {
       deposit: price_of(row.deposit, "deposit"),
       lost_fee: price_of(row.lost_fee, "lost_fee"),
@@ -155,7 +155,7 @@ pub data LedgerFile { postings: Map<AccountId, List<Posting>>, opened: List<Acco
 
 pub fn read_ledger(file: cli.File, edit names: Accounts) -> LedgerFile {
   var postings = Map<AccountId, List<Posting>>(), opened = List<AccountId>()
-  each_record<LedgerRow>(file, row => {
+  each_row<LedgerRow>(file, row => {
     kind = PostingKind.from_name(spelling.key(row.kind))
       else fail BadRow { reason: "the kind must be bill or payment" }
     posting = Posting { day: row.date.day_number(), kind, amount: amount_of(row.amount, "amount") }
@@ -180,7 +180,7 @@ fn amount_of(cell: Str, column: Str) -> Money {
 }
 
 // Holds one row in memory at a time.
-fn each_record<T: csv.Csv + Owned>(file: cli.File, handle: fn(T) fails BadRow) {
+fn each_row<T: csv.Csv + Owned>(file: cli.File, handle: fn(T) fails BadRow) {
   header_rules = csv.HeaderRules { duplicate_names: :first }
   var rows = csv.named_line_reader_with(csv.Options { header_rules })
   io.reader(file.path()).each_line(line => {

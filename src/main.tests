@@ -2,7 +2,7 @@
 import unicode
 import server/scenarios { CommandResult, run_command, start_command, write_file }
 import ./days { Span, date_of }
-import ./trips { Scan }
+import ./trips { Record }
 import ./truthful { Method, Outing, Plan, party_count }
 
 const example_scans: Str = embed "../example/scans.csv"
@@ -436,18 +436,18 @@ const trade_periods = [
 ]
 
 // The latest scans come first, and every other row is in lower case. Seconds order a day's scans.
-fn scans_file(by_keg: [List<Scan>]) -> Text {
+fn scans_file(by_keg: [List<Record>]) -> Text {
   var rows = List<Text>()
-  for keg, scans in by_keg {
-    for at, scan in scans {
-      event = match scan.event {
+  for keg, records in by_keg {
+    for at, record in records {
+      event = match record.event {
         :filled => "Fill,"
         :shipped(to) => "Ship,D{Int(to)}"
         :returned(via) => "Return,D{Int(via)}"
         :reported_lost => "Lost,"
       }
 
-      row = "K{keg},{date_of(scan.day)},08:00:{at.zero_pad(2)},{event}"
+      row = "K{keg},{date_of(record.day)},08:00:{at.zero_pad(2)},{event}"
       rows.push(if at % 2 == 0 { row } else { row.lower_ascii() })
     }
   }
@@ -456,7 +456,7 @@ fn scans_file(by_keg: [List<Scan>]) -> Text {
 }
 
 fn scans_file_of(fleet: [Plans]) -> Text {
-  scans_file(fleet.map(plans => truthful.scans_of(truthful.outings_of(plans))))
+  scans_file(fleet.map(plans => truthful.records_of(truthful.outings_of(plans))))
 }
 
 fn statements_file_of(outings: [Outing], periods: [Span], method: Method) -> Text {
@@ -529,9 +529,9 @@ test "scans that end too soon to judge a statement always get a warning" (drawn:
   period = Span { first: 0, last: outings[outings.size - 1].left }
   days_past = each(0..=4)
   end_of_scans = period.last + days_past
-  scans = truthful.scans_of(outings).filter(scan => scan.day <= end_of_scans)
+  scans = truthful.records_of(outings).filter(scan => scan.day <= end_of_scans)
   with_tool(() => {
-    write_file("scans", scans_file([scans, [Scan { day: end_of_scans, ms: 0, event: :filled }]]))
+    write_file("scans", scans_file([scans, [Record { day: end_of_scans, ms: 0, event: :filled }]]))
     write_file("statements", statements_file_of(outings, [period], :stocktake))
     ran = run_command("reconcile scans statements --deposit 2")
     expect ran.exit_code == 0 or has_warning(ran)

@@ -4,7 +4,7 @@ import ./accounts { AccountId }
 import ./books { Book }
 import ./days { Day, Span }
 import ./statements { IndexedBook, Limits, Statement }
-import ./trips { Event, Keg, Scan }
+import ./trips { Event, Keg, Record }
 
 const north = AccountId(0)
 const south = AccountId(1)
@@ -71,8 +71,8 @@ fn book_of(
 }
 
 fn keg_of(events: [(Day, Event)]) -> Keg {
-  scans = events.map(((day, event)) => Scan { day, ms: 0, event })
-  Keg { serial: "K", history: trips.reconstruct(scans) }
+  records = events.map(((day, event)) => Record { day, ms: 0, event })
+  Keg { serial: "K", history: trips.reconstruct(records) }
 }
 
 fn one_if(is_counted: Bool) -> Int {

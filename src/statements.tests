@@ -1,5 +1,5 @@
 import ./accounts { AccountId }
-import ./trips { Event, Keg, Scan }
+import ./trips { Event, Keg, Record }
 
 const north = AccountId(0)
 const south = AccountId(1)
@@ -9,8 +9,8 @@ const march = Span { first: 60, last: 90 }
 
 // The books of north and south, for one keg with these scans.
 fn books_for(events: [(Day, Event)]) -> List<Book> {
-  scans = events.map(((day, event)) => Scan { day, ms: 0, event })
-  books.by_account([Keg { serial: "K1", history: trips.reconstruct(scans) }], 2)
+  records = events.map(((day, event)) => Record { day, ms: 0, event })
+  books.by_account([Keg { serial: "K1", history: trips.reconstruct(records) }], 2)
 }
 
 // Takes the counts received, returned and held, and lists what's found about each.

@@ -1,6 +1,6 @@
-// Reconstructs one keg's trips from its scans. Every scan is made at the brewery, so any scan shows
-// that the keg is back from the trip before it. A report that it's lost comes among the scans, but
-// is typed at a desk, so it shows no such thing.
+// Reconstructs one keg's trips from its records. Every scan is made at the brewery, so any scan
+// shows that the keg is back from the trip before it. A report that it's lost is typed at a desk,
+// so it shows no such thing.
 import ./accounts { AccountId }
 import ./days { Day, Span }
 
@@ -10,11 +10,12 @@ const ms_per_day = 86_400_000
 const repeat_window = 12h
 pub type MsOfDay = Int where 0 <= it < ms_per_day
 
-pub data Scan { day: Day, ms: MsOfDay, event: Event }
+// A row of the scans file, which is either a scan or a report.
+pub data Record { day: Day, ms: MsOfDay, event: Event }
 
-pub fn Scan.instant(self) -> Int { @day * ms_per_day + @ms }
+pub fn Record.instant(self) -> Int { @day * ms_per_day + @ms }
 
-pub fn Scan.is_report(self) -> Bool { @event is :reported_lost }
+pub fn Record.is_report(self) -> Bool { @event is :reported_lost }
 
 pub type Return = scanned(day: Day, via: AccountId) | inferred(possible: Span)
 
@@ -62,34 +63,34 @@ pub data Keg {
   is_only_reported: Bool = false,  // The brewery has never scanned it.
 }
 
-// The scans may be in any order. Those made at the same instant keep the order that they have.
-pub fn reconstruct(scans: [Scan]) -> History {
+// The records may be in any order. Those made at the same instant keep the order that they have.
+pub fn reconstruct(records: [Record]) -> History {
   // No trip is made up.
   claim every trip in result.trips {
-    any scan in scans { is_start_of(scan, trip) }
+    any record in records { is_start_of(record, trip) }
   }
 
-  claim result.trips.size <= shipment_count(scans)
+  claim result.trips.size <= shipment_count(records)
 
   // No day's shipment is left without a trip, which starts later only after a repeat overnight.
-  claim every scan in scans { is_covered(scan, scans, result.trips) }
+  claim every record in records { is_covered(record, records, result.trips) }
 
   // A keg is in only one party's hands at a time.
   claim never_overlap(result.trips)
 
   // A keg that's seen after it was shipped is back from that trip, by the day that it was seen.
   claim every trip in result.trips {
-    every scan in scans {
-      if is_sighting(scan) and scan.day > trip.shipped { trip.is_back_by(scan.day) }
+    every record in records {
+      if is_scan(record) and record.day > trip.shipped { trip.is_back_by(record.day) }
     }
   }
 
   // Even within a day, a keg is still out only if nothing was scanned after its shipment.
   claim every trip in result.trips {
     if trip.back is none {
-      any latest in scans {
-        is_start_of(latest, trip) and every scan in scans {
-          if is_sighting(scan) { scan.instant() <= latest.instant() }
+      any latest in records {
+        is_start_of(latest, trip) and every record in records {
+          if is_scan(record) { record.instant() <= latest.instant() }
         }
       }
     }
@@ -98,7 +99,7 @@ pub fn reconstruct(scans: [Scan]) -> History {
   // A return gets an exact date only from a return scan.
   claim every trip in result.trips {
     if trip.back is some(:scanned(day, via)) {
-      any scan in scans { scan.day == day and scan.event == :returned(via) }
+      any record in records { record.day == day and record.event == :returned(via) }
     }
   }
 
@@ -106,7 +107,7 @@ pub fn reconstruct(scans: [Scan]) -> History {
   claim every trip in result.trips {
     if trip.back is some(:inferred(possible)) {
       possible.first == trip.shipped
-        and any scan in scans { is_sighting(scan) and scan.day == possible.last }
+        and any record in records { is_scan(record) and record.day == possible.last }
     }
   }
 
@@ -115,23 +116,23 @@ pub fn reconstruct(scans: [Scan]) -> History {
     if trip.reported is some(day) {
       trip.shipped <= day
         and (if trip.back is some(back) { day <= back.booked() })
-        and any scan in scans { scan.event is :reported_lost and scan.day == day }
+        and any record in records { record.event is :reported_lost and record.day == day }
     }
   }
 
   // A keg that's reported while it's out doesn't have to wait for a later report.
   claim every trip in result.trips {
-    every scan in scans {
-      if scan.event is :reported_lost
-          and scan.day > trip.shipped
-          and not trip.is_back_by(scan.day) {
-        trip.reported is some(day) and day <= scan.day
+    every record in records {
+      if record.event is :reported_lost
+          and record.day > trip.shipped
+          and not trip.is_back_by(record.day) {
+        trip.reported is some(day) and day <= record.day
       }
     }
   }
 
   // What ends a trip is the very next scan after its shipment, and never the shipment's own.
-  spec timeline = in_time_order(scans)
+  spec timeline = in_time_order(records)
   claim every trip in result.trips {
     any at in 0..timeline.size { is_trip_from(timeline, at, trip) }
   }
@@ -146,7 +147,7 @@ pub fn reconstruct(scans: [Scan]) -> History {
   // Each report that falls in no trip is listed once.
   claim are_days_of(timeline, stray_reports(timeline, timeline.size), result.stray_reports)
 
-  ordered = in_time_order(scans)
+  ordered = in_time_order(records)
   History {
     trips: find_trips(ordered),
     unmatched: find_unmatched_returns(ordered),
@@ -154,13 +155,13 @@ pub fn reconstruct(scans: [Scan]) -> History {
   }
 }
 
-pub proof fn a_return_scan_gives_the_date_and_the_carrier(scans: [Scan], at: Size) {
-  spec timeline = in_time_order(scans)
-  spec next = next_sighting(timeline, at)
+pub proof fn a_return_scan_gives_the_date_and_the_carrier(records: [Record], at: Size) {
+  spec timeline = in_time_order(records)
+  spec next = next_scan(timeline, at)
   claim if next < timeline.size
       and timeline[at].event is :shipped(account)
       and timeline[next].event is :returned(via) {
-    any trip in reconstruct(scans).trips {
+    any trip in reconstruct(records).trips {
       trip.account == account
         and trip.shipped == timeline[at].day
         and trip.back == Return.scanned(timeline[next].day, via)
@@ -174,130 +175,134 @@ pub proof fn a_return_scan_gives_the_date_and_the_carrier(scans: [Scan], at: Siz
   }
 }
 
-pub fn in_time_order(scans: [Scan]) -> List<Scan> {
-  claim is_permutation(result, scans)
-  claim result.sorted(is_earlier) and keeps_ties(result, scans, is_earlier)
+pub fn in_time_order(records: [Record]) -> List<Record> {
+  claim is_permutation(result, records)
+  claim result.sorted(is_earlier) and keeps_ties(result, records, is_earlier)
 
-  var ordered = copy scans
-  ordered.sort_by_int(scan => scan.instant())
+  var ordered = copy records
+  ordered.sort_by_int(record => record.instant())
   ordered
 }
 
-// Whether two different scans share an instant, so that only their order says which came first.
-pub fn has_tie(scans: [Scan]) -> Bool {
-  ordered = in_time_order(scans)
+// Whether two different records share an instant, so that only their order says which came first.
+pub fn has_tie(records: [Record]) -> Bool {
+  ordered = in_time_order(records)
   for at in 1..ordered.size {
-    (before, scan) = (ordered[at - 1], ordered[at])
-    if before.instant() == scan.instant() and before.event != scan.event { return true }
+    (before, record) = (ordered[at - 1], ordered[at])
+    if before.instant() == record.instant() and before.event != record.event { return true }
   }
 
   false
 }
 
-spec fn is_earlier(one: Scan, other: Scan) -> Bool {
+spec fn is_earlier(one: Record, other: Record) -> Bool {
   one.day < other.day or (one.day == other.day and one.ms < other.ms)
 }
 
-pub spec fn is_sighting(scan: Scan) -> Bool { scan.event is :filled | :shipped(_) | :returned(_) }
+pub spec fn is_scan(record: Record) -> Bool { record.event is :filled | :shipped(_) | :returned(_) }
 
-spec fn is_report_at(timeline: [Scan], at: Int) -> Bool {
+spec fn is_report_at(timeline: [Record], at: Int) -> Bool {
   0 <= at < timeline.size and timeline[at].event is :reported_lost
 }
 
 // The nearest position on each side that isn't a report. It may be outside the timeline.
-pub spec fn next_sighting(timeline: [Scan], at: Int) -> Int {
+pub spec fn next_scan(timeline: [Record], at: Int) -> Int {
   claim result > at and not is_report_at(timeline, result)
   claim every between in at + 1..result { is_report_at(timeline, between) }
   decreases timeline.size - at
 
-  if is_report_at(timeline, at + 1) { next_sighting(timeline, at + 1) } else { at + 1 }
+  if is_report_at(timeline, at + 1) { next_scan(timeline, at + 1) } else { at + 1 }
 }
 
-spec fn previous_sighting(timeline: [Scan], at: Int) -> Int {
+spec fn previous_scan(timeline: [Record], at: Int) -> Int {
   claim result < at and not is_report_at(timeline, result)
   claim every between in result + 1..at { is_report_at(timeline, between) }
   decreases at
 
-  if is_report_at(timeline, at - 1) { previous_sighting(timeline, at - 1) } else { at - 1 }
+  if is_report_at(timeline, at - 1) { previous_scan(timeline, at - 1) } else { at - 1 }
 }
 
 // The positions of the shipments before `end`. One that the next scan repeats doesn't stand.
-spec fn standing_shipments(timeline: [Scan], end: Int) -> [Int] {
+spec fn standing_shipments(timeline: [Record], end: Int) -> [Int] {
   range_list(0, end).filter(at => is_standing_shipment(timeline, at))
 }
 
-spec fn is_standing_shipment(timeline: [Scan], at: Int) -> Bool {
-  timeline.get(at) is some(scan)
-    and scan.event is :shipped(_)
-    and not (timeline.get(next_sighting(timeline, at)) is some(next)
+spec fn is_standing_shipment(timeline: [Record], at: Int) -> Bool {
+  timeline.get(at) is some(record)
+    and record.event is :shipped(_)
+    and not (timeline.get(next_scan(timeline, at)) is some(next)
       and next.event is :shipped(_)
-      and is_soon_after(scan, next))
+      and is_soon_after(record, next))
 }
 
-spec fn is_soon_after(earlier: Scan, later: Scan) -> Bool {
+spec fn is_soon_after(earlier: Record, later: Record) -> Bool {
   later.day == earlier.day or (later.day == earlier.day + 1 and later.ms + 43_200_000 < earlier.ms)
 }
 
-spec fn is_one_trip_each(timeline: [Scan], starts: [Int], trips: [Trip]) -> Bool {
+spec fn is_one_trip_each(timeline: [Record], starts: [Int], trips: [Trip]) -> Bool {
   trips.size == starts.size
     and every nth, trip in trips { is_trip_from(timeline, starts[nth], trip) }
 }
 
 // Whether the trip starts with the scan at this position, ends as the next scan shows, and has the
 // first of any reports between them.
-spec fn is_trip_from(timeline: [Scan], at: Int, trip: Trip) -> Bool {
-  next = next_sighting(timeline, at)
+spec fn is_trip_from(timeline: [Record], at: Int, trip: Trip) -> Bool {
+  next = next_scan(timeline, at)
   0 <= at < timeline.size
     and is_start_of(timeline[at], trip)
     and (if next < timeline.size { is_end_of(timeline[next], trip) } else { trip.back is none })
     and if next > at + 1 { trip.reported == timeline[at + 1].day } else { trip.reported is none }
 }
 
-spec fn is_end_of(scan: Scan, trip: Trip) -> Bool {
+spec fn is_end_of(record: Record, trip: Trip) -> Bool {
   match trip.back {
     none => false
-    some(:scanned(day, via)) => scan.event == :returned(via) and day == scan.day
-    some(:inferred(possible)) => scan.event is :filled | :shipped(_)
+    some(:scanned(day, via)) => record.event == :returned(via) and day == record.day
+    some(:inferred(possible)) => record.event is :filled | :shipped(_)
       and possible.first == trip.shipped
-      and possible.last == scan.day
+      and possible.last == record.day
   }
 }
 
 // The positions of the returns before `end` that have no shipment.
-spec fn unmatched_returns(timeline: [Scan], end: Int) -> [Int] {
+spec fn unmatched_returns(timeline: [Record], end: Int) -> [Int] {
   range_list(0, end).filter(at => is_unmatched_return(timeline, at))
 }
 
-spec fn is_unmatched_return(timeline: [Scan], at: Int) -> Bool {
-  scan = timeline.get(at) else return false
-  if scan.event is not :returned(_) { return false }
-  before = timeline.get(previous_sighting(timeline, at)) else return true
-  before.event is :filled or (before.event is :returned(_) and not is_soon_after(before, scan))
+spec fn is_unmatched_return(timeline: [Record], at: Int) -> Bool {
+  record = timeline.get(at) else return false
+  if record.event is not :returned(_) { return false }
+  before = timeline.get(previous_scan(timeline, at)) else return true
+  before.event is :filled or (before.event is :returned(_) and not is_soon_after(before, record))
 }
 
-spec fn is_one_return_each(timeline: [Scan], positions: [Int], listed: [UnmatchedReturn]) -> Bool {
+spec fn is_one_return_each(
+  timeline: [Record],
+  positions: [Int],
+  listed: [UnmatchedReturn],
+) -> Bool {
   listed.size == positions.size
     and every nth, unmatched in listed { is_return_at(timeline, positions[nth], unmatched) }
 }
 
-spec fn is_return_at(timeline: [Scan], at: Int, unmatched: UnmatchedReturn) -> Bool {
+spec fn is_return_at(timeline: [Record], at: Int, unmatched: UnmatchedReturn) -> Bool {
   0 <= at < timeline.size
     and timeline[at].event == :returned(unmatched.via)
     and unmatched.day == timeline[at].day
-    and unmatched.last_seen == timeline.get(previous_sighting(timeline, at))?.day
+    and unmatched.last_seen == timeline.get(previous_scan(timeline, at))?.day
     and unmatched.trips_before == standing_shipments(timeline, at).size
 }
 
 // The positions of the reports before `end` that fall in no trip.
-spec fn stray_reports(timeline: [Scan], end: Int) -> [Int] {
+spec fn stray_reports(timeline: [Record], end: Int) -> [Int] {
   range_list(0, end).filter(at => is_report_at(timeline, at) and not is_out_before(timeline, at))
 }
 
-spec fn is_out_before(timeline: [Scan], at: Int) -> Bool {
-  is_standing_shipment(timeline, previous_sighting(timeline, at))
+spec fn is_out_before(timeline: [Record], at: Int) -> Bool {
+  is_standing_shipment(timeline, previous_scan(timeline, at))
 }
 
-spec fn are_days_of(timeline: [Scan], positions: [Int], listed: [Day]) -> Bool {
+spec fn are_days_of(timeline: [Record], positions: [Int], listed: [Day]) -> Bool {
   listed.size == positions.size
     and every nth, day in listed { timeline.get(positions[nth])?.day == day }
 }
@@ -310,66 +315,68 @@ spec fn never_overlap(trips: [Trip]) -> Bool {
   }
 }
 
-pub spec fn is_start_of(scan: Scan, trip: Trip) -> Bool {
-  scan.event == :shipped(trip.account) and scan.day == trip.shipped
+pub spec fn is_start_of(record: Record, trip: Trip) -> Bool {
+  record.event == :shipped(trip.account) and record.day == trip.shipped
 }
 
-spec fn shipment_count(scans: [Scan]) -> Int { scans.count(scan => scan.event is :shipped(_)) }
+spec fn shipment_count(records: [Record]) -> Int {
+  records.count(record => record.event is :shipped(_))
+}
 
-spec fn is_covered(scan: Scan, scans: [Scan], trips: [Trip]) -> Bool {
-  if scan.event is :shipped(_) {
-    any trip in trips { may_leave_on(trip.shipped, scan, scans) }
+spec fn is_covered(record: Record, records: [Record], trips: [Trip]) -> Bool {
+  if record.event is :shipped(_) {
+    any trip in trips { may_leave_on(trip.shipped, record, records) }
   }
 }
 
-spec fn may_leave_on(day: Int, shipment: Scan, scans: [Scan]) -> Bool {
-  day == shipment.day or (day > shipment.day and is_shipped_again_overnight(scans, shipment.day))
+spec fn may_leave_on(day: Int, shipment: Record, records: [Record]) -> Bool {
+  day == shipment.day or (day > shipment.day and is_shipped_again_overnight(records, shipment.day))
 }
 
-spec fn is_shipped_again_overnight(scans: [Scan], day: Int) -> Bool {
-  any late in scans {
-    late.event is :shipped(_) and late.day == day and any early in scans {
+spec fn is_shipped_again_overnight(records: [Record], day: Int) -> Bool {
+  any late in records {
+    late.event is :shipped(_) and late.day == day and any early in records {
       early.event is :shipped(_) and early.day > day and is_soon_after(late, early)
     }
   }
 }
 
-spec fn is_in_order(scans: [Scan]) -> Bool {
-  every later in 0..scans.size {
-    every earlier in 0..later { scans[earlier].day <= scans[later].day }
+spec fn is_in_order(records: [Record]) -> Bool {
+  every later in 0..records.size {
+    every earlier in 0..later { records[earlier].day <= records[later].day }
   }
 }
 
-fn find_trips(scans: [Scan]) -> List<Trip> {
-  proved require is_in_order(scans)
+fn find_trips(records: [Record]) -> List<Trip> {
+  proved require is_in_order(records)
   claim never_overlap(result)
-  claim result.size <= shipment_count(scans)
-  claim every scan in scans { is_covered(scan, scans, result) }
+  claim result.size <= shipment_count(records)
+  claim every record in records { is_covered(record, records, result) }
   claim every trip in result {
-    any at in 0..scans.size { is_trip_from(scans, at, trip) }
+    any at in 0..records.size { is_trip_from(records, at, trip) }
   }
 
-  claim is_one_trip_each(scans, standing_shipments(scans, scans.size), result)
+  claim is_one_trip_each(records, standing_shipments(records, records.size), result)
 
   var trips = List<Trip>()
-  for at, scan in scans {
-    invariant is_one_trip_each(scans, standing_shipments(scans, at), trips)
-    invariant trips.size <= shipment_count(scans[..at])
-    invariant every done in scans[..at] {
-      is_covered(done, scans, trips)
-        or (scans.get(next_sighting(scans, at - 1)) is some(again)
+  for at, record in records {
+    invariant is_one_trip_each(records, standing_shipments(records, at), trips)
+    invariant trips.size <= shipment_count(records[..at])
+    invariant every done in records[..at] {
+      is_covered(done, records, trips)
+        or (records.get(next_scan(records, at - 1)) is some(again)
           and again.event is :shipped(_)
-          and may_leave_on(again.day, done, scans))
+          and may_leave_on(again.day, done, records))
     }
 
-    :shipped(account) = scan.event else continue
-    next = scan_after(scans, at)
-    if next is some(again) and is_repeat(scan, again) { continue }
+    :shipped(account) = record.event else continue
+    next = scan_after(records, at)
+    if next is some(again) and is_repeat(record, again) { continue }
     trips.push(Trip {
       account,
-      shipped: scan.day,
-      back: next.map(seen => return_shown_by(seen, scan.day)),
-      reported: if scans.get(at + 1) is some(row) and row.is_report() { row.day } else { none },
+      shipped: record.day,
+      back: next.map(seen => return_shown_by(seen, record.day)),
+      reported: if records.get(at + 1) is some(row) and row.is_report() { row.day } else { none },
     })
   }
 
@@ -377,30 +384,30 @@ fn find_trips(scans: [Scan]) -> List<Trip> {
 }
 
 // These pass over reports, which neither end a trip nor break a row of repeats.
-fn scan_after(scans: [Scan], at: Size) -> Scan? {
-  claim result == scans.get(next_sighting(scans, at))
+fn scan_after(records: [Record], at: Size) -> Record? {
+  claim result == records.get(next_scan(records, at))
 
-  scans[at + 1..].first_where(scan => not scan.is_report())
+  records[at + 1..].first_where(record => not record.is_report())
 }
 
-fn scan_before(scans: [Scan], at: Size) -> Scan? {
-  claim result == scans.get(previous_sighting(scans, at))
+fn scan_before(records: [Record], at: Size) -> Record? {
+  claim result == records.get(previous_scan(records, at))
 
-  scans[..at].last_where(scan => not scan.is_report())
+  records[..at].last_where(record => not record.is_report())
 }
 
 // Whether two scans in a row are of one movement: the keg was read twice, or put on another truck.
-fn is_repeat(scan: Scan, next: Scan) -> Bool {
-  (scan.event, next.event) is (:shipped(_), :shipped(_)) | (:returned(_), :returned(_))
-    and (next.day == scan.day or next.instant() - scan.instant() < repeat_window.ms())
+fn is_repeat(record: Record, next: Record) -> Bool {
+  (record.event, next.event) is (:shipped(_), :shipped(_)) | (:returned(_), :returned(_))
+    and (next.day == record.day or next.instant() - record.instant() < repeat_window.ms())
 }
 
-fn begins_a_trip(scans: [Scan], at: Size) -> Bool {
-  scans[at].event is :shipped(_)
-    and not (scan_after(scans, at) is some(next) and is_repeat(scans[at], next))
+fn begins_a_trip(records: [Record], at: Size) -> Bool {
+  records[at].event is :shipped(_)
+    and not (scan_after(records, at) is some(next) and is_repeat(records[at], next))
 }
 
-fn return_shown_by(next: Scan, shipped: Day) -> Return {
+fn return_shown_by(next: Record, shipped: Day) -> Return {
   match next.event {
     :returned(via) => :scanned(next.day, via)
     :filled | :shipped(_) => :inferred(Span { first: shipped, last: next.day })
@@ -408,39 +415,39 @@ fn return_shown_by(next: Scan, shipped: Day) -> Return {
   }
 }
 
-fn find_unmatched_returns(scans: [Scan]) -> List<UnmatchedReturn> {
-  proved require is_in_order(scans)
-  claim is_one_return_each(scans, unmatched_returns(scans, scans.size), result)
+fn find_unmatched_returns(records: [Record]) -> List<UnmatchedReturn> {
+  proved require is_in_order(records)
+  claim is_one_return_each(records, unmatched_returns(records, records.size), result)
 
   var unmatched = List<UnmatchedReturn>(), trips_before: Size = 0
-  for at, scan in scans {
-    invariant trips_before == standing_shipments(scans, at).size
+  for at, record in records {
+    invariant trips_before == standing_shipments(records, at).size
 
-    if begins_a_trip(scans, at) { trips_before += 1 }
-    :returned(via) = scan.event else continue
-    previous = scan_before(scans, at)
+    if begins_a_trip(records, at) { trips_before += 1 }
+    :returned(via) = record.event else continue
+    previous = scan_before(records, at)
     if previous is some(before) {
-      if is_repeat(before, scan) or before.event is :shipped(_) { continue }
+      if is_repeat(before, record) or before.event is :shipped(_) { continue }
     }
 
-    unmatched.push(UnmatchedReturn { via, day: scan.day, last_seen: previous?.day, trips_before })
+    unmatched.push(UnmatchedReturn { via, day: record.day, last_seen: previous?.day, trips_before })
   }
 
   unmatched
 }
 
-fn find_stray_reports(scans: [Scan]) -> List<Day> {
-  proved require is_in_order(scans)
-  claim are_days_of(scans, stray_reports(scans, scans.size), result)
+fn find_stray_reports(records: [Record]) -> List<Day> {
+  proved require is_in_order(records)
+  claim are_days_of(records, stray_reports(records, records.size), result)
 
   var strays = List<Day>(), is_out = false
-  for at, scan in scans {
-    invariant is_out == is_out_before(scans, at)
+  for at, record in records {
+    invariant is_out == is_out_before(records, at)
 
-    match scan.event {
+    match record.event {
       :filled | :returned(_) => is_out = false
-      :shipped(_) => is_out = begins_a_trip(scans, at)
-      :reported_lost => if not is_out { strays.push(scan.day) }
+      :shipped(_) => is_out = begins_a_trip(records, at)
+      :reported_lost => if not is_out { strays.push(record.day) }
     }
   }
 

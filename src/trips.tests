@@ -1,7 +1,7 @@
 const north = AccountId(0)
 const south = AccountId(1)
 
-fn scan(day: Day, event: Event, ms: MsOfDay = 0) -> Scan { Scan { day, ms, event } }
+fn record(day: Day, event: Event, ms: MsOfDay = 0) -> Record { Record { day, ms, event } }
 
 fn trip(account: AccountId, shipped: Day, back: Return?) -> Trip { Trip { account, shipped, back } }
 
@@ -9,47 +9,49 @@ expect reconstruct([]) == History { trips: [], unmatched: [] }
 
 test "a return ends the trip, whoever brings the keg back" {
   via = each(north, south)
-  history = reconstruct([scan(1, :filled), scan(2, :shipped(north)), scan(9, :returned(via))])
+  history = reconstruct([record(1, :filled), record(2, :shipped(north)), record(9, :returned(via))])
   expect history == History { trips: [trip(north, 2, :scanned(9, via))], unmatched: [] }
 }
 
 test "a refill implies a return, on any day since the shipment" {
-  history = reconstruct([scan(2, :shipped(north)), scan(30, :filled), scan(31, :shipped(south))])
+  history =
+    reconstruct([record(2, :shipped(north)), record(30, :filled), record(31, :shipped(south))])
   expect history.trips
     == [trip(north, 2, :inferred(Span { first: 2, last: 30 })), trip(south, 31, none)]
 }
 
 test "a shipment implies a return when the refill missed its scan too" {
   next = each(north, south)
-  expect reconstruct([scan(2, :shipped(north)), scan(3, :shipped(next))]).trips
+  expect reconstruct([record(2, :shipped(north)), record(3, :shipped(next))]).trips
     == [trip(north, 2, :inferred(Span { first: 2, last: 3 })), trip(next, 3, none)]
 }
 
 test "of two shipments in a row on one day, the last stands" {
   last = each(north, south)
-  expect reconstruct([scan(2, :shipped(north)), scan(2, :shipped(last))]).trips
+  expect reconstruct([record(2, :shipped(north)), record(2, :shipped(last))]).trips
     == [trip(last, 2, none)]
 }
 
 test "of two returns in a row on one day, the first stands" {
-  scans = [scan(2, :shipped(north)), scan(9, :returned(north)), scan(9, :returned(south))]
-  expect reconstruct(scans)
+  records = [record(2, :shipped(north)), record(9, :returned(north)), record(9, :returned(south))]
+  expect reconstruct(records)
     == History { trips: [trip(north, 2, :scanned(9, north))], unmatched: [] }
 }
 
 test "the time of day orders a keg that goes out and comes back on one day" {
-  scans = [scan(2, :returned(north), ms: 900), scan(2, :shipped(north), ms: 100)]
-  expect reconstruct(scans).trips == [trip(north, 2, :scanned(2, north))]
+  records = [record(2, :returned(north), ms: 900), record(2, :shipped(north), ms: 100)]
+  expect reconstruct(records).trips == [trip(north, 2, :scanned(2, north))]
 }
 
 test "scans made at the same instant are taken in the order of the file" {
-  (out, back) = (scan(2, :shipped(north)), scan(2, :returned(south)))
+  (out, back) = (record(2, :shipped(north)), record(2, :returned(south)))
   expect reconstruct([out, back]).trips == [trip(north, 2, :scanned(2, south))]
   expect reconstruct([back, out]).trips == [trip(north, 2, none)]
 }
 
 test "a return with no shipment is kept apart from the trips" {
-  history = reconstruct([scan(1, :returned(north)), scan(2, :filled), scan(9, :returned(south))])
+  history =
+    reconstruct([record(1, :returned(north)), record(2, :filled), record(9, :returned(south))])
   expect history.trips.is_empty()
   expect history.unmatched == [
     UnmatchedReturn { via: north, day: 1, last_seen: none, trips_before: 0 },
@@ -57,10 +59,10 @@ test "a return with no shipment is kept apart from the trips" {
   ]
 }
 
-test "the order of the rows doesn't matter, apart from ties" (drawn: List<Scan>) {
-  var scans = drawn.sorted_by(each_scan => (each_scan.day, each_scan.ms))
-  scans.dedup_by(each_scan => (each_scan.day, each_scan.ms))
-  expect reconstruct(scans.reversed()) == reconstruct(scans)
+test "the order of the rows doesn't matter, apart from ties" (drawn: List<Record>) {
+  var records = drawn.sorted_by(one => (one.day, one.ms))
+  records.dedup_by(one => (one.day, one.ms))
+  expect reconstruct(records.reversed()) == reconstruct(records)
 }
 
 type MinuteOfDay = Int where 0 <= it < 24 * 60
@@ -72,14 +74,14 @@ fn bursts_of(
   start: MinuteOfDay,
   rereads: [Reread],
   event: fn(AccountId) -> Event,
-) -> List<List<Scan>> {
-  var bursts = List<List<Scan>>(), minute: Int = start
+) -> List<List<Record>> {
+  var bursts = List<List<Record>>(), minute: Int = start
   for reread in rereads {
     is_same_day = minute / 1440 == (minute + reread.gap) / 1440
     if bursts.is_empty() or not (is_same_day or reread.gap < 12 * 60) { bursts.push([]) }
     minute += reread.gap
     named = if reread.is_north { north } else { south }
-    bursts[bursts.size - 1].push(scan(minute / 1440, event(named), ms: minute % 1440 * 60_000))
+    bursts[bursts.size - 1].push(record(minute / 1440, event(named), ms: minute % 1440 * 60_000))
   }
 
   bursts
@@ -109,59 +111,61 @@ test "across midnight, a repeat is less than 12 hours later" {
   event = each(Event.shipped(north), Event.returned(north))
   (day, hour) = (each(days.first_day, -1, days.last_day - 1), 3_600_000)
   (ms, movements) = each((8 * hour - 1, 1), (8 * hour, 2))
-  history = reconstruct([scan(day, event, ms: 20 * hour), scan(day + 1, event, ms)])
+  history = reconstruct([record(day, event, ms: 20 * hour), record(day + 1, event, ms)])
   expect history.trips.size + history.unmatched.size == movements
 }
 
-fn report(day: Day, ms: MsOfDay = 0) -> Scan { scan(day, :reported_lost, ms) }
+fn report(day: Day, ms: MsOfDay = 0) -> Record { record(day, :reported_lost, ms) }
 
-fn days_reported(scans: [Scan]) -> List<Day?> { reconstruct(scans).trips.map(one => one.reported) }
+fn days_reported(records: [Record]) -> List<Day?> {
+  reconstruct(records).trips.map(one => one.reported)
+}
 
 test "a trip keeps its earliest report, and stays out" {
-  expect reconstruct([report(20), scan(2, :shipped(north)), report(10), report(10)]).trips
+  expect reconstruct([report(20), record(2, :shipped(north)), report(10), report(10)]).trips
     == [Trip { ..trip(north, 2, none), reported: 10 }]
 }
 
 test "a report goes to the trip that the keg is on at that time of day" {
-  scans = [
-    scan(2, :shipped(north)),
-    scan(9, :returned(north), ms: 200),
-    scan(9, :shipped(south), ms: 400),
+  records = [
+    record(2, :shipped(north)),
+    record(9, :returned(north), ms: 200),
+    record(9, :shipped(south), ms: 400),
   ]
-  expect days_reported(scans + [report(9, ms: 100)]) == [9, none]
-  expect days_reported(scans + [report(9, ms: 300)]) == [none, none]
-  expect days_reported(scans + [report(9, ms: 500)]) == [none, 9]
+  expect days_reported(records + [report(9, ms: 100)]) == [9, none]
+  expect days_reported(records + [report(9, ms: 300)]) == [none, none]
+  expect days_reported(records + [report(9, ms: 500)]) == [none, 9]
 }
 
 test "a report made at the instant of a scan is taken in the order of the file" {
-  out = scan(2, :shipped(north))
+  out = record(2, :shipped(north))
   expect days_reported([out, report(2)]) == [2] and days_reported([report(2), out]) == [none]
   expect has_tie([out, report(2)]) and not has_tie([out, report(3), report(3)])
 }
 
 test "a report between a shipment and its repeat is of no trip" {
-  scans = [scan(2, :shipped(north)), report(2, ms: 100), scan(2, :shipped(south), ms: 200)]
-  expect reconstruct(scans)
+  records = [record(2, :shipped(north)), report(2, ms: 100), record(2, :shipped(south), ms: 200)]
+  expect reconstruct(records)
     == History { trips: [trip(south, 2, none)], unmatched: [], stray_reports: [2] }
 }
 
 // These are eight hours apart, so that there are ties, and repeats across midnight.
 type Shift = Int where 0 <= it <= 8
 
-fn scans_in_shifts(drawn: [(Shift, Event)]) -> List<Scan> {
-  drawn.map(((shift, event)) => scan(shift / 3, event, ms: shift % 3 * 8 * 3_600_000))
+fn records_in_shifts(drawn: [(Shift, Event)]) -> List<Record> {
+  drawn.map(((shift, event)) => record(shift / 3, event, ms: shift % 3 * 8 * 3_600_000))
 }
 
-fn without_reports(scans: [Scan]) -> List<Scan> {
-  scans.filter(one => one.event is not :reported_lost)
+fn without_reports(records: [Record]) -> List<Record> {
+  records.filter(one => one.event is not :reported_lost)
 }
 
 test "reports change no trip's dates, and no return with no shipment" (
   drawn: List<(Shift, Event)>,
 ) {
-  scans = scans_in_shifts(drawn)
-  found = reconstruct(scans)
-  without = reconstruct(without_reports(scans))
+  records = records_in_shifts(drawn)
+  found = reconstruct(records)
+  without = reconstruct(without_reports(records))
   expect found.trips.map(one => Trip { ..one, reported: none }) == without.trips
   expect found.unmatched == without.unmatched
 }
@@ -169,13 +173,13 @@ test "reports change no trip's dates, and no return with no shipment" (
 test "a report is stray exactly when, without the others, no trip takes it" (
   drawn: List<(Shift, Event)>,
 ) {
-  scans = in_time_order(scans_in_shifts(drawn))
+  records = in_time_order(records_in_shifts(drawn))
   var strays = List<Day>()
-  for at, one in scans {
+  for at, one in records {
     if one.event is not :reported_lost { continue }
-    alone = without_reports(scans[..at]) + [one] + without_reports(scans[at + 1..])
+    alone = without_reports(records[..at]) + [one] + without_reports(records[at + 1..])
     if days_reported(alone).all(day => day is none) { strays.push(one.day) }
   }
 
-  expect reconstruct(scans).stray_reports == strays
+  expect reconstruct(records).stray_reports == strays
 }

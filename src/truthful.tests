@@ -7,7 +7,7 @@ import ./days { Span }
 import ./deposits { Terms }
 import ./review { Review }
 import ./statements { IndexedBook, Limits, Statement }
-import ./trips { Event, Keg, Scan }
+import ./trips { Event, Keg, Record }
 
 const limits = Limits { transit: 3, long_absence: 20 }
 pub const party_count = 3
@@ -66,7 +66,7 @@ pub fn outings_of(plans: [Plan]) -> List<Outing> {
   outings
 }
 
-pub fn scans_of(outings: [Outing]) -> List<Scan> {
+pub fn records_of(outings: [Outing]) -> List<Record> {
   var events = List<(Int, Event)>()
   for at, outing in outings {
     out = (outing.shipped, Event.shipped(AccountId(outing.to)))
@@ -84,7 +84,7 @@ pub fn scans_of(outings: [Outing]) -> List<Scan> {
     })
   }
 
-  events.map(((day, event)) => Scan { day, ms: 0, event })
+  events.map(((day, event)) => Record { day, ms: 0, event })
 }
 
 pub type Method = running_balance | stocktake
@@ -127,8 +127,11 @@ fn holder(outing: Outing, day: Int) -> Party? {
 }
 
 pub fn books_of(fleet: [List<Plan>]) -> List<books.Book> {
-  kegs =
-    fleet.map(plans => Keg { serial: "K", history: trips.reconstruct(scans_of(outings_of(plans))) })
+  kegs = fleet.map(plans => Keg {
+    serial: "K",
+    history: trips.reconstruct(records_of(outings_of(plans))),
+  })
+
   books.by_account(kegs, party_count)
 }
 
@@ -223,7 +226,7 @@ test "with perfect scans and no journeys, one keg too many is caught" (drawn: Li
 
 test "each scanned outing is a trip, whose dates hold the real return" (plans: List<Plan>) {
   outings = outings_of(plans)
-  found = trips.reconstruct(scans_of(outings)).trips
+  found = trips.reconstruct(records_of(outings)).trips
   scanned = outings.filter(outing => outing.mishap is not :shipment_missed)
   expect found.size == scanned.size
   for at, outing in scanned {
