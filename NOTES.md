@@ -30,7 +30,7 @@
   If it was another distributor, that may show as unexplained on both.
 - The books count an inferred return, and release its deposit, on the last day of its range.
 - A keg that comes back through another distributor releases its deposit to the account that it was
-  shipped to. The report names both parties.
+  shipped to. `reconcile` names both parties.
 - A keg is lost after `--lost-after` days with no scan, or on the day of its trip's first report if
   that's sooner. It costs its deposit, and in a bill its fee.
 - For a report, a keg is out from the shipment that stands until its next scan, even if that scan
@@ -70,7 +70,7 @@
 - A return with no shipment moves no deposit. The keg is taken to have gone out to whoever brought
   it back, at any time since its last scan.
 - A keg that's on its way home is unexplained until it's scanned, so the scans should run
-  `--transit` days past the last statement that's compared. The report warns if they don't. If its
+  `--transit` days past the last statement that's compared. `reconcile` warns if they don't. If its
   return scan was missed, it's unexplained until its next scan, with no warning.
 - `held` may be a running balance, a stocktake or any count between them. After 10 of an account's
   kegs have gone home through others, it can state 0 to 10 too many for good.

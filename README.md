@@ -73,7 +73,7 @@ a scan, the two have to be oldest first. A report of a keg that wasn't out chang
 | `--lost-after DAYS` | how long a keg may go unseen | 180 |
 | `--distributor NAME` | report only this account | all of them |
 
-[The report](example/report.txt) starts with what each account owes: the deposits that it was
+[The reconciliation](example/reconciliation.txt) starts with what each account owes: the deposits that it was
 charged, less those released.
 
     Account  kegs out  kegs lost  deposit owed   statements

@@ -38,7 +38,7 @@ const winter_rates: List<Str> = [
   "2026-01-15,South,25.50,80",
 ]
 
-const at_rates_report: Str = embed "expected/at_rates.txt"
+const at_rates_output: Str = embed "expected/at_rates.txt"
 
 fn reconcile_at(rates: [Str], options: Str = "") -> CommandResult {
   Input.scans.write(winter_scans)
@@ -49,7 +49,7 @@ fn reconcile_at(rates: [Str], options: Str = "") -> CommandResult {
 
 test "reconcile counts each trip at its own deposit" with scenarios {
   with_tool(() => {
-    expect reconcile_at(winter_rates) == CommandResult { stdout: at_rates_report }
+    expect reconcile_at(winter_rates) == CommandResult { stdout: at_rates_output }
   })
 }
 
@@ -69,7 +69,7 @@ test "a name that's only in the rates opens no account, and gets one warning" wi
   rates = winter_rates + ["2026-01-01,No\u{1b}rt,1,1", "2026-01-02,NORT,1,1"]
   warning = "kegs: warning: No\u{fffd}rt is in no file but the rates, so its rates aren't used.\n"
   with_tool(() => {
-    expect reconcile_at(rates) == CommandResult { stdout: at_rates_report, stderr: warning }
+    expect reconcile_at(rates) == CommandResult { stdout: at_rates_output, stderr: warning }
     expect reconcile_at(rates, "--distributor Nort").exit_code == 2
   })
 }

@@ -111,7 +111,7 @@ fn reconcile_with(scans: [Str], filed: [Str], options: Str) -> CommandResult {
   run_command("reconcile scans statements {options}")
 }
 
-const reported_later_report: Str = embed "expected/reported_later.txt"
+const reported_later_output: Str = embed "expected/reported_later.txt"
 
 test "a report forfeits the deposit, but explains no earlier statement" with scenarios {
   scans: List<Str> = [
@@ -122,11 +122,11 @@ test "a report forfeits the deposit, but explains no earlier statement" with sce
   filed: List<Str> = ["South,2026-01-01,2026-02-28,1,0,0"]
   with_tool(() => {
     expect reconcile_with(scans, filed, "--deposit 30 --as-of 2026-03-04")
-      == CommandResult { exit_code: 1, stdout: reported_later_report }
+      == CommandResult { exit_code: 1, stdout: reported_later_output }
   })
 }
 
-const reported_lost_report: Str = embed "expected/reported_lost.txt"
+const reported_lost_output: Str = embed "expected/reported_lost.txt"
 
 test "a reported keg is listed as lost, and may be long absent" with scenarios {
   filed: List<Str> = [
@@ -136,7 +136,7 @@ test "a reported keg is listed as lost, and may be long absent" with scenarios {
   ]
   with_tool(() => {
     expect reconcile_with(reported_scans, filed, "--rates rates")
-      == CommandResult { stdout: reported_lost_report }
+      == CommandResult { stdout: reported_lost_output }
   })
 }
 

@@ -13,7 +13,7 @@ import ./deposits { LostAfterDays, NoRate, Terms }
 import ./input { BadInput }
 import ./money { AmountTooLarge, Price }
 import ./rates { Rates }
-import ./report
+import ./reconciliation
 import ./review { Review }
 import ./statements { Statement }
 import ./trip_list
@@ -124,7 +124,7 @@ fn reconcile(scans_file: cli.File, statements_file: cli.File, options: Reconcile
   for doubt in warnings.of_stray_reports(fleet.kegs) { warn(doubt) }
   var doubts = warnings.of_short_scans(fleet.last_scan, reviews, as_of, options.transit)
   if warnings.of_ties(fleet.kegs) is some(doubt) { doubts.push(doubt) }
-  io.with_stdout(add => add(report.text(reviews, names, terms, doubts)))
+  io.with_stdout(add => add(reconciliation.text(reviews, names, terms, doubts)))
   if reviews.all(found => found.is_explained()) { 0 } else { exit_unexplained }
 }
 

@@ -7,7 +7,7 @@ import ./truthful { Method, Outing, Plan, party_count }
 
 const example_scans: Str = embed "../example/scans.csv"
 const example_statements: Str = embed "../example/statements.csv"
-const example_report: Str = embed "../example/report.txt"
+const example_output: Str = embed "../example/reconciliation.txt"
 const statements_header = "distributor,from,to,received,returned,held\n"
 const scans_header = "serial,date,time,event,distributor\n"
 const trips_header = "serial,distributor,shipped,status,back_earliest,back_latest,back_via\n"
@@ -194,16 +194,16 @@ fn reconcile_with(rows: [Str], options: Str = "") -> CommandResult {
   run_command("reconcile scans filed --deposit 30 {options}")
 }
 
-test "the example's report, which has an unexplained difference" with scenarios {
+test "the example's reconciliation, which has an unexplained difference" with scenarios {
   with_tool(() => {
     expect run_command("reconcile scans statements --deposit 30")
-      == CommandResult { exit_code: 1, stdout: example_report }
+      == CommandResult { exit_code: 1, stdout: example_output }
   })
 }
 
 test "statements may come in any order" with scenarios {
   with_tool(() => {
-    expect reconcile_with(example_statements.lines()[1..].reversed()).stdout == example_report
+    expect reconcile_with(example_statements.lines()[1..].reversed()).stdout == example_output
   })
 }
 
@@ -281,7 +281,7 @@ test "a bad statement is refused, with its line" with scenarios {
   })
 }
 
-// Whether the report has this line, apart from its padding.
+// Whether the output has this line, apart from its padding.
 fn has_line(ran: CommandResult, wanted: Str) -> Bool {
   ran.stdout.lines().any(line => line.words().list().join(" ") == wanted)
 }
@@ -354,7 +354,7 @@ test "an account with a missing statement isn't called reconciled" with scenario
   })
 }
 
-test "the report warns when the scans stop before the settlement" with scenarios {
+test "reconcile warns when the scans stop before the settlement" with scenarios {
   with_tool(() => {
     expect not reconcile_with([], "--as-of 2026-10-02").stdout.contains("Warning")
     expect reconcile_with([], "--as-of 2026-10-03").stdout.contains("the scans end on 2026-10-02")
@@ -363,7 +363,7 @@ test "the report warns when the scans stop before the settlement" with scenarios
   })
 }
 
-test "the report warns when a keg may still be on its way home" with scenarios {
+test "reconcile warns when a keg may still be on its way home" with scenarios {
   with_tool(() => {
     write_file("scans", scans_header + "K1,2026-01-05,08:00,ship,North\nK2,2026-01-31,08:00,fill,")
     ran = reconcile_with(["North,2026-01-01,2026-01-31,1,1,0"])
@@ -414,7 +414,7 @@ test "the ends of the calendar and the largest numbers are handled" with scenari
 }
 
 // Changes one byte of a file, or cuts the file off there.
-test "a damaged file is reported on or refused" (in_scans: Bool, position: u16, new_byte: u8?)
+test "a damaged file is reconciled or refused" (in_scans: Bool, position: u16, new_byte: u8?)
     with scenarios {
   var damaged = copy (if in_scans { example_scans } else { example_statements }).bytes
   at = Int(position) % damaged.size
@@ -503,8 +503,10 @@ fn true_exchanges(outings: [Outing], party: Int) -> List<Text> {
   rows
 }
 
-test "the report on a simulated trade agrees with the truth" (fleet: List<Plans>, method: Method)
-    with scenarios {
+test "the reconciliation of a simulated trade agrees with the truth" (
+  fleet: List<Plans>,
+  method: Method,
+) with scenarios {
   outings = fleet.flat_map(plans => truthful.outings_of(plans))
   with_tool(() => {
     write_file("scans", scans_file_of(fleet))
@@ -576,7 +578,8 @@ fn respelled(cell: Str, ways: [Respelling]) -> Text {
   text
 }
 
-test "how a cell is spelled doesn't change the report" (ways: List<Respelling>) with scenarios {
+test "how a cell is spelled doesn't change the reconciliation" (ways: List<Respelling>)
+    with scenarios {
   serial = each("K 1", "Köln 1")
   rows = [
     [serial, "2026-01-05", "08:00", "ship", "Müller Nord"],
@@ -636,12 +639,12 @@ fn with_columns(file: Str, insertions: [Insertion]) -> Text {
   lines.join("\n")
 }
 
-test "other columns never change the report" (insertions: List<Insertion>) with scenarios {
+test "other columns never change the reconciliation" (insertions: List<Insertion>) with scenarios {
   with_tool(() => {
     write_file("scans", with_columns(example_scans, insertions))
     write_file("statements", with_columns(example_statements, insertions))
     expect run_command("reconcile scans statements --deposit 30")
-      == CommandResult { exit_code: 1, stdout: example_report }
+      == CommandResult { exit_code: 1, stdout: example_output }
   })
 }
 
@@ -739,14 +742,14 @@ test "trips lists a keg's rows in the order of the scans that begin them" (rows:
   })
 }
 
-fn expect_report(scans: [Str], filed: [Str], expected: CommandResult) {
+fn expect_reconciliation(scans: [Str], filed: [Str], expected: CommandResult) {
   with_tool(() => {
     write_file("scans", scans_header + scans.join("\n"))
     expect reconcile_with(filed) == expected
   })
 }
 
-const midnight_read_report: Str = embed "expected/midnight_read.txt"
+const midnight_read_output: Str = embed "expected/midnight_read.txt"
 
 test "a keg that's read on both sides of midnight is shipped once" with scenarios {
   scans: List<Str> = [
@@ -755,7 +758,7 @@ test "a keg that's read on both sides of midnight is shipped once" with scenario
     "K9,2026-02-10,08:00,fill,",
   ]
   filed: List<Str> = ["North,2026-01-01,2026-01-31,1,0,1"]
-  expect_report(scans, filed, CommandResult { exit_code: 0, stdout: midnight_read_report })
+  expect_reconciliation(scans, filed, CommandResult { exit_code: 0, stdout: midnight_read_output })
 }
 
 test "trips leaves out a repeat across midnight, and nothing else" with scenarios {
@@ -784,7 +787,7 @@ test "trips leaves out a repeat across midnight, and nothing else" with scenario
   })
 }
 
-const written_off_report: Str = embed "expected/written_off.txt"
+const written_off_output: Str = embed "expected/written_off.txt"
 
 test "a keg that was received and is no longer counted is long absent" with scenarios {
   scans: List<Str> = [
@@ -793,10 +796,10 @@ test "a keg that was received and is no longer counted is long absent" with scen
     "K9,2026-10-05,08:00,fill,",
   ]
   filed: List<Str> = ["North,2026-01-01,2026-09-30,2,0,1"]
-  expect_report(scans, filed, CommandResult { exit_code: 0, stdout: written_off_report })
+  expect_reconciliation(scans, filed, CommandResult { exit_code: 0, stdout: written_off_output })
 }
 
-const not_yet_received_report: Str = embed "expected/not_yet_received.txt"
+const not_yet_received_output: Str = embed "expected/not_yet_received.txt"
 
 test "a statement that doesn't fall short has timing blamed first" with scenarios {
   scans: List<Str> = [
@@ -805,10 +808,13 @@ test "a statement that doesn't fall short has timing blamed first" with scenario
     "K9,2026-10-05,08:00,fill,",
   ]
   filed: List<Str> = ["North,2026-01-01,2026-09-30,1,0,1"]
-  expect_report(scans, filed, CommandResult { exit_code: 0, stdout: not_yet_received_report })
+  expect_reconciliation(scans, filed, CommandResult {
+    exit_code: 0,
+    stdout: not_yet_received_output,
+  })
 }
 
-const written_off_later_report: Str = embed "expected/written_off_later.txt"
+const written_off_later_output: Str = embed "expected/written_off_later.txt"
 
 test "long absence is blamed first from the statement that falls short" with scenarios {
   scans: List<Str> = [
@@ -823,10 +829,13 @@ test "long absence is blamed first from the statement that falls short" with sce
     "North,2026-08-01,2026-08-31,2,0,2",
     "North,2026-09-01,2026-09-30,1,0,3",
   ]
-  expect_report(scans, filed, CommandResult { exit_code: 0, stdout: written_off_later_report })
+  expect_reconciliation(scans, filed, CommandResult {
+    exit_code: 0,
+    stdout: written_off_later_output,
+  })
 }
 
-const claimed_twice_report: Str = embed "expected/claimed_twice.txt"
+const claimed_twice_output: Str = embed "expected/claimed_twice.txt"
 
 test "a later statement doesn't clear a return that was claimed twice" with scenarios {
   scans: List<Str> = [
@@ -840,10 +849,10 @@ test "a later statement doesn't clear a return that was claimed twice" with scen
     "North,2026-02-01,2026-02-28,0,1,1",
     "North,2026-03-01,2026-03-31,0,0,1",
   ]
-  expect_report(scans, filed, CommandResult { exit_code: 1, stdout: claimed_twice_report })
+  expect_reconciliation(scans, filed, CommandResult { exit_code: 1, stdout: claimed_twice_output })
 }
 
-const claimed_once_report: Str = embed "expected/claimed_once.txt"
+const claimed_once_output: Str = embed "expected/claimed_once.txt"
 
 test "stretches with nothing unexplained aren't printed" with scenarios {
   scans: List<Str> = [
@@ -857,10 +866,10 @@ test "stretches with nothing unexplained aren't printed" with scenarios {
     "North,2026-02-01,2026-02-28,0,0,1",
     "North,2026-03-01,2026-03-31,0,1,0",
   ]
-  expect_report(scans, filed, CommandResult { exit_code: 0, stdout: claimed_once_report })
+  expect_reconciliation(scans, filed, CommandResult { exit_code: 0, stdout: claimed_once_output })
 }
 
-const two_miscounts_report: Str = embed "expected/two_miscounts.txt"
+const two_miscounts_output: Str = embed "expected/two_miscounts.txt"
 
 test "a stretch is printed once, in order, and only if it's the smallest" with scenarios {
   scans: List<Str> = [
@@ -874,7 +883,7 @@ test "a stretch is printed once, in order, and only if it's the smallest" with s
     "North,2026-03-01,2026-03-31,0,0,2",
     "North,2026-04-01,2026-04-30,0,0,2",
   ]
-  expect_report(scans, filed, CommandResult { exit_code: 1, stdout: two_miscounts_report })
+  expect_reconciliation(scans, filed, CommandResult { exit_code: 1, stdout: two_miscounts_output })
 }
 
 // K1 went home on one of the first two days, and K2 may have on the third.

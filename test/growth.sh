@@ -6,12 +6,12 @@ set -eu
 scans_header=serial,date,time,event,distributor
 echo distributor,from,to,received,returned,held > statements.csv
 
-# Reconciles the scans on standard input, and checks how many lines of the report match a pattern.
+# Reconciles the scans on standard input, and checks how many lines of the output match a pattern.
 expect_lines() {
   { echo $scans_header; cat; } > scans.csv
-  timeout 30 "$PROGRAM" reconcile scans.csv statements.csv --deposit 1 --as-of 2026-12-31 > report \
+  timeout 30 "$PROGRAM" reconcile scans.csv statements.csv --deposit 1 --as-of 2026-12-31 > output \
     || { echo "$1: exit code $?, where 124 means too slow"; exit 1; }
-  found=$(grep -cE "$3" report || true)
+  found=$(grep -cE "$3" output || true)
   test "$found" = "$2" || { echo "$1: expected $2 lines like '$3', but got $found"; exit 1; }
 }
 

@@ -38,9 +38,9 @@ awk -v kegs="$kegs" 'BEGIN {
   }
 }' > statements.csv
 
-"$PROGRAM" reconcile scans.csv statements.csv --deposit 30 > report
+"$PROGRAM" reconcile scans.csv statements.csv --deposit 30 > output
 lost=$((kegs / 10000))
-test "$(tr -d , < report | grep -cE "^D[0-9]+ +0 +$lost +$((lost * 30))\.00 +reconciled$")" = 500
+test "$(tr -d , < output | grep -cE "^D[0-9]+ +0 +$lost +$((lost * 30))\.00 +reconciled$")" = 500
 
 "$PROGRAM" trips scans.csv > trips.csv
 test "$(grep -c ',inferred,' trips.csv)" = $((kegs / 20 * 4))
@@ -48,8 +48,8 @@ test "$(grep -c ',inferred,' trips.csv)" = $((kegs / 20 * 4))
 # The kegs that never come back went out in January, at the old rate, and are lost in July.
 printf '%s\n' from,distributor,deposit,lost_fee 2026-01-01,,30,90 2026-04-01,,35,100 > rates.csv
 echo distributor,date,kind,amount > ledger.csv
-"$PROGRAM" reconcile scans.csv statements.csv --rates rates.csv > report_at_rates
-test "$(tr -d , < report_at_rates | grep -cE "^D[0-9]+ +0 +$lost +$((lost * 30))\.00 ")" = 500
+"$PROGRAM" reconcile scans.csv statements.csv --rates rates.csv > output_at_rates
+test "$(tr -d , < output_at_rates | grep -cE "^D[0-9]+ +0 +$lost +$((lost * 30))\.00 ")" = 500
 
 bill() { "$PROGRAM" bill scans.csv rates.csv ledger.csv --from 2026-07-01 --to 2026-12-20 "$@"; }
 trips=$((lost * 19 * 2))

@@ -30,17 +30,17 @@ awk 'BEGIN {
 }'
 
 # Takes the statements, the exit code to expect, and each account's verdict and number of totals.
-expect_report() {
+expect_verdicts() {
   code=0
-  timeout 60 "$PROGRAM" reconcile scans.csv "$1" --deposit 30 > report || code=$?
+  timeout 60 "$PROGRAM" reconcile scans.csv "$1" --deposit 30 > output || code=$?
   test "$code" = "$2" || { echo "$1: exit code $code, where 124 means too slow"; exit 1; }
-  test "$(grep -c " $3\$" report)" = 20
-  test "$(grep -c '^Statements added together$' report)" = $((20 * $4))
+  test "$(grep -c " $3\$" output)" = 20
+  test "$(grep -c '^Statements added together$' output)" = $((20 * $4))
 }
 
-expect_report truthful.csv 0 reconciled 1
+expect_verdicts truthful.csv 0 reconciled 1
 
 # Timing can hide 540 kegs, so any 3 weeks have too many received, and any 2 too many returned. No
 # keg is on its way out as the first week begins, so that one has too many received by itself.
 awk -F, -v OFS=, 'NR > 1 { $4 += 200; $5 += 300 } { print }' truthful.csv > padded.csv
-expect_report padded.csv 1 UNEXPLAINED $((153 + 155 + 1))
+expect_verdicts padded.csv 1 UNEXPLAINED $((153 + 155 + 1))
