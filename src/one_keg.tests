@@ -8,7 +8,7 @@ import ./trips { Event, Keg, Record }
 
 const north = AccountId(0)
 const south = AccountId(1)
-const limits = Limits { transit: 2, long_absence: 6 }
+const limits = Limits { transit: 2, lost_after: 6 }
 const start: Day = 10
 const end_of_search: Day = 22
 
@@ -122,7 +122,7 @@ fn fair_holdings(
   stock =
     one_if(if day < truth.handed_over { has_received } else { is_carrier and day < truth.left })
   is_reported = reported is some(told) and start <= told <= day
-  [balance, stock, if day < start + limits.long_absence and not is_reported { stock } else { 0 }]
+  [balance, stock, if day < start + limits.lost_after and not is_reported { stock } else { 0 }]
 }
 
 test "a number held is accepted only if it could be true" {

@@ -138,7 +138,7 @@ spec fn is_in_the_trade(trip: Trip, day: Int, limits: Limits) -> Bool {
 }
 
 spec fn is_long_absent(trip: Trip, day: Int, limits: Limits) -> Bool {
-  trip.shipped + limits.long_absence <= day or (trip.reported is some(reported) and reported <= day)
+  trip.shipped + limits.lost_after <= day or (trip.reported is some(reported) and reported <= day)
 }
 
 spec fn may_have_gone_by(back: UnmatchedReturn, day: Int) -> Bool {

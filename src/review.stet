@@ -35,15 +35,14 @@ pub fn Review.new(
 
   // Each statement that's due is compared under the terms given, and so is each total.
   spec ended = filed.filter(statement => statement.period.last <= terms.as_of)
-  spec limits = Limits { transit, long_absence: terms.lost_after }
+  spec limits = limits_under(terms, transit)
   claim if succeeds {
-    are_comparisons_of(result.comparisons, ended, book, terms, transit)
+    are_comparisons_of(result.comparisons, ended, book, limits)
       and are_comparisons_of(
         result.totals,
         IndexedBook(book, limits, ended).totals(ended),
         book,
-        terms,
-        transit,
+        limits,
       )
       and leaves_out_no_day(ended, result.gaps, terms.as_of)
   }
@@ -75,9 +74,9 @@ pub fn Review.new(
   proof only_unseen_kegs_are_lost(book.shipments, terms)
 
   due = filed.filter(statement => statement.period.last <= terms.as_of)
-  indexed = IndexedBook(book, Limits { transit, long_absence: terms.lost_after }, due)
+  indexed = IndexedBook(book, Limits { transit, lost_after: terms.lost_after }, due)
   comparisons = due.map(statement => indexed.compare(statement))
-  proof explained_means_in_reach(comparisons, due, book, terms, transit)
+  proof explained_means_in_reach(comparisons, due, book, limits)
 
   Review {
     account,
@@ -98,7 +97,7 @@ pub proof fn a_truthful_account_has_nothing_unexplained(
   transit: Size,
   truth: statements.Truth,
 ) {
-  spec limits = Limits { transit, long_absence: terms.lost_after }
+  spec limits = limits_under(terms, transit)
 
   require books.lists_its_unseen_kegs(book), statements.is_truth_behind(book, limits, truth)
   require every statement in filed { statements.is_truthful(statement, truth, limits) }
@@ -145,6 +144,11 @@ pub proof fn adding_statements_never_clears_an_account(
   )
 }
 
+// The claims build their own, so that they check the ones that the code uses.
+spec fn limits_under(terms: Terms, transit: Size) -> Limits {
+  Limits { transit, lost_after: terms.lost_after }
+}
+
 spec fn shows_nothing_unexplained(found: Review) -> Bool {
   statements.are_all_explained(found.comparisons) and statements.are_all_explained(found.totals)
 }
@@ -153,10 +157,8 @@ spec fn are_comparisons_of(
   compared: [Comparison],
   filed: [Statement],
   book: Book,
-  terms: Terms,
-  transit: Size,
+  limits: Limits,
 ) -> Bool {
-  limits = Limits { transit, long_absence: terms.lost_after }
   compared.size == filed.size and every at, statement in filed {
     statements.is_comparison_of(compared[at], statement, book, limits)
   }
@@ -166,12 +168,10 @@ proof fn explained_means_in_reach(
   compared: [Comparison],
   filed: [Statement],
   book: Book,
-  terms: Terms,
-  transit: Size,
+  limits: Limits,
 ) {
-  require are_comparisons_of(compared, filed, book, terms, transit)
-  claim statements.are_all_explained(compared)
-    == statements.are_in_reach(filed, book, Limits { transit, long_absence: terms.lost_after })
+  require are_comparisons_of(compared, filed, book, limits)
+  claim statements.are_all_explained(compared) == statements.are_in_reach(filed, book, limits)
 }
 
 proof fn serials_do_not_affect_losses(listed: [(Text, Trip)], terms: Terms) {

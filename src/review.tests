@@ -2,8 +2,8 @@
 import ./causes { Cause }
 import ./truthful { Filing, Method, Plan }
 
-const limits = Limits { transit: 3, long_absence: 20 }
-const terms = Terms { rates: :flat(1), lost_after: limits.long_absence, as_of: days.last_day }
+const limits = Limits { transit: 3, lost_after: 20 }
+const terms = Terms { rates: :flat(1), lost_after: limits.lost_after, as_of: days.last_day }
 
 fn review_of(book: Book, filed: [Statement]) -> Review {
   Review(AccountId(0), book, filed, terms, limits.transit)
@@ -34,7 +34,7 @@ test "long absence is blamed before timing exactly once a statement has fallen s
   })
 
   // Every period ends with a keg that's long absent, and one that may be on the road.
-  var shipped: List<Day> = [-limits.long_absence]
+  var shipped: List<Day> = [-limits.lost_after]
   for day in drawn { shipped.push(day) }
   for period in periods { shipped.push(period.last) }
   shipments = shipped.map(day => Trip { account: AccountId(0), shipped: day, back: none })
@@ -43,7 +43,7 @@ test "long absence is blamed before timing exactly once a statement has fallen s
     end = compared.period.last
     var room = [
       (Cause.timing, shipped.count(day => day <= end < day + limits.transit)),
-      (Cause.long_absent, shipped.count(day => day + limits.long_absence <= end)),
+      (Cause.long_absent, shipped.count(day => day + limits.lost_after <= end)),
     ]
     if has_fallen_short_by(end, filed) { room.reverse() }
 

@@ -105,8 +105,8 @@ fn continues_run(in_order: [Statement], at: Int) -> Bool {
   0 < at < in_order.size and in_order[at - 1].period.last + 1 == in_order[at].period.first
 }
 
-// In days: the longest journey between the brewery and a distributor, and a long absence.
-pub data Limits { transit: Size, long_absence: Int }
+// In days: the longest journey to or from a distributor, and how long a keg may go unseen.
+pub data Limits { transit: Size, lost_after: Int }
 
 pub data Count { stated: Size, booked: Size, explanation: Explanation }
 
@@ -236,11 +236,13 @@ fn count_held(book: Book, day: Day, limits: Limits) -> BookedCount {
 }
 
 // Why a distributor might not count a keg that the books have in its hands at the end of the day.
+// Each keg gets one reason. So once a later scan infers a long-absent keg's return, the keg counts
+// as timing, even after a statement has fallen short.
 fn reason_not_held(trip: Trip, day: Day, limits: Limits) -> causes.Cause? {
   went_astray = trip.other_carrier() is not none
   may_have_left = trip.back is some(back) and departure(trip.shipped, back, limits).has(day)
   if day < arrival(trip, limits).last or (may_have_left and not went_astray) { return :timing }
-  if day - trip.shipped >= trip.days_until_missing(limits.long_absence) { return :long_absent }
+  if day - trip.shipped >= trip.days_until_missing(limits.lost_after) { return :long_absent }
   if went_astray { :credited_elsewhere } else { none }
 }
 

@@ -17,7 +17,7 @@ fn books_for(events: [(Day, Event)]) -> List<Book> {
 fn findings(book: Book, period: Span, stated: [Size; 3]) -> Text {
   statement = Statement { period, received: stated[0], returned: stated[1], held: stated[2] }
   compared =
-    IndexedBook(book, Limits { transit: 3, long_absence: 80 }, [statement]).compare(statement)
+    IndexedBook(book, Limits { transit: 3, lost_after: 80 }, [statement]).compare(statement)
   counts = [
     ("received", compared.received),
     ("returned", compared.returned),

@@ -9,7 +9,7 @@ import ./review { Review }
 import ./statements { IndexedBook, Limits, Statement }
 import ./trips { Event, Keg, Record }
 
-const limits = Limits { transit: 3, long_absence: 20 }
+const limits = Limits { transit: 3, lost_after: 20 }
 pub const party_count = 3
 
 pub type Party = Int where 0 <= it < party_count
@@ -113,7 +113,7 @@ pub fn truthful_statement(
 
 // A stocktake gives up on a missing keg once it's long absent, or has been reported.
 fn day_given_up(outing: Outing) -> Int {
-  overdue = outing.shipped + limits.long_absence
+  overdue = outing.shipped + limits.lost_after
   if outing.mishap is :never_returned(true) { min(outing.left, overdue) } else { overdue }
 }
 
@@ -170,7 +170,7 @@ test "truthful statements have nothing unexplained when they're added together" 
   week = Filing { length: 7, is_missing: false }
   periods = periods_of(drawn + [week, week])  // There's always a run to add up.
   outings = fleet.flat_map(plans => outings_of(plans))
-  terms = Terms { rates: :flat(1), lost_after: limits.long_absence, as_of: days.last_day }
+  terms = Terms { rates: :flat(1), lost_after: limits.lost_after, as_of: days.last_day }
   for party, book in books_of(fleet) {
     filed = periods.map(period => truthful_statement(outings, party, period, method))
     found = Review(AccountId(party), book, filed, terms, limits.transit)
@@ -188,7 +188,7 @@ test "a keg that's counted twice is caught once the trade has come to rest" (
 ) {
   periods = [Span { first: 0, last: split }, Span { first: split + 1, last: days.last_day }]
   outings = fleet.flat_map(plans => outings_of(plans))
-  terms = Terms { rates: :flat(1), lost_after: limits.long_absence, as_of: days.last_day }
+  terms = Terms { rates: :flat(1), lost_after: limits.lost_after, as_of: days.last_day }
   for party, book in books_of(fleet) {
     for padded in 0..2 {
       var filed = periods.map(period => truthful_statement(outings, party, period, :stocktake))
@@ -243,7 +243,7 @@ test "in the end, an account owes only for the kegs that never came back" (
   fleet: List<List<Plan>>,
 ) {
   outings = fleet.flat_map(plans => outings_of(plans))
-  terms = Terms { rates: :flat(1), lost_after: limits.long_absence, as_of: days.last_day }
+  terms = Terms { rates: :flat(1), lost_after: limits.lost_after, as_of: days.last_day }
   for party, book in books_of(fleet) {
     gone = outings.count(outing => outing.to == party and outing.mishap is :never_returned(_))
     settlement = deposits.settle(book.shipments, terms)
@@ -265,7 +265,7 @@ test "the kegs that a truthful distributor has given up on all show as long abse
 
   outings = fleet.flat_map(plans => outings_of(plans))
   periods = periods_of(lengths.map(length => Filing { length, is_missing: false }))
-  terms = Terms { rates: :flat(1), lost_after: limits.long_absence, as_of: days.last_day }
+  terms = Terms { rates: :flat(1), lost_after: limits.lost_after, as_of: days.last_day }
   for party, book in books_of(fleet) {
     filed = periods.map(period => truthful_statement(outings, party, period, :stocktake))
     gone = outings.filter(outing => outing.to == party and outing.mishap is :never_returned(_))
