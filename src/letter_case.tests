@@ -1,10 +1,9 @@
 // These tests run the real main on a simulated machine, with names and serials in another case.
 import server/scenarios { CommandResult, run_command }
-import ./billing { Input, bill_header, bill_with, sheet_of, with_tool }
-
-const rates: List<Str> = ["2026-01-01,,30,90"]
-const february = "--from 2026-02-01 --to 2026-02-28"
-const trips_header = "serial,distributor,shipped,status,back_earliest,back_latest,back_via"
+import ./end_to_end/harness {
+  Input, bill_header, bill_with, february, listing, sheet_of, trips_with, with_tool,
+}
+import ./end_to_end/samples { plain_rates }
 
 test "a Turkish name in capitals is the same account, and sorts under i" with scenarios {
   scans: List<Str> = [
@@ -19,7 +18,7 @@ test "a Turkish name in capitals is the same account, and sorts under i" with sc
     "İZMİR,2026-01-31,bill,30",
   ]
   with_tool(() => {
-    expect bill_with(scans, rates, ledger, february) == CommandResult {
+    expect bill_with(scans, plain_rates, ledger, february) == CommandResult {
       stdout: sheet_of(bill_header, [
         "İzmir,0,0.00,0,0.00,0,0.00,0.00,0.00,30.00,0.00,30.00",
         "Kent,1,30.00,0,0.00,0,0.00,0.00,30.00,0.00,0.00,30.00",
@@ -30,18 +29,16 @@ test "a Turkish name in capitals is the same account, and sorts under i" with sc
 }
 
 test "a serial is one keg with or without the dot on its i" with scenarios {
+  scans: List<Str> = [
+    "İZ1,2026-01-05,08:00,ship,North",
+    "iz1,2026-02-05,08:00,return,North",
+    "ız1,2026-02-09,08:00,ship,South",
+  ]
   with_tool(() => {
-    Input.scans.write([
-      "İZ1,2026-01-05,08:00,ship,North",
-      "iz1,2026-02-05,08:00,return,North",
-      "ız1,2026-02-09,08:00,ship,South",
+    expect trips_with(scans) == listing([
+      "IZ1,North,2026-01-05,returned,2026-02-05,2026-02-05,North",
+      "IZ1,South,2026-02-09,out,,,",
     ])
-    expect run_command("trips scans") == CommandResult {
-      stdout: sheet_of(trips_header, [
-        "IZ1,North,2026-01-05,returned,2026-02-05,2026-02-05,North",
-        "IZ1,South,2026-02-09,out,,,",
-      ]),
-    }
   })
 }
 

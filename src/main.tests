@@ -749,7 +749,7 @@ fn expect_reconciliation(scans: [Str], filed: [Str], expected: CommandResult) {
   })
 }
 
-const midnight_read_output: Str = embed "expected/midnight_read.txt"
+const midnight_read_output: Str = embed "end_to_end/expected/midnight_read.txt"
 
 test "a keg that's read on both sides of midnight is shipped once" with scenarios {
   scans: List<Str> = [
@@ -787,7 +787,7 @@ test "trips leaves out a repeat across midnight, and nothing else" with scenario
   })
 }
 
-const written_off_output: Str = embed "expected/written_off.txt"
+const written_off_output: Str = embed "end_to_end/expected/written_off.txt"
 
 test "a keg that was received and is no longer counted is long absent" with scenarios {
   scans: List<Str> = [
@@ -799,7 +799,7 @@ test "a keg that was received and is no longer counted is long absent" with scen
   expect_reconciliation(scans, filed, CommandResult { exit_code: 0, stdout: written_off_output })
 }
 
-const not_yet_received_output: Str = embed "expected/not_yet_received.txt"
+const not_yet_received_output: Str = embed "end_to_end/expected/not_yet_received.txt"
 
 test "a statement that doesn't fall short has timing blamed first" with scenarios {
   scans: List<Str> = [
@@ -814,7 +814,7 @@ test "a statement that doesn't fall short has timing blamed first" with scenario
   })
 }
 
-const written_off_later_output: Str = embed "expected/written_off_later.txt"
+const written_off_later_output: Str = embed "end_to_end/expected/written_off_later.txt"
 
 test "long absence is blamed first from the statement that falls short" with scenarios {
   scans: List<Str> = [
@@ -835,7 +835,7 @@ test "long absence is blamed first from the statement that falls short" with sce
   })
 }
 
-const claimed_twice_output: Str = embed "expected/claimed_twice.txt"
+const claimed_twice_output: Str = embed "end_to_end/expected/claimed_twice.txt"
 
 test "a later statement doesn't clear a return that was claimed twice" with scenarios {
   scans: List<Str> = [
@@ -852,7 +852,7 @@ test "a later statement doesn't clear a return that was claimed twice" with scen
   expect_reconciliation(scans, filed, CommandResult { exit_code: 1, stdout: claimed_twice_output })
 }
 
-const claimed_once_output: Str = embed "expected/claimed_once.txt"
+const claimed_once_output: Str = embed "end_to_end/expected/claimed_once.txt"
 
 test "stretches with nothing unexplained aren't printed" with scenarios {
   scans: List<Str> = [
@@ -869,7 +869,7 @@ test "stretches with nothing unexplained aren't printed" with scenarios {
   expect_reconciliation(scans, filed, CommandResult { exit_code: 0, stdout: claimed_once_output })
 }
 
-const two_miscounts_output: Str = embed "expected/two_miscounts.txt"
+const two_miscounts_output: Str = embed "end_to_end/expected/two_miscounts.txt"
 
 test "a stretch is printed once, in order, and only if it's the smallest" with scenarios {
   scans: List<Str> = [

@@ -1,18 +1,19 @@
-// These tests run the real main on a simulated machine, with quote marks that span lines.
+// Quote marks that span lines, in any of the four files.
 import server/scenarios { CommandResult, run_command, write_file }
-import ./billing { Input, bill_header, sheet_of, with_tool }
+import ./harness { Input, bill_header, february, listing, refusal, sheet_of, with_tool }
+import ./samples { plain_rates }
 
-const bill_february = "bill scans rates ledger --from 2026-02-01 --to 2026-02-28"
+const bill_february = "bill scans rates ledger {february}"
 
-fn refusal(file: Str, line: Int) -> CommandResult {
+fn hidden_row(file: Str, line: Int) -> CommandResult {
   reason = "a cell has a line break and enough commas for a row, so a quote mark may be to blame"
-  CommandResult { exit_code: 2, stderr: "kegs: {file}: line {line}: {reason}\n" }
+  refusal("{file}: line {line}: {reason}")
 }
 
 fn bill_with_notes(ledger: [Str]) -> CommandResult {
   Input.scans.write(["K1,2026-01-05,08:00,ship,North", "K9,2026-03-02,06:00,fill,"])
-  Input.rates.write(["2026-01-01,,30,90"])
-  write_file("ledger", sheet_of("distributor,date,kind,amount,note", ledger))
+  Input.rates.write(plain_rates)
+  write_file("ledger", sheet_of("{Input.ledger.header},note", ledger))
   run_command(bill_february)
 }
 
@@ -22,7 +23,7 @@ test "ditto marks don't drop a payment" with scenarios {
       "North,2026-02-01,payment,30,cheque",
       `North,2026-02-02,payment,30,"`,
       `North,2026-02-03,payment,30,"`,
-    ]) == refusal("ledger", 3)
+    ]) == hidden_row("ledger", 3)
   })
 }
 
@@ -30,7 +31,7 @@ test "ditto marks don't give one keg another's shipment" with scenarios {
   rows: List<Str> = [`K1,",2026-01-05,08:00,ship,North`, `K2,",2026-01-06,08:00,ship,South`]
   with_tool(() => {
     write_file("scans", sheet_of("serial,note,date,time,event,distributor", rows))
-    expect run_command("trips scans") == refusal("scans", 2)
+    expect run_command("trips scans") == hidden_row("scans", 2)
   })
 }
 
@@ -92,7 +93,7 @@ test "whichever lines have ditto marks, every row is read or the run is refused"
       0 => expect ran == run_with(input, plain_lines(input))
       1 => expect ran.exit_code == 2 and ran.stdout.is_empty()
       else =>
-        expect ran == refusal(input.name, 1 + (is_ditto.find(true) else panic("there are two")))
+        expect ran == hidden_row(input.name, 1 + (is_ditto.find(true) else panic("there are two")))
     }
   })
 }
@@ -123,7 +124,7 @@ test "a quoted note is refused exactly if it has a line break and a row's commas
   with_tool(() => {
     expect run_with(input, lines)
       == if note.gap is not :space and note.commas >= columns - 1 {
-        refusal(input.name, blank_lines + note.line + 1)
+        hidden_row(input.name, blank_lines + note.line + 1)
       } else {
         run_with(input, plain_lines(input))
       }
@@ -141,7 +142,7 @@ test "ditto marks are blamed in a column that's read, and in two different colum
     lines[line] = marked
   }
 
-  with_tool(() => { expect run_with(input, lines) == refusal(input.name, 2) })
+  with_tool(() => { expect run_with(input, lines) == hidden_row(input.name, 2) })
 }
 
 // README.md warns of this.
@@ -149,9 +150,7 @@ test "commas are counted cell by cell, so ditto marks in three columns can hide 
     with scenarios {
   rows: List<Str> = [`K1,2026-01-05,08:00,ship,North,",","`, `K2,2026-01-06,08:00,ship,North,",","`]
   with_tool(() => {
-    write_file("scans", sheet_of("serial,date,time,event,distributor,site,truck,note", rows))
-    ran = run_command("trips scans")
-    expect ran.exit_code == 0 and ran.stderr.is_empty()
-    expect ran.stdout.lines()[1..] == ["K1,North,2026-01-05,out,,,"]
+    write_file("scans", sheet_of("{Input.scans.header},site,truck,note", rows))
+    expect run_command("trips scans") == listing(["K1,North,2026-01-05,out,,,"])
   })
 }

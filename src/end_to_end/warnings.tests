@@ -1,11 +1,9 @@
-// These tests run the real main on a simulated machine, with ledgers that don't fit the scans.
+// The warnings that the files aren't good enough to rely on.
 import server/scenarios { CommandResult }
-import ./billing { bill_header, bill_with, sheet_of, with_tool }
-import ./days { date_of }
-import ./money { Money }
-
-const rates: List<Str> = ["2026-01-01,,30,90"]
-const february = "--from 2026-02-01 --to 2026-02-28"
+import ../days { date_of }
+import ../money { Money }
+import ./harness { bill_header, bill_with, february, sheet_of, with_tool }
+import ./samples { plain_rates }
 
 fn old_bill_warning(date: Str) -> Text {
   "kegs: warning: the ledger has a bill dated {date}, before the earliest scan, "
@@ -15,7 +13,7 @@ fn old_bill_warning(date: Str) -> Text {
 test "one month's scans don't credit back the old bills without a warning" with scenarios {
   scans: List<Str> = ["K1,2026-02-05,08:00,return,North", "K9,2026-03-02,06:00,fill,"]
   with_tool(() => {
-    expect bill_with(scans, rates, ["North,2026-01-31,bill,60"], february) == CommandResult {
+    expect bill_with(scans, plain_rates, ["North,2026-01-31,bill,60"], february) == CommandResult {
       stdout: sheet_of(bill_header, ["North,0,0.00,0,0.00,0,0.00,-60.00,-60.00,60.00,0.00,0.00"]),
       stderr: old_bill_warning("2026-01-31"),
     }
@@ -26,8 +24,8 @@ test "a bill on the day of the earliest scan gets no warning, and one the day be
     with scenarios {
   scans: List<Str> = ["K1,2026-01-31,23:59,fill,", "K1,2026-03-02,06:00,ship,North"]
   with_tool(() => {
-    expect bill_with(scans, rates, ["North,2026-01-31,bill,0.01"], february).stderr == ""
-    expect bill_with(scans, rates, ["North,2026-01-30,bill,0.01"], february).stderr
+    expect bill_with(scans, plain_rates, ["North,2026-01-31,bill,0.01"], february).stderr == ""
+    expect bill_with(scans, plain_rates, ["North,2026-01-30,bill,0.01"], february).stderr
       == old_bill_warning("2026-01-30")
   })
 }
@@ -104,9 +102,9 @@ test "a mistyped name in the ledger doesn't bill an account twice without a warn
   credited = "{mistyped},0,0.00,0,0.00,0,0.00,-30.00,-30.00,30.00,0.00,0.00"
   with_tool(() => {
     stderr = unscanned_warning(mistyped)
-    expect bill_with(scans, rates, ledger, "{february} --distributor \"{name}\"")
+    expect bill_with(scans, plain_rates, ledger, "{february} --distributor \"{name}\"")
       == CommandResult { stdout: sheet_of(bill_header, [billed_again]), stderr }
-    expect bill_with(scans, rates, ledger, february)
+    expect bill_with(scans, plain_rates, ledger, february)
       == CommandResult { stdout: sheet_of(bill_header, [billed_again, credited]), stderr }
   })
 }

@@ -1,62 +1,24 @@
-// These tests run the real main on a simulated machine, with rates.
+// The bills and their detail.
 import server/scenarios { CommandResult, run_command, write_file }
-import ./main
-
-pub fn with_tool(scene: fn()) { scenarios.run(main.main, autostart: false, scene) }
-
-pub table Input | header: Str {
-  scans         | "serial,date,time,event,distributor"
-  statements    | "distributor,from,to,received,returned,held"
-  rates         | "from,distributor,deposit,lost_fee"
-  ledger        | "distributor,date,kind,amount"
+import ./harness {
+  bill_header, bill_with, detail_header, february, july, june, reconcile_at, refusal, sheet_of,
+  with_tool,
 }
-
-pub fn Input.write(self, rows: [Str]) { write_file(@name, "{@header}\n{rows.join("\n")}") }
-
-fn refusal(message: Str) -> CommandResult {
-  CommandResult { exit_code: 2, stderr: "kegs: {message}\n" }
-}
-
-const winter_scans: List<Str> = [
-  "K1,2026-01-05,08:00,ship,North",
-  "K2,2026-01-31,08:00,ship,North",
-  "K3,2026-01-20,08:00,ship,South",
-  "K4,2026-01-06,08:00,ship,North",
-  "K1,2026-02-10,07:00,return,South",
-  "K1,2026-02-10,09:00,fill,",
-  "K1,2026-02-10,15:00,ship,North",
-  "K5,2026-02-01,08:00,ship,North",
-  "K2,2026-02-28,06:00,fill,",
-  "K6,2026-02-14,08:00,ship,South",
-  "K7,2026-02-15,08:00,return,South",
-  "K3,2026-03-04,06:00,fill,",
-]
-
-const winter_rates: List<Str> = [
-  "2026-02-01,,35,100",
-  "2026-01-01,,30,90",
-  "2026-01-15,South,25.50,80",
-]
+import ./samples { summer_rates, summer_scans, winter_rates, winter_scans, winter_statements }
 
 const at_rates_output: Str = embed "expected/at_rates.txt"
 
-fn reconcile_at(rates: [Str], options: Str = "") -> CommandResult {
-  Input.scans.write(winter_scans)
-  Input.statements.write(["North,2026-01-01,2026-02-28,5,1,3", "South,2026-01-01,2026-02-28,3,2,2"])
-  Input.rates.write(rates)
-  run_command("reconcile scans statements --rates rates {options}")
-}
-
 test "reconcile counts each trip at its own deposit" with scenarios {
   with_tool(() => {
-    expect reconcile_at(winter_rates) == CommandResult { stdout: at_rates_output }
+    expect reconcile_at(winter_scans, winter_statements, winter_rates)
+      == CommandResult { stdout: at_rates_output }
   })
 }
 
 test "reconcile takes exactly one of --deposit and --rates" with scenarios {
   with_tool(() => {
     for ran in [
-      reconcile_at(winter_rates, "--deposit 30"),
+      reconcile_at(winter_scans, winter_statements, winter_rates, "--deposit 30"),
       run_command("reconcile scans statements"),
     ] {
       expect ran.exit_code == 2 and ran.stdout.is_empty()
@@ -69,25 +31,28 @@ test "a name that's only in the rates opens no account, and gets one warning" wi
   rates = winter_rates + ["2026-01-01,No\u{1b}rt,1,1", "2026-01-02,NORT,1,1"]
   warning = "kegs: warning: No\u{fffd}rt is in no file but the rates, so its rates aren't used.\n"
   with_tool(() => {
-    expect reconcile_at(rates) == CommandResult { stdout: at_rates_output, stderr: warning }
-    expect reconcile_at(rates, "--distributor Nort").exit_code == 2
+    expect reconcile_at(winter_scans, winter_statements, rates)
+      == CommandResult { stdout: at_rates_output, stderr: warning }
+    expect reconcile_at(winter_scans, winter_statements, rates, "--distributor Nort").exit_code == 2
   })
 }
 
 test "reconcile refuses a trip with no rate, only if it would be counted" with scenarios {
   rates: List<Str> = ["2026-01-06,,30,90"]
   with_tool(() => {
-    expect reconcile_at(rates)
+    expect reconcile_at(winter_scans, winter_statements, rates)
       == refusal("there's no rate for keg K1, shipped to North on 2026-01-05")
-    expect reconcile_at(rates, "--distributor South").exit_code == 0
-    expect reconcile_at(rates, "--as-of 2026-01-04").exit_code == 0
+    expect reconcile_at(winter_scans, winter_statements, rates, "--distributor South").exit_code
+      == 0
+    expect reconcile_at(winter_scans, winter_statements, rates, "--as-of 2026-01-04").exit_code == 0
   })
 }
 
 test "reconcile names the account whose deposits are too large" with scenarios {
   with_tool(() => {
-    expect reconcile_at(["2026-01-01,,30,0", "2026-01-01,South,90000000000000000,0"])
-      == refusal("the amounts for South are too large to add up")
+    expect reconcile_at(winter_scans, winter_statements, [
+      "2026-01-01,,30,0", "2026-01-01,South,90000000000000000,0",
+    ]) == refusal("the amounts for South are too large to add up")
   })
 }
 
@@ -108,28 +73,13 @@ table BadRate   | row: Str                          | reason: Text {
 test "a bad rate is refused, with its line" with scenarios {
   bad = each(BadRate.all)
   with_tool(() => {
-    expect reconcile_at(winter_rates + ["2026-01-01,Nort,1,1", bad.row])
-      == refusal("rates: line 6: {bad.reason}")
+    expect reconcile_at(
+      winter_scans,
+      winter_statements,
+      winter_rates + ["2026-01-01,Nort,1,1", bad.row],
+    ) == refusal("rates: line 6: {bad.reason}")
   })
 }
-
-pub const bill_header =
-  "distributor,shipped,charged,back,released,lost,fees,correction,bill,brought_forward,paid,due"
-
-pub fn sheet_of(header: Str, rows: [Str]) -> Text {
-  "{header}\n" + rows.map(row => "{row}\n").join("")
-}
-
-pub fn bill_with(scans: [Str], rates: [Str], ledger: [Str], options: Str) -> CommandResult {
-  Input.scans.write(scans)
-  Input.rates.write(rates)
-  Input.ledger.write(ledger)
-  run_command("bill scans rates ledger {options}")
-}
-
-const february = "--from 2026-02-01 --to 2026-02-28"
-const june = "--from 2026-06-01 --to 2026-06-30"
-const july = "--from 2026-07-01 --to 2026-07-31"
 
 const winter_ledger: List<Str> = [
   "NORTH,2026-01-31,bill,90",
@@ -144,15 +94,6 @@ const winter_ledger: List<Str> = [
 
 const west_warning = "kegs: warning: West is in the ledger, but on no shipment or return in the "
   + "scans, so it may be mistyped.\n"
-
-const summer_scans: List<Str> = [
-  "K1,2026-01-01,08:00,ship,North",
-  "K2,2026-01-02,08:00,ship,North",
-  "K3,2026-01-01,08:00,ship,North",
-  "K3,2026-07-02,08:00,fill,",
-]
-
-const summer_rates: List<Str> = ["2026-01-01,,30,90", "2026-06-01,,35,100"]
 
 test "each account in the scans or the ledger is billed" with scenarios {
   with_tool(() => {
@@ -265,8 +206,6 @@ test "a name is made safe for a spreadsheet, and an amount is left plain" with s
   })
 }
 
-pub const detail_header = "distributor,date,serial,entry,shipped,amount"
-
 test "the detail goes by account, date and serial" with scenarios {
   with_tool(() => {
     ran = bill_with(
@@ -341,10 +280,10 @@ test "a bill may reach the ends of the calendar" with scenarios {
   })
 }
 
-const readme: Str = embed "../README.md"
-const example_scans: Str = embed "../example/scans.csv"
-const example_rates: Str = embed "../example/rates.csv"
-const example_ledger: Str = embed "../example/ledger.csv"
+const readme: Str = embed "../../README.md"
+const example_scans: Str = embed "../../example/scans.csv"
+const example_rates: Str = embed "../../example/rates.csv"
+const example_ledger: Str = embed "../../example/ledger.csv"
 
 test "the example's bill and detail are as README.md shows them" with scenarios {
   flag = each("", "--detail")

@@ -1,9 +1,9 @@
 // Makes up a trade, and compares what the bill command prints with the rules as README.md gives
 // them, worked out the slow way from what really happened.
 import server/scenarios
-import ./billing { bill_with, with_tool }
-import ./days { date_of }
-import ./money { Money }
+import ../days { date_of }
+import ../money { Money }
+import ./harness { bill_with, with_tool }
 
 type Party = Int where 0 <= it <= 1
 type Few = Int where 0 <= it <= 4

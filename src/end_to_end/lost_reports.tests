@@ -1,6 +1,9 @@
-// These tests run the real main on a simulated machine, with kegs that are reported lost.
+// What each command makes of kegs that are reported lost.
 import server/scenarios { CommandResult, run_command }
-import ./billing { Input, bill_header, bill_with, detail_header, sheet_of, with_tool }
+import ./harness {
+  bill_header, bill_with, detail_header, february, july, listing, reconcile_at, reconcile_with,
+  sheet_of, trips_with, with_tool,
+}
 
 const reported_scans: List<Str> = [
   "K1,2026-01-05,08:00,ship,North",
@@ -15,19 +18,15 @@ const reported_scans: List<Str> = [
 ]
 
 const rates: List<Str> = ["2026-01-01,,30,90", "2026-02-01,,35,100"]
-const february = "--from 2026-02-01 --to 2026-02-28"
 
 test "trips lists a reported keg as out, and a report opens no account" with scenarios {
   with_tool(() => {
-    Input.scans.write(reported_scans)
-    expect run_command("trips scans") == CommandResult {
-      stdout: sheet_of("serial,distributor,shipped,status,back_earliest,back_latest,back_via", [
-        "K1,North,2026-01-05,out,,,",
-        "K2,North,2026-02-03,out,,,",
-        "K3,South,2026-01-20,out,,,",
-        "K4,North,2026-01-06,out,,,",
-      ]),
-    }
+    expect trips_with(reported_scans) == listing([
+      "K1,North,2026-01-05,out,,,",
+      "K2,North,2026-02-03,out,,,",
+      "K3,South,2026-01-20,out,,,",
+      "K4,North,2026-01-06,out,,,",
+    ])
 
     expect run_command("trips scans --distributor West").exit_code == 2
   })
@@ -72,7 +71,7 @@ test "a report that's entered late is a correction, and one past the limit does 
     "K5,2026-06-29,09:00,lost,",
     "K9,2026-08-04,06:00,fill,",
   ]
-  options = "--from 2026-07-01 --to 2026-07-31 --detail"
+  options = "{july} --detail"
   with_tool(() => {
     expect bill_with(scans, rates, ["North,2026-06-30,bill,185"], options) == CommandResult {
       stdout: sheet_of(detail_header, [
@@ -104,13 +103,6 @@ test "a report may span the calendar, under the largest limit" with scenarios {
   })
 }
 
-fn reconcile_with(scans: [Str], filed: [Str], options: Str) -> CommandResult {
-  Input.scans.write(scans)
-  Input.statements.write(filed)
-  Input.rates.write(rates)
-  run_command("reconcile scans statements {options}")
-}
-
 const reported_later_output: Str = embed "expected/reported_later.txt"
 
 test "a report forfeits the deposit, but explains no earlier statement" with scenarios {
@@ -121,7 +113,7 @@ test "a report forfeits the deposit, but explains no earlier statement" with sce
   ]
   filed: List<Str> = ["South,2026-01-01,2026-02-28,1,0,0"]
   with_tool(() => {
-    expect reconcile_with(scans, filed, "--deposit 30 --as-of 2026-03-04")
+    expect reconcile_with(scans, filed, "--as-of 2026-03-04")
       == CommandResult { exit_code: 1, stdout: reported_later_output }
   })
 }
@@ -135,7 +127,7 @@ test "a reported keg is listed as lost, and may be long absent" with scenarios {
     "South,2026-01-01,2026-02-28,1,0,1",
   ]
   with_tool(() => {
-    expect reconcile_with(reported_scans, filed, "--rates rates")
+    expect reconcile_at(reported_scans, filed, rates)
       == CommandResult { stdout: reported_lost_output }
   })
 }
@@ -172,11 +164,11 @@ test "each report of a keg that wasn't out gets a warning, and changes nothing e
     + stray_warning("K77", "2026-02-01")
     + stray_warning("K9", "2026-12-01")
   only = each("", "--distributor South")
-  settlement = "--rates rates --as-of 2026-02-28 {only}"
+  settlement = "--as-of 2026-02-28 {only}"
   with_tool(() => {
     expect bill_with(reported_scans + strays, rates, [], "{february} {only}")
       == CommandResult { ..bill_with(reported_scans, rates, [], "{february} {only}"), stderr }
-    expect reconcile_with(reported_scans + strays, [], settlement)
-      == CommandResult { ..reconcile_with(reported_scans, [], settlement), stderr }
+    expect reconcile_at(reported_scans + strays, [], rates, settlement)
+      == CommandResult { ..reconcile_at(reported_scans, [], rates, settlement), stderr }
   })
 }

@@ -1,0 +1,37 @@
+// The rows that the tests of several subjects start from.
+pub const plain_rates: List<Str> = ["2026-01-01,,30,90"]
+
+pub const winter_scans: List<Str> = [
+  "K1,2026-01-05,08:00,ship,North",
+  "K2,2026-01-31,08:00,ship,North",
+  "K3,2026-01-20,08:00,ship,South",
+  "K4,2026-01-06,08:00,ship,North",
+  "K1,2026-02-10,07:00,return,South",
+  "K1,2026-02-10,09:00,fill,",
+  "K1,2026-02-10,15:00,ship,North",
+  "K5,2026-02-01,08:00,ship,North",
+  "K2,2026-02-28,06:00,fill,",
+  "K6,2026-02-14,08:00,ship,South",
+  "K7,2026-02-15,08:00,return,South",
+  "K3,2026-03-04,06:00,fill,",
+]
+
+pub const winter_statements: List<Str> = [
+  "North,2026-01-01,2026-02-28,5,1,3",
+  "South,2026-01-01,2026-02-28,3,2,2",
+]
+
+pub const winter_rates: List<Str> = [
+  "2026-02-01,,35,100",
+  "2026-01-01,,30,90",
+  "2026-01-15,South,25.50,80",
+]
+
+pub const summer_scans: List<Str> = [
+  "K1,2026-01-01,08:00,ship,North",
+  "K2,2026-01-02,08:00,ship,North",
+  "K3,2026-01-01,08:00,ship,North",
+  "K3,2026-07-02,08:00,fill,",
+]
+
+pub const summer_rates: List<Str> = ["2026-01-01,,30,90", "2026-06-01,,35,100"]
