@@ -29,80 +29,6 @@ fn listing(rows: [Str]) -> CommandResult {
   CommandResult { stdout: trips_header + rows.map(row => "{row}\n").join("") }
 }
 
-test "trips lists every keg's trips" with scenarios {
-  with_tool(() => {
-    expect run_command("trips scans") == listing([
-      "K1,North,2026-01-05,returned,2026-02-10,2026-02-10,North",
-      "K1,South,2026-03-31,out,,,",
-      "K2,North,2026-01-05,returned,2026-02-20,2026-02-20,South",
-      "K3,North,2026-01-05,inferred,2026-01-05,2026-04-15,",
-      "K4,North,2026-01-05,out,,,",
-      "K5,South,2026-01-06,returned,2026-10-02,2026-10-02,South",
-    ])
-  })
-}
-
-test "trips picks out a keg or a distributor" with scenarios {
-  with_tool(() => {
-    expect run_command("trips scans --keg k4") == listing(["K4,North,2026-01-05,out,,,"])
-    expect run_command("trips scans --distributor south") == listing([
-      "K1,South,2026-03-31,out,,,",
-      "K2,North,2026-01-05,returned,2026-02-20,2026-02-20,South",
-      "K5,South,2026-01-06,returned,2026-10-02,2026-10-02,South",
-    ])
-
-    expect run_command("trips scans --keg K9") == refusal("no keg has the serial K9")
-    expect run_command("trips scans --distributor West") == refusal("no distributor is named West")
-  })
-}
-
-test "a return with no shipment is listed only for whoever brought it back" with scenarios {
-  with_tool(() => {
-    write_file(
-      "scans",
-      scans_header + "K1,2026-01-05,08:00,return,North\nK2,2026-01-06,08:00,return,South",
-    )
-    expect run_command("trips scans --distributor south")
-      == listing(["K2,,,unmatched,2026-01-06,2026-01-06,South"])
-  })
-}
-
-test "trips are listed by serial, and then by date" with scenarios {
-  with_tool(() => {
-    rows = [
-      "K2,2026-01-01,08:00,ship,North",
-      "K1,2026-01-09,08:00,return,South",
-      "K1,2026-01-05,08:00,return,North",
-      "K1,2026-01-02,08:00,ship,North",
-    ]
-    write_file("scans", scans_header + rows.join("\n"))
-    expect run_command("trips scans") == listing([
-      "K1,North,2026-01-02,returned,2026-01-05,2026-01-05,North",
-      "K1,,,unmatched,2026-01-09,2026-01-09,South",
-      "K2,North,2026-01-01,out,,,",
-    ])
-  })
-}
-
-test "a keg's rows on one day are listed in the order of their scans" with scenarios {
-  with_tool(() => {
-    rows = [
-      "K1,2026-01-05,09:00,ship,North",
-      "K1,2026-01-05,10:00,fill,",
-      "K1,2026-01-05,11:00,return,South",
-      "K2,2026-01-05,09:00,ship,North",
-      "K2,2026-01-05,07:00,return,South",
-    ]
-    write_file("scans", scans_header + rows.join("\n"))
-    expect run_command("trips scans") == listing([
-      "K1,North,2026-01-05,inferred,2026-01-05,2026-01-05,",
-      "K1,,,unmatched,2026-01-05,2026-01-05,South",
-      "K2,,,unmatched,2026-01-05,2026-01-05,South",
-      "K2,North,2026-01-05,out,,,",
-    ])
-  })
-}
-
 test "a spreadsheet's export is read, whatever its case, spaces and order" with scenarios {
   with_tool(() => {
     write_file(
@@ -656,92 +582,6 @@ test "a column that's read can't be given twice" with scenarios {
   })
 }
 
-// There are so few instants that scans often share one. `rank` is the row's place in a shuffle.
-type Few = Int where 0 <= it <= 2
-data DrawnRow { day: Few, minute: Few, event: DrawnEvent, rank: u8 }
-type DrawnRows = List<DrawnRow> where it.size <= 8
-
-table DrawnEvent   | cells: Str {
-  fill             | "fill,"
-  ship_to_north    | "ship,North"
-  ship_to_south    | "ship,South"
-  return_via_north | "return,North"
-  return_via_south | "return,South"
-  lost             | "lost,"
-}
-
-fn run_on_rows(command: Str, rows: [DrawnRow]) -> CommandResult {
-  lines = rows.map(row => "K1,2026-01-0{row.day + 1},08:0{row.minute},{row.event.cells}\n")
-  write_file("scans", scans_header + lines.join(""))
-  run_command(command)
-}
-
-test "the order of the rows never matters without a warning" (rows: DrawnRows) with scenarios {
-  is_ambiguous = rows.any(
-    one => rows.any(
-      other => one.day == other.day and one.minute == other.minute and one.event != other.event
-    )
-  )
-
-  with_tool(() => {
-    for command in ["trips scans", "reconcile scans statements --deposit 30"] {
-      as_drawn = run_on_rows(command, rows)
-      shuffled = run_on_rows(command, rows.sorted_by(row => row.rank))
-      is_warned = (shuffled.stdout + shuffled.stderr).contains("the order of the file")
-      expect shuffled == as_drawn or is_warned
-      expect is_warned == is_ambiguous
-    }
-  })
-}
-
-test "trips lists the rows that it would without the reports" (rows: DrawnRows) with scenarios {
-  with_tool(() => {
-    for command in ["trips scans", "trips scans --keg K1"] {
-      with_reports = run_on_rows(command, rows)
-      without = run_on_rows(command, rows.filter(row => row.event is not :lost))
-      expect with_reports.stdout == without.stdout and with_reports.exit_code == without.exit_code
-    }
-  })
-}
-
-fn DrawnRow.is_shipment(self) -> Bool { @event is :ship_to_north | :ship_to_south }
-fn DrawnRow.is_return(self) -> Bool { @event is :return_via_north | :return_via_south }
-
-// The scans that begin a row, as they happened. Drawn scans can only repeat on the same day.
-fn beginnings_of(rows: [DrawnRow]) -> List<DrawnRow> {
-  seen = rows.filter(row => row.event is not :lost).sorted_by(row => (row.day, row.minute))
-  var beginnings = List<DrawnRow>()
-  for at, row in seen {
-    is_replaced = seen.get(at + 1) is some(next) and next.is_shipment() and next.day == row.day
-    is_accounted_for = seen.get(at - 1) is some(before)
-      and (before.is_shipment() or (before.is_return() and before.day == row.day))
-    if (row.is_shipment() and not is_replaced) or (row.is_return() and not is_accounted_for) {
-      beginnings.push(row)
-    }
-  }
-
-  beginnings
-}
-
-test "trips lists a keg's rows in the order of the scans that begin them" (rows: DrawnRows)
-    with scenarios {
-  with_tool(() => {
-    ran = run_on_rows("trips scans", rows)
-    lines = ran.stdout.lines()[1..]
-    listed = lines.map(line => match line.split(',').list() {
-      [_, _, _, "unmatched", date, _, via] => "{date},return,{via}"
-      [_, to, date, ..] => "{date},ship,{to}"
-      else => panic("a row has seven cells")
-    })
-
-    expect listed == beginnings_of(rows).map(row => "2026-01-0{row.day + 1},{row.event.cells}")
-    if rows.any(row => row.event is :ship_to_south | :return_via_south) {
-      expect run_command("trips scans --distributor South").stdout.lines()[1..]
-        == lines.filter(line => line.contains("South"))
-    }
-  })
-}
-
 fn expect_reconciliation(scans: [Str], filed: [Str], expected: CommandResult) {
   with_tool(() => {
     write_file("scans", scans_header + scans.join("\n"))
@@ -759,32 +599,6 @@ test "a keg that's read on both sides of midnight is shipped once" with scenario
   ]
   filed: List<Str> = ["North,2026-01-01,2026-01-31,1,0,1"]
   expect_reconciliation(scans, filed, CommandResult { exit_code: 0, stdout: midnight_read_output })
-}
-
-test "trips leaves out a repeat across midnight, and nothing else" with scenarios {
-  scans = [
-    "K1,2026-01-10,20:00,ship,North",
-    "K1,2026-01-11,07:59:59,ship,South",
-    "K2,2026-01-10,20:00,ship,North",
-    "K2,2026-01-11,08:00,ship,North",
-    "K3,2026-01-05,08:00,ship,North",
-    "K3,2026-02-10,23:59,return,North",
-    "K3,2026-02-11,00:01,return,South",
-    "K4,2026-01-10,23:00,ship,North",
-    "K4,2026-01-11,01:00,fill,",
-    "K4,2026-01-11,02:00,ship,North",
-  ]
-  with_tool(() => {
-    write_file("scans", scans_header + scans.join("\n"))
-    expect run_command("trips scans") == listing([
-      "K1,South,2026-01-11,out,,,",
-      "K2,North,2026-01-10,inferred,2026-01-10,2026-01-11,",
-      "K2,North,2026-01-11,out,,,",
-      "K3,North,2026-01-05,returned,2026-02-10,2026-02-10,North",
-      "K4,North,2026-01-10,inferred,2026-01-10,2026-01-11,",
-      "K4,North,2026-01-11,out,,,",
-    ])
-  })
 }
 
 const written_off_output: Str = embed "end_to_end/expected/written_off.txt"

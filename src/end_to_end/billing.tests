@@ -4,7 +4,9 @@ import ./harness {
   bill_header, bill_with, detail_header, february, july, june, reconcile_at, refusal, sheet_of,
   with_tool,
 }
-import ./samples { summer_rates, summer_scans, winter_rates, winter_scans, winter_statements }
+import ./samples {
+  example_scans_file, summer_rates, summer_scans, winter_rates, winter_scans, winter_statements,
+}
 
 const at_rates_output: Str = embed "expected/at_rates.txt"
 
@@ -281,14 +283,13 @@ test "a bill may reach the ends of the calendar" with scenarios {
 }
 
 const readme: Str = embed "../../README.md"
-const example_scans: Str = embed "../../example/scans.csv"
 const example_rates: Str = embed "../../example/rates.csv"
 const example_ledger: Str = embed "../../example/ledger.csv"
 
 test "the example's bill and detail are as README.md shows them" with scenarios {
   flag = each("", "--detail")
   with_tool(() => {
-    write_file("scans", example_scans)
+    write_file("scans", example_scans_file)
     write_file("rates", example_rates)
     write_file("ledger", example_ledger)
     ran = run_command("bill scans rates ledger --from 2026-04-01 --to 2026-09-30 {flag}")

@@ -35,3 +35,26 @@ pub const summer_scans: List<Str> = [
 ]
 
 pub const summer_rates: List<Str> = ["2026-01-01,,30,90", "2026-06-01,,35,100"]
+
+pub const example_scans_file: Str = embed "../../example/scans.csv"
+pub const example_statements_file: Str = embed "../../example/statements.csv"
+pub const example_scans: List<Str> = example_scans_file.lines()[1..]
+pub const example_statements: List<Str> = example_statements_file.lines()[1..]
+
+// There are so few instants that scans often share one. `rank` is the row's place in a shuffle.
+pub type Few = Int where 0 <= it <= 2
+pub data DrawnRow { day: Few, minute: Few, event: DrawnEvent, rank: u8 }
+pub type DrawnRows = List<DrawnRow> where it.size <= 8
+
+pub table DrawnEvent | cells: Str {
+  fill               | "fill,"
+  ship_to_north      | "ship,North"
+  ship_to_south      | "ship,South"
+  return_via_north   | "return,North"
+  return_via_south   | "return,South"
+  lost               | "lost,"
+}
+
+pub fn scans_from(rows: [DrawnRow]) -> List<Text> {
+  rows.map(row => "K1,2026-01-0{row.day + 1},08:0{row.minute},{row.event.cells}")
+}

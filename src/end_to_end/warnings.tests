@@ -2,8 +2,10 @@
 import server/scenarios { CommandResult }
 import ../days { date_of }
 import ../money { Money }
-import ./harness { bill_header, bill_with, february, sheet_of, with_tool }
-import ./samples { plain_rates }
+import ./harness {
+  bill_header, bill_with, february, reconcile_with, sheet_of, trips_with, with_tool,
+}
+import ./samples { DrawnRow, DrawnRows, example_statements, plain_rates, scans_from }
 
 fn old_bill_warning(date: Str) -> Text {
   "kegs: warning: the ledger has a bill dated {date}, before the earliest scan, "
@@ -127,5 +129,26 @@ test "a rate doesn't vouch for a ledger name, which can't add lines to its warni
   with_tool(() => {
     ran = bill_with(scans, ["2026-01-01,\"We\nst\",30,90"], ledger, february)
     expect ran.stderr == unscanned_warning("We\u{fffd}s\u{fffd}t")
+  })
+}
+
+fn results_for(rows: [DrawnRow]) -> List<CommandResult> {
+  [trips_with(scans_from(rows)), reconcile_with(scans_from(rows), example_statements)]
+}
+
+test "the order of the rows never matters without a warning" (rows: DrawnRows) with scenarios {
+  is_ambiguous = rows.any(
+    one => rows.any(
+      other => one.day == other.day and one.minute == other.minute and one.event != other.event
+    )
+  )
+
+  with_tool(() => {
+    as_drawn = results_for(rows)
+    for at, shuffled in results_for(rows.sorted_by(row => row.rank)) {
+      is_warned = (shuffled.stdout + shuffled.stderr).contains("the order of the file")
+      expect shuffled == as_drawn[at] or is_warned
+      expect is_warned == is_ambiguous
+    }
   })
 }
