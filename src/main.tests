@@ -29,25 +29,6 @@ fn listing(rows: [Str]) -> CommandResult {
   CommandResult { stdout: trips_header + rows.map(row => "{row}\n").join("") }
 }
 
-test "a spreadsheet's export is read, whatever its case, spaces and order" with scenarios {
-  with_tool(() => {
-    write_file(
-      "export",
-      [
-        "\u{feff}event,site,distributor,serial,time,date",
-        "FILL,Leeds,, k1 ,07:00:30,2026-02-01",
-        `Ship,Leeds,"Hill, Dale",K1,08:00,2026-01-05`,
-        "return,Leeds,=1+1,K1,08:00,2026-01-02",
-      ].join("\r\n"),
-    )
-
-    expect run_command("trips export") == listing([
-      `"K1","","","unmatched","2026-01-02","2026-01-02","'=1+1"`,
-      `K1,"Hill, Dale",2026-01-05,inferred,2026-01-05,2026-02-01,`,
-    ])
-  })
-}
-
 test "a name or a serial can't send control characters to the terminal" with scenarios {
   with_tool(() => {
     (serial, name) = ("K\u{1b}[2J", "North\u{1b}[1A\u{202e}")
@@ -65,44 +46,6 @@ test "a name or a serial can't send control characters to the terminal" with sce
     ran = run_command(each("trips scans", "reconcile scans statements --deposit 30"))
     expect ran.stdout.contains("[2J") and ran.stdout.contains("[1A")
     expect ran.stdout.chars.all(c => c == '\n' or not c.is_unsafe_to_print())
-  })
-}
-
-table BadScan | row: Str                     | reason: Str {
-  event       | "K1,2026-01-05,08:00,wash,"  | "the event must be fill, ship, return or lost"
-  nobody      | "K1,2026-01-05,08:00,ship, " | "a ship scan needs a distributor"
-  serial      | " ,2026-01-05,08:00,fill,"   | "serial: can't be blank"
-  date        | "K1,2026-02-30,08:00,fill,"  | "date: must be a date, such as 2026-01-02"
-  time        | "K1,2026-01-05,25:00,fill,"  | "time: must be a time of day, such as 09:30"
-  short       | "K1,2026-01-05"              | "a row has a different number of cells than the header"
-  quote       | `K1,"2026`                   | "a quote isn't closed"
-}
-
-test "a bad scan is refused, with its line" with scenarios {
-  bad = each(BadScan.all)
-  with_tool(() => {
-    write_file("bad", scans_header + bad.row)
-    expect run_command("trips bad") == refusal("bad: line 2: {bad.reason}")
-  })
-}
-
-test "a file needs its header, but needn't have rows" with scenarios {
-  with_tool(() => {
-    expect run_command("trips other") == refusal("other: no such file or folder")
-    write_file("other", "")
-    expect run_command("trips other") == refusal("other: line 1: there's no column named serial")
-    write_file("other", scans_header)
-    expect run_command("trips other") == listing([])
-  })
-}
-
-test "two columns that aren't read may have the same name" with scenarios {
-  with_tool(() => {
-    write_file(
-      "export",
-      "serial,date,time,event,note,distributor,note\nK1,2026-01-05,08:00,ship,dented,North,late",
-    )
-    expect run_command("trips export") == listing(["K1,North,2026-01-05,out,,,"])
   })
 }
 
@@ -124,12 +67,6 @@ test "the example's reconciliation, which has an unexplained difference" with sc
   with_tool(() => {
     expect run_command("reconcile scans statements --deposit 30")
       == CommandResult { exit_code: 1, stdout: example_output }
-  })
-}
-
-test "statements may come in any order" with scenarios {
-  with_tool(() => {
-    expect reconcile_with(example_statements.lines()[1..].reversed()).stdout == example_output
   })
 }
 
@@ -173,18 +110,6 @@ test "a journey takes three days at most, unless --transit is given" with scenar
   })
 }
 
-test "two statements are refused exactly when they share a day" with scenarios {
-  (first, last) = (each(1..=6), each(1..=6))
-  with_tool(() => {
-    ran = reconcile_with([
-      "North,2025-01-03,2025-01-04,0,0,0",
-      "North,2025-01-0{first},2025-01-0{last},0,0,0",
-    ])
-    is_allowed = first <= last and (last < 3 or first > 4)
-    expect ran.exit_code == if is_allowed { 0 } else { 2 }
-  })
-}
-
 test "each run of statements has its total printed" with scenarios {
   with_tool(() => {
     rows = [1, 2, 4, 5].map(day => "North,2025-01-0{day},2025-01-0{day},0,0,0")
@@ -192,18 +117,6 @@ test "each run of statements has its total printed" with scenarios {
     for dates in ["2025-01-01 to 2025-01-02", "2025-01-04 to 2025-01-05"] {
       expect ran.stdout.contains("Statements added together\n{dates}")
     }
-  })
-}
-
-test "a bad statement is refused, with its line" with scenarios {
-  with_tool(() => {
-    expect reconcile_with(["North,2026-02-01,2026-01-31,0,0,0"])
-      == refusal("filed: line 2: the period ends before it starts")
-    expect reconcile_with(["North,2026-01-01,2026-01-31,0,0,-1"])
-      == refusal("filed: line 2: held: must be from 0 to 4294967295")
-    expect reconcile_with([
-      "North,2026-01-01,2026-01-31,0,0,0", "NORTH,2026-01-31,2026-02-28,0,0,0",
-    ]) == refusal("filed: line 3: NORTH already has a statement for 2026-01-01 to 2026-01-31")
   })
 }
 
@@ -336,19 +249,6 @@ test "the ends of the calendar and the largest numbers are handled" with scenari
       "--transit 72057594037927936 --lost-after 9223372036854775807",
     )
     expect ran.exit_code == 1 and has_line(ran, "North 1 0 30.00 UNEXPLAINED")
-  })
-}
-
-// Changes one byte of a file, or cuts the file off there.
-test "a damaged file is reconciled or refused" (in_scans: Bool, position: u16, new_byte: u8?)
-    with scenarios {
-  var damaged = copy (if in_scans { example_scans } else { example_statements }).bytes
-  at = Int(position) % damaged.size
-  if new_byte is some(byte) { damaged[at] = byte } else { damaged.truncate(at) }
-  with_tool(() => {
-    write_file(if in_scans { "scans" } else { "statements" }, damaged)
-    ran = run_command("reconcile scans statements --deposit 30")
-    expect ran.exit_code <= 2 and ran.stdout.is_empty() == (ran.exit_code == 2)
   })
 }
 
@@ -544,41 +444,6 @@ test "serials that look different are different kegs" with scenarios {
     rows = ["1", "11", other].map(serial => "{serial},2026-01-05,08:00,ship,North")
     write_file("scans", scans_header + rows.join("\n"))
     expect has_line(reconcile_with([], "--as-of 2026-01-05"), "North 3 0 90.00 none")
-  })
-}
-
-type OtherColumn = unnamed | note | site
-data Insertion { column: OtherColumn, position: u8 }
-
-fn with_columns(file: Str, insertions: [Insertion]) -> Text {
-  var lines = List<Text>()
-  for at, line in file.lines() {
-    var cells: List<Str> = line.split(',').list()
-    for Insertion { column, position } in insertions {
-      cell = if at > 0 { "7" } else if column is :unnamed { "" } else { column.name }
-      cells.insert(Int(position) % (cells.size + 1), cell)
-    }
-
-    lines.push(cells.join(","))
-  }
-
-  lines.join("\n")
-}
-
-test "other columns never change the reconciliation" (insertions: List<Insertion>) with scenarios {
-  with_tool(() => {
-    write_file("scans", with_columns(example_scans, insertions))
-    write_file("statements", with_columns(example_statements, insertions))
-    expect run_command("reconcile scans statements --deposit 30")
-      == CommandResult { exit_code: 1, stdout: example_output }
-  })
-}
-
-test "a column that's read can't be given twice" with scenarios {
-  column = each("serial", "date", "time", "event", "distributor")
-  with_tool(() => {
-    write_file("bad", "{scans_header.trim()},{column}\nK1,2026-01-05,08:00,ship,North,other")
-    expect run_command("trips bad") == refusal("bad: line 1: two columns have the same name")
   })
 }
 

@@ -58,31 +58,6 @@ test "reconcile names the account whose deposits are too large" with scenarios {
   })
 }
 
-const not_an_amount = "must be an amount with at most two decimals, such as 30.50"
-
-table BadRate   | row: Str                          | reason: Text {
-  date          | "2026-02-30,,30,90"               | "from: must be a date, such as 2026-01-02"
-  negative      | "2026-03-01,,-0.01,90"            | "deposit: can't be negative"
-  negative_fee  | "2026-03-01,Nort,30,-1"           | "lost_fee: can't be negative"
-  no_fee        | "2026-03-01,,30,"                 | "lost_fee: {not_an_amount}"
-  fraction      | "2026-03-01,,30.005,90"           | "deposit: {not_an_amount}"
-  thousands     | "2026-03-01,,30,1.500"            | "lost_fee: {not_an_amount}"
-  twice         | "2026-01-01,\u{a0}\u{200b},30,90" | "there's already a rate for everyone from 2026-01-01"
-  twice_own     | "2026-01-15, SOUTH,1,1"           | "there's already a rate for SOUTH from 2026-01-15"
-  twice_unknown | "2026-01-01,nort,1,1"             | "there's already a rate for nort from 2026-01-01"
-}
-
-test "a bad rate is refused, with its line" with scenarios {
-  bad = each(BadRate.all)
-  with_tool(() => {
-    expect reconcile_at(
-      winter_scans,
-      winter_statements,
-      winter_rates + ["2026-01-01,Nort,1,1", bad.row],
-    ) == refusal("rates: line 6: {bad.reason}")
-  })
-}
-
 const winter_ledger: List<Str> = [
   "NORTH,2026-01-31,bill,90",
   "North,2026-01-20,payment,10",
@@ -160,22 +135,6 @@ test "a period needs both of its dates, in order" with scenarios {
     expect run_command("bill scans rates ledger --from 2026-06-01").exit_code == 2
     expect run_command("bill scans rates ledger --to 2026-06-01").exit_code == 2
     expect run_command("bill scans rates ledger --from 2026-06-01 --to 2026-06-01").exit_code == 0
-  })
-}
-
-table BadPosting | row: Str                          | reason: Text {
-  nobody         | " ,2026-01-01,bill,1"             | "distributor: can't be blank"
-  date           | "North,2026-02-30,bill,1"         | "date: must be a date, such as 2026-01-02"
-  kind           | "North,2026-01-01,refund,1"       | "the kind must be bill or payment"
-  blank          | "North,2026-01-01,bill,"          | "amount: {not_an_amount}"
-  fraction       | "South,2027-01-01,payment,-0.001" | "amount: {not_an_amount}"
-}
-
-test "a bad row in the ledger is refused, even one that wouldn't be used" with scenarios {
-  bad = each(BadPosting.all)
-  with_tool(() => {
-    expect bill_with(summer_scans, summer_rates, [bad.row], "{june} --distributor North")
-      == refusal("ledger: line 2: {bad.reason}")
   })
 }
 

@@ -1,8 +1,15 @@
 // Runs the real main on a simulated machine, for every test of a whole command.
 import server/scenarios { CommandResult, run_command, write_file }
 import ../main
+import ./samples { example_scans_file, example_statements_file }
 
 pub fn with_tool(scene: fn()) { scenarios.run(main.main, autostart: false, scene) }
+
+// Starts with the example's scans and statements.
+pub fn with_example(scene: fn()) {
+  files = [("scans", example_scans_file.bytes), ("statements", example_statements_file.bytes)]
+  scenarios.run(main.main, autostart: false, files: files, scene)
+}
 
 pub table Input | header: Str {
   scans         | "serial,date,time,event,distributor"

@@ -38,6 +38,7 @@ pub const summer_rates: List<Str> = ["2026-01-01,,30,90", "2026-06-01,,35,100"]
 
 pub const example_scans_file: Str = embed "../../example/scans.csv"
 pub const example_statements_file: Str = embed "../../example/statements.csv"
+pub const example_output: Str = embed "../../example/reconciliation.txt"
 pub const example_scans: List<Str> = example_scans_file.lines()[1..]
 pub const example_statements: List<Str> = example_statements_file.lines()[1..]
 
