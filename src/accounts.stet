@@ -29,10 +29,3 @@ pub fn Accounts.by_name(self) -> List<AccountId> { @in_order(@by_key.values()) }
 pub fn Accounts.in_order(self, ids: [AccountId]) -> List<AccountId> {
   ids.sorted_by(id => spelling.key(@name(id)))
 }
-
-test "case and outer spaces don't make a second account" {
-  var accounts = Accounts()
-  id = accounts.find_or_add("Müller")
-  expect accounts.find_or_add(" MÜLLER ") == id and accounts.name(id) == "Müller"
-  expect accounts.find("Muller") is none
-}

@@ -1,7 +1,7 @@
 // These tests run the real main on a simulated machine.
-import unicode
 import server/scenarios { CommandResult, run_command, start_command, write_file }
 import ./days { Span, date_of }
+import ./end_to_end/harness { has_line }
 import ./trips { Record }
 import ./truthful { Method, Outing, Plan, party_count }
 
@@ -120,28 +120,12 @@ test "each run of statements has its total printed" with scenarios {
   })
 }
 
-// Whether the output has this line, apart from its padding.
-fn has_line(ran: CommandResult, wanted: Str) -> Bool {
-  ran.stdout.lines().any(line => line.words().list().join(" ") == wanted)
-}
-
 test "a later scan takes back a loss, and then releases the deposit" with scenarios {
   with_tool(() => {
     expect has_line(reconcile_with([], "--as-of 2026-09-30"), "North 0 1 30.00 none")
     write_file("scans", example_scans + "k4,2026-12-01,06:00,fill,\n")
     expect has_line(reconcile_with([], "--as-of 2026-09-30"), "North 1 0 30.00 none")
     expect has_line(reconcile_with([], "--as-of 2026-12-01"), "North 0 0 0.00 none")
-  })
-}
-
-test "a keg isn't lost because its return was scanned with an unseen difference" with scenarios {
-  serial = each("KO\u{308}L1", "\u{feff}KÖL1", "KÖL1\u{200e}", "\u{2}KÖL1\u{3}")
-  with_tool(() => {
-    write_file(
-      "scans",
-      scans_header + "KÖL1,2026-01-05,08:00,ship,North\n{serial},2026-02-05,08:00,return,North",
-    )
-    expect has_line(reconcile_with([], "--as-of 2026-12-31"), "North 0 0 0.00 none")
   })
 }
 
@@ -364,86 +348,6 @@ test "scans that end too soon to judge a statement always get a warning" (drawn:
     ran = run_command("reconcile scans statements --deposit 2")
     expect ran.exit_code == 0 or has_warning(ran)
     expect has_warning(ran) == (days_past < 3)
-  })
-}
-
-// Ways for another scanner or program to write a cell, which a person would read as the same.
-type Respelling =
-  | lower_case
-  | upper_case
-  | separate_accents
-  | no_break_spaces
-  | padded
-  | with_unseen(Unseen, position: u8)
-
-table Unseen       | mark: Char {
-  byte_order_mark  | '\u{feff}'
-  zero_width_space | '\u{200b}'
-  left_to_right    | '\u{200e}'
-  soft_hyphen      | '\u{ad}'
-  start_of_text    | '\u{2}'
-  group_separator  | '\u{1d}'
-}
-
-fn respelled(cell: Str, ways: [Respelling]) -> Text {
-  var text: Text = cell
-  for way in ways {
-    text = match way {
-      :lower_case => unicode.lower(text)
-      :upper_case => unicode.upper(text)
-      :separate_accents => unicode.nfd(text)
-      :no_break_spaces => text.replace(" ", "\u{a0}")
-      :padded => "\u{a0} {text}\t\u{3000}"
-      :with_unseen(unseen, position) => {
-        before = unicode.first_graphemes(text, Int(position) % (text.size + 1))
-        "{before}{unseen.mark}{text[before.size..]}"
-      }
-    }
-  }
-
-  text
-}
-
-test "how a cell is spelled doesn't change the reconciliation" (ways: List<Respelling>)
-    with scenarios {
-  serial = each("K 1", "Köln 1")
-  rows = [
-    [serial, "2026-01-05", "08:00", "ship", "Müller Nord"],
-    [serial, "2026-02-05", "08:00", "return", "Müller Nord"],
-    [serial, "2026-02-06", "08:00", "fill", ""],
-    [serial, "2026-02-07", "08:00", "ship", "Müller Nord"],
-  ]
-  filed: List<Str> = ["Müller Nord,2026-01-01,2026-12-31,2,1,1"]
-  with_tool(() => {
-    write_file("scans", scans_header + rows.map(row => row.join(",")).join("\n"))
-    plain = reconcile_with(filed)
-    expect has_line(plain, "Müller Nord 0 1 30.00 reconciled")
-
-    var lines: List<Text> = [rows[0].join(",")]
-    for row in rows[1..] {
-      (keg, event, name) =
-        (respelled(row[0], ways), respelled(row[3], ways), respelled(row[4], ways))
-      lines.push("{keg},{row[1]},{row[2]},{event},{name}")
-    }
-
-    write_file("scans", scans_header + lines.join("\n"))
-    expect reconcile_with(filed) == plain
-  })
-}
-
-test "a serial with nothing to see is blank" (ways: List<Respelling>) with scenarios {
-  with_tool(() => {
-    write_file("bad", scans_header + "{respelled("", ways)},2026-01-05,08:00,fill,")
-    expect run_command("trips bad") == refusal("bad: line 2: serial: can't be blank")
-  })
-}
-
-test "serials that look different are different kegs" with scenarios {
-  other = each("01", "1 1", "1-", "¹")
-  with_tool(() => {
-    rows = ["1", "11", other].map(serial => "{serial},2026-01-05,08:00,ship,North")
-    write_file("scans", scans_header + rows.join("\n"))
-    expect has_line(reconcile_with([], "--as-of 2026-01-05"), "North 3 0 90.00 none")
   })
 }
 

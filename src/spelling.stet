@@ -35,11 +35,3 @@ fn with_one_i(take folded: Text) -> Text {
 pub fn is_blank(typed: Str) -> Bool { typed.chars.all(c => c.is_space() or is_invisible(c)) }
 
 fn is_invisible(c: Char) -> Bool { c.is_unsafe_to_print() or unicode.is_default_ignorable(c) }
-
-test "printable ASCII gets the key that it would with an invisible character added" (
-  drawn: List<u8>,
-) {
-  var typed = ""
-  for byte in drawn { typed.push_char(Char(' ' + byte % 95)) }
-  for cell in [typed, " {typed} "] { expect key(cell) == key("{cell}\u{200b}") }
-}

@@ -68,3 +68,8 @@ pub fn listing(rows: [Str]) -> CommandResult {
 pub fn refusal(message: Str) -> CommandResult {
   CommandResult { exit_code: 2, stderr: "kegs: {message}\n" }
 }
+
+// Whether the output has this line, apart from its padding.
+pub fn has_line(ran: CommandResult, wanted: Str) -> Bool {
+  ran.stdout.lines().any(line => line.words().list().join(" ") == wanted)
+}
