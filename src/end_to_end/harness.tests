@@ -73,3 +73,5 @@ pub fn refusal(message: Str) -> CommandResult {
 pub fn has_line(ran: CommandResult, wanted: Str) -> Bool {
   ran.stdout.lines().any(line => line.words().list().join(" ") == wanted)
 }
+
+pub fn has_warning(ran: CommandResult) -> Bool { ran.stdout.contains("\nWarning: ") }
