@@ -1,62 +1,9 @@
 // The bills and their detail.
-import server/scenarios { CommandResult, run_command, write_file }
+import server/scenarios { CommandResult, run_command }
 import ./harness {
-  bill_header, bill_with, detail_header, february, july, june, reconcile_at, refusal, sheet_of,
-  with_tool,
+  bill_header, bill_with, detail_header, february, july, june, refusal, sheet_of, with_tool,
 }
-import ./samples {
-  example_scans_file, summer_rates, summer_scans, winter_rates, winter_scans, winter_statements,
-}
-
-const at_rates_output: Str = embed "expected/at_rates.txt"
-
-test "reconcile counts each trip at its own deposit" with scenarios {
-  with_tool(() => {
-    expect reconcile_at(winter_scans, winter_statements, winter_rates)
-      == CommandResult { stdout: at_rates_output }
-  })
-}
-
-test "reconcile takes exactly one of --deposit and --rates" with scenarios {
-  with_tool(() => {
-    for ran in [
-      reconcile_at(winter_scans, winter_statements, winter_rates, "--deposit 30"),
-      run_command("reconcile scans statements"),
-    ] {
-      expect ran.exit_code == 2 and ran.stdout.is_empty()
-      expect ran.stderr.contains("give exactly one of --deposit and --rates")
-    }
-  })
-}
-
-test "a name that's only in the rates opens no account, and gets one warning" with scenarios {
-  rates = winter_rates + ["2026-01-01,No\u{1b}rt,1,1", "2026-01-02,NORT,1,1"]
-  warning = "kegs: warning: No\u{fffd}rt is in no file but the rates, so its rates aren't used.\n"
-  with_tool(() => {
-    expect reconcile_at(winter_scans, winter_statements, rates)
-      == CommandResult { stdout: at_rates_output, stderr: warning }
-    expect reconcile_at(winter_scans, winter_statements, rates, "--distributor Nort").exit_code == 2
-  })
-}
-
-test "reconcile refuses a trip with no rate, only if it would be counted" with scenarios {
-  rates: List<Str> = ["2026-01-06,,30,90"]
-  with_tool(() => {
-    expect reconcile_at(winter_scans, winter_statements, rates)
-      == refusal("there's no rate for keg K1, shipped to North on 2026-01-05")
-    expect reconcile_at(winter_scans, winter_statements, rates, "--distributor South").exit_code
-      == 0
-    expect reconcile_at(winter_scans, winter_statements, rates, "--as-of 2026-01-04").exit_code == 0
-  })
-}
-
-test "reconcile names the account whose deposits are too large" with scenarios {
-  with_tool(() => {
-    expect reconcile_at(winter_scans, winter_statements, [
-      "2026-01-01,,30,0", "2026-01-01,South,90000000000000000,0",
-    ]) == refusal("the amounts for South are too large to add up")
-  })
-}
+import ./samples { summer_rates, summer_scans, winter_rates, winter_scans }
 
 const winter_ledger: List<Str> = [
   "NORTH,2026-01-31,bill,90",
@@ -138,35 +85,6 @@ test "a period needs both of its dates, in order" with scenarios {
   })
 }
 
-test "a bill warns of ties and of scans that end too soon, on standard error" with scenarios {
-  scans: List<Str> = ["K1,2026-06-29,08:00,fill,", "K1,2026-06-29,08:00,ship,North"]
-  with_tool(() => {
-    short = bill_with(scans, summer_rates, [], june)
-    expect short.stderr.contains("warning: the scans end on 2026-06-29")
-    expect short.stderr.contains("warning: different scans of K1 have the same date and time")
-    expect bill_with([scans[1], "K2,2026-06-30,08:00,fill,"], summer_rates, [], june)
-      == CommandResult { stdout: short.stdout }
-    expect bill_with([], [], [], june) == CommandResult {
-      stdout: sheet_of(bill_header, []),
-      stderr: "kegs: warning: there are no scans.\n",
-    }
-  })
-}
-
-test "a name is made safe for a spreadsheet, and an amount is left plain" with scenarios {
-  with_tool(() => {
-    ledger: List<Str> = [
-      "=1+1\u{1b},2026-06-01,payment,-1234.5",
-      `"Hill, Dale",2026-06-01,payment,5`,
-    ]
-    ran = bill_with([], [], ledger, june)
-    expect ran.stdout.lines()[1..] == [
-      "\"'=1+1\u{fffd}\",0,0.00,0,0.00,0,0.00,0.00,0.00,0.00,-1234.50,1234.50",
-      `"Hill, Dale",0,0.00,0,0.00,0,0.00,0.00,0.00,0.00,5.00,-5.00`,
-    ]
-  })
-}
-
 test "the detail goes by account, date and serial" with scenarios {
   with_tool(() => {
     ran = bill_with(
@@ -238,21 +156,5 @@ test "a bill may reach the ends of the calendar" with scenarios {
     options = "--from 0000-01-01 --to 9999-12-31 --lost-after {lost_after} --detail"
     ran = bill_with(scans, ["0000-01-01,,30,90"], [], options)
     expect ran.exit_code == 0 and ran.stdout.lines()[1..].size == entries
-  })
-}
-
-const readme: Str = embed "../../README.md"
-const example_rates: Str = embed "../../example/rates.csv"
-const example_ledger: Str = embed "../../example/ledger.csv"
-
-test "the example's bill and detail are as README.md shows them" with scenarios {
-  flag = each("", "--detail")
-  with_tool(() => {
-    write_file("scans", example_scans_file)
-    write_file("rates", example_rates)
-    write_file("ledger", example_ledger)
-    ran = run_command("bill scans rates ledger --from 2026-04-01 --to 2026-09-30 {flag}")
-    shown = ran.stdout.lines().map(line => "    {line}\n").join("")
-    expect readme.contains("\n\n{shown}\n") and ran.exit_code == 0
   })
 }

@@ -1,11 +1,14 @@
 // The warnings that the files aren't good enough to rely on.
-import server/scenarios { CommandResult }
+import server/scenarios { CommandResult, run_command }
 import ../days { date_of }
 import ../money { Money }
 import ./harness {
-  bill_header, bill_with, february, reconcile_with, sheet_of, trips_with, with_tool,
+  bill_header, bill_with, february, has_line, june, listing, reconcile_with, sheet_of, trips_with,
+  with_tool,
 }
-import ./samples { DrawnRow, DrawnRows, example_statements, plain_rates, scans_from }
+import ./samples {
+  DrawnRow, DrawnRows, example_scans, example_statements, plain_rates, scans_from, summer_rates,
+}
 
 fn old_bill_warning(date: Str) -> Text {
   "kegs: warning: the ledger has a bill dated {date}, before the earliest scan, "
@@ -149,6 +152,58 @@ test "the order of the rows never matters without a warning" (rows: DrawnRows) w
       is_warned = (shuffled.stdout + shuffled.stderr).contains("the order of the file")
       expect shuffled == as_drawn[at] or is_warned
       expect is_warned == is_ambiguous
+    }
+  })
+}
+
+test "both commands warn when the order of the rows decides a deposit" with scenarios {
+  (fill, ship) = ("K1,2026-01-05,00:00,fill,", "K1,2026-01-05,00:00,ship,North")
+  warning = "different scans of K1 have the same date and time, so they're taken in the order of "
+    + "the file, which has to be oldest first. This affects 1 keg."
+  (rows, account) =
+    each(([fill, ship], "North 1 0 30.00 none"), ([ship, fill], "North 0 0 0.00 none"))
+  with_tool(() => {
+    scans = [rows[0], rows[1], "K2,2026-01-05,00:00,fill,"]
+    ran = reconcile_with(scans, [], "--as-of 2026-01-05")
+    expect has_line(ran, account) and has_line(ran, "Warning: {warning}")
+    expect run_command("trips scans").stderr == "kegs: warning: {warning}\n"
+    expect run_command("trips scans --keg K2") == listing([])
+  })
+}
+
+test "reconcile warns when the scans stop before the settlement" with scenarios {
+  with_tool(() => {
+    expect not reconcile_with(example_scans, [], "--as-of 2026-10-02").stdout.contains("Warning")
+    expect reconcile_with(example_scans, [], "--as-of 2026-10-03").stdout
+      .contains("the scans end on 2026-10-02")
+    expect has_line(reconcile_with([], [], "--as-of 2026-10-03"), "Warning: there are no scans.")
+  })
+}
+
+test "reconcile warns when a keg may still be on its way home" with scenarios {
+  with_tool(() => {
+    scans = ["K1,2026-01-05,08:00,ship,North", "K2,2026-01-31,08:00,fill,"]
+    ran = reconcile_with(scans, ["North,2026-01-01,2026-01-31,1,1,0"])
+    expect has_line(ran, "North 1 0 30.00 UNEXPLAINED")
+    expect has_line(
+      ran,
+      "Warning: the scans end on 2026-01-31, so a keg that was on its way home on 2026-01-31 "
+        + "may show as unexplained.",
+    )
+  })
+}
+
+test "a bill warns of ties and of scans that end too soon, on standard error" with scenarios {
+  scans: List<Str> = ["K1,2026-06-29,08:00,fill,", "K1,2026-06-29,08:00,ship,North"]
+  with_tool(() => {
+    short = bill_with(scans, summer_rates, [], june)
+    expect short.stderr.contains("warning: the scans end on 2026-06-29")
+    expect short.stderr.contains("warning: different scans of K1 have the same date and time")
+    expect bill_with([scans[1], "K2,2026-06-30,08:00,fill,"], summer_rates, [], june)
+      == CommandResult { stdout: short.stdout }
+    expect bill_with([], [], [], june) == CommandResult {
+      stdout: sheet_of(bill_header, []),
+      stderr: "kegs: warning: there are no scans.\n",
     }
   })
 }
