@@ -1,13 +1,8 @@
-import ./accounts { AccountId }
 import ./days { Span }
 import ./deposits { NoRate }
+import ./fixtures { north, shipment, south }
 import ./money { AmountTooLarge }
 import ./rates { DatedRate, Rate, Schedule }
-import ./trips { Return }
-
-fn shipment(shipped: Day, back: Return? = none) -> Trip {
-  Trip { account: AccountId(0), shipped, back }
-}
 
 fn billed(day: Day, amount: Money) -> Posting { Posting { day, kind: :bill, amount } }
 fn payment(day: Day, amount: Money) -> Posting { Posting { day, kind: :payment, amount } }
@@ -30,7 +25,7 @@ test "the period includes both of its days" {
 
 test "a trip releases the deposit that it was charged, when the books count its return" {
   found = bill_of([
-    shipment(90, :scanned(100, AccountId(1))),
+    shipment(90, :scanned(100, south)),
     shipment(90, :inferred(Span { first: 90, last: 129 })),
     shipment(90, :inferred(Span { first: 90, last: 130 })),
   ])
@@ -45,7 +40,7 @@ test "a fee is charged once, on top of the deposit, in the period that the keg i
 }
 
 test "a keg that turns up has its fee taken back, even before its deposit is released" {
-  found = bill_of([shipment(0, :scanned(9000, AccountId(0)))], [billed(99, 120)])
+  found = bill_of([shipment(0, :scanned(9000, north))], [billed(99, 120)])
   expect found.correction == -90 and found.due == 30
 }
 
@@ -63,7 +58,7 @@ test "a bill inside the period is refused, whatever its amount" {
 }
 
 test "a trip with no rate is refused, even if it was over before the period" {
-  expect bill_of([shipment(-2, :scanned(-1, AccountId(0)))]) fails NoRate { .. }
+  expect bill_of([shipment(-2, :scanned(-1, north))]) fails NoRate { .. }
 }
 
 test "a figure that's too large is refused, whatever the order of the ledger" {

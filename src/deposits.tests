@@ -1,14 +1,9 @@
-import ./accounts { AccountId }
 import ./days { Span }
+import ./fixtures { shipment, south }
 import ./money { AmountTooLarge, Money }
 import ./rates { DatedRate, Schedule }
-import ./trips { Return }
 
 const day_200 = Terms { rates: :flat(30.50), lost_after: 180, as_of: 200 }
-
-fn shipment(shipped: Day, back: Return? = none) -> Trip {
-  Trip { account: AccountId(0), shipped, back }
-}
 
 fn refilled(shipped: Day, refill: Day) -> Trip {
   shipment(shipped, :inferred(Span { first: shipped, last: refill }))
@@ -34,7 +29,7 @@ test "an inferred return releases the deposit once the keg is certainly back" {
 }
 
 test "a keg that turns up years after the settlement isn't lost" {
-  expect standing(shipment(1, :scanned(9000, AccountId(1))), day_200) is :out
+  expect standing(shipment(1, :scanned(9000, south)), day_200) is :out
 }
 
 test "an account owes for the kegs that are out or lost" {

@@ -3,11 +3,10 @@
 import ./accounts { AccountId }
 import ./books { Book }
 import ./days { Day, Span }
+import ./fixtures { keg_of, north, south }
 import ./statements { IndexedBook, Limits, Statement }
-import ./trips { Event, Keg, Record }
+import ./trips { Event }
 
-const north = AccountId(0)
-const south = AccountId(1)
 const limits = Limits { transit: 2, lost_after: 6 }
 const start: Day = 10
 const end_of_search: Day = 22
@@ -68,11 +67,6 @@ fn book_of(
   if reported is some(day) { events.push((day, :reported_lost)) }
   if fate.last is some(event) { events.push((home, event)) }
   books.by_account([keg_of(events), keg_of(certain), keg_of(certain)], 2)[Int(party)]
-}
-
-fn keg_of(events: [(Day, Event)]) -> Keg {
-  records = events.map(((day, event)) => Record { day, ms: 0, event })
-  Keg { serial: "K", history: trips.reconstruct(records) }
 }
 
 fn one_if(is_counted: Bool) -> Int {

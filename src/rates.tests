@@ -1,5 +1,4 @@
-const north = AccountId(0)
-const south = AccountId(1)
+import ./fixtures { north, shipment, south }
 
 fn row(from: Day, deposit: Price) -> DatedRate {
   DatedRate { from, rate: Rate { deposit, lost_fee: deposit * 3 } }
@@ -11,7 +10,7 @@ fn example() -> Rates {
 }
 
 fn deposit_of(account: AccountId, shipped: Day) -> Price? {
-  example().of(Trip { account, shipped, back: none })?.deposit
+  example().of(shipment(shipped, to: account))?.deposit
 }
 
 test "a rate applies from its first day until the next one starts" {
@@ -28,6 +27,6 @@ test "an account's own rate wins once it has started, even over a later one for 
 }
 
 test "a trip keeps its rate, whenever it ends and whoever brings it back" {
-  trip = Trip { account: north, shipped: 29, back: :scanned(40, south) }
+  trip = shipment(29, :scanned(40, south))
   expect example().of(trip) == Rate { deposit: 30, lost_fee: 90 }
 }

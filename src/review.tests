@@ -1,12 +1,13 @@
 // Compares an account's review with the rules as README.md gives them, worked out the slow way.
 import ./causes { Cause }
+import ./fixtures { north, shipment }
 import ./truthful { Filing, Method, Plan }
 
 const limits = Limits { transit: 3, lost_after: 20 }
 const terms = Terms { rates: :flat(1), lost_after: limits.lost_after, as_of: days.last_day }
 
 fn review_of(book: Book, filed: [Statement]) -> Review {
-  Review(AccountId(0), book, filed, terms, limits.transit)
+  Review(north, book, filed, terms, limits.transit)
 }
 
 type Few = Int where 0 <= it <= 3
@@ -37,7 +38,7 @@ test "long absence is blamed before timing exactly once a statement has fallen s
   var shipped: List<Day> = [-limits.lost_after]
   for day in drawn { shipped.push(day) }
   for period in periods { shipped.push(period.last) }
-  shipments = shipped.map(day => Trip { account: AccountId(0), shipped: day, back: none })
+  shipments = shipped.map(day => shipment(day))
   found = review_of(Book { shipments }, filed)
   for compared in found.comparisons + found.totals {
     end = compared.period.last
@@ -149,11 +150,9 @@ test "every stretch is compared, and the whole runs and smallest miscounts are s
 
 // These kegs' days overlap, so the stretches that are miscounted often do too.
 test "the right totals are shown for every way to count a few kegs over six days" {
-  shipments = [(0, 2), (1, 3), (2, 4), (3, 7)].map(((first, last)) => Trip {
-    account: AccountId(0),
-    shipped: first,
-    back: :inferred(Span { first, last }),
-  })
+  shipments = [(0, 2), (1, 3), (2, 4), (3, 7)].map(
+    ((first, last)) => shipment(first, :inferred(Span { first, last }))
+  )
 
   for choice in 0..3.pow(6) {
     filed = List.filled_by(6, day => Statement {

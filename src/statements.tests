@@ -1,17 +1,12 @@
-import ./accounts { AccountId }
-import ./trips { Event, Keg, Record }
+import ./fixtures { keg_of, north, south }
+import ./trips { Event }
 
-const north = AccountId(0)
-const south = AccountId(1)
 const january = Span { first: 1, last: 31 }
 const february = Span { first: 32, last: 59 }
 const march = Span { first: 60, last: 90 }
 
 // The books of north and south, for one keg with these scans.
-fn books_for(events: [(Day, Event)]) -> List<Book> {
-  records = events.map(((day, event)) => Record { day, ms: 0, event })
-  books.by_account([Keg { serial: "K1", history: trips.reconstruct(records) }], 2)
-}
+fn books_for(events: [(Day, Event)]) -> List<Book> { books.by_account([keg_of(events)], 2) }
 
 // Takes the counts received, returned and held, and lists what's found about each.
 fn findings(book: Book, period: Span, stated: [Size; 3]) -> Text {

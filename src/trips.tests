@@ -1,52 +1,48 @@
-const north = AccountId(0)
-const south = AccountId(1)
+import ./fixtures { north, shipment, south }
 
 fn record(day: Day, event: Event, ms: MsOfDay = 0) -> Record { Record { day, ms, event } }
-
-fn trip(account: AccountId, shipped: Day, back: Return?) -> Trip { Trip { account, shipped, back } }
 
 expect reconstruct([]) == History { trips: [], unmatched: [] }
 
 test "a return ends the trip, whoever brings the keg back" {
   via = each(north, south)
   history = reconstruct([record(1, :filled), record(2, :shipped(north)), record(9, :returned(via))])
-  expect history == History { trips: [trip(north, 2, :scanned(9, via))], unmatched: [] }
+  expect history == History { trips: [shipment(2, :scanned(9, via))], unmatched: [] }
 }
 
 test "a refill implies a return, on any day since the shipment" {
   history =
     reconstruct([record(2, :shipped(north)), record(30, :filled), record(31, :shipped(south))])
   expect history.trips
-    == [trip(north, 2, :inferred(Span { first: 2, last: 30 })), trip(south, 31, none)]
+    == [shipment(2, :inferred(Span { first: 2, last: 30 })), shipment(31, to: south)]
 }
 
 test "a shipment implies a return when the refill missed its scan too" {
   next = each(north, south)
   expect reconstruct([record(2, :shipped(north)), record(3, :shipped(next))]).trips
-    == [trip(north, 2, :inferred(Span { first: 2, last: 3 })), trip(next, 3, none)]
+    == [shipment(2, :inferred(Span { first: 2, last: 3 })), shipment(3, to: next)]
 }
 
 test "of two shipments in a row on one day, the last stands" {
   last = each(north, south)
   expect reconstruct([record(2, :shipped(north)), record(2, :shipped(last))]).trips
-    == [trip(last, 2, none)]
+    == [shipment(2, to: last)]
 }
 
 test "of two returns in a row on one day, the first stands" {
   records = [record(2, :shipped(north)), record(9, :returned(north)), record(9, :returned(south))]
-  expect reconstruct(records)
-    == History { trips: [trip(north, 2, :scanned(9, north))], unmatched: [] }
+  expect reconstruct(records) == History { trips: [shipment(2, :scanned(9, north))], unmatched: [] }
 }
 
 test "the time of day orders a keg that goes out and comes back on one day" {
   records = [record(2, :returned(north), ms: 900), record(2, :shipped(north), ms: 100)]
-  expect reconstruct(records).trips == [trip(north, 2, :scanned(2, north))]
+  expect reconstruct(records).trips == [shipment(2, :scanned(2, north))]
 }
 
 test "scans made at the same instant are taken in the order of the file" {
   (out, back) = (record(2, :shipped(north)), record(2, :returned(south)))
-  expect reconstruct([out, back]).trips == [trip(north, 2, :scanned(2, south))]
-  expect reconstruct([back, out]).trips == [trip(north, 2, none)]
+  expect reconstruct([out, back]).trips == [shipment(2, :scanned(2, south))]
+  expect reconstruct([back, out]).trips == [shipment(2)]
 }
 
 test "a return with no shipment is kept apart from the trips" {
@@ -123,7 +119,7 @@ fn days_reported(records: [Record]) -> List<Day?> {
 
 test "a trip keeps its earliest report, and stays out" {
   expect reconstruct([report(20), record(2, :shipped(north)), report(10), report(10)]).trips
-    == [Trip { ..trip(north, 2, none), reported: 10 }]
+    == [Trip { ..shipment(2), reported: 10 }]
 }
 
 test "a report goes to the trip that the keg is on at that time of day" {
@@ -146,7 +142,7 @@ test "a report made at the instant of a scan is taken in the order of the file" 
 test "a report between a shipment and its repeat is of no trip" {
   records = [record(2, :shipped(north)), report(2, ms: 100), record(2, :shipped(south), ms: 200)]
   expect reconstruct(records)
-    == History { trips: [trip(south, 2, none)], unmatched: [], stray_reports: [2] }
+    == History { trips: [shipment(2, to: south)], unmatched: [], stray_reports: [2] }
 }
 
 // These are eight hours apart, so that there are ties, and repeats across midnight.
