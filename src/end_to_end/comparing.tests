@@ -103,6 +103,18 @@ test "long absence is blamed first from the statement that falls short" with sce
   })
 }
 
+const refilled_late_output: Str = embed "expected/refilled_late.txt"
+
+test "a long-absent keg is timing once its return is inferred, though the statement falls short"
+    with scenarios {
+  scans = [
+    "K1,2026-01-05,08:00,ship,North",
+    "K1,2026-12-01,08:00,fill,",
+  ]
+  filed = ["North,2026-01-01,2026-09-30,1,0,0"]
+  expect_reconciliation(scans, filed, CommandResult { exit_code: 0, stdout: refilled_late_output })
+}
+
 const claimed_twice_output: Str = embed "expected/claimed_twice.txt"
 
 test "a later statement doesn't clear a return that was claimed twice" with scenarios {

@@ -145,3 +145,22 @@ test "trips lists a keg's rows in the order of the scans that begin them" (rows:
     }
   })
 }
+
+test "a distributor's list has what it was sent, and whatever it brought back" with scenarios {
+  scans = [
+    "K1,2026-01-05,08:00,ship,North",
+    "K1,2026-01-20,08:00,return,South",
+    "K1,2026-01-22,08:00,ship,North",
+    "K2,2026-01-03,08:00,return,North",
+    "K2,2026-01-06,08:00,ship,South",
+    "K2,2026-02-01,08:00,fill,",
+    "K2,2026-02-09,08:00,return,South",
+  ]
+  with_tool(() => {
+    expect trips_with(scans, "--distributor south") == listing([
+      "K1,North,2026-01-05,returned,2026-01-20,2026-01-20,South",
+      "K2,South,2026-01-06,inferred,2026-01-06,2026-02-01,",
+      "K2,,,unmatched,2026-02-09,2026-02-09,South",
+    ])
+  })
+}

@@ -2,7 +2,7 @@
 import server/scenarios { CommandResult, run_command }
 import ./harness {
   bill_header, bill_with, detail_header, february, july, listing, reconcile_at, reconcile_with,
-  sheet_of, trips_with, with_tool,
+  refusal, sheet_of, trips_with, with_tool,
 }
 
 const reported_scans: List<Str> = [
@@ -29,6 +29,16 @@ test "trips lists a reported keg as out, and a report opens no account" with sce
     ])
 
     expect run_command("trips scans --distributor West").exit_code == 2
+  })
+}
+
+test "a serial that has only reports is no keg" with scenarios {
+  scans = [
+    "K1,2026-01-05,08:00,ship,North",
+    "K7,2026-01-09,08:00,lost,",
+  ]
+  with_tool(() => {
+    expect trips_with(scans, "--keg K7") == refusal("no keg has the serial K7")
   })
 }
 
@@ -77,6 +87,27 @@ test "a report that's entered late is a correction, and one past the limit does 
       stdout: sheet_of(detail_header, [
         "North,2026-07-05,K4,fee,2026-01-06,90.00",
         "North,2026-07-31,,correction,,100.00",
+      ]),
+    }
+  })
+}
+
+test "a late report bills whoever has the keg by then, and not the account that it names"
+    with scenarios {
+  scans = [
+    "K1,2026-01-05,08:00,ship,North",
+    "K1,2026-02-02,08:00,fill,",
+    "K1,2026-02-03,08:00,ship,South",
+    "K1,2026-02-10,09:00,lost,North",
+    "K9,2026-03-05,06:00,fill,",
+  ]
+  with_tool(() => {
+    ran = bill_with(scans, rates, ["North,2026-01-31,bill,30"], "{february} --detail")
+    expect ran == CommandResult {
+      stdout: sheet_of(detail_header, [
+        "North,2026-02-02,K1,release,2026-01-05,-30.00",
+        "South,2026-02-03,K1,deposit,2026-02-03,35.00",
+        "South,2026-02-10,K1,fee,2026-02-03,100.00",
       ]),
     }
   })

@@ -101,6 +101,8 @@ table BadScan | row: Str                     | reason: Str {
   serial      | " ,2026-01-05,08:00,fill,"   | "serial: can't be blank"
   date        | "K1,2026-02-30,08:00,fill,"  | "date: must be a date, such as 2026-01-02"
   time        | "K1,2026-01-05,25:00,fill,"  | "time: must be a time of day, such as 09:30"
+  one_digit   | "K1,2026-01-05,8:00,fill,"   | "time: must be a time of day, such as 09:30"
+  commas      | ",,,,"                       | "serial: can't be blank"
   short       | "K1,2026-01-05"              | "a row has a different number of cells than the header"
   quote       | `K1,"2026`                   | "a quote isn't closed"
 }

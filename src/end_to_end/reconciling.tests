@@ -1,7 +1,7 @@
 // The options of `reconcile`, and the deposits that it settles.
 import server/scenarios { CommandResult, run_command }
-import ./harness { has_line, reconcile_at, reconcile_with, refusal, with_example, with_tool }
-import ./samples { example_scans, winter_rates, winter_scans, winter_statements }
+import ./harness { Input, has_line, reconcile_at, reconcile_with, refusal, with_example, with_tool }
+import ./samples { example_scans, plain_rates, winter_rates, winter_scans, winter_statements }
 
 test "the exit code is for the chosen account, under the chosen limits" with scenarios {
   with_example(() => {
@@ -52,6 +52,35 @@ test "an earlier settlement leaves out later statements and returns" with scenar
     ran = run_command("reconcile scans statements --deposit 1000.25 --as-of 2026-02-19")
     expect ran.exit_code == 0 and has_line(ran, "North 3 0 3,000.75 none")
     expect not ran.stdout.contains("Returns credited elsewhere")
+  })
+}
+
+const every_remark_output: Str = embed "expected/every_remark.txt"
+
+test "a tie, a gap, a lost keg and an account with no statement are all shown" with scenarios {
+  scans = [
+    "K1,2026-01-05,08:00,ship,North",
+    "K2,2026-01-31,08:00,fill,",
+    "K2,2026-01-31,08:00,ship,North",
+    "K3,2026-03-10,08:00,return,North",
+    "K4,2026-03-20,08:00,ship,South",
+    "K9,2026-04-01,06:00,fill,",
+  ]
+  filed = [
+    "North,2026-01-01,2026-01-31,3,0,3",
+    "North,2026-03-01,2026-03-31,0,1,1",
+  ]
+  with_tool(() => {
+    expect reconcile_with(scans, filed, "--transit 0 --lost-after 60")
+      == CommandResult { stdout: every_remark_output }
+  })
+}
+
+test "only the last of an option counts, and --deposit may have more zeros" with scenarios {
+  with_example(() => {
+    command = "reconcile scans statements --deposit"
+    expect run_command("{command} 30 --deposit 1.500 --distributor South --distributor North")
+      == run_command("{command} 1.50 --distributor North")
   })
 }
 
@@ -143,5 +172,32 @@ test "reconcile names the account whose deposits are too large" with scenarios {
     expect reconcile_at(winter_scans, winter_statements, [
       "2026-01-01,,30,0", "2026-01-01,South,90000000000000000,0",
     ]) == refusal("the amounts for South are too large to add up")
+  })
+}
+
+test "the keg with no rate is named, though it's back and another comes first" with scenarios {
+  scans = [
+    "K1,2026-01-05,08:00,ship,North",
+    "K2,2025-12-20,08:00,ship,North",
+    "K2,2026-01-10,08:00,return,North",
+    "K9,2026-03-02,06:00,fill,",
+  ]
+  with_tool(() => {
+    expect reconcile_at(scans, ["North,2026-01-01,2026-01-31,1,1,1"], plain_rates)
+      == refusal("there's no rate for keg K2, shipped to North on 2025-12-20")
+  })
+}
+
+test "a deposit that fits once is refused on two kegs" with scenarios {
+  scans = [
+    "K1,2026-01-05,08:00,ship,North",
+    "K2,2026-01-05,08:00,ship,North",
+    "K9,2026-03-02,06:00,fill,",
+  ]
+  with_tool(() => {
+    Input.scans.write(scans)
+    Input.statements.write(["North,2026-01-01,2026-01-31,2,0,2"])
+    expect run_command("reconcile scans statements --deposit 90000000000000000")
+      == refusal("--deposit is too large to add up")
   })
 }

@@ -3,8 +3,8 @@ import server/scenarios { CommandResult, run_command }
 import ../days { date_of }
 import ../money { Money }
 import ./harness {
-  bill_header, bill_with, february, has_line, june, listing, reconcile_with, sheet_of, trips_with,
-  with_tool,
+  bill_header, bill_with, february, has_line, june, listing, reconcile_at, reconcile_with, refusal,
+  sheet_of, trips_with, with_tool,
 }
 import ./samples {
   DrawnRow, DrawnRows, example_scans, example_statements, plain_rates, scans_from, summer_rates,
@@ -205,5 +205,35 @@ test "a bill warns of ties and of scans that end too soon, on standard error" wi
       stdout: sheet_of(bill_header, []),
       stderr: "kegs: warning: there are no scans.\n",
     }
+  })
+}
+
+// Checks that each line has its own words, in this order.
+fn expect_lines(lines: [Str], words: [Str]) {
+  expect lines.size == words.size
+  for at, line in lines { expect line.contains(words[at]) }
+}
+
+test "the warnings come in a fixed order, and a refusal leaves only that of the rates"
+    with scenarios {
+  scans = [
+    "K1,2026-02-05,08:00,fill,", "K1,2026-02-05,08:00,ship,North", "K2,2026-02-06,08:00,lost,",
+  ]
+  rates = plain_rates + ["2026-01-01,Nort,1,1"]
+  ledger = ["Nroth,2026-01-31,bill,30"]
+  with_tool(() => {
+    expect_lines(bill_with(scans, rates, ledger, february).stderr.lines(), [
+      "but the rates", "the scans end", "old scans", "mistyped", "same date", "wasn't out",
+    ])
+    expect_lines(bill_with(scans, rates, ledger, "{february} --distributor Nort").stderr.lines(), [
+      "but the rates",
+      "no distributor is named",
+    ])
+
+    ran = reconcile_at(scans, ["North,2026-02-01,2026-02-28,1,0,1"], rates)
+    expect_lines(ran.stderr.lines(), ["but the rates", "wasn't out"])
+    expect_lines(ran.stdout.lines().filter(line => line.starts_with("Warning: ")), [
+      "out or lost", "on its way home", "same date",
+    ])
   })
 }
