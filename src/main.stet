@@ -10,7 +10,7 @@ import ./bills { AlreadyBilled, Bill, Posting }
 import ./books
 import ./days { Day, date_of }
 import ./deposits { LostAfterDays, NoRate, Terms }
-import ./input { BadInput }
+import ./input { BadInput, RatesFile }
 import ./money { AmountTooLarge, Price }
 import ./rates { Rates }
 import ./reconciliation
@@ -97,7 +97,9 @@ fn reconcile(scans_file: cli.File, statements_file: cli.File, options: Reconcile
   filed = input.read_statements(statements_file, edit names)
   fleet = input.read_fleet(scans_file, edit names)
   rates: Rates = if options.rates is some(file) {
-    read_rates(file, names)
+    listed = input.read_rates(file, names)
+    warn(warnings.of_unused_rates(listed.unknown))
+    listed.rates
   } else {
     :flat(options.deposit else panic("one of the two options is given"))
   }
@@ -121,9 +123,10 @@ fn reconcile(scans_file: cli.File, statements_file: cli.File, options: Reconcile
     reviews.push(found)
   }
 
-  for doubt in warnings.of_stray_reports(fleet.kegs) { warn(doubt) }
-  var doubts = warnings.of_short_scans(fleet.last_scan, reviews, as_of, options.transit)
-  if warnings.of_ties(fleet.kegs) is some(doubt) { doubts.push(doubt) }
+  warn(warnings.of_stray_reports(fleet.kegs))
+  doubts = warnings.of_short_scans(fleet.last_scan, as_of)
+    + warnings.of_kegs_in_transit(fleet.last_scan, reviews, options.transit)
+    + warnings.of_ties(fleet.kegs)
   io.with_stdout(add => add(reconciliation.text(reviews, names, terms, doubts)))
   if reviews.all(found => found.is_explained()) { 0 } else { exit_unexplained }
 }
@@ -132,18 +135,19 @@ fn bill(scans: cli.File, rates_file: cli.File, ledger_file: cli.File, options: B
   var names = Accounts()
   fleet = input.read_fleet(scans, edit names)  // This comes first, so that its spellings win.
   ledger = input.read_ledger(ledger_file, edit names)
-  rates = read_rates(rates_file, names)
+  RatesFile { rates, unknown } = input.read_rates(rates_file, names)
+  warn(warnings.of_unused_rates(unknown))
   only = chosen_account(options.distributor, names)
   from = options.from.day_number()
   terms = Terms { rates, lost_after: options.lost_after, as_of: options.to.day_number() }
 
   // Every bill is worked out before any is printed, since a later one may be refused.
   billed = bill_accounts(fleet.kegs, ledger.postings, names, only, from, terms)
-  for doubt in warnings.of_short_scans(fleet.last_scan, [], terms.as_of, 0) { warn(doubt) }
-  if warnings.of_old_bills(ledger.postings, fleet.first_scan) is some(doubt) { warn(doubt) }
-  for account in ledger.opened { warn(warnings.of_unscanned_name(names.name(account))) }
-  if warnings.of_ties(fleet.kegs) is some(doubt) { warn(doubt) }
-  for doubt in warnings.of_stray_reports(fleet.kegs) { warn(doubt) }
+  warn(warnings.of_short_scans(fleet.last_scan, terms.as_of))
+  warn(warnings.of_old_bills(ledger.postings, fleet.first_scan))
+  warn(warnings.of_unscanned_names(ledger.opened, names))
+  warn(warnings.of_ties(fleet.kegs))
+  warn(warnings.of_stray_reports(fleet.kegs))
 
   if options.detail {
     print_detail(billed, fleet.kegs, names, from, terms)
@@ -218,12 +222,6 @@ fn already_billed(account: Str, day: Day) -> BadInput {
   }
 }
 
-fn read_rates(file: cli.File, names: Accounts) -> Rates {
-  found = input.read_rates(file, names)
-  for name in found.unknown { warn(warnings.of_unknown_name(name)) }
-  found.rates
-}
-
 // The books don't keep each trip's serial, but any keg with the same trip has no rate either.
 fn no_rate(missing: NoRate, kegs: [Keg], names: Accounts) -> BadInput {
   trip = missing.trip
@@ -240,7 +238,9 @@ fn too_large(account: Str, rates: Rates) -> BadInput {
   BadInput { message: "the amounts for {account} are too large to add up" }
 }
 
-fn warn(doubt: Str) { io.print_error("kegs: warning: {doubt}") }
+fn warn(doubts: [Text]) {
+  for doubt in doubts { io.print_error("kegs: warning: {doubt}") }
+}
 
 fn end_of_last_statement(filed: Map<AccountId, List<Statement>>) -> Day {
   ends = filed.filter_map((_, in_order) => in_order.last()?.period.last)
@@ -257,7 +257,7 @@ fn list_trips(scans: cli.File, options: TripsOptions) -> u8 {
     if kegs.is_empty() { fail BadInput { message: "no keg has the serial {typed}" } }
   }
 
-  if warnings.of_ties(kegs) is some(doubt) { warn(doubt) }
+  warn(warnings.of_ties(kegs))
 
   var sheet = csv.Writer.for_people(',', line_ending: :lf)
   io.with_stdout(add => {
