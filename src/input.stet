@@ -10,11 +10,10 @@ import ./bills { Posting, PostingKind }
 import ./days { Day, Span }
 import ./money { Money, Price }
 import ./rates { DatedRate, Rate, Rates, Schedule }
+import ./refusals { Refusal, bad_line }
 import ./spelling
 import ./statements { Statement }
 import ./trips { Event, Keg, Record }
-
-pub data BadInput { message: Text }
 
 type BadRow { reason: Text }
 
@@ -201,7 +200,7 @@ fn each_row<T: csv.Csv + Owned>(file: cli.File, handle: fn(T) fails BadRow) {
       }
     }
   }) catch io.Error(e) {
-    fail BadInput { message: "{e.unquoted()}" }
+    fail Refusal { message: "{e.unquoted()}" }
   }
 
   if rows.end() is :invalid(kind) { fail bad_line(file, rows.error_line(), "{kind.message()}") }
@@ -228,8 +227,4 @@ fn refuse_hidden_row(file: cli.File, rows: csv.LineReader, cells: [Text]) {
 fn miscounted_cells(rows: csv.LineReader) -> List<Text> {
   parsed = csv.rows(rows.raw_lines().utf8_lossy(), ',') catch csv.ParseError(_) { return [] }
   parsed.flat_map(cells => cells)
-}
-
-fn bad_line(file: cli.File, line: Int, reason: Str) -> BadInput {
-  BadInput { message: "{file.text()}: line {line}: {reason}" }
 }

@@ -3,82 +3,33 @@ import cli
 import csv
 import io
 import system
-import time
 import ./accounts { AccountId, Accounts }
 import ./bill_list
 import ./bills { AlreadyBilled, Bill, Posting }
 import ./books
-import ./days { Day, date_of }
-import ./deposits { LostAfterDays, NoRate, Terms }
-import ./input { BadInput, RatesFile }
-import ./money { AmountTooLarge, Price }
+import ./command_line { BillOptions, Command, ReconcileOptions, TripsOptions }
+import ./days { Day }
+import ./deposits { NoRate, Terms }
+import ./input { RatesFile }
+import ./money { AmountTooLarge }
 import ./rates { Rates }
 import ./reconciliation
+import ./refusals { Refusal }
 import ./review { Review }
 import ./statements { Statement }
 import ./trip_list
 import ./trips { Keg }
 import ./warnings
 
-// Reconciles a brewery's keg scans with its distributors' statements, and bills them.
-type Command =
-  | reconcile(scans: cli.File, statements: cli.File, ReconcileOptions)  // settle each account
-  | bill(scans: cli.File, rates: cli.File, ledger: cli.File, BillOptions)  // bill a period, as CSV
-  | trips(scans: cli.File, TripsOptions)  // list each keg's trips, as CSV
-
-const default_lost_after = 180
-
-data ReconcileOptions {
-  deposit: Price?,  // the deposit on every keg
-  rates: cli.File?,  // the deposits by date and distributor, in place of --deposit
-  as_of: time.Date?,  // when to settle, if not at the end of the last statement
-  transit: Size = 3,  // the longest journey to or from a distributor
-  lost_after: LostAfterDays = default_lost_after,  // how long a keg may go unseen
-  distributor: Text?,  // report only this account
-} where (deposit is none) != (rates is none), "give exactly one of --deposit and --rates"
-
-data BillOptions {
-  from: time.Date,                                 // the period's first day
-  to: time.Date,                                   // its last day
-  lost_after: LostAfterDays = default_lost_after,  // how long a keg may go unseen
-  distributor: Text?,                              // bill only this account
-  detail: Bool,                                    // list the entries that add up to each bill
-} where from <= to, "--to is before --from"
-
-data TripsOptions {
-  keg: Text?,          // list only this keg
-  distributor: Text?,  // list only what this distributor was sent or brought back
-}
-
-Command is cli.Cli
-
-ReconcileOptions is cli.Cli {
-  deposit as "--deposit AMOUNT",
-  rates as "--rates FILE",
-  as_of as "--as-of DATE",
-  transit as "--transit DAYS",
-  lost_after as "--lost-after DAYS",
-  distributor as "--distributor NAME"
-}
-
-BillOptions is cli.Cli {
-  from as "--from DATE",
-  to as "--to DATE",
-  lost_after as "--lost-after DAYS",
-  distributor as "--distributor NAME"
-}
-
-TripsOptions is cli.Cli { keg as "--keg SERIAL", distributor as "--distributor NAME" }
-
 const exit_unexplained: u8 = 1
-const exit_bad_input: u8 = 2
+const exit_refused: u8 = 2
 const exit_output_lost: u8 = 3
 
 fn main() -> u8 {
   command = cli.read<Command>("kegs") catch e { return cli.report(e) }
   run(command) catch failure {
     match failure {
-      BadInput(bad) => io.report(exit_bad_input, "kegs: {system.unquoted_line(bad.message)}")
+      Refusal(why) => io.report(exit_refused, "kegs: {system.unquoted_line(why.message)}")
       io.Error(e) => io.report(exit_output_lost, "kegs: the output is incomplete: {e}")
     }
   }
@@ -115,8 +66,8 @@ fn reconcile(scans_file: cli.File, statements_file: cli.File, options: Reconcile
     book = all_books[Int(account)]
     found = Review(account, book, filed.get(account) else [], terms, options.transit) catch e {
       fail match e {
-        NoRate(missing) => no_rate(missing, fleet.kegs, names)
-        AmountTooLarge(_) => too_large(names.name(account), terms.rates)
+        NoRate(missing) => refusals.no_rate(missing, fleet.kegs, names)
+        AmountTooLarge(_) => refusals.too_large(names.name(account), terms.rates)
       }
     }
 
@@ -204,9 +155,9 @@ fn bill_accounts(
     shipments = all_books[Int(account)].shipments
     found = bills.for_period(shipments, ledger.get(account) else [], from, terms) catch e {
       fail match e {
-        AlreadyBilled(clash) => already_billed(names.name(account), clash.day)
-        NoRate(missing) => no_rate(missing, kegs, names)
-        AmountTooLarge(_) => too_large(names.name(account), terms.rates)
+        AlreadyBilled(clash) => refusals.already_billed(names.name(account), clash.day)
+        NoRate(missing) => refusals.no_rate(missing, kegs, names)
+        AmountTooLarge(_) => refusals.too_large(names.name(account), terms.rates)
       }
     }
 
@@ -216,35 +167,13 @@ fn bill_accounts(
   billed
 }
 
-fn already_billed(account: Str, day: Day) -> BadInput {
-  BadInput {
-    message: "the ledger has a bill for {account} dated {date_of(day)}, inside the period",
-  }
-}
-
-// The books don't keep each trip's serial, but any keg with the same trip has no rate either.
-fn no_rate(missing: NoRate, kegs: [Keg], names: Accounts) -> BadInput {
-  trip = missing.trip
-  keg = kegs.first_where(keg => keg.history.trips.has(trip)) else panic("each trip is a keg's")
-  shipment = "shipped to {names.name(trip.account)} on {date_of(trip.shipped)}"
-  BadInput { message: "there's no rate for keg {keg.serial}, {shipment}" }
-}
-
-fn too_large(account: Str, rates: Rates) -> BadInput {
-  if rates is :flat(_) {
-    return BadInput { message: "--deposit is too large to add up" }
-  }
-
-  BadInput { message: "the amounts for {account} are too large to add up" }
-}
-
 fn warn(doubts: [Text]) {
   for doubt in doubts { io.print_error("kegs: warning: {doubt}") }
 }
 
 fn end_of_last_statement(filed: Map<AccountId, List<Statement>>) -> Day {
   ends = filed.filter_map((_, in_order) => in_order.last()?.period.last)
-  ends.max() else fail BadInput { message: "there are no statements, so --as-of is needed" }
+  ends.max() else fail refusals.no_statements()
 }
 
 fn list_trips(scans: cli.File, options: TripsOptions) -> u8 {
@@ -254,7 +183,7 @@ fn list_trips(scans: cli.File, options: TripsOptions) -> u8 {
   if options.keg is some(typed) {
     serial = input.serial_of(typed)
     kegs.retain(keg => keg.serial == serial and not keg.is_only_reported)
-    if kegs.is_empty() { fail BadInput { message: "no keg has the serial {typed}" } }
+    if kegs.is_empty() { fail refusals.unknown_keg(typed) }
   }
 
   warn(warnings.of_ties(kegs))
@@ -274,6 +203,6 @@ fn list_trips(scans: cli.File, options: TripsOptions) -> u8 {
 
 fn chosen_account(typed: Text?, names: Accounts) -> AccountId? {
   name = try typed
-  account = names.find(name) else fail BadInput { message: "no distributor is named {name}" }
+  account = names.find(name) else fail refusals.unknown_distributor(name)
   account
 }

@@ -1,0 +1,43 @@
+// The reasons for which a run prints no answer, and their wording.
+import cli
+import ./accounts { Accounts }
+import ./days { Day, date_of }
+import ./deposits { NoRate }
+import ./rates { Rates }
+import ./trips { Keg }
+
+pub data Refusal { message: Text }
+
+pub fn bad_line(file: cli.File, line: Int, reason: Str) -> Refusal {
+  Refusal { message: "{file.text()}: line {line}: {reason}" }
+}
+
+pub fn unknown_distributor(typed: Str) -> Refusal {
+  Refusal { message: "no distributor is named {typed}" }
+}
+
+pub fn unknown_keg(typed: Str) -> Refusal { Refusal { message: "no keg has the serial {typed}" } }
+
+pub fn no_statements() -> Refusal {
+  Refusal { message: "there are no statements, so --as-of is needed" }
+}
+
+pub fn already_billed(account: Str, day: Day) -> Refusal {
+  Refusal { message: "the ledger has a bill for {account} dated {date_of(day)}, inside the period" }
+}
+
+// The books don't keep each trip's serial, but any keg with the same trip has no rate either.
+pub fn no_rate(missing: NoRate, kegs: [Keg], names: Accounts) -> Refusal {
+  trip = missing.trip
+  keg = kegs.first_where(keg => keg.history.trips.has(trip)) else panic("each trip is a keg's")
+  shipment = "shipped to {names.name(trip.account)} on {date_of(trip.shipped)}"
+  Refusal { message: "there's no rate for keg {keg.serial}, {shipment}" }
+}
+
+pub fn too_large(account: Str, rates: Rates) -> Refusal {
+  if rates is :flat(_) {
+    return Refusal { message: "--deposit is too large to add up" }
+  }
+
+  Refusal { message: "the amounts for {account} are too large to add up" }
+}
