@@ -1,14 +1,51 @@
-// The lines of CSV that the bill command prints.
+// The CSV that the bill command prints.
 import csv
+import io
 import printf
+import ./accounts { AccountId, Accounts }
 import ./bills { Bill, Entry }
+import ./books
 import ./days { Day, date_of }
+import ./deposits { NoRate, Terms }
 import ./money { Money }
+import ./trips { Keg }
 
-pub const header =
+const bill_header =
   "distributor,shipped,charged,back,released,lost,fees,correction,bill,brought_forward,paid,due\n"
 
-pub fn bill_line(name: Str, bill: Bill) -> Text {
+const detail_header = "distributor,date,serial,entry,shipped,amount\n"
+
+pub fn print_bills(billed: [(AccountId, Bill)], names: Accounts) {
+  io.with_stdout(add => {
+    add(bill_header)
+    for (account, bill) in billed { add(bill_line(names.name(account), bill)) }
+  })
+}
+
+// Holds one account's entries in memory at a time.
+pub fn print_detail(
+  billed: [(AccountId, Bill)],
+  kegs: [Keg],
+  names: Accounts,
+  from: Day,
+  terms: Terms,
+) {
+  shipments = books.shipments_by_account(kegs, names.count())
+  io.with_stdout(add => {
+    add(detail_header)
+    for (account, bill) in billed {
+      name = names.name(account)
+      entries = bills.entries(shipments[Int(account)], from, terms) catch NoRate(_) {
+        panic("an account that has a bill has a rate for each trip")
+      }
+
+      for entry in entries { add(entry_line(name, entry)) }
+      if bill.correction != 0 { add(correction_line(name, terms.as_of, bill.correction)) }
+    }
+  })
+}
+
+fn bill_line(name: Str, bill: Bill) -> Text {
   var figures = List<Text>()
   for line in [bill.charged, bill.released, bill.fees] {
     figures.append(["{line.kegs}", line.amount.text()])
@@ -21,16 +58,14 @@ pub fn bill_line(name: Str, bill: Bill) -> Text {
   line_of([name], figures)
 }
 
-pub const detail_header = "distributor,date,serial,entry,shipped,amount\n"
-
-pub fn entry_line(name: Str, entry: Entry) -> Text {
+fn entry_line(name: Str, entry: Entry) -> Text {
   line_of(
     [name, date_of(entry.day), entry.serial, entry.kind.name, date_of(entry.shipped)],
     [entry.amount.text()],
   )
 }
 
-pub fn correction_line(name: Str, day: Day, correction: Money) -> Text {
+fn correction_line(name: Str, day: Day, correction: Money) -> Text {
   line_of([name, date_of(day), "", "correction", ""], [correction.text()])
 }
 

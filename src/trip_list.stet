@@ -1,16 +1,30 @@
-// The rows that the trips command prints.
+// The CSV that the trips command prints.
+import csv
+import io
 import printf
 import ./accounts { AccountId, Accounts }
 import ./days { date_of }
 import ./trips { Keg, Trip, UnmatchedReturn }
 
-pub const header: List<Text> = [
+const header: List<Text> = [
   "serial", "distributor", "shipped", "status", "back_earliest", "back_latest", "back_via",
 ]
 
-// Returns the keg's rows in the order of the scans that begin them. If `only` is given, they're
-// those that involve that account.
-pub fn rows(keg: Keg, names: Accounts, only: AccountId?) -> List<List<Text>> {
+// If `only` is given, this lists just the rows that involve that account.
+pub fn print(kegs: [Keg], names: Accounts, only: AccountId?) {
+  var sheet = csv.Writer.for_people(',', line_ending: :lf)
+  io.with_stdout(add => {
+    sheet.write_row(header)
+    add(sheet.take_text())
+    for keg in kegs {
+      for row in rows(keg, names, only) { sheet.write_row(row) }
+      add(sheet.take_text())
+    }
+  })
+}
+
+// Returns the keg's rows in the order of the scans that begin them.
+fn rows(keg: Keg, names: Accounts, only: AccountId?) -> List<List<Text>> {
   // Each row goes with the number of trips before it. On a tie, the unmatched returns stay first.
   var placed = List<(Size, List<Text>)>()
   for unmatched in keg.history.unmatched {

@@ -1,0 +1,132 @@
+// Runs each command: it reads the files, works out the answer, gives any warnings and prints.
+import cli
+import io
+import ./accounts { AccountId, Accounts }
+import ./bill_list
+import ./bills { AlreadyBilled }
+import ./books
+import ./command_line { BillOptions, ReconcileOptions, TripsOptions }
+import ./days { Day }
+import ./deposits { NoRate, Terms }
+import ./input { RatesFile }
+import ./money { AmountTooLarge }
+import ./rates { Rates }
+import ./reconciliation
+import ./refusals
+import ./review { Review }
+import ./statements { Statement }
+import ./trip_list
+import ./trips { Keg }
+import ./warnings
+
+// Returns whether every difference is explained.
+pub fn reconcile(scans_csv: cli.File, statements_csv: cli.File, options: ReconcileOptions) -> Bool {
+  var names = Accounts()
+  filed = input.read_statements(statements_csv, edit names)
+  fleet = input.read_fleet(scans_csv, edit names)
+  rates: Rates = if options.rates is some(rates_csv) {
+    listed = input.read_rates(rates_csv, names)
+    warn(warnings.of_unused_rates(listed.unknown))
+    listed.rates
+  } else {
+    :flat(options.deposit else panic("one of the two options is given"))
+  }
+
+  only = chosen_account(options.distributor, names)
+  as_of = options.as_of?.day_number() else end_of_last_statement(filed)
+  terms = Terms { rates, lost_after: options.lost_after, as_of }
+  all_books = books.by_account(fleet.kegs, names.count())
+  reviews = for_each_account(names, only, fleet.kegs, terms, account => {
+    Review(account, all_books[Int(account)], filed.get(account) else [], terms, options.transit)
+  })
+
+  warn(warnings.of_stray_reports(fleet.kegs))
+  doubts = warnings.of_short_scans(fleet.last_scan, as_of)
+    + warnings.of_kegs_in_transit(fleet.last_scan, reviews, options.transit)
+    + warnings.of_ties(fleet.kegs)
+  io.with_stdout(add => add(reconciliation.text(reviews, names, terms, doubts)))
+  reviews.all(found => found.is_explained())
+}
+
+pub fn bill(scans_csv: cli.File, rates_csv: cli.File, ledger_csv: cli.File, options: BillOptions) {
+  var names = Accounts()
+  fleet = input.read_fleet(scans_csv, edit names)  // This comes first, so that its spellings win.
+  ledger = input.read_ledger(ledger_csv, edit names)
+  RatesFile { rates, unknown } = input.read_rates(rates_csv, names)
+  warn(warnings.of_unused_rates(unknown))
+
+  only = chosen_account(options.distributor, names)
+  from = options.from.day_number()
+  terms = Terms { rates, lost_after: options.lost_after, as_of: options.to.day_number() }
+  all_books = books.by_account(fleet.kegs, names.count())
+  billed = for_each_account(names, only, fleet.kegs, terms, account => {
+    postings = ledger.postings.get(account) else []
+    (account, bills.for_period(all_books[Int(account)].shipments, postings, from, terms))
+  })
+
+  warn(warnings.of_short_scans(fleet.last_scan, terms.as_of))
+  warn(warnings.of_old_bills(ledger.postings, fleet.first_scan))
+  warn(warnings.of_unscanned_names(ledger.opened, names))
+  warn(warnings.of_ties(fleet.kegs))
+  warn(warnings.of_stray_reports(fleet.kegs))
+  if options.detail {
+    bill_list.print_detail(billed, fleet.kegs, names, from, terms)
+  } else {
+    bill_list.print_bills(billed, names)
+  }
+}
+
+pub fn list_trips(scans_csv: cli.File, options: TripsOptions) {
+  var names = Accounts()
+  var kegs = input.read_fleet(scans_csv, edit names).kegs
+  only = chosen_account(options.distributor, names)
+  if options.keg is some(typed) {
+    serial = input.serial_of(typed)
+    kegs.retain(keg => keg.serial == serial and not keg.is_only_reported)
+    if kegs.is_empty() { fail refusals.unknown_keg(typed) }
+  }
+
+  warn(warnings.of_ties(kegs))
+  trip_list.print(kegs, names, only)
+}
+
+fn chosen_account(typed: Text?, names: Accounts) -> AccountId? {
+  name = try typed
+  account = names.find(name) else fail refusals.unknown_distributor(name)
+  account
+}
+
+// Works out the figures of each account that's to be printed, in order of name. They're all worked
+// out before any is printed, since a later one may be refused.
+fn for_each_account<T>(
+  names: Accounts,
+  only: AccountId?,
+  kegs: [Keg],
+  terms: Terms,
+  work_out: fn(AccountId) -> T fails AlreadyBilled | NoRate | AmountTooLarge,
+) -> List<T> {
+  var found = List<T>()
+  for account in names.by_name() {
+    if only is not none and only != account { continue }
+    figures = work_out(account) catch e {
+      fail match e {
+        AlreadyBilled(clash) => refusals.already_billed(names.name(account), clash.day)
+        NoRate(missing) => refusals.no_rate(missing, kegs, names)
+        AmountTooLarge(_) => refusals.too_large(names.name(account), terms.rates)
+      }
+    }
+
+    found.push(figures)
+  }
+
+  found
+}
+
+fn end_of_last_statement(filed: Map<AccountId, List<Statement>>) -> Day {
+  ends = filed.filter_map((_, in_order) => in_order.last()?.period.last)
+  ends.max() else fail refusals.no_statements()
+}
+
+fn warn(doubts: [Text]) {
+  for doubt in doubts { io.print_error("kegs: warning: {doubt}") }
+}
