@@ -2,7 +2,7 @@
 import unicode
 import ./spelling
 
-pub type AccountId = distinct Int
+pub type AccountId = distinct u32
 
 pub type Accounts { names: List<Text>, by_key: Map<Text, AccountId> }
 
@@ -11,7 +11,7 @@ pub fn Accounts.new() -> Accounts { Accounts { names: [], by_key: Map() } }
 // Opens an account if the name is new. It keeps the spelling that it's first given.
 pub fn Accounts.find_or_add(edit self, name: Str) -> AccountId {
   if @find(name) is some(known) { return known }
-  id = AccountId(@names.size)
+  id = AccountId(u32(@names.size))
   @names.push(unicode.trim(name))
   @by_key[spelling.key(name)] = id
   id

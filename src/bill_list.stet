@@ -7,8 +7,8 @@ import ./bills { Bill, Entry }
 import ./books
 import ./days { Day, date_of }
 import ./deposits { NoRate, Terms }
+import ./fleet { Keg }
 import ./money { Money }
-import ./trips { Keg }
 
 const bill_header =
   "distributor,shipped,charged,back,released,lost,fees,correction,bill,brought_forward,paid,due\n"

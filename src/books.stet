@@ -1,5 +1,6 @@
 // The brewery's books: what the scans show, sorted by account.
-import ./trips { Keg, Trip, UnmatchedReturn }
+import ./fleet { Keg }
+import ./trips { Trip, UnmatchedReturn }
 
 pub data Book {
   shipments: List<Trip> = [],

@@ -8,7 +8,8 @@ import ./books
 import ./command_line { BillOptions, ReconcileOptions, TripsOptions }
 import ./days { Day }
 import ./deposits { NoRate, Terms }
-import ./input { RatesFile }
+import ./fleet { Fleet, Keg }
+import ./input { RatesFile, ScansFile }
 import ./money { AmountTooLarge }
 import ./rates { Rates }
 import ./reconciliation
@@ -16,14 +17,13 @@ import ./refusals
 import ./review { Review }
 import ./statements { Statement }
 import ./trip_list
-import ./trips { Keg }
 import ./warnings
 
 // Returns whether every difference is explained.
 pub fn reconcile(scans_csv: cli.File, statements_csv: cli.File, options: ReconcileOptions) -> Bool {
   var names = Accounts()
   filed = input.read_statements(statements_csv, edit names)
-  fleet = input.read_fleet(scans_csv, edit names)
+  ScansFile { fleet, last_scan, .. } = input.read_scans(scans_csv, edit names)
   rates: Rates = if options.rates is some(rates_csv) {
     listed = input.read_rates(rates_csv, names)
     warn(warnings.of_unused_rates(listed.unknown))
@@ -36,21 +36,22 @@ pub fn reconcile(scans_csv: cli.File, statements_csv: cli.File, options: Reconci
   as_of = options.as_of?.day_number() else end_of_last_statement(filed)
   terms = Terms { rates, lost_after: options.lost_after, as_of }
   all_books = books.by_account(fleet.kegs, names.count())
-  reviews = for_each_account(names, only, fleet.kegs, terms, account => {
+  reviews = for_each_account(names, only, fleet, terms, account => {
     Review(account, all_books[Int(account)], filed.get(account) else [], terms, options.transit)
   })
 
   warn(warnings.of_stray_reports(fleet.kegs))
-  doubts = warnings.of_short_scans(fleet.last_scan, as_of)
-    + warnings.of_kegs_in_transit(fleet.last_scan, reviews, options.transit)
+  doubts = warnings.of_short_scans(last_scan, as_of)
+    + warnings.of_kegs_in_transit(last_scan, reviews, options.transit)
     + warnings.of_ties(fleet.kegs)
   io.with_stdout(add => add(reconciliation.text(reviews, names, terms, doubts)))
   reviews.all(found => found.is_explained())
 }
 
 pub fn bill(scans_csv: cli.File, rates_csv: cli.File, ledger_csv: cli.File, options: BillOptions) {
+  // The scans come first, so that their spellings win.
   var names = Accounts()
-  fleet = input.read_fleet(scans_csv, edit names)  // This comes first, so that its spellings win.
+  ScansFile { fleet, first_scan, last_scan } = input.read_scans(scans_csv, edit names)
   ledger = input.read_ledger(ledger_csv, edit names)
   RatesFile { rates, unknown } = input.read_rates(rates_csv, names)
   warn(warnings.of_unused_rates(unknown))
@@ -59,13 +60,13 @@ pub fn bill(scans_csv: cli.File, rates_csv: cli.File, ledger_csv: cli.File, opti
   from = options.from.day_number()
   terms = Terms { rates, lost_after: options.lost_after, as_of: options.to.day_number() }
   all_books = books.by_account(fleet.kegs, names.count())
-  billed = for_each_account(names, only, fleet.kegs, terms, account => {
+  billed = for_each_account(names, only, fleet, terms, account => {
     postings = ledger.postings.get(account) else []
     (account, bills.for_period(all_books[Int(account)].shipments, postings, from, terms))
   })
 
-  warn(warnings.of_short_scans(fleet.last_scan, terms.as_of))
-  warn(warnings.of_old_bills(ledger.postings, fleet.first_scan))
+  warn(warnings.of_short_scans(last_scan, terms.as_of))
+  warn(warnings.of_old_bills(ledger.postings, first_scan))
   warn(warnings.of_unscanned_names(ledger.opened, names))
   warn(warnings.of_ties(fleet.kegs))
   warn(warnings.of_stray_reports(fleet.kegs))
@@ -78,16 +79,19 @@ pub fn bill(scans_csv: cli.File, rates_csv: cli.File, ledger_csv: cli.File, opti
 
 pub fn list_trips(scans_csv: cli.File, options: TripsOptions) {
   var names = Accounts()
-  var kegs = input.read_fleet(scans_csv, edit names).kegs
+  fleet = input.read_scans(scans_csv, edit names).fleet
   only = chosen_account(options.distributor, names)
-  if options.keg is some(typed) {
-    serial = input.serial_of(typed)
-    kegs.retain(keg => keg.serial == serial and not keg.is_only_reported)
-    if kegs.is_empty() { fail refusals.unknown_keg(typed) }
-  }
-
+  kegs = chosen_kegs(options.keg, fleet)
   warn(warnings.of_ties(kegs))
   trip_list.print(kegs, names, only)
+}
+
+fn chosen_kegs(typed: Text?, fleet: Fleet) -> [Keg] {
+  wanted = typed else return fleet.kegs
+  serial = input.serial_of(wanted)
+  at = fleet.kegs.find_where(keg => keg.serial == serial and not keg.is_only_reported)
+    else fail refusals.unknown_keg(wanted)
+  fleet.kegs[at..at + 1]
 }
 
 fn chosen_account(typed: Text?, names: Accounts) -> AccountId? {
@@ -101,7 +105,7 @@ fn chosen_account(typed: Text?, names: Accounts) -> AccountId? {
 fn for_each_account<T>(
   names: Accounts,
   only: AccountId?,
-  kegs: [Keg],
+  fleet: Fleet,
   terms: Terms,
   work_out: fn(AccountId) -> T fails AlreadyBilled | NoRate | AmountTooLarge,
 ) -> List<T> {
@@ -111,7 +115,7 @@ fn for_each_account<T>(
     figures = work_out(account) catch e {
       fail match e {
         AlreadyBilled(clash) => refusals.already_billed(names.name(account), clash.day)
-        NoRate(missing) => refusals.no_rate(missing, kegs, names)
+        NoRate(missing) => refusals.no_rate(missing.trip, fleet, names)
         AmountTooLarge(_) => refusals.too_large(names.name(account), terms.rates)
       }
     }

@@ -3,7 +3,7 @@
 import ./days { Day }
 import ./money { Line, Price, Tally }
 import ./rates { Rate, Rates }
-import ./trips { Record, Trip }
+import ./trips { KegId, Record, Trip }
 
 pub type LostAfterDays = Int where it >= 1
 
@@ -32,25 +32,33 @@ pub spec fn day_lost(trip: Trip, terms: Terms) -> Int {
   if trip.reported is some(day) and day < overdue { day } else { overdue }
 }
 
-pub proof fn a_keg_seen_again_is_never_lost(records: [Record], terms: Terms) {
-  claim every trip in trips.reconstruct(records).trips {
+pub proof fn a_keg_seen_again_is_never_lost(keg: KegId, records: [Record], terms: Terms) {
+  claim every trip in trips.reconstruct(keg, records).trips {
     if any record in records { trips.is_scan(record) and record.day > trip.shipped } {
       standing(trip, terms) is not :lost
     }
   }
 }
 
-pub proof fn with_no_reports_only_the_limit_loses_a_keg(records: [Record], terms: Terms) {
+pub proof fn with_no_reports_only_the_limit_loses_a_keg(
+  keg: KegId,
+  records: [Record],
+  terms: Terms,
+) {
   require every record in records { trips.is_scan(record) }
-  claim every trip in trips.reconstruct(records).trips {
+  claim every trip in trips.reconstruct(keg, records).trips {
     trip.reported is none and day_lost(trip, terms) == trip.shipped + terms.lost_after
   }
 }
 
 // Nobody gets a deposit back unless the keg was scanned again by the day of settlement.
-pub proof fn only_a_keg_seen_again_releases_its_deposit(records: [Record], terms: Terms) {
+pub proof fn only_a_keg_seen_again_releases_its_deposit(
+  keg: KegId,
+  records: [Record],
+  terms: Terms,
+) {
   spec timeline = trips.in_time_order(records)
-  claim every trip in trips.reconstruct(records).trips {
+  claim every trip in trips.reconstruct(keg, records).trips {
     if standing(trip, terms) is :released {
       any at in 0..timeline.size - 1 {
         trips.is_start_of(timeline[at], trip)
@@ -62,8 +70,12 @@ pub proof fn only_a_keg_seen_again_releases_its_deposit(records: [Record], terms
 }
 
 // Nor does the brewery keep the deposit on a keg that it has scanned since.
-pub proof fn a_keg_seen_again_in_time_releases_its_deposit(records: [Record], terms: Terms) {
-  claim every trip in trips.reconstruct(records).trips {
+pub proof fn a_keg_seen_again_in_time_releases_its_deposit(
+  keg: KegId,
+  records: [Record],
+  terms: Terms,
+) {
+  claim every trip in trips.reconstruct(keg, records).trips {
     if any record in records {
       trips.is_scan(record) and trip.shipped < record.day <= terms.as_of
     } {

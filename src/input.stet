@@ -8,12 +8,13 @@ import unicode
 import ./accounts { AccountId, Accounts }
 import ./bills { Posting, PostingKind }
 import ./days { Day, Span }
+import ./fleet { Fleet }
 import ./money { Money, Price }
 import ./rates { DatedRate, Rate, Rates, Schedule }
 import ./refusals { Refusal, bad_line }
 import ./spelling
 import ./statements { Statement }
-import ./trips { Event, Keg, Record }
+import ./trips { Event, Record }
 
 type BadRow { reason: Text }
 
@@ -31,10 +32,9 @@ data ScanRow {
 
 ScanRow is csv.Csv
 
-// The kegs are in the order of their serial numbers.
-pub data Fleet { kegs: List<Keg>, first_scan: Day?, last_scan: Day? }
+pub data ScansFile { fleet: Fleet, first_scan: Day?, last_scan: Day? }
 
-pub fn read_fleet(file: cli.File, edit names: Accounts) -> Fleet {
+pub fn read_scans(file: cli.File, edit names: Accounts) -> ScansFile {
   var by_serial = Map<Text, List<Record>>(), first_scan: Day? = none, last_scan: Day? = none
   each_row<ScanRow>(file, row => {
     event = event_of(row, edit names)
@@ -46,15 +46,7 @@ pub fn read_fleet(file: cli.File, edit names: Accounts) -> Fleet {
     }
   })
 
-  var kegs = by_serial.map((serial, records) => Keg {
-    serial,
-    history: trips.reconstruct(records),
-    has_tie: trips.has_tie(records),
-    is_only_reported: records.all(record => record.is_report()),
-  })
-
-  kegs.sort_by(keg => keg.serial[..])
-  Fleet { kegs, first_scan, last_scan }
+  ScansFile { fleet: Fleet(by_serial), first_scan, last_scan }
 }
 
 pub fn serial_of(typed: Str) -> Text { unicode.upper(spelling.key(typed)) }

@@ -2,9 +2,9 @@
 import cli
 import ./accounts { Accounts }
 import ./days { Day, date_of }
-import ./deposits { NoRate }
+import ./fleet { Fleet }
 import ./rates { Rates }
-import ./trips { Keg }
+import ./trips { Trip }
 
 pub data Refusal { message: Text }
 
@@ -26,12 +26,9 @@ pub fn already_billed(account: Str, day: Day) -> Refusal {
   Refusal { message: "the ledger has a bill for {account} dated {date_of(day)}, inside the period" }
 }
 
-// The books don't keep each trip's serial, but any keg with the same trip has no rate either.
-pub fn no_rate(missing: NoRate, kegs: [Keg], names: Accounts) -> Refusal {
-  trip = missing.trip
-  keg = kegs.first_where(keg => keg.history.trips.has(trip)) else panic("each trip is a keg's")
+pub fn no_rate(trip: Trip, fleet: Fleet, names: Accounts) -> Refusal {
   shipment = "shipped to {names.name(trip.account)} on {date_of(trip.shipped)}"
-  Refusal { message: "there's no rate for keg {keg.serial}, {shipment}" }
+  Refusal { message: "there's no rate for keg {fleet.serial(trip.keg)}, {shipment}" }
 }
 
 pub fn too_large(account: Str, rates: Rates) -> Refusal {

@@ -3,8 +3,9 @@ import ./accounts { AccountId }
 import ./books { Book }
 import ./days { Day, Span }
 import ./deposits { Settlement, Terms }
+import ./fleet { Keg }
 import ./statements { Comparison, IndexedBook, Limits, Statement }
-import ./trips { Keg, Trip }
+import ./trips { Trip }
 
 pub data Review {
   account: AccountId,

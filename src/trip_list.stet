@@ -4,7 +4,8 @@ import io
 import printf
 import ./accounts { AccountId, Accounts }
 import ./days { date_of }
-import ./trips { Keg, Trip, UnmatchedReturn }
+import ./fleet { Keg }
+import ./trips { Trip, UnmatchedReturn }
 
 const header: List<Text> = [
   "serial", "distributor", "shipped", "status", "back_earliest", "back_latest", "back_via",

@@ -27,8 +27,12 @@ pub fn Return.booked(self) -> Day {
   }
 }
 
+// A keg's position in the Fleet. There are millions of trips, so each holds this and not a serial.
+// It and an AccountId fit in one word between them.
+pub type KegId = distinct u32
+
 // `back` is none while the keg is still out. `reported` is when it was first reported lost.
-pub data Trip { account: AccountId, shipped: Day, back: Return?, reported: Day? = none }
+pub data Trip { keg: KegId, account: AccountId, shipped: Day, back: Return?, reported: Day? = none }
 
 pub fn Trip.is_back_by(self, day: Day) -> Bool { @back is some(back) and back.booked() <= day }
 
@@ -56,15 +60,10 @@ pub data History {
   stray_reports: List<Day> = [],  // It was reported lost on these days, but wasn't out.
 }
 
-pub data Keg {
-  serial: Text,
-  history: History,
-  has_tie: Bool = false,
-  is_only_reported: Bool = false,  // The brewery has never scanned it.
-}
-
 // The records may be in any order. Those made at the same instant keep the order that they have.
-pub fn reconstruct(records: [Record]) -> History {
+pub fn reconstruct(keg: KegId, records: [Record]) -> History {
+  claim every trip in result.trips { trip.keg == keg }
+
   // No trip is made up.
   claim every trip in result.trips {
     any record in records { is_start_of(record, trip) }
@@ -149,19 +148,19 @@ pub fn reconstruct(records: [Record]) -> History {
 
   ordered = in_time_order(records)
   History {
-    trips: find_trips(ordered),
+    trips: find_trips(keg, ordered),
     unmatched: find_unmatched_returns(ordered),
     stray_reports: find_stray_reports(ordered),
   }
 }
 
-pub proof fn a_return_scan_gives_the_date_and_the_carrier(records: [Record], at: Size) {
+pub proof fn a_return_scan_gives_the_date_and_the_carrier(keg: KegId, records: [Record], at: Size) {
   spec timeline = in_time_order(records)
   spec next = next_scan(timeline, at)
   claim if next < timeline.size
       and timeline[at].event is :shipped(account)
       and timeline[next].event is :returned(via) {
-    any trip in reconstruct(records).trips {
+    any trip in reconstruct(keg, records).trips {
       trip.account == account
         and trip.shipped == timeline[at].day
         and trip.back == Return.scanned(timeline[next].day, via)
@@ -347,8 +346,9 @@ spec fn is_in_order(records: [Record]) -> Bool {
   }
 }
 
-fn find_trips(records: [Record]) -> List<Trip> {
+fn find_trips(keg: KegId, records: [Record]) -> List<Trip> {
   proved require is_in_order(records)
+  claim every trip in result { trip.keg == keg }
   claim never_overlap(result)
   claim result.size <= shipment_count(records)
   claim every record in records { is_covered(record, records, result) }
@@ -373,6 +373,7 @@ fn find_trips(records: [Record]) -> List<Trip> {
     next = scan_after(records, at)
     if next is some(again) and is_repeat(record, again) { continue }
     trips.push(Trip {
+      keg,
       account,
       shipped: record.day,
       back: next.map(seen => return_shown_by(seen, record.day)),

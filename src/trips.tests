@@ -1,53 +1,55 @@
-import ./fixtures { north, shipment, south }
+import ./fixtures { any_keg, north, shipment, south }
 
 fn record(day: Day, event: Event, ms: MsOfDay = 0) -> Record { Record { day, ms, event } }
 
-expect reconstruct([]) == History { trips: [], unmatched: [] }
+fn history_of(records: [Record]) -> History { reconstruct(any_keg, records) }
+
+expect history_of([]) == History { trips: [], unmatched: [] }
 
 test "a return ends the trip, whoever brings the keg back" {
   via = each(north, south)
-  history = reconstruct([record(1, :filled), record(2, :shipped(north)), record(9, :returned(via))])
+  history = history_of([record(1, :filled), record(2, :shipped(north)), record(9, :returned(via))])
   expect history == History { trips: [shipment(2, :scanned(9, via))], unmatched: [] }
 }
 
 test "a refill implies a return, on any day since the shipment" {
   history =
-    reconstruct([record(2, :shipped(north)), record(30, :filled), record(31, :shipped(south))])
+    history_of([record(2, :shipped(north)), record(30, :filled), record(31, :shipped(south))])
   expect history.trips
     == [shipment(2, :inferred(Span { first: 2, last: 30 })), shipment(31, to: south)]
 }
 
 test "a shipment implies a return when the refill missed its scan too" {
   next = each(north, south)
-  expect reconstruct([record(2, :shipped(north)), record(3, :shipped(next))]).trips
+  expect history_of([record(2, :shipped(north)), record(3, :shipped(next))]).trips
     == [shipment(2, :inferred(Span { first: 2, last: 3 })), shipment(3, to: next)]
 }
 
 test "of two shipments in a row on one day, the last stands" {
   last = each(north, south)
-  expect reconstruct([record(2, :shipped(north)), record(2, :shipped(last))]).trips
+  expect history_of([record(2, :shipped(north)), record(2, :shipped(last))]).trips
     == [shipment(2, to: last)]
 }
 
 test "of two returns in a row on one day, the first stands" {
   records = [record(2, :shipped(north)), record(9, :returned(north)), record(9, :returned(south))]
-  expect reconstruct(records) == History { trips: [shipment(2, :scanned(9, north))], unmatched: [] }
+  expect history_of(records) == History { trips: [shipment(2, :scanned(9, north))], unmatched: [] }
 }
 
 test "the time of day orders a keg that goes out and comes back on one day" {
   records = [record(2, :returned(north), ms: 900), record(2, :shipped(north), ms: 100)]
-  expect reconstruct(records).trips == [shipment(2, :scanned(2, north))]
+  expect history_of(records).trips == [shipment(2, :scanned(2, north))]
 }
 
 test "scans made at the same instant are taken in the order of the file" {
   (out, back) = (record(2, :shipped(north)), record(2, :returned(south)))
-  expect reconstruct([out, back]).trips == [shipment(2, :scanned(2, south))]
-  expect reconstruct([back, out]).trips == [shipment(2)]
+  expect history_of([out, back]).trips == [shipment(2, :scanned(2, south))]
+  expect history_of([back, out]).trips == [shipment(2)]
 }
 
 test "a return with no shipment is kept apart from the trips" {
   history =
-    reconstruct([record(1, :returned(north)), record(2, :filled), record(9, :returned(south))])
+    history_of([record(1, :returned(north)), record(2, :filled), record(9, :returned(south))])
   expect history.trips.is_empty()
   expect history.unmatched == [
     UnmatchedReturn { via: north, day: 1, last_seen: none, trips_before: 0 },
@@ -58,7 +60,7 @@ test "a return with no shipment is kept apart from the trips" {
 test "the order of the rows doesn't matter, apart from ties" (drawn: List<Record>) {
   var records = drawn.sorted_by(one => (one.day, one.ms))
   records.dedup_by(one => (one.day, one.ms))
-  expect reconstruct(records.reversed()) == reconstruct(records)
+  expect history_of(records.reversed()) == history_of(records)
 }
 
 type MinuteOfDay = Int where 0 <= it < 24 * 60
@@ -88,7 +90,7 @@ test "a shipment makes one trip, however often it's read" (
   rereads: List<Reread>,
 ) {
   bursts = bursts_of(start, rereads, to => :shipped(to))
-  found = reconstruct(bursts.flat_map(burst => burst)).trips
+  found = history_of(bursts.flat_map(burst => burst)).trips
   expect found.map(one => (one.shipped, Event.shipped(one.account)))
     == bursts.map(burst => burst[burst.size - 1]).map(last => (last.day, last.event))
 }
@@ -98,7 +100,7 @@ test "a return is listed once, however often it's read" (
   rereads: List<Reread>,
 ) {
   bursts = bursts_of(start, rereads, via => :returned(via))
-  found = reconstruct(bursts.flat_map(burst => burst)).unmatched
+  found = history_of(bursts.flat_map(burst => burst)).unmatched
   expect found.map(one => (one.day, Event.returned(one.via)))
     == bursts.map(burst => (burst[0].day, burst[0].event))
 }
@@ -107,18 +109,18 @@ test "across midnight, a repeat is less than 12 hours later" {
   event = each(Event.shipped(north), Event.returned(north))
   (day, hour) = (each(days.first_day, -1, days.last_day - 1), 3_600_000)
   (ms, movements) = each((8 * hour - 1, 1), (8 * hour, 2))
-  history = reconstruct([record(day, event, ms: 20 * hour), record(day + 1, event, ms)])
+  history = history_of([record(day, event, ms: 20 * hour), record(day + 1, event, ms)])
   expect history.trips.size + history.unmatched.size == movements
 }
 
 fn report(day: Day, ms: MsOfDay = 0) -> Record { record(day, :reported_lost, ms) }
 
 fn days_reported(records: [Record]) -> List<Day?> {
-  reconstruct(records).trips.map(one => one.reported)
+  history_of(records).trips.map(one => one.reported)
 }
 
 test "a trip keeps its earliest report, and stays out" {
-  expect reconstruct([report(20), record(2, :shipped(north)), report(10), report(10)]).trips
+  expect history_of([report(20), record(2, :shipped(north)), report(10), report(10)]).trips
     == [Trip { ..shipment(2), reported: 10 }]
 }
 
@@ -141,7 +143,7 @@ test "a report made at the instant of a scan is taken in the order of the file" 
 
 test "a report between a shipment and its repeat is of no trip" {
   records = [record(2, :shipped(north)), report(2, ms: 100), record(2, :shipped(south), ms: 200)]
-  expect reconstruct(records)
+  expect history_of(records)
     == History { trips: [shipment(2, to: south)], unmatched: [], stray_reports: [2] }
 }
 
@@ -160,8 +162,8 @@ test "reports change no trip's dates, and no return with no shipment" (
   drawn: List<(Shift, Event)>,
 ) {
   records = records_in_shifts(drawn)
-  found = reconstruct(records)
-  without = reconstruct(without_reports(records))
+  found = history_of(records)
+  without = history_of(without_reports(records))
   expect found.trips.map(one => Trip { ..one, reported: none }) == without.trips
   expect found.unmatched == without.unmatched
 }
@@ -177,5 +179,5 @@ test "a report is stray exactly when, without the others, no trip takes it" (
     if days_reported(alone).all(day => day is none) { strays.push(one.day) }
   }
 
-  expect reconstruct(records).stray_reports == strays
+  expect history_of(records).stray_reports == strays
 }

@@ -5,9 +5,11 @@ import ./accounts { AccountId }
 import ./books
 import ./days { Span }
 import ./deposits { Terms }
+import ./fixtures { any_keg }
+import ./fleet { Keg }
 import ./review { Review }
 import ./statements { IndexedBook, Limits, Statement }
-import ./trips { Event, Keg, Record }
+import ./trips { Event, Record }
 
 const limits = Limits { transit: 3, lost_after: 20 }
 pub const party_count = 3
@@ -129,7 +131,7 @@ fn holder(outing: Outing, day: Int) -> Party? {
 pub fn books_of(fleet: [List<Plan>]) -> List<books.Book> {
   kegs = fleet.map(plans => Keg {
     serial: "K",
-    history: trips.reconstruct(records_of(outings_of(plans))),
+    history: trips.reconstruct(any_keg, records_of(outings_of(plans))),
   })
 
   books.by_account(kegs, party_count)
@@ -226,7 +228,7 @@ test "with perfect scans and no journeys, one keg too many is caught" (drawn: Li
 
 test "each scanned outing is a trip, whose dates hold the real return" (plans: List<Plan>) {
   outings = outings_of(plans)
-  found = trips.reconstruct(records_of(outings)).trips
+  found = trips.reconstruct(any_keg, records_of(outings)).trips
   scanned = outings.filter(outing => outing.mishap is not :shipment_missed)
   expect found.size == scanned.size
   for at, outing in scanned {

@@ -4,8 +4,8 @@ import printf
 import ./accounts { AccountId, Accounts }
 import ./bills { Posting }
 import ./days { Day, date_of }
+import ./fleet { Keg }
 import ./review { Review }
-import ./trips { Keg }
 
 // The scans have to reach the settlement.
 pub fn of_short_scans(last_scan: Day?, as_of: Day) -> List<Text> {
