@@ -4,10 +4,10 @@ import io
 import printf
 import ./accounts { AccountId, Accounts }
 import ./bills { Bill, Entry }
-import ./books
+import ./books { Book }
 import ./days { Day, date_of }
 import ./deposits { NoRate, Terms }
-import ./fleet { Keg }
+import ./fleet { Fleet }
 import ./money { Money }
 
 const bill_header =
@@ -25,21 +25,21 @@ pub fn print_bills(billed: [(AccountId, Bill)], names: Accounts) {
 // Holds one account's entries in memory at a time.
 pub fn print_detail(
   billed: [(AccountId, Bill)],
-  kegs: [Keg],
+  all_books: [Book],
+  fleet: Fleet,
   names: Accounts,
   from: Day,
   terms: Terms,
 ) {
-  shipments = books.shipments_by_account(kegs, names.count())
   io.with_stdout(add => {
     add(detail_header)
     for (account, bill) in billed {
       name = names.name(account)
-      entries = bills.entries(shipments[Int(account)], from, terms) catch NoRate(_) {
+      entries = bills.entries(all_books[Int(account)].shipments, from, terms) catch NoRate(_) {
         panic("an account that has a bill has a rate for each trip")
       }
 
-      for entry in entries { add(entry_line(name, entry)) }
+      for entry in entries { add(entry_line(name, fleet.serial(entry.keg), entry)) }
       if bill.correction != 0 { add(correction_line(name, terms.as_of, bill.correction)) }
     }
   })
@@ -58,9 +58,9 @@ fn bill_line(name: Str, bill: Bill) -> Text {
   line_of([name], figures)
 }
 
-fn entry_line(name: Str, entry: Entry) -> Text {
+fn entry_line(name: Str, serial: Str, entry: Entry) -> Text {
   line_of(
-    [name, date_of(entry.day), entry.serial, entry.kind.name, date_of(entry.shipped)],
+    [name, date_of(entry.day), serial, entry.kind.name, date_of(entry.shipped)],
     [entry.amount.text()],
   )
 }

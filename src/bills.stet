@@ -1,12 +1,11 @@
 // Works out one account's bill for a period, which runs from `from` to the day of settlement.
 part proofs/bill_sums
 
-import ./books { Shipment }
 import ./days { Day, first_day }
 import ./deposits { Terms }
 import ./charges { Kind, cost, entered, is_entered, net }
 import ./money { AmountTooLarge, Cents, Line, Money, Tally }
-import ./trips { Trip }
+import ./trips { KegId, Trip }
 
 // A row of the brewery's ledger.
 pub data Posting { day: Day, kind: PostingKind, amount: Money }
@@ -127,15 +126,15 @@ fn posted(kind: PostingKind, postings: [Posting], first: Int, last: Int) -> Cent
 }
 
 // One row of a bill's detail. A release's amount is negative.
-pub data Entry { day: Day, serial: Str, kind: Kind, shipped: Day, amount: Money }
+pub data Entry { day: Day, keg: KegId, kind: Kind, shipped: Day, amount: Money }
 
 // The period's entries by day. Within a day, they keep the order of the shipments.
-pub fn entries(shipments: [Shipment], from: Day, terms: Terms) -> List<Entry> {
+pub fn entries(shipments: [Trip], from: Day, terms: Terms) -> List<Entry> {
   // With the correction, they add up to the bill.
   claim if succeeds { lists_the_period(result, shipments, from, terms) }
 
   var listed = List<Entry>()
-  for at, Shipment { serial, trip } in shipments {
+  for at, trip in shipments {
     invariant lists_the_period(listed, shipments[..at], from, terms)
 
     for kind in Kind.all {
@@ -143,7 +142,7 @@ pub fn entries(shipments: [Shipment], from: Day, terms: Terms) -> List<Entry> {
       if day < from { continue }
       price: Money = kind.price_at(deposits.rate_of(trip, terms))
       amount = if kind is :release { -price } else { price }
-      listed.push(Entry { day, serial, kind, shipped: trip.shipped, amount })
+      listed.push(Entry { day, keg: trip.keg, kind, shipped: trip.shipped, amount })
     }
   }
 

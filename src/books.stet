@@ -6,7 +6,6 @@ pub data Book {
   shipments: List<Trip> = [],
   carried: List<Trip> = [],  // other accounts' kegs that this one brought back
   unmatched: List<UnmatchedReturn> = [],
-  never_seen_again: List<(Text, Trip)> = [],  // the shipments with no return, by serial
 }
 
 // Returns a Book for each account, in the order of their ids.
@@ -22,16 +21,10 @@ pub fn by_account(kegs: [Keg], account_count: Size) -> List<Book> {
   claim result.size == account_count
   claim are_books_of(result, all_trips(kegs), all_unmatched(kegs))
 
-  // Each keg that never came back is listed once, under its own serial.
-  claim every book in result { lists_its_unseen_kegs(book) }
-  claim have_true_serials(result, trips_with_serials(kegs))
-
   var books = List.filled(account_count, Book {})
   for at, keg in kegs {
     invariant shipment_count(books) == trip_count(kegs[..at])
     invariant are_books_of(books, all_trips(kegs[..at]), all_unmatched(kegs[..at]))
-    invariant every book in books { lists_its_unseen_kegs(book) }
-    invariant have_true_serials(books, trips_with_serials(kegs[..at]))
 
     for done, unmatched in keg.history.unmatched {
       invariant shipment_count(books) == trip_count(kegs[..at])
@@ -40,8 +33,6 @@ pub fn by_account(kegs: [Keg], account_count: Size) -> List<Book> {
         all_trips(kegs[..at]),
         all_unmatched(kegs[..at]) + keg.history.unmatched[..done],
       )
-      invariant every book in books { lists_its_unseen_kegs(book) }
-      invariant have_true_serials(books, trips_with_serials(kegs[..at]))
 
       books[Int(unmatched.via)].unmatched.push(unmatched)
     }
@@ -53,46 +44,13 @@ pub fn by_account(kegs: [Keg], account_count: Size) -> List<Book> {
         all_trips(kegs[..at]) + keg.history.trips[..done],
         all_unmatched(kegs[..at + 1]),
       )
-      invariant every book in books { lists_its_unseen_kegs(book) }
-      invariant have_true_serials(
-        books,
-        trips_with_serials(kegs[..at]) + with_serial(keg.serial, keg.history.trips[..done]),
-      )
 
-      edit book = books[Int(trip.account)]
-      book.shipments.push(trip)
-      if trip.back is none { book.never_seen_again.push((keg.serial, trip)) }
+      books[Int(trip.account)].shipments.push(trip)
       if trip.other_carrier() is some(carrier) { books[Int(carrier)].carried.push(trip) }
     }
   }
 
   books
-}
-
-pub data Shipment { serial: Str, trip: Trip }
-
-// Each account's trips with their serials, which a Book leaves out to save memory.
-pub fn shipments_by_account(kegs: [Keg], account_count: Size) -> List<List<Shipment>> {
-  claim result.size == account_count and are_shipments_of(result, all_trips(kegs))
-
-  var shipments = List.filled(account_count, List<Shipment>())
-  for at, keg in kegs {
-    invariant are_shipments_of(shipments, all_trips(kegs[..at]))
-
-    for done, trip in keg.history.trips {
-      invariant are_shipments_of(shipments, all_trips(kegs[..at]) + keg.history.trips[..done])
-
-      shipments[Int(trip.account)].push(Shipment { serial: keg.serial, trip })
-    }
-  }
-
-  shipments
-}
-
-spec fn are_shipments_of(by_id: [List<Shipment>], trips: [Trip]) -> Bool {
-  every id, listed in by_id {
-    listed.map(shipment => shipment.trip) == trips.filter(trip => Int(trip.account) == id)
-  }
 }
 
 spec fn shipment_count(books: [Book]) -> Int { books.sum(book => book.shipments.size) }
@@ -114,23 +72,4 @@ spec fn are_books_of(books: [Book], trips: [Trip], unmatched: [UnmatchedReturn])
 
 pub spec fn is_carried_for_another(trip: Trip, id: Int) -> Bool {
   trip.back is some(:scanned(_, via)) and Int(via) == id and Int(trip.account) != id
-}
-
-pub spec fn lists_its_unseen_kegs(book: Book) -> Bool {
-  book.never_seen_again.map(((_, trip)) => trip) == book.shipments.filter(trip => trip.back is none)
-}
-
-spec fn have_true_serials(books: [Book], trips: [(Text, Trip)]) -> Bool {
-  every id, book in books {
-    book.never_seen_again
-      == trips.filter(((_, trip)) => Int(trip.account) == id and trip.back is none)
-  }
-}
-
-spec fn trips_with_serials(kegs: [Keg]) -> [(Text, Trip)] {
-  kegs.flat_map(keg => with_serial(keg.serial, keg.history.trips))
-}
-
-spec fn with_serial(serial: Text, trips: [Trip]) -> [(Text, Trip)] {
-  trips.map(trip => (serial, trip))
 }

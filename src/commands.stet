@@ -44,7 +44,7 @@ pub fn reconcile(scans_csv: cli.File, statements_csv: cli.File, options: Reconci
   doubts = warnings.of_short_scans(last_scan, as_of)
     + warnings.of_kegs_in_transit(last_scan, reviews, options.transit)
     + warnings.of_ties(fleet.kegs)
-  io.with_stdout(add => add(reconciliation.text(reviews, names, terms, doubts)))
+  io.with_stdout(add => add(reconciliation.text(reviews, fleet, names, terms, doubts)))
   reviews.all(found => found.is_explained())
 }
 
@@ -71,7 +71,7 @@ pub fn bill(scans_csv: cli.File, rates_csv: cli.File, ledger_csv: cli.File, opti
   warn(warnings.of_ties(fleet.kegs))
   warn(warnings.of_stray_reports(fleet.kegs))
   if options.detail {
-    bill_list.print_detail(billed, fleet.kegs, names, from, terms)
+    bill_list.print_detail(billed, all_books, fleet, names, from, terms)
   } else {
     bill_list.print_bills(billed, names)
   }

@@ -4,15 +4,22 @@ import ./accounts { Accounts }
 import ./causes { Cause }
 import ./days { date_of }
 import ./deposits { Settlement, Terms }
+import ./fleet { Fleet }
 import ./money { Line }
 import ./review { Review }
 import ./statements { Comparison, Count, are_all_explained }
 
-pub fn text(reviews: [Review], names: Accounts, terms: Terms, warnings: [Text]) -> Text {
+pub fn text(
+  reviews: [Review],
+  fleet: Fleet,
+  names: Accounts,
+  terms: Terms,
+  warnings: [Text],
+) -> Text {
   var parts: List<Text> = [heading(terms)]
   for warning in warnings { parts.push("Warning: {warning}\n") }
   parts.push(summary_table(reviews, names))
-  for found in reviews { parts.append(account_section(found, names, terms)) }
+  for found in reviews { parts.append(account_section(found, fleet, names, terms)) }
   parts.join("\n")
 }
 
@@ -53,7 +60,7 @@ fn verdict(found: Review) -> Text {
   if found.gaps.is_empty() { "reconciled" } else { "incomplete" }
 }
 
-fn account_section(found: Review, names: Accounts, terms: Terms) -> List<Text> {
+fn account_section(found: Review, fleet: Fleet, names: Accounts, terms: Terms) -> List<Text> {
   var parts: List<Text> = [table_of([["== {names.name(found.account)} =="]])]
   for compared in found.comparisons { parts.push(statement_table(compared)) }
   for total in found.totals {
@@ -62,7 +69,7 @@ fn account_section(found: Review, names: Accounts, terms: Terms) -> List<Text> {
 
   for gap in found.gaps { parts.push("No statement was compared for {gap.dates()}.\n") }
   if not found.exchanges.is_empty() { parts.push(exchange_table(found, names)) }
-  if not found.lost.is_empty() { parts.push(lost_table(found, terms)) }
+  if not found.lost.is_empty() { parts.push(lost_table(found, fleet, terms)) }
   parts.push(deposit_table(found.settlement))
   parts
 }
@@ -104,10 +111,11 @@ fn exchange_table(found: Review, names: Accounts) -> Text {
   table_of(rows)
 }
 
-fn lost_table(found: Review, terms: Terms) -> Text {
+fn lost_table(found: Review, fleet: Fleet, terms: Terms) -> Text {
   var rows: List<List<Text>> = [["Lost kegs", "shipped", "days out"]]
-  for (serial, trip) in found.lost {
-    rows.push(["  {serial}", date_of(trip.shipped), (terms.as_of - trip.shipped).with_commas()])
+  for trip in found.lost {
+    days_out = terms.as_of - trip.shipped
+    rows.push(["  {fleet.serial(trip.keg)}", date_of(trip.shipped), days_out.with_commas()])
   }
 
   table_of(rows)

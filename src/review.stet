@@ -13,7 +13,7 @@ pub data Review {
   totals: List<Comparison>,
   gaps: List<Span>,
   exchanges: Map<AccountId, Exchange>,
-  lost: List<(Text, Trip)>,
+  lost: List<Trip>,
   settlement: Settlement,
 }
 
@@ -32,8 +32,6 @@ pub fn Review.new(
   terms: Terms,
   transit: Size,
 ) -> Review {
-  proved require books.lists_its_unseen_kegs(book)
-
   // Each statement that's due is compared under the terms given, and so is each total.
   spec ended = filed.filter(statement => statement.period.last <= terms.as_of)
   spec limits = limits_under(terms, transit)
@@ -56,9 +54,7 @@ pub fn Review.new(
   // The kegs that are listed as lost are exactly the ones that are charged as lost.
   claim if succeeds {
     result.lost.size == result.settlement.lost.kegs
-      and result.lost.map(((_, trip)) => trip)
-        == book.shipments.filter(trip => deposits.standing(trip, terms) is :lost)
-      and every listed in result.lost { book.never_seen_again.has(listed) }
+      and result.lost == book.shipments.filter(trip => deposits.standing(trip, terms) is :lost)
   }
 
   claim if succeeds {
@@ -71,9 +67,6 @@ pub fn Review.new(
 
   claim if deposits.can_settle(book.shipments, terms) { succeeds }
 
-  proof serials_do_not_affect_losses(book.never_seen_again, terms)
-  proof only_unseen_kegs_are_lost(book.shipments, terms)
-
   due = filed.filter(statement => statement.period.last <= terms.as_of)
   indexed = IndexedBook(book, Limits { transit, lost_after: terms.lost_after }, due)
   comparisons = due.map(statement => indexed.compare(statement))
@@ -85,7 +78,7 @@ pub fn Review.new(
     totals: indexed.totals(due).map(total => indexed.compare(total)),
     gaps: gaps_in(due, terms.as_of),
     exchanges: exchanges_in(book, terms.as_of),
-    lost: book.never_seen_again.filter(((_, trip)) => deposits.standing(trip, terms) is :lost),
+    lost: book.shipments.filter(trip => deposits.standing(trip, terms) is :lost),
     settlement: deposits.settle(book.shipments, terms),
   }
 }
@@ -100,7 +93,7 @@ pub proof fn a_truthful_account_has_nothing_unexplained(
 ) {
   spec limits = limits_under(terms, transit)
 
-  require books.lists_its_unseen_kegs(book), statements.is_truth_behind(book, limits, truth)
+  require statements.is_truth_behind(book, limits, truth)
   require every statement in filed { statements.is_truthful(statement, truth, limits) }
 
   claim if Review.new(account, book, filed, terms, transit) returns found {
@@ -131,7 +124,7 @@ pub proof fn adding_statements_never_clears_an_account(
   later: Day,
   transit: Size,
 ) {
-  require books.lists_its_unseen_kegs(book), terms.as_of <= later
+  require terms.as_of <= later
   require statements.are_in_order(more), every statement in fewer { more.has(statement) }
 
   claim if Review.new(account, book, fewer, terms, transit) returns before
@@ -173,20 +166,6 @@ proof fn explained_means_in_reach(
 ) {
   require are_comparisons_of(compared, filed, book, limits)
   claim statements.are_all_explained(compared) == statements.are_in_reach(filed, book, limits)
-}
-
-proof fn serials_do_not_affect_losses(listed: [(Text, Trip)], terms: Terms) {
-  claim listed
-      .filter(((_, trip)) => deposits.standing(trip, terms) is :lost)
-      .map(((_, trip)) => trip)
-    == listed.map(((_, trip)) => trip).filter(trip => deposits.standing(trip, terms) is :lost)
-}
-
-proof fn only_unseen_kegs_are_lost(shipments: [Trip], terms: Terms) {
-  claim shipments
-      .filter(trip => trip.back is none)
-      .filter(trip => deposits.standing(trip, terms) is :lost)
-    == shipments.filter(trip => deposits.standing(trip, terms) is :lost)
 }
 
 // The days that no statement covers, from the first statement to the settlement.

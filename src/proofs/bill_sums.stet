@@ -38,9 +38,8 @@ spec fn are_totals_of(
     and totals.period.cents == entered_sum(kind, shipments, from, terms.as_of, terms)
 }
 
-spec fn lists_the_period(listed: [Entry], shipments: [Shipment], from: Day, terms: Terms) -> Bool {
-  listed.sum(entry => entry.amount.units)
-    == shipments.sum(one => net(one.trip, from, terms.as_of, terms))
+spec fn lists_the_period(listed: [Entry], shipments: [Trip], from: Day, terms: Terms) -> Bool {
+  listed.sum(entry => entry.amount.units) == net_sum(shipments, from, terms.as_of, terms)
 }
 
 // All of the account's amounts added together, without their signs.
@@ -151,14 +150,14 @@ pub proof fn a_period_can_be_run_again(
 }
 
 pub proof fn the_detail_adds_up_to_the_bill(
-  shipments: [Shipment],
+  shipments: [Trip],
   postings: [Posting],
   from: Day,
   terms: Terms,
 ) {
   require from <= terms.as_of
 
-  claim if for_period(shipments.map(one => one.trip), postings, from, terms) returns bill
+  claim if for_period(shipments, postings, from, terms) returns bill
       and entries(shipments, from, terms) returns listed {
     listed.sum(entry => entry.amount.units) + bill.correction.units == bill.amount.units
   }
