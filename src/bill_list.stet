@@ -35,7 +35,7 @@ pub fn print_detail(
     add(detail_header)
     for (account, bill) in billed {
       name = names.name(account)
-      entries = bills.entries(all_books[Int(account)].shipments, from, terms) catch NoRate(_) {
+      entries = bills.entries(all_books[Int(account)].trips, from, terms) catch NoRate(_) {
         panic("an account that has a bill has a rate for each trip")
       }
 

@@ -25,20 +25,20 @@ pub data Bill {
 // The ledger has a bill for some of the period's days, which another bill would charge again.
 pub data AlreadyBilled { day: Day }
 
-pub fn for_period(shipments: [Trip], postings: [Posting], from: Day, terms: Terms) -> Bill {
+pub fn for_period(trips: [Trip], postings: [Posting], from: Day, terms: Terms) -> Bill {
   require from <= terms.as_of
 
   spec to = terms.as_of
   spec billed_before = ledger_sum(:bill, postings, first_day, from - 1)
   claim if succeeds {
-    is_line_of(result.charged, :deposit, shipments, from, terms)
-      and is_line_of(result.released, :release, shipments, from, terms)
-      and is_line_of(result.fees, :fee, shipments, from, terms)
+    is_line_of(result.charged, :deposit, trips, from, terms)
+      and is_line_of(result.released, :release, trips, from, terms)
+      and is_line_of(result.fees, :fee, trips, from, terms)
   }
 
   claim if succeeds {
-    result.correction.units == net_sum(shipments, first_day, from - 1, terms) - billed_before
-      and result.amount.units == net_sum(shipments, from, to, terms) + result.correction.units
+    result.correction.units == net_sum(trips, first_day, from - 1, terms) - billed_before
+      and result.amount.units == net_sum(trips, from, to, terms) + result.correction.units
       and result.amount.units
         == result.charged.amount.units
           - result.released.amount.units
@@ -54,27 +54,27 @@ pub fn for_period(shipments: [Trip], postings: [Posting], from: Day, terms: Term
   }
 
   // Whatever was billed before, nobody ends up billed or owing for more or less than their trips.
-  spec total_cost = shipments.sum(trip => cost(trip, terms))
+  spec total_cost = trips.sum(trip => cost(trip, terms))
   claim if succeeds {
     billed_before + result.amount.units == total_cost
       and result.due.units == total_cost - ledger_sum(:payment, postings, first_day, to)
   }
 
-  spec is_billable = deposits.all_have_rates(shipments, terms)
+  spec is_billable = deposits.all_have_rates(trips, terms)
     and not postings.any(posting => posting.kind is :bill and from <= posting.day < to)
   claim if is_billable { succeeds or fails AmountTooLarge } else { fails }
-  claim if is_billable and turnover(shipments, postings, terms) <= Int.max_value() { succeeds }
+  claim if is_billable and turnover(trips, postings, terms) <= Int.max_value() { succeeds }
 
-  proof sums_are_within_the_turnover(shipments, postings, from, terms)
-  proof net_sums(shipments, from, terms)
-  proof net_by_kind(shipments, first_day, from - 1, terms)
+  proof sums_are_within_the_turnover(trips, postings, from, terms)
+  proof net_sums(trips, from, terms)
+  proof net_by_kind(trips, first_day, from - 1, terms)
 
   inside = postings.filter(posting => posting.kind is :bill and from <= posting.day < terms.as_of)
   if inside.min_by(posting => posting.day) is some(clash) { fail AlreadyBilled { day: clash.day } }
 
-  charged = totals_of(:deposit, shipments, from, terms)
-  released = totals_of(:release, shipments, from, terms)
-  fees = totals_of(:fee, shipments, from, terms)
+  charged = totals_of(:deposit, trips, from, terms)
+  released = totals_of(:release, trips, from, terms)
+  fees = totals_of(:fee, trips, from, terms)
 
   billed = posted(:bill, postings, first_day, from - 1)
   correction = charged.earlier - released.earlier + fees.earlier - billed
@@ -96,15 +96,15 @@ pub fn for_period(shipments: [Trip], postings: [Posting], from: Day, terms: Term
 // The entries of one kind, before the period and in it.
 data Totals { earlier: Cents = 0, period: Tally = Tally {} }
 
-fn totals_of(kind: Kind, shipments: [Trip], from: Day, terms: Terms) -> Totals {
+fn totals_of(kind: Kind, trips: [Trip], from: Day, terms: Terms) -> Totals {
   require from <= terms.as_of
-  claim if succeeds { are_totals_of(result, kind, shipments, from, terms) }
-  claim if deposits.all_have_rates(shipments, terms) { succeeds } else if kind is :deposit { fails }
+  claim if succeeds { are_totals_of(result, kind, trips, from, terms) }
+  claim if deposits.all_have_rates(trips, terms) { succeeds } else if kind is :deposit { fails }
 
   var totals = Totals {}
-  for at, trip in shipments {
-    invariant are_totals_of(totals, kind, shipments[..at], from, terms)
-    invariant if kind is :deposit { deposits.all_have_rates(shipments[..at], terms) }
+  for at, trip in trips {
+    invariant are_totals_of(totals, kind, trips[..at], from, terms)
+    invariant if kind is :deposit { deposits.all_have_rates(trips[..at], terms) }
 
     day = kind.day_for(trip, terms) else continue
     price = kind.price_at(deposits.rate_of(trip, terms))
@@ -128,14 +128,14 @@ fn posted(kind: PostingKind, postings: [Posting], first: Int, last: Int) -> Cent
 // One row of a bill's detail. A release's amount is negative.
 pub data Entry { day: Day, keg: KegId, kind: Kind, shipped: Day, amount: Money }
 
-// The period's entries by day. Within a day, they keep the order of the shipments.
-pub fn entries(shipments: [Trip], from: Day, terms: Terms) -> List<Entry> {
+// The period's entries by day. Within a day, they keep the order of the trips.
+pub fn entries(trips: [Trip], from: Day, terms: Terms) -> List<Entry> {
   // With the correction, they add up to the bill.
-  claim if succeeds { lists_the_period(result, shipments, from, terms) }
+  claim if succeeds { lists_the_period(result, trips, from, terms) }
 
   var listed = List<Entry>()
-  for at, trip in shipments {
-    invariant lists_the_period(listed, shipments[..at], from, terms)
+  for at, trip in trips {
+    invariant lists_the_period(listed, trips[..at], from, terms)
 
     for kind in Kind.all {
       day = kind.day_for(trip, terms) else continue

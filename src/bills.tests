@@ -8,13 +8,13 @@ fn billed(day: Day, amount: Money) -> Posting { Posting { day, kind: :bill, amou
 fn payment(day: Day, amount: Money) -> Posting { Posting { day, kind: :payment, amount } }
 
 // The period is days 100 to 129, and the rates go up as it starts.
-fn bill_of(shipments: [Trip], postings: [Posting] = [], lost_after: Int = 50) -> Bill {
+fn bill_of(trips: [Trip], postings: [Posting] = [], lost_after: Int = 50) -> Bill {
   everyone = Schedule([
     DatedRate { from: 0, rate: Rate { deposit: 30, lost_fee: 90 } },
     DatedRate { from: 100, rate: Rate { deposit: 35, lost_fee: 100 } },
   ])
   terms = Terms { rates: :dated(everyone, Map()), lost_after, as_of: 129 }
-  for_period(shipments, postings, 100, terms)
+  for_period(trips, postings, 100, terms)
 }
 
 test "the period includes both of its days" {

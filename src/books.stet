@@ -3,7 +3,7 @@ import ./fleet { Keg }
 import ./trips { Trip, UnmatchedReturn }
 
 pub data Book {
-  shipments: List<Trip> = [],
+  trips: List<Trip> = [],    // those that were shipped to this account
   carried: List<Trip> = [],  // other accounts' kegs that this one brought back
   unmatched: List<UnmatchedReturn> = [],
 }
@@ -12,10 +12,10 @@ pub data Book {
 pub fn by_account(kegs: [Keg], account_count: Size) -> List<Book> {
   // A trip is charged only to the account that it was shipped to, and none is dropped or doubled.
   claim every id, book in result {
-    every trip in book.shipments { Int(trip.account) == id }
+    every trip in book.trips { Int(trip.account) == id }
   }
 
-  claim shipment_count(result) == trip_count(kegs)
+  claim booked_count(result) == trip_count(kegs)
 
   // Each book has exactly its own account's trips and returns.
   claim result.size == account_count
@@ -23,11 +23,11 @@ pub fn by_account(kegs: [Keg], account_count: Size) -> List<Book> {
 
   var books = List.filled(account_count, Book {})
   for at, keg in kegs {
-    invariant shipment_count(books) == trip_count(kegs[..at])
+    invariant booked_count(books) == trip_count(kegs[..at])
     invariant are_books_of(books, all_trips(kegs[..at]), all_unmatched(kegs[..at]))
 
     for done, unmatched in keg.history.unmatched {
-      invariant shipment_count(books) == trip_count(kegs[..at])
+      invariant booked_count(books) == trip_count(kegs[..at])
       invariant are_books_of(
         books,
         all_trips(kegs[..at]),
@@ -38,14 +38,14 @@ pub fn by_account(kegs: [Keg], account_count: Size) -> List<Book> {
     }
 
     for done, trip in keg.history.trips {
-      invariant shipment_count(books) == trip_count(kegs[..at]) + done
+      invariant booked_count(books) == trip_count(kegs[..at]) + done
       invariant are_books_of(
         books,
         all_trips(kegs[..at]) + keg.history.trips[..done],
         all_unmatched(kegs[..at + 1]),
       )
 
-      books[Int(trip.account)].shipments.push(trip)
+      books[Int(trip.account)].trips.push(trip)
       if trip.other_carrier() is some(carrier) { books[Int(carrier)].carried.push(trip) }
     }
   }
@@ -53,7 +53,7 @@ pub fn by_account(kegs: [Keg], account_count: Size) -> List<Book> {
   books
 }
 
-spec fn shipment_count(books: [Book]) -> Int { books.sum(book => book.shipments.size) }
+spec fn booked_count(books: [Book]) -> Int { books.sum(book => book.trips.size) }
 spec fn trip_count(kegs: [Keg]) -> Int { kegs.sum(keg => keg.history.trips.size) }
 
 pub spec fn all_trips(kegs: [Keg]) -> [Trip] { kegs.flat_map(keg => keg.history.trips) }
@@ -64,7 +64,7 @@ spec fn all_unmatched(kegs: [Keg]) -> [UnmatchedReturn] {
 
 spec fn are_books_of(books: [Book], trips: [Trip], unmatched: [UnmatchedReturn]) -> Bool {
   every id, book in books {
-    book.shipments == trips.filter(trip => Int(trip.account) == id)
+    book.trips == trips.filter(trip => Int(trip.account) == id)
       and book.carried == trips.filter(trip => is_carried_for_another(trip, id))
       and book.unmatched == unmatched.filter(back => Int(back.via) == id)
   }

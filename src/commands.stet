@@ -62,7 +62,7 @@ pub fn bill(scans_csv: cli.File, rates_csv: cli.File, ledger_csv: cli.File, opti
   all_books = books.by_account(fleet.kegs, names.count())
   billed = for_each_account(names, only, fleet, terms, account => {
     postings = ledger.postings.get(account) else []
-    (account, bills.for_period(all_books[Int(account)].shipments, postings, from, terms))
+    (account, bills.for_period(all_books[Int(account)].trips, postings, from, terms))
   })
 
   warn(warnings.of_short_scans(last_scan, terms.as_of))

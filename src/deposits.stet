@@ -91,22 +91,22 @@ pub proof fn a_released_deposit_stays_released(trip: Trip, earlier: Terms, later
 
 pub data Settlement { charged: Line, released: Line, out: Line, lost: Line, owed: Line }
 
-pub fn settle(shipments: [Trip], terms: Terms) -> Settlement {
+pub fn settle(trips: [Trip], terms: Terms) -> Settlement {
   // Each trip is charged one deposit, and releases it just once, when the keg is back.
   claim if succeeds {
-    result.charged.kegs == shipments.count(trip => trip.shipped <= terms.as_of)
-      and result.released.kegs == shipments.count(trip => standing(trip, terms) is :released)
-      and result.out.kegs == shipments.count(trip => standing(trip, terms) is :out)
+    result.charged.kegs == trips.count(trip => trip.shipped <= terms.as_of)
+      and result.released.kegs == trips.count(trip => standing(trip, terms) is :released)
+      and result.out.kegs == trips.count(trip => standing(trip, terms) is :out)
       and result.owed.kegs == result.out.kegs + result.lost.kegs
-      and result.lost.kegs == shipments.count(trip => standing(trip, terms) is :lost)
+      and result.lost.kegs == trips.count(trip => standing(trip, terms) is :lost)
   }
 
   // Each trip counts at its own deposit, wherever it stands.
   claim if succeeds {
-    result.charged.amount.units == deposits_charged(shipments, terms)
-      and result.released.amount.units == deposits_standing(shipments, terms, :released)
-      and result.out.amount.units == deposits_standing(shipments, terms, :out)
-      and result.lost.amount.units == deposits_standing(shipments, terms, :lost)
+    result.charged.amount.units == deposits_charged(trips, terms)
+      and result.released.amount.units == deposits_standing(trips, terms, :released)
+      and result.out.amount.units == deposits_standing(trips, terms, :out)
+      and result.lost.amount.units == deposits_standing(trips, terms, :lost)
   }
 
   // No money appears or vanishes, and nobody gets back more than they were charged.
@@ -116,14 +116,14 @@ pub fn settle(shipments: [Trip], terms: Terms) -> Settlement {
       and result.released.amount <= result.charged.amount
   }
 
-  claim succeeds == can_settle(shipments, terms)
+  claim succeeds == can_settle(trips, terms)
 
   var released = Tally {}, out = Tally {}, lost = Tally {}
-  for at, trip in shipments {
-    invariant released.cents == deposits_standing(shipments[..at], terms, :released)
-    invariant out.cents == deposits_standing(shipments[..at], terms, :out)
-    invariant lost.cents == deposits_standing(shipments[..at], terms, :lost)
-    invariant released.cents + out.cents + lost.cents == deposits_charged(shipments[..at], terms)
+  for at, trip in trips {
+    invariant released.cents == deposits_standing(trips[..at], terms, :released)
+    invariant out.cents == deposits_standing(trips[..at], terms, :out)
+    invariant lost.cents == deposits_standing(trips[..at], terms, :lost)
+    invariant released.cents + out.cents + lost.cents == deposits_charged(trips[..at], terms)
     invariant released.cents >= 0 and out.cents >= 0 and lost.cents >= 0
 
     match standing(trip, terms) {
@@ -153,55 +153,47 @@ pub spec fn deposit_on(trip: Trip, rates: Rates) -> Int {
   if rates.of(trip) is some(rate) { rate.deposit.units } else { 0 }
 }
 
-spec fn deposits_standing(shipments: [Trip], terms: Terms, wanted: Standing) -> Int {
-  shipments.sum(trip => if standing(trip, terms) == wanted {
-    deposit_on(trip, terms.rates)
-  } else {
-    0
-  })
+spec fn deposits_standing(trips: [Trip], terms: Terms, wanted: Standing) -> Int {
+  trips.sum(trip => if standing(trip, terms) == wanted { deposit_on(trip, terms.rates) } else { 0 })
 }
 
-pub spec fn deposits_charged(shipments: [Trip], terms: Terms) -> Int {
-  shipments.sum(trip => if trip.shipped <= terms.as_of { deposit_on(trip, terms.rates) } else { 0 })
+pub spec fn deposits_charged(trips: [Trip], terms: Terms) -> Int {
+  trips.sum(trip => if trip.shipped <= terms.as_of { deposit_on(trip, terms.rates) } else { 0 })
 }
 
-pub spec fn all_have_rates(shipments: [Trip], terms: Terms) -> Bool {
-  every trip in shipments {
+pub spec fn all_have_rates(trips: [Trip], terms: Terms) -> Bool {
+  every trip in trips {
     if trip.shipped <= terms.as_of { terms.rates.of(trip) is not none }
   }
 }
 
-pub spec fn can_settle(shipments: [Trip], terms: Terms) -> Bool {
-  all_have_rates(shipments, terms) and deposits_charged(shipments, terms) <= Int.max_value()
+pub spec fn can_settle(trips: [Trip], terms: Terms) -> Bool {
+  all_have_rates(trips, terms) and deposits_charged(trips, terms) <= Int.max_value()
 }
 
-pub proof fn a_flat_deposit_is_the_same_on_every_keg(
-  shipments: [Trip],
-  terms: Terms,
-  deposit: Price,
-) {
+pub proof fn a_flat_deposit_is_the_same_on_every_keg(trips: [Trip], terms: Terms, deposit: Price) {
   require terms.rates is :flat(given) and given == deposit
 
-  claim if settle(shipments, terms) returns found {
+  claim if settle(trips, terms) returns found {
     every line in [found.charged, found.released, found.out, found.lost, found.owed] {
       line.amount.units == line.kegs * deposit.units
     }
   }
 
-  claim if shipments.size * deposit.units <= Int.max_value() { can_settle(shipments, terms) }
+  claim if trips.size * deposit.units <= Int.max_value() { can_settle(trips, terms) }
 
-  flat_sums(shipments, terms, deposit)
+  flat_sums(trips, terms, deposit)
 }
 
-proof fn flat_sums(shipments: [Trip], terms: Terms, deposit: Price) {
+proof fn flat_sums(trips: [Trip], terms: Terms, deposit: Price) {
   require terms.rates is :flat(given) and given == deposit
 
-  claim deposits_charged(shipments, terms)
-    == shipments.count(trip => trip.shipped <= terms.as_of) * deposit.units
-  claim deposits_standing(shipments, terms, :released)
-    == shipments.count(trip => standing(trip, terms) is :released) * deposit.units
-  claim deposits_standing(shipments, terms, :out)
-    == shipments.count(trip => standing(trip, terms) is :out) * deposit.units
-  claim deposits_standing(shipments, terms, :lost)
-    == shipments.count(trip => standing(trip, terms) is :lost) * deposit.units
+  claim deposits_charged(trips, terms)
+    == trips.count(trip => trip.shipped <= terms.as_of) * deposit.units
+  claim deposits_standing(trips, terms, :released)
+    == trips.count(trip => standing(trip, terms) is :released) * deposit.units
+  claim deposits_standing(trips, terms, :out)
+    == trips.count(trip => standing(trip, terms) is :out) * deposit.units
+  claim deposits_standing(trips, terms, :lost)
+    == trips.count(trip => standing(trip, terms) is :lost) * deposit.units
 }

@@ -33,8 +33,8 @@ test "a keg that turns up years after the settlement isn't lost" {
 }
 
 test "an account owes for the kegs that are out or lost" {
-  shipments = [shipment(1), shipment(100), shipment(150), refilled(1, 50), shipment(300)]
-  expect settle(shipments, day_200) == Settlement {
+  trips = [shipment(1), shipment(100), shipment(150), refilled(1, 50), shipment(300)]
+  expect settle(trips, day_200) == Settlement {
     charged: Line { kegs: 4, amount: 122 },
     released: Line { kegs: 1, amount: 30.50 },
     out: Line { kegs: 2, amount: 61 },
@@ -54,8 +54,8 @@ fn dated_terms(starts: [(Day, Price)]) -> Terms {
 }
 
 test "each trip counts at the deposit that it was charged, with no fee" {
-  shipments = [shipment(1), shipment(100), refilled(1, 150), refilled(100, 150)]
-  expect settle(shipments, dated_terms([(1, 30), (100, 35)])) == Settlement {
+  trips = [shipment(1), shipment(100), refilled(1, 150), refilled(100, 150)]
+  expect settle(trips, dated_terms([(1, 30), (100, 35)])) == Settlement {
     charged: Line { kegs: 4, amount: 130 },
     released: Line { kegs: 2, amount: 65 },
     out: Line { kegs: 1, amount: 35 },

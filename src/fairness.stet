@@ -63,7 +63,7 @@ pub spec fn is_truthful(statement: Statement, truth: Truth, limits: Limits) -> B
 }
 
 pub spec fn is_truth_behind(book: Book, limits: Limits, truth: Truth) -> Bool {
-  book.shipments == truth.sent.map(outing => outing.trip)
+  book.trips == truth.sent.map(outing => outing.trip)
     and book.carried == truth.carried.map(outing => outing.trip)
     and book.unmatched == truth.unscanned.map(outing => outing.back)
     and (every outing in truth.sent { fits_its_trip(outing, limits) })
@@ -143,7 +143,7 @@ proof fn true_returned_is_in_reach(book: Book, period: Span, limits: Limits, tru
   )
 
   spec expected = expected_returned(book, period, limits)
-  spec strayed = book.shipments.count(trip => went_astray(trip) and came_back_in(trip, period))
+  spec strayed = book.trips.count(trip => went_astray(trip) and came_back_in(trip, period))
   spec own = truth.sent.count(
     outing => not went_astray(outing.trip) and period.first <= outing.left <= period.last
   )
@@ -164,7 +164,7 @@ proof fn a_running_balance_is_in_reach(book: Book, day: Day, limits: Limits, tru
 
   spec expected = expected_held(book, day, limits)
   spec strayed =
-    book.shipments.count(trip => trip.shipped <= day and went_astray(trip) and is_back(trip, day))
+    book.trips.count(trip => trip.shipped <= day and went_astray(trip) and is_back(trip, day))
   spec own = truth.sent.count(
     outing => outing.arrived <= day and (day < outing.left or went_astray(outing.trip))
   )
@@ -183,7 +183,7 @@ proof fn a_stocktake_is_in_reach(book: Book, day: Day, limits: Limits, truth: Tr
   claim is_within(stocktake(truth, day, limits), reach(expected_held(book, day, limits)))
 
   spec expected = expected_held(book, day, limits)
-  spec handed_on = book.shipments.count(
+  spec handed_on = book.trips.count(
     trip => is_in_the_trade(trip, day, limits)
       and not is_long_absent(trip, day, limits)
       and went_astray(trip)

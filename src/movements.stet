@@ -16,14 +16,14 @@ fn arrivals_in(book: Book, limits: Limits) -> Movements {
   }
 
   var own = List<Span>(), own_as_booked = List<Span>()
-  for at, trip in book.shipments {
+  for at, trip in book.trips {
     invariant every period: Span {
       is_listed_so_far(
         own,
         own_as_booked,
         [],
         period,
-        expected_received(Book { shipments: book.shipments[..at] }, period, limits),
+        expected_received(Book { trips: book.trips[..at] }, period, limits),
       )
     }
 
@@ -44,14 +44,14 @@ fn departures_in(book: Book, limits: Limits) -> Movements {
   }
 
   var own = List<Span>(), own_as_booked = List<Span>(), strayed = List<Span>()
-  for at, trip in book.shipments {
+  for at, trip in book.trips {
     invariant every period: Span {
       is_listed_so_far(
         own,
         own_as_booked,
         strayed,
         period,
-        expected_returned(Book { shipments: book.shipments[..at] }, period, limits),
+        expected_returned(Book { trips: book.trips[..at] }, period, limits),
       )
     }
 

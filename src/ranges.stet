@@ -26,14 +26,14 @@ pub spec fn is_comparison_of(
 }
 
 spec fn expected_received(book: Book, period: Span, limits: Limits) -> Expected {
-  late = book.shipments.count(
+  late = book.trips.count(
     trip => trip.shipped >= period.first and may_be_outbound(trip, period.last, limits)
   )
-  early = book.shipments.count(trip => may_be_outbound(trip, period.first - 1, limits))
+  early = book.trips.count(trip => may_be_outbound(trip, period.first - 1, limits))
   unscanned =
     book.unmatched.count(back => back.day >= period.first and may_have_gone_by(back, period.last))
   Expected {
-    booked: book.shipments.count(trip => period.first <= trip.shipped <= period.last),
+    booked: book.trips.count(trip => period.first <= trip.shipped <= period.last),
     timing: Range { least: -late, most: early },
     unscanned: Range { least: 0, most: unscanned },
     long_absent: Range { least: 0, most: 0 },
@@ -43,19 +43,18 @@ spec fn expected_received(book: Book, period: Span, limits: Limits) -> Expected 
 
 spec fn expected_returned(book: Book, period: Span, limits: Limits) -> Expected {
   eve = period.first - 1
-  sent_before = book.shipments.count(
+  sent_before = book.trips.count(
     trip => not went_astray(trip)
       and is_back(trip, period.last)
       and may_be_homebound(trip, eve, limits)
   )
-  seen_after = book.shipments.count(
-    trip => not went_astray(trip) and may_be_homebound(trip, period.last, limits)
-  )
+  seen_after =
+    book.trips.count(trip => not went_astray(trip) and may_be_homebound(trip, period.last, limits))
   unscanned = book.unmatched.count(
     back => period.first <= back.day <= period.last + limits.transit
       and may_have_gone_by(back, period.last)
   )
-  strayed = book.shipments.count(trip => went_astray(trip) and came_back_in(trip, period))
+  strayed = book.trips.count(trip => went_astray(trip) and came_back_in(trip, period))
   carried = book.carried.count(
     trip => came_back_in(trip, period) and not may_be_homebound(trip, eve, limits)
   )
@@ -63,7 +62,7 @@ spec fn expected_returned(book: Book, period: Span, limits: Limits) -> Expected 
     trip => may_be_homebound(trip, eve, limits) or may_be_homebound(trip, period.last, limits)
   )
   Expected {
-    booked: book.shipments.count(trip => came_back_in(trip, period)),
+    booked: book.trips.count(trip => came_back_in(trip, period)),
     timing: Range { least: -sent_before, most: seen_after },
     unscanned: Range { least: 0, most: unscanned },
     long_absent: Range { least: 0, most: 0 },
@@ -72,12 +71,12 @@ spec fn expected_returned(book: Book, period: Span, limits: Limits) -> Expected 
 }
 
 spec fn expected_held(book: Book, day: Int, limits: Limits) -> Expected {
-  on_the_road = book.shipments.count(trip => may_be_on_the_road(trip, day, limits))
+  on_the_road = book.trips.count(trip => may_be_on_the_road(trip, day, limits))
   unscanned = book.unmatched.count(back => back.day > day and may_have_gone_by(back, day))
-  long_absent = book.shipments.count(
+  long_absent = book.trips.count(
     trip => is_in_the_trade(trip, day, limits) and is_long_absent(trip, day, limits)
   )
-  handed_on = book.shipments.count(
+  handed_on = book.trips.count(
     trip => is_in_the_trade(trip, day, limits)
       and not is_long_absent(trip, day, limits)
       and went_astray(trip)
@@ -86,7 +85,7 @@ spec fn expected_held(book: Book, day: Int, limits: Limits) -> Expected {
   taken_in = book.carried.count(trip => is_out(trip, day))
   sent_home = book.carried.count(trip => is_out(trip, day) and may_be_homebound(trip, day, limits))
   Expected {
-    booked: book.shipments.count(trip => is_out(trip, day)),
+    booked: book.trips.count(trip => is_out(trip, day)),
     timing: Range { least: -on_the_road, most: 0 },
     unscanned: Range { least: 0, most: unscanned },
     long_absent: Range { least: -long_absent, most: 0 },
@@ -99,7 +98,7 @@ spec fn expected_held(book: Book, day: Int, limits: Limits) -> Expected {
 
 // How far returns through other distributors have thrown out a running balance.
 spec fn balance_drift(book: Book, day: Int) -> Int {
-  book.shipments.count(trip => trip.shipped <= day and went_astray(trip) and is_back(trip, day))
+  book.trips.count(trip => trip.shipped <= day and went_astray(trip) and is_back(trip, day))
     - book.carried.count(trip => is_back(trip, day))
 }
 

@@ -54,18 +54,18 @@ pub fn Review.new(
   // The kegs that are listed as lost are exactly the ones that are charged as lost.
   claim if succeeds {
     result.lost.size == result.settlement.lost.kegs
-      and result.lost == book.shipments.filter(trip => deposits.standing(trip, terms) is :lost)
+      and result.lost == book.trips.filter(trip => deposits.standing(trip, terms) is :lost)
   }
 
   claim if succeeds {
-    result.account == account and result.settlement == deposits.settle(book.shipments, terms)
+    result.account == account and result.settlement == deposits.settle(book.trips, terms)
   }
 
   claim if succeeds {
-    counts_each_once(result.exchanges, book.shipments, book.carried, terms.as_of)
+    counts_each_once(result.exchanges, book.trips, book.carried, terms.as_of)
   }
 
-  claim if deposits.can_settle(book.shipments, terms) { succeeds }
+  claim if deposits.can_settle(book.trips, terms) { succeeds }
 
   due = filed.filter(statement => statement.period.last <= terms.as_of)
   indexed = IndexedBook(book, Limits { transit, lost_after: terms.lost_after }, due)
@@ -78,8 +78,8 @@ pub fn Review.new(
     totals: indexed.totals(due).map(total => indexed.compare(total)),
     gaps: gaps_in(due, terms.as_of),
     exchanges: exchanges_in(book, terms.as_of),
-    lost: book.shipments.filter(trip => deposits.standing(trip, terms) is :lost),
-    settlement: deposits.settle(book.shipments, terms),
+    lost: book.trips.filter(trip => deposits.standing(trip, terms) is :lost),
+    settlement: deposits.settle(book.trips, terms),
   }
 }
 
@@ -201,11 +201,11 @@ spec fn is_accounted_for(day: Int, due: [Statement], gaps: [Span]) -> Bool {
 }
 
 fn exchanges_in(book: Book, as_of: Day) -> Map<AccountId, Exchange> {
-  claim counts_each_once(result, book.shipments, book.carried, as_of)
+  claim counts_each_once(result, book.trips, book.carried, as_of)
 
   var exchanges = Map<AccountId, Exchange>()
-  for at, trip in book.shipments {
-    invariant counts_each_once(exchanges, book.shipments[..at], [], as_of)
+  for at, trip in book.trips {
+    invariant counts_each_once(exchanges, book.trips[..at], [], as_of)
 
     if trip.other_carrier() is some(carrier) and trip.is_back_by(as_of) {
       exchanges.get_or_insert(carrier, Exchange {}).returned_by_other += 1
@@ -213,7 +213,7 @@ fn exchanges_in(book: Book, as_of: Day) -> Map<AccountId, Exchange> {
   }
 
   for at, trip in book.carried {
-    invariant counts_each_once(exchanges, book.shipments, book.carried[..at], as_of)
+    invariant counts_each_once(exchanges, book.trips, book.carried[..at], as_of)
 
     if trip.is_back_by(as_of) {
       exchanges.get_or_insert(trip.account, Exchange {}).returned_for_other += 1
@@ -225,13 +225,13 @@ fn exchanges_in(book: Book, as_of: Day) -> Map<AccountId, Exchange> {
 
 spec fn counts_each_once(
   exchanges: Map<AccountId, Exchange>,
-  shipments: [Trip],
+  trips: [Trip],
   carried: [Trip],
   as_of: Day,
 ) -> Bool {
   every other: AccountId {
     exchange_with(exchanges, other).returned_by_other
-        == shipments.count(trip => trip.account != other and was_returned_by(trip, other, as_of))
+        == trips.count(trip => trip.account != other and was_returned_by(trip, other, as_of))
       and exchange_with(exchanges, other).returned_for_other
         == carried.count(trip => trip.account == other and trip.is_back_by(as_of))
   }

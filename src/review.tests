@@ -38,8 +38,8 @@ test "long absence is blamed before timing exactly once a statement has fallen s
   var shipped: List<Day> = [-limits.lost_after]
   for day in drawn { shipped.push(day) }
   for period in periods { shipped.push(period.last) }
-  shipments = shipped.map(day => shipment(day))
-  found = review_of(Book { shipments }, filed)
+  trips = shipped.map(day => shipment(day))
+  found = review_of(Book { trips }, filed)
   for compared in found.comparisons + found.totals {
     end = compared.period.last
     var room = [
@@ -150,9 +150,10 @@ test "every stretch is compared, and the whole runs and smallest miscounts are s
 
 // These kegs' days overlap, so the stretches that are miscounted often do too.
 test "the right totals are shown for every way to count a few kegs over six days" {
-  shipments = [(0, 2), (1, 3), (2, 4), (3, 7)].map(
-    ((first, last)) => shipment(first, :inferred(Span { first, last }))
-  )
+  trips = [(0, 2), (1, 3), (2, 4), (3, 7)].map(((first, last)) => shipment(first, :inferred(Span {
+    first,
+    last,
+  })))
 
   for choice in 0..3.pow(6) {
     filed = List.filled_by(6, day => Statement {
@@ -162,7 +163,7 @@ test "the right totals are shown for every way to count a few kegs over six days
       held: 1,
     })
 
-    expect_the_right_totals(Book { shipments }, filed)
+    expect_the_right_totals(Book { trips }, filed)
   }
 }
 

@@ -197,8 +197,8 @@ fn count_held(book: Book, day: Day, limits: Limits) -> BookedCount {
   claim is_count_of(result, expected_held(book, day, limits))
 
   var count = BookedCount {}
-  for at, trip in book.shipments {
-    invariant is_held_so_far(count, Book { shipments: book.shipments[..at] }, day, limits)
+  for at, trip in book.trips {
+    invariant is_held_so_far(count, Book { trips: book.trips[..at] }, day, limits)
 
     if trip.shipped > day { continue }
     if trip.is_back_by(day) {
@@ -215,7 +215,7 @@ fn count_held(book: Book, day: Day, limits: Limits) -> BookedCount {
   for at, trip in book.carried {
     invariant is_held_so_far(
       count,
-      Book { shipments: book.shipments, carried: book.carried[..at] },
+      Book { trips: book.trips, carried: book.carried[..at] },
       day,
       limits,
     )

@@ -248,7 +248,7 @@ test "in the end, an account owes only for the kegs that never came back" (
   terms = Terms { rates: :flat(1), lost_after: limits.lost_after, as_of: days.last_day }
   for party, book in books_of(fleet) {
     gone = outings.count(outing => outing.to == party and outing.mishap is :never_returned(_))
-    settlement = deposits.settle(book.shipments, terms)
+    settlement = deposits.settle(book.trips, terms)
     expect settlement.lost.kegs == gone and settlement.owed.kegs == gone
   }
 }
