@@ -1,6 +1,8 @@
 // Reconstructs one keg's trips from its records. Every scan is made at the brewery, so any scan
 // shows that the keg is back from the trip before it. A report that it's lost is typed at a desk,
 // so it shows no such thing.
+part proofs/timeline
+
 import ./accounts { AccountId }
 import ./days { Day, Span }
 
@@ -194,158 +196,6 @@ pub fn has_tie(records: [Record]) -> Bool {
   false
 }
 
-spec fn is_earlier(one: Record, other: Record) -> Bool {
-  one.day < other.day or (one.day == other.day and one.ms < other.ms)
-}
-
-pub spec fn is_scan(record: Record) -> Bool { record.event is :filled | :shipped(_) | :returned(_) }
-
-spec fn is_report_at(timeline: [Record], at: Int) -> Bool {
-  0 <= at < timeline.size and timeline[at].event is :reported_lost
-}
-
-// The nearest position on each side that isn't a report. It may be outside the timeline.
-pub spec fn next_scan(timeline: [Record], at: Int) -> Int {
-  claim result > at and not is_report_at(timeline, result)
-  claim every between in at + 1..result { is_report_at(timeline, between) }
-  decreases timeline.size - at
-
-  if is_report_at(timeline, at + 1) { next_scan(timeline, at + 1) } else { at + 1 }
-}
-
-spec fn previous_scan(timeline: [Record], at: Int) -> Int {
-  claim result < at and not is_report_at(timeline, result)
-  claim every between in result + 1..at { is_report_at(timeline, between) }
-  decreases at
-
-  if is_report_at(timeline, at - 1) { previous_scan(timeline, at - 1) } else { at - 1 }
-}
-
-// The positions of the shipments before `end`. One that the next scan repeats doesn't stand.
-spec fn standing_shipments(timeline: [Record], end: Int) -> [Int] {
-  range_list(0, end).filter(at => is_standing_shipment(timeline, at))
-}
-
-spec fn is_standing_shipment(timeline: [Record], at: Int) -> Bool {
-  timeline.get(at) is some(record)
-    and record.event is :shipped(_)
-    and not (timeline.get(next_scan(timeline, at)) is some(next)
-      and next.event is :shipped(_)
-      and is_soon_after(record, next))
-}
-
-spec fn is_soon_after(earlier: Record, later: Record) -> Bool {
-  later.day == earlier.day or (later.day == earlier.day + 1 and later.ms + 43_200_000 < earlier.ms)
-}
-
-spec fn is_one_trip_each(timeline: [Record], starts: [Int], trips: [Trip]) -> Bool {
-  trips.size == starts.size
-    and every nth, trip in trips { is_trip_from(timeline, starts[nth], trip) }
-}
-
-// Whether the trip starts with the scan at this position, ends as the next scan shows, and has the
-// first of any reports between them.
-spec fn is_trip_from(timeline: [Record], at: Int, trip: Trip) -> Bool {
-  next = next_scan(timeline, at)
-  0 <= at < timeline.size
-    and is_start_of(timeline[at], trip)
-    and (if next < timeline.size { is_end_of(timeline[next], trip) } else { trip.back is none })
-    and if next > at + 1 { trip.reported == timeline[at + 1].day } else { trip.reported is none }
-}
-
-spec fn is_end_of(record: Record, trip: Trip) -> Bool {
-  match trip.back {
-    none => false
-    some(:scanned(day, via)) => record.event == :returned(via) and day == record.day
-    some(:inferred(possible)) => record.event is :filled | :shipped(_)
-      and possible.first == trip.shipped
-      and possible.last == record.day
-  }
-}
-
-// The positions of the returns before `end` that have no shipment.
-spec fn unmatched_returns(timeline: [Record], end: Int) -> [Int] {
-  range_list(0, end).filter(at => is_unmatched_return(timeline, at))
-}
-
-spec fn is_unmatched_return(timeline: [Record], at: Int) -> Bool {
-  record = timeline.get(at) else return false
-  if record.event is not :returned(_) { return false }
-  before = timeline.get(previous_scan(timeline, at)) else return true
-  before.event is :filled or (before.event is :returned(_) and not is_soon_after(before, record))
-}
-
-spec fn is_one_return_each(
-  timeline: [Record],
-  positions: [Int],
-  listed: [UnmatchedReturn],
-) -> Bool {
-  listed.size == positions.size
-    and every nth, unmatched in listed { is_return_at(timeline, positions[nth], unmatched) }
-}
-
-spec fn is_return_at(timeline: [Record], at: Int, unmatched: UnmatchedReturn) -> Bool {
-  0 <= at < timeline.size
-    and timeline[at].event == :returned(unmatched.via)
-    and unmatched.day == timeline[at].day
-    and unmatched.last_seen == timeline.get(previous_scan(timeline, at))?.day
-    and unmatched.trips_before == standing_shipments(timeline, at).size
-}
-
-// The positions of the reports before `end` that fall in no trip.
-spec fn stray_reports(timeline: [Record], end: Int) -> [Int] {
-  range_list(0, end).filter(at => is_report_at(timeline, at) and not is_out_before(timeline, at))
-}
-
-spec fn is_out_before(timeline: [Record], at: Int) -> Bool {
-  is_standing_shipment(timeline, previous_scan(timeline, at))
-}
-
-spec fn are_days_of(timeline: [Record], positions: [Int], listed: [Day]) -> Bool {
-  listed.size == positions.size
-    and every nth, day in listed { timeline.get(positions[nth])?.day == day }
-}
-
-// Each trip ends no sooner than it starts, and is over by the day that any later one starts.
-spec fn never_overlap(trips: [Trip]) -> Bool {
-  every later, trip in trips {
-    (if trip.back is some(back) { trip.shipped <= back.booked() })
-      and every earlier in 0..later { trips[earlier].is_back_by(trip.shipped) }
-  }
-}
-
-pub spec fn is_start_of(record: Record, trip: Trip) -> Bool {
-  record.event == :shipped(trip.account) and record.day == trip.shipped
-}
-
-spec fn shipment_count(records: [Record]) -> Int {
-  records.count(record => record.event is :shipped(_))
-}
-
-spec fn is_covered(record: Record, records: [Record], trips: [Trip]) -> Bool {
-  if record.event is :shipped(_) {
-    any trip in trips { may_leave_on(trip.shipped, record, records) }
-  }
-}
-
-spec fn may_leave_on(day: Int, shipment: Record, records: [Record]) -> Bool {
-  day == shipment.day or (day > shipment.day and is_shipped_again_overnight(records, shipment.day))
-}
-
-spec fn is_shipped_again_overnight(records: [Record], day: Int) -> Bool {
-  any late in records {
-    late.event is :shipped(_) and late.day == day and any early in records {
-      early.event is :shipped(_) and early.day > day and is_soon_after(late, early)
-    }
-  }
-}
-
-spec fn is_in_order(records: [Record]) -> Bool {
-  every later in 0..records.size {
-    every earlier in 0..later { records[earlier].day <= records[later].day }
-  }
-}
-
 fn find_trips(keg: KegId, records: [Record]) -> List<Trip> {
   proved require is_in_order(records)
   claim every trip in result { trip.keg == keg }
@@ -370,50 +220,17 @@ fn find_trips(keg: KegId, records: [Record]) -> List<Trip> {
     }
 
     :shipped(account) = record.event else continue
-    next = scan_after(records, at)
-    if next is some(again) and is_repeat(record, again) { continue }
+    if not begins_a_trip(records, at) { continue }
     trips.push(Trip {
       keg,
       account,
       shipped: record.day,
-      back: next.map(seen => return_shown_by(seen, record.day)),
+      back: scan_after(records, at).map(next => return_shown_by(next, record.day)),
       reported: if records.get(at + 1) is some(row) and row.is_report() { row.day } else { none },
     })
   }
 
   trips
-}
-
-// These pass over reports, which neither end a trip nor break a row of repeats.
-fn scan_after(records: [Record], at: Size) -> Record? {
-  claim result == records.get(next_scan(records, at))
-
-  records[at + 1..].first_where(record => not record.is_report())
-}
-
-fn scan_before(records: [Record], at: Size) -> Record? {
-  claim result == records.get(previous_scan(records, at))
-
-  records[..at].last_where(record => not record.is_report())
-}
-
-// Whether two scans in a row are of one movement: the keg was read twice, or put on another truck.
-fn is_repeat(record: Record, next: Record) -> Bool {
-  (record.event, next.event) is (:shipped(_), :shipped(_)) | (:returned(_), :returned(_))
-    and (next.day == record.day or next.instant() - record.instant() < repeat_window.ms())
-}
-
-fn begins_a_trip(records: [Record], at: Size) -> Bool {
-  records[at].event is :shipped(_)
-    and not (scan_after(records, at) is some(next) and is_repeat(records[at], next))
-}
-
-fn return_shown_by(next: Record, shipped: Day) -> Return {
-  match next.event {
-    :returned(via) => :scanned(next.day, via)
-    :filled | :shipped(_) => :inferred(Span { first: shipped, last: next.day })
-    :reported_lost => panic("a report doesn't end a trip")
-  }
 }
 
 fn find_unmatched_returns(records: [Record]) -> List<UnmatchedReturn> {
@@ -453,4 +270,36 @@ fn find_stray_reports(records: [Record]) -> List<Day> {
   }
 
   strays
+}
+
+fn begins_a_trip(records: [Record], at: Size) -> Bool {
+  records[at].event is :shipped(_)
+    and not (scan_after(records, at) is some(next) and is_repeat(records[at], next))
+}
+
+fn return_shown_by(next: Record, shipped: Day) -> Return {
+  match next.event {
+    :returned(via) => :scanned(next.day, via)
+    :filled | :shipped(_) => :inferred(Span { first: shipped, last: next.day })
+    :reported_lost => panic("a report doesn't end a trip")
+  }
+}
+
+// Whether two scans in a row are of one movement: the keg was read twice, or put on another truck.
+fn is_repeat(scan: Record, next: Record) -> Bool {
+  (scan.event, next.event) is (:shipped(_), :shipped(_)) | (:returned(_), :returned(_))
+    and (next.day == scan.day or next.instant() - scan.instant() < repeat_window.ms())
+}
+
+// These pass over reports, which neither end a trip nor break a row of repeats.
+fn scan_after(records: [Record], at: Size) -> Record? {
+  claim result == records.get(next_scan(records, at))
+
+  records[at + 1..].first_where(record => not record.is_report())
+}
+
+fn scan_before(records: [Record], at: Size) -> Record? {
+  claim result == records.get(previous_scan(records, at))
+
+  records[..at].last_where(record => not record.is_report())
 }
