@@ -10,16 +10,13 @@ pub data Book {
 
 // Returns a Book for each account, in the order of their ids.
 pub fn by_account(kegs: [Keg], account_count: Size) -> List<Book> {
-  // A trip is charged only to the account that it was shipped to, and none is dropped or doubled.
-  claim every id, book in result {
-    every trip in book.trips { Int(trip.account) == id }
-  }
-
-  claim booked_count(result) == trip_count(kegs)
-
-  // Each book has exactly its own account's trips and returns.
+  // Each book has exactly its own account's trips and returns, so a trip is charged only to the
+  // account that it was shipped to.
   claim result.size == account_count
   claim are_books_of(result, all_trips(kegs), all_unmatched(kegs))
+
+  // No trip is dropped or doubled.
+  claim booked_count(result) == trip_count(kegs)
 
   var books = List.filled(account_count, Book {})
   for at, keg in kegs {

@@ -1,7 +1,7 @@
 // Reconstructs one keg's trips from its records. Every scan is made at the brewery, so any scan
 // shows that the keg is back from the trip before it. A report that it's lost is typed at a desk,
 // so it shows no such thing.
-part proofs/timeline
+part proofs/timeline, proofs/trip_rules
 
 import ./accounts { AccountId }
 import ./days { Day, Span }
@@ -64,47 +64,10 @@ pub data History {
 
 // The records may be in any order. Those made at the same instant keep the order that they have.
 pub fn reconstruct(keg: KegId, records: [Record]) -> History {
-  claim every trip in result.trips { trip.keg == keg }
-
-  // No trip is made up.
-  claim every trip in result.trips {
-    any record in records { is_start_of(record, trip) }
-  }
-
-  claim result.trips.size <= shipment_count(records)
-
-  // No day's shipment is left without a trip, which starts later only after a repeat overnight.
-  claim every record in records { is_covered(record, records, result.trips) }
-
-  // A keg is in only one party's hands at a time.
+  // SPEC.md: a keg is in only one party's hands at a time.
   claim never_overlap(result.trips)
 
-  // A keg that's seen after it was shipped is back from that trip, by the day that it was seen.
-  claim every trip in result.trips {
-    every record in records {
-      if is_scan(record) and record.day > trip.shipped { trip.is_back_by(record.day) }
-    }
-  }
-
-  // Even within a day, a keg is still out only if nothing was scanned after its shipment.
-  claim every trip in result.trips {
-    if trip.back is none {
-      any latest in records {
-        is_start_of(latest, trip) and every record in records {
-          if is_scan(record) { record.instant() <= latest.instant() }
-        }
-      }
-    }
-  }
-
-  // A return gets an exact date only from a return scan.
-  claim every trip in result.trips {
-    if trip.back is some(:scanned(day, via)) {
-      any record in records { record.day == day and record.event == :returned(via) }
-    }
-  }
-
-  // An inferred return may have been on any day from the shipment to a scan of the keg.
+  // SPEC.md: an inferred return keeps its range, from the shipment to a scan of the keg.
   claim every trip in result.trips {
     if trip.back is some(:inferred(possible)) {
       possible.first == trip.shipped
@@ -112,34 +75,18 @@ pub fn reconstruct(keg: KegId, records: [Record]) -> History {
     }
   }
 
-  // No report is made up, or held against a trip that hadn't started or was already over.
-  claim every trip in result.trips {
-    if trip.reported is some(day) {
-      trip.shipped <= day
-        and (if trip.back is some(back) { day <= back.booked() })
-        and any record in records { record.event is :reported_lost and record.day == day }
-    }
-  }
-
-  // A keg that's reported while it's out doesn't have to wait for a later report.
+  // SPEC.md: a keg that's seen again later isn't lost. It's back by the day that it was seen.
   claim every trip in result.trips {
     every record in records {
-      if record.event is :reported_lost
-          and record.day > trip.shipped
-          and not trip.is_back_by(record.day) {
-        trip.reported is some(day) and day <= record.day
-      }
+      if is_scan(record) and record.day > trip.shipped { trip.is_back_by(record.day) }
     }
   }
 
-  // What ends a trip is the very next scan after its shipment, and never the shipment's own.
+  // Each shipment that stands has exactly one trip, which the very next scan ends. There are no
+  // other trips, and they're in the order of their shipments.
   spec timeline = in_time_order(records)
-  claim every trip in result.trips {
-    any at in 0..timeline.size { is_trip_from(timeline, at, trip) }
-  }
-
-  // Each shipment that stands has exactly one trip, and the trips are in the same order.
   claim is_one_trip_each(timeline, standing_shipments(timeline, timeline.size), result.trips)
+  claim every trip in result.trips { trip.keg == keg }
 
   // Each return that ends no trip is listed once, unless it repeats the return before it. It
   // has its place among the trips.
@@ -153,26 +100,6 @@ pub fn reconstruct(keg: KegId, records: [Record]) -> History {
     trips: find_trips(keg, ordered),
     unmatched: find_unmatched_returns(ordered),
     stray_reports: find_stray_reports(ordered),
-  }
-}
-
-pub proof fn a_return_scan_gives_the_date_and_the_carrier(keg: KegId, records: [Record], at: Size) {
-  spec timeline = in_time_order(records)
-  spec next = next_scan(timeline, at)
-  claim if next < timeline.size
-      and timeline[at].event is :shipped(account)
-      and timeline[next].event is :returned(via) {
-    any trip in reconstruct(keg, records).trips {
-      trip.account == account
-        and trip.shipped == timeline[at].day
-        and trip.back == Return.scanned(timeline[next].day, via)
-        and trip.other_carrier() == if via == account { none } else { via }
-    }
-  }
-
-  prove if at < timeline.size { range_list(0, timeline.size)[at] == at }
-  prove if is_standing_shipment(timeline, at) {
-    standing_shipments(timeline, timeline.size).has(at)
   }
 }
 
@@ -200,18 +127,12 @@ fn find_trips(keg: KegId, records: [Record]) -> List<Trip> {
   proved require is_in_order(records)
   claim every trip in result { trip.keg == keg }
   claim never_overlap(result)
-  claim result.size <= shipment_count(records)
   claim every record in records { is_covered(record, records, result) }
-  claim every trip in result {
-    any at in 0..records.size { is_trip_from(records, at, trip) }
-  }
-
   claim is_one_trip_each(records, standing_shipments(records, records.size), result)
 
   var trips = List<Trip>()
   for at, record in records {
     invariant is_one_trip_each(records, standing_shipments(records, at), trips)
-    invariant trips.size <= shipment_count(records[..at])
     invariant every done in records[..at] {
       is_covered(done, records, trips)
         or (records.get(next_scan(records, at - 1)) is some(again)

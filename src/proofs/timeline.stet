@@ -126,28 +126,6 @@ pub spec fn is_start_of(record: Record, trip: Trip) -> Bool {
   record.event == :shipped(trip.account) and record.day == trip.shipped
 }
 
-spec fn shipment_count(records: [Record]) -> Int {
-  records.count(record => record.event is :shipped(_))
-}
-
-spec fn is_covered(record: Record, records: [Record], trips: [Trip]) -> Bool {
-  if record.event is :shipped(_) {
-    any trip in trips { may_leave_on(trip.shipped, record, records) }
-  }
-}
-
-spec fn may_leave_on(day: Int, shipment: Record, records: [Record]) -> Bool {
-  day == shipment.day or (day > shipment.day and is_shipped_again_overnight(records, shipment.day))
-}
-
-spec fn is_shipped_again_overnight(records: [Record], day: Int) -> Bool {
-  any late in records {
-    late.event is :shipped(_) and late.day == day and any early in records {
-      early.event is :shipped(_) and early.day > day and is_soon_after(late, early)
-    }
-  }
-}
-
 spec fn is_in_order(records: [Record]) -> Bool {
   every later in 0..records.size {
     every earlier in 0..later { records[earlier].day <= records[later].day }
