@@ -9,12 +9,16 @@ import ./command_line { BillOptions, ReconcileOptions, TripsOptions }
 import ./days { Day }
 import ./deposits { NoRate, Terms }
 import ./fleet { Fleet, Keg }
-import ./input { RatesFile, ScansFile }
+import ./input/ledger_file
+import ./input/rates_file { RatesFile }
+import ./input/scans_file { ScansFile }
+import ./input/statements_file
 import ./money { AmountTooLarge }
 import ./rates { Rates }
 import ./reconciliation
 import ./refusals
 import ./review { Review }
+import ./spelling
 import ./statements { Statement }
 import ./trip_list
 import ./warnings
@@ -22,10 +26,10 @@ import ./warnings
 // Returns whether every difference is explained.
 pub fn reconcile(scans_csv: cli.File, statements_csv: cli.File, options: ReconcileOptions) -> Bool {
   var names = Accounts()
-  filed = input.read_statements(statements_csv, edit names)
-  ScansFile { fleet, last_scan, .. } = input.read_scans(scans_csv, edit names)
+  filed = statements_file.read(statements_csv, edit names)
+  ScansFile { fleet, last_scan, .. } = scans_file.read(scans_csv, edit names)
   rates: Rates = if options.rates is some(rates_csv) {
-    listed = input.read_rates(rates_csv, names)
+    listed = rates_file.read(rates_csv, names)
     warn(warnings.of_unused_rates(listed.unknown))
     listed.rates
   } else {
@@ -51,9 +55,9 @@ pub fn reconcile(scans_csv: cli.File, statements_csv: cli.File, options: Reconci
 pub fn bill(scans_csv: cli.File, rates_csv: cli.File, ledger_csv: cli.File, options: BillOptions) {
   // The scans come first, so that their spellings win.
   var names = Accounts()
-  ScansFile { fleet, first_scan, last_scan } = input.read_scans(scans_csv, edit names)
-  ledger = input.read_ledger(ledger_csv, edit names)
-  RatesFile { rates, unknown } = input.read_rates(rates_csv, names)
+  ScansFile { fleet, first_scan, last_scan } = scans_file.read(scans_csv, edit names)
+  ledger = ledger_file.read(ledger_csv, edit names)
+  RatesFile { rates, unknown } = rates_file.read(rates_csv, names)
   warn(warnings.of_unused_rates(unknown))
 
   only = chosen_account(options.distributor, names)
@@ -79,7 +83,7 @@ pub fn bill(scans_csv: cli.File, rates_csv: cli.File, ledger_csv: cli.File, opti
 
 pub fn list_trips(scans_csv: cli.File, options: TripsOptions) {
   var names = Accounts()
-  fleet = input.read_scans(scans_csv, edit names).fleet
+  fleet = scans_file.read(scans_csv, edit names).fleet
   only = chosen_account(options.distributor, names)
   kegs = chosen_kegs(options.keg, fleet)
   warn(warnings.of_ties(kegs))
@@ -88,7 +92,7 @@ pub fn list_trips(scans_csv: cli.File, options: TripsOptions) {
 
 fn chosen_kegs(typed: Text?, fleet: Fleet) -> [Keg] {
   wanted = typed else return fleet.kegs
-  serial = input.serial_of(wanted)
+  serial = spelling.serial_of(wanted)
   at = fleet.kegs.find_where(keg => keg.serial == serial and not keg.is_only_reported)
     else fail refusals.unknown_keg(wanted)
   fleet.kegs[at..at + 1]

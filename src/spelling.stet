@@ -16,6 +16,9 @@ pub fn key(typed: Str) -> Text {
   with_one_i(unicode.name_key(visible))
 }
 
+// A serial is matched by its key, and printed in capitals.
+pub fn serial_of(typed: Str) -> Text { unicode.upper(key(typed)) }
+
 const dot_above = '\u{307}'
 
 // Turkish pairs i with İ and ı with I, where other languages pair i with I, so all four have to be
