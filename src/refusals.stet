@@ -1,5 +1,6 @@
 // The reasons for which a run prints no answer, and their wording.
 import cli
+import io
 import ./accounts { Accounts }
 import ./days { Day, date_of }
 import ./fleet { Fleet }
@@ -7,6 +8,8 @@ import ./rates { Rates }
 import ./trips { Trip }
 
 pub data Refusal { message: Text }
+
+pub fn unreadable(error: io.Error) -> Refusal { Refusal { message: "{error.unquoted()}" } }
 
 pub fn bad_line(file: cli.File, line: Int, reason: Str) -> Refusal {
   Refusal { message: "{file.text()}: line {line}: {reason}" }
