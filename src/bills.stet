@@ -1,13 +1,15 @@
 // Works out one account's bill for a period, which runs from `from` to the day of settlement.
 part proofs/bill_sums
 
+import ./accounts { AccountId }
 import ./days { Day, first_day }
 import ./deposits { Terms }
 import ./charges { Kind, cost, entered, is_entered, net }
 import ./money { AmountTooLarge, Cents, Line, Money, Tally }
 import ./trips { KegId, Trip }
 
-// A row of the brewery's ledger.
+// The brewery's ledger, with each account's rows.
+pub type Ledger = Map<AccountId, List<Posting>>
 pub data Posting { day: Day, kind: PostingKind, amount: Money }
 pub type PostingKind = bill | payment
 

@@ -11,7 +11,7 @@ import ./deposits { NoRate, Terms }
 import ./fleet { Fleet, Keg }
 import ./input/ledger_file
 import ./input/rates_file { RatesFile }
-import ./input/scans_file { ScansFile }
+import ./input/scans_file
 import ./input/statements_file
 import ./money { AmountTooLarge }
 import ./rates { Rates }
@@ -27,7 +27,7 @@ import ./warnings
 pub fn reconcile(scans_csv: cli.File, statements_csv: cli.File, options: ReconcileOptions) -> Bool {
   var names = Accounts()
   filed = statements_file.read(statements_csv, edit names)
-  ScansFile { fleet, last_scan, .. } = scans_file.read(scans_csv, edit names)
+  scans = scans_file.read(scans_csv, edit names)
   rates: Rates = if options.rates is some(rates_csv) {
     listed = rates_file.read(rates_csv, names)
     warn(warnings.of_unused_rates(listed.unknown))
@@ -39,23 +39,23 @@ pub fn reconcile(scans_csv: cli.File, statements_csv: cli.File, options: Reconci
   only = chosen_account(options.distributor, names)
   as_of = options.as_of?.day_number() else end_of_last_statement(filed)
   terms = Terms { rates, lost_after: options.lost_after, as_of }
-  all_books = books.by_account(fleet.kegs, names.count())
-  reviews = for_each_account(names, only, fleet, terms, account => {
+  all_books = books.by_account(scans.fleet.kegs, names.count())
+  reviews = for_each_account(names, only, scans.fleet, terms, account => {
     Review(account, all_books[Int(account)], filed.get(account) else [], terms, options.transit)
   })
 
-  warn(warnings.of_stray_reports(fleet.kegs))
-  doubts = warnings.of_short_scans(last_scan, as_of)
-    + warnings.of_kegs_in_transit(last_scan, reviews, options.transit)
-    + warnings.of_ties(fleet.kegs)
-  io.with_stdout(add => add(reconciliation.text(reviews, fleet, names, terms, doubts)))
+  warn(warnings.of_stray_reports(scans.fleet.kegs))
+  doubts = warnings.of_short_scans(scans.last_scan, as_of)
+    + warnings.of_kegs_in_transit(scans.last_scan, reviews, options.transit)
+    + warnings.of_ties(scans.fleet.kegs)
+  io.with_stdout(add => add(reconciliation.text(reviews, scans.fleet, names, terms, doubts)))
   reviews.all(found => found.is_explained())
 }
 
 pub fn bill(scans_csv: cli.File, rates_csv: cli.File, ledger_csv: cli.File, options: BillOptions) {
   // The scans come first, so that their spellings win.
   var names = Accounts()
-  ScansFile { fleet, first_scan, last_scan } = scans_file.read(scans_csv, edit names)
+  scans = scans_file.read(scans_csv, edit names)
   ledger = ledger_file.read(ledger_csv, edit names)
   RatesFile { rates, unknown } = rates_file.read(rates_csv, names)
   warn(warnings.of_unused_rates(unknown))
@@ -63,19 +63,19 @@ pub fn bill(scans_csv: cli.File, rates_csv: cli.File, ledger_csv: cli.File, opti
   only = chosen_account(options.distributor, names)
   from = options.from.day_number()
   terms = Terms { rates, lost_after: options.lost_after, as_of: options.to.day_number() }
-  all_books = books.by_account(fleet.kegs, names.count())
-  billed = for_each_account(names, only, fleet, terms, account => {
-    postings = ledger.postings.get(account) else []
+  all_books = books.by_account(scans.fleet.kegs, names.count())
+  billed = for_each_account(names, only, scans.fleet, terms, account => {
+    postings = ledger.get(account) else []
     (account, bills.for_period(all_books[Int(account)].trips, postings, from, terms))
   })
 
-  warn(warnings.of_short_scans(last_scan, terms.as_of))
-  warn(warnings.of_old_bills(ledger.postings, first_scan))
-  warn(warnings.of_unscanned_names(ledger.opened, names))
-  warn(warnings.of_ties(fleet.kegs))
-  warn(warnings.of_stray_reports(fleet.kegs))
+  warn(warnings.of_short_scans(scans.last_scan, terms.as_of))
+  warn(warnings.of_old_bills(ledger, scans.first_scan))
+  warn(warnings.of_unscanned_names(ledger, scans.accounts, names))
+  warn(warnings.of_ties(scans.fleet.kegs))
+  warn(warnings.of_stray_reports(scans.fleet.kegs))
   if options.detail {
-    bill_list.print_detail(billed, all_books, fleet, names, from, terms)
+    bill_list.print_detail(billed, all_books, scans.fleet, names, from, terms)
   } else {
     bill_list.print_bills(billed, names)
   }

@@ -2,7 +2,7 @@
 // warnings, and none if all is well.
 import printf
 import ./accounts { AccountId, Accounts }
-import ./bills { Posting }
+import ./bills { Ledger }
 import ./days { Day, date_of }
 import ./fleet { Keg }
 import ./review { Review }
@@ -27,7 +27,7 @@ pub fn of_kegs_in_transit(last_scan: Day?, reviews: [Review], transit: Size) -> 
 }
 
 // If the scans behind a bill are left out, the correction credits that bill back.
-pub fn of_old_bills(ledger: Map<AccountId, List<Posting>>, first_scan: Day?) -> List<Text> {
+pub fn of_old_bills(ledger: Ledger, first_scan: Day?) -> List<Text> {
   first = first_scan else return []
   postings = ledger.values().flat_map(own => own)
   billed = postings.filter(posting => posting.kind is :bill and posting.amount != 0)
@@ -65,7 +65,8 @@ pub fn of_unused_rates(unknown_names: [Text]) -> List<Text> {
 }
 
 // A bill that's entered under the wrong name is charged to the right one again.
-pub fn of_unscanned_names(unscanned: [AccountId], names: Accounts) -> List<Text> {
+pub fn of_unscanned_names(ledger: Ledger, scanned: Set<AccountId>, names: Accounts) -> List<Text> {
+  unscanned = ledger.keys().filter(account => not scanned.has(account))
   unscanned.map(
     account => "{printf.replace_control_chars(names.name(account))} is in the ledger, "
       + "but on no shipment or return in the scans, so it may be mistyped."

@@ -20,21 +20,28 @@ data ScanRow {
 
 ScanRow is csv.Csv
 
-pub data ScansFile { fleet: Fleet, first_scan: Day?, last_scan: Day? }
+pub data ScansFile {
+  fleet: Fleet,
+  accounts: Set<AccountId>,  // those on any shipment or return, even a repeat
+  first_scan: Day?,
+  last_scan: Day?,
+}
 
 pub fn read(file: cli.File, edit names: Accounts) -> ScansFile {
-  var by_serial = Map<Text, List<Record>>(), first_scan: Day? = none, last_scan: Day? = none
+  var by_serial = Map<Text, List<Record>>(), accounts = Set<AccountId>()
+  var first_scan: Day? = none, last_scan: Day? = none
   each_row<ScanRow>(file, row => {
     event = event_of(row, edit names)
     record = Record { day: row.date.day_number(), ms: row.time.ms_since_midnight(), event }
     by_serial.get_or_insert(spelling.serial_of(row.serial), []).push(record)
+    if event is :shipped(account) | :returned(account) { accounts.add(account) }
     if not record.is_report() {
       first_scan = min(record.day, first_scan else record.day)
       last_scan = max(record.day, last_scan else record.day)
     }
   })
 
-  ScansFile { fleet: Fleet(by_serial), first_scan, last_scan }
+  ScansFile { fleet: Fleet(by_serial), accounts, first_scan, last_scan }
 }
 
 fn event_of(row: ScanRow, edit names: Accounts) -> Event {
