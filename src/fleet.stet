@@ -4,7 +4,6 @@ import ./trips { History, KegId, Record }
 pub data Keg {
   serial: Text,
   history: History,
-  has_tie: Bool = false,
   is_only_reported: Bool = false,  // The brewery has never scanned it.
 }
 
@@ -25,7 +24,6 @@ pub fn Fleet.new(take by_serial: Map<Text, List<Record>>) -> Fleet {
     kegs.push(Keg {
       serial,
       history: trips.reconstruct(KegId(u32(kegs.size)), records),
-      has_tie: trips.has_tie(records),
       is_only_reported: records.all(record => record.is_report()),
     })
   }

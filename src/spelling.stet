@@ -5,8 +5,7 @@ import unicode
 // Two spellings have the same key if they differ only in case, outer spaces, the kind of a space,
 // how an accent is encoded, or characters that can't be seen. The key is in lower case.
 pub fn key(typed: Str) -> Text {
-  // Nearly every cell is printable ASCII, which has nothing to leave out.
-  if typed.bytes.all(byte => byte is ' '..='~') { return typed.trim().lower_ascii() }
+  if is_plain(typed) { return typed.trim().lower_ascii() }
 
   var visible = ""
   for c in typed.chars {
@@ -17,7 +16,12 @@ pub fn key(typed: Str) -> Text {
 }
 
 // A serial is matched by its key, and printed in capitals.
-pub fn serial_of(typed: Str) -> Text { unicode.upper(key(typed)) }
+pub fn serial_of(typed: Str) -> Text {
+  if is_plain(typed) { typed.trim().upper_ascii() } else { unicode.upper(key(typed)) }
+}
+
+// Nearly every cell is printable ASCII, which has nothing to leave out.
+fn is_plain(typed: Str) -> Bool { typed.bytes.all(byte => byte is ' '..='~') }
 
 const dot_above = '\u{307}'
 

@@ -59,7 +59,10 @@ test "printable ASCII gets the key that it would with an invisible character add
 ) {
   var typed = ""
   for byte in drawn { typed.push_char(Char(' ' + byte % 95)) }
-  for cell in [typed, " {typed} "] { expect key(cell) == key("{cell}\u{200b}") }
+  for cell in [typed, " {typed} "] {
+    expect key(cell) == key("{cell}\u{200b}")
+    expect serial_of(cell) == serial_of("{cell}\u{200b}")
+  }
 }
 
 test "case and outer spaces don't make a second account" {

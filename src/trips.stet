@@ -60,6 +60,7 @@ pub data History {
   trips: List<Trip>,
   unmatched: List<UnmatchedReturn>,
   stray_reports: List<Day> = [],  // It was reported lost on these days, but wasn't out.
+  has_tie: Bool = false,
 }
 
 // The records may be in any order. Those made at the same instant keep the order that they have.
@@ -100,6 +101,7 @@ pub fn reconstruct(keg: KegId, records: [Record]) -> History {
     trips: find_trips(keg, ordered),
     unmatched: find_unmatched_returns(ordered),
     stray_reports: find_stray_reports(ordered),
+    has_tie: has_tie(ordered),
   }
 }
 
@@ -113,8 +115,7 @@ pub fn in_time_order(records: [Record]) -> List<Record> {
 }
 
 // Whether two different records share an instant, so that only their order says which came first.
-pub fn has_tie(records: [Record]) -> Bool {
-  ordered = in_time_order(records)
+fn has_tie(ordered: [Record]) -> Bool {
   for at in 1..ordered.size {
     (before, record) = (ordered[at - 1], ordered[at])
     if before.instant() == record.instant() and before.event != record.event { return true }

@@ -33,7 +33,8 @@ test "of two shipments in a row on one day, the last stands" {
 
 test "of two returns in a row on one day, the first stands" {
   records = [record(2, :shipped(north)), record(9, :returned(north)), record(9, :returned(south))]
-  expect history_of(records) == History { trips: [shipment(2, :scanned(9, north))], unmatched: [] }
+  expect history_of(records)
+    == History { trips: [shipment(2, :scanned(9, north))], unmatched: [], has_tie: true }
 }
 
 test "the time of day orders a keg that goes out and comes back on one day" {
@@ -138,7 +139,8 @@ test "a report goes to the trip that the keg is on at that time of day" {
 test "a report made at the instant of a scan is taken in the order of the file" {
   out = record(2, :shipped(north))
   expect days_reported([out, report(2)]) == [2] and days_reported([report(2), out]) == [none]
-  expect has_tie([out, report(2)]) and not has_tie([out, report(3), report(3)])
+  expect history_of([out, report(2)]).has_tie
+    and not history_of([out, report(3), report(3)]).has_tie
 }
 
 test "a report between a shipment and its repeat is of no trip" {

@@ -40,8 +40,8 @@ pub fn of_old_bills(ledger: Ledger, first_scan: Day?) -> List<Text> {
 }
 
 pub fn of_ties(kegs: [Keg]) -> List<Text> {
-  example = kegs.first_where(keg => keg.has_tie) else return []
-  affected = kegs.count(keg => keg.has_tie).with_noun("keg")
+  example = kegs.first_where(keg => keg.history.has_tie) else return []
+  affected = kegs.count(keg => keg.history.has_tie).with_noun("keg")
   [
     "different scans of {example.serial} have the same date and time, so they're taken in the "
       + "order of the file, which has to be oldest first. This affects {affected}.",
