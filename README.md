@@ -1,67 +1,84 @@
 # Kegs Out in the Trade
 
-`kegs` reconciles a brewery's keg scans with its distributors' count-only statements. It rebuilds
-each keg's trips, infers the returns that missed their scan, explains each difference, and settles
-the deposit on each account. It also bills each account for a period. It only reads its files, and
-works everything out afresh each time.
+A brewery scans its kegs by serial number, but its distributors only say how many they received,
+returned and still hold. `kegs` checks those statements against the scans, explains each difference
+that it can, and works out the deposits and fees that each distributor owes. It only reads your
+files, and works everything out afresh each time.
+
+## Reconciling and billing a month
+You keep four CSV files: the [scans](example/scans.csv), the distributors'
+[statements](example/statements.csv), your [rates](example/rates.csv), and a
+[ledger](example/ledger.csv) of bills and payments. These steps use the ones in `example/`. Build
+the program first:
 
     stet build -o tmp/kegs
+
+**1. Bring the files up to date.** Wait three days after the month ends, so that the kegs on the
+road have arrived. Then add the new scans, statements and payments, and keep all of the old rows.
+
+**2. Reconcile the statements.**
+
     tmp/kegs reconcile example/scans.csv example/statements.csv --deposit 30
+
+[The reconciliation](example/reconciliation.txt) has a summary of the accounts near its top:
+
+    Account  kegs out  kegs lost  deposit owed   statements
+    North           0          1         30.00   reconciled
+    South           1          1         60.00  UNEXPLAINED
+
+This run exits with 1, because South has a difference that nothing explains. South says that it
+received two kegs from April to September, but only one, shipped on March 31, could have reached it:
+
+    2026-04-01 to 2026-09-30  stated  books  diff  timing  unscanned  long absent  elsewhere  unexplained
+      received                     2      0    +2      +1          .            .          .           +1
+
+**3. Bill the month.** The example's ledger has bills up to March, so April is next.
+
     tmp/kegs bill example/scans.csv example/rates.csv example/ledger.csv \
-      --from 2026-04-01 --to 2026-09-30
-    tmp/kegs trips example/scans.csv --keg K3
+      --from 2026-04-01 --to 2026-04-30
+
+North has paid its last bill, and is credited 30.00 for a keg that came back. South still owes
+55.50.
+
+    distributor,shipped,charged,back,released,lost,fees,correction,bill,brought_forward,paid,due
+    North,0,0.00,1,30.00,0,0.00,0.00,-30.00,60.00,60.00,-30.00
+    South,0,0.00,0,0.00,0,0.00,0.00,0.00,55.50,0.00,55.50
+
+**4. Enter each bill in the ledger,** dated the month's last day, as in `North,2026-04-30,bill,-30`.
+A bill that you don't enter is charged again next month.
+
+## How the scans are read
+A *trip* begins when a keg is shipped, and ends at its next scan. If that isn't a return scan, the
+return is *inferred*: it happened on some day between the two, and counts on the last of them. Two
+shipments or two returns in a row are a *repeat* if they're on one day or less than 12 hours apart.
+The last shipment stands, and the first return, whoever they name.
+
+Each trip is charged a deposit, which is released to the same account when the keg is back, whoever
+brings it. A keg that's never scanned again is *lost* after 180 days, or the number that you give to
+`--lost-after`. It forfeits its deposit, and a bill adds a fee.
+
+When a distributor says that a keg was destroyed or stolen, add a *report* to the scans file, such
+as `K1,2026-02-10,09:00,lost,`. The keg is then lost from its first report, if that's sooner. A
+report is typed at a desk, so it doesn't count as a scan. If the keg is ever scanned again, it
+wasn't lost, and the next bill takes back the fee.
 
 ## The files
-All are UTF-8 CSV with a header. Rows and columns may be in any order, and other columns are
-ignored. The exception is a keg's scans that have the same date and time, which have to be oldest
-first, and get a warning. Dates are written as 2026-01-31, and times as 08:30 or 08:30:15. Amounts
-have at most two decimals.
+Each file is UTF-8 CSV with a header. Rows and columns may be in any order, and other columns are
+ignored. Write dates as 2026-01-31, times as 08:30 or 08:30:15, and amounts with at most two
+decimals. Case doesn't matter in serials, names, events or kinds. One bad row refuses the run.
 
-A quoted cell may have commas or several lines. But a file is refused if any cell, read or not, has
-both a line break and enough commas for a row: one fewer than the header has columns, or more.
-That's how two ditto marks (`"`) in a column look, and they'd hide a row. If it's an innocent note,
-put it on one line or take out some commas. Commas are counted cell by cell, so ditto marks in three
-columns can get past this rule. Two rows that each end `,",","` are read as one, and the second is
-lost without a warning. It's best to use none.
-
-- **[Scans](example/scans.csv):** `serial,date,time,event,distributor`. The event is `fill`,
-  `ship`, `return` or `lost`. The distributor is who got the keg or brought it back, and is ignored
-  for a fill or a loss. Give the whole history up to today, since a later scan is what clears a keg
-  of being lost. `reconcile` warns unless the scans reach the settlement, and run `--transit` days
-  past the last statement.
-- **[Statements](example/statements.csv):** `distributor,from,to,received,returned,held`. A period
-  includes both of its dates, and `held` is the count at its end.
-- **[Rates](example/rates.csv):** `from,distributor,deposit,lost_fee`. A blank distributor means
-  everyone. A trip takes its own account's latest row that had started by the day of shipment, or
-  failing that, the latest such row for everyone. It keeps both amounts for good, whoever brings it
-  back. A name that's in no other file opens no account, and gets a warning on standard error. A
-  negative rate is refused, and so are two with the same date and distributor.
-- **[Ledger](example/ledger.csv):** `distributor,date,kind,amount`. The kind is `bill` or `payment`.
-  Enter each bill yourself, dated its `--to`. Amounts may be negative, and rows on one day add up.
-  Its bills are only ever for the scanned trips, and the next correction would credit back any
-  other. Enter any other debt, such as an opening balance, as a negative payment.
-
-Case doesn't matter in serials, names, events or kinds. So that this holds in Turkish too, `i`, `I`,
-`ı` and `İ` are one letter, which sorts as `i` and is printed as `I` in a serial. `Kır` and `Kir`
-are therefore one account. Other accents matter.
-
-A keg's two shipments in a row, or two returns in a row, are a *repeat* if they're on one day or
-less than 12 hours apart. In every command the last shipment stands, and the first return, whoever
-they name. Any other scan between them breaks the row.
-
-### Reporting a keg lost
-When a distributor says that a keg was destroyed or stolen, add a *report* to the scans:
-
-    K1,2026-02-10,09:00,lost,
-
-The trip that the keg is on at that date and time becomes lost on the earliest of its reports and
-its `--lost-after` day. It forfeits its deposit and bears its fee once, however often it's reported.
-If the keg is scanned again it isn't lost after all, and the next correction takes back the fee.
-
-A report is typed at a desk, so it doesn't count as a scan. It implies no return, breaks no row of
-repeats, and doesn't count towards how far the scans reach. But if it has the same date and time as
-a scan, the two have to be oldest first. A report of a keg that wasn't out changes no figure, and
-`reconcile` and `bill` warn of it on standard error.
+- **The scans** have the columns `serial,date,time,event,distributor`. The event is `fill`, `ship`,
+  `return` or `lost`. The distributor is whoever got the keg or brought it back, and is ignored for
+  a fill or a loss. If a keg's rows have the same date and time, they have to be oldest first, and
+  you get a warning.
+- **The statements** have `distributor,from,to,received,returned,held`. A period includes both of
+  its dates, and `held` is the count at its end.
+- **The rates** have `from,distributor,deposit,lost_fee`, where a blank distributor means everyone.
+  A trip takes its own account's latest row that had started by the day of shipment, or failing
+  that, the latest such row for everyone. It keeps both amounts for good.
+- **The ledger** has `distributor,date,kind,amount`. The kind is `bill` or `payment`, and an amount
+  may be negative. Enter any other debt, such as an opening balance, as a negative payment, since
+  the next correction would credit back a bill that isn't for the scanned trips.
 
 ## reconcile
 | Option | Meaning | Default |
@@ -71,22 +88,12 @@ a scan, the two have to be oldest first. A report of a keg that wasn't out chang
 | `--as-of DATE` | the day of settlement | the end of the last statement |
 | `--transit DAYS` | the longest journey to or from a distributor | 3 |
 | `--lost-after DAYS` | how long a keg may go unseen | 180 |
-| `--distributor NAME` | report only this account | all of them |
+| `--distributor NAME` | print only this account | all of them |
 
-[The reconciliation](example/reconciliation.txt) starts with what each account owes: the deposits that it was
-charged, less those released.
-
-    Account  kegs out  kegs lost  deposit owed   statements
-    North           0          1         30.00   reconciled
-    South           1          1         60.00  UNEXPLAINED
-
-Each account's statements, returns credited elsewhere, lost kegs and deposits follow. A difference
-is the stated count less the brewery's, and is divided among its causes:
-
-    2026-01-01 to 2026-03-31  stated  books  diff  timing  unscanned  long absent  elsewhere  unexplained
-      received                     1      2    -1      -1          .            .          .            .
-      returned                     1      0    +1       .          .            .         +1            .
-      held                         0      2    -2      -1          .            .         -1            .
+The deposit owed is the deposits charged less those released, on the scans alone. It leaves out fees
+and payments. After the summary come each account's statements, returns credited elsewhere, lost
+kegs and deposits. A difference is the stated count less the brewery's, and is divided among these
+causes:
 
 - **timing:** a keg was on the road as the period began or ended, or an inferred return's range of
   dates crosses that day.
@@ -96,109 +103,101 @@ is the stated count less the brewery's, and is divided among its causes:
 - **elsewhere:** a keg went out to one distributor and came back through another.
 
 A statement has no serial numbers, so a cause is one that the scans allow, and not a certainty. What
-is *unexplained* is beyond all of them together. The deposits come from the scans alone.
+is *unexplained* is beyond all of them together. Where several fit, they're blamed in the order
+above. But once an account's statement *falls short*, by holding fewer kegs than its own counts
+leave it with, long absence is blamed first.
 
-Where several causes fit a keg, they're blamed in the order above. But a statement *falls short* if
-its `held` is less than its opening, plus its `received`, less its `returned`. Its opening is the
-`held` of the account's statement that ends the day before it begins, or 0 if there's none. In an
-account's first statement that falls short, and all its later ones, even after a gap, long absence
-is blamed just before timing. A total follows its last statement. This is still a guess, and changes
-neither what's unexplained nor any deposit.
+Every *stretch* of consecutive statements is also added up and compared, which catches a keg that's
+counted in two periods or in neither.
 
-Statements with no gap between them are a *run*. Every stretch of two or more in a run is also added
-together and compared, which catches a keg that's counted in two periods or in neither. Anything
-unexplained in one makes the account UNEXPLAINED. A whole run's total is always printed. A shorter
-stretch is printed only if one of its counts is unexplained while that count is explained in every
-statement and smaller stretch inside it. Totals go in order of first day, then last day.
-
-The verdict has two limits:
-- The brewery's own missed shipment or return scan can leave an honest account UNEXPLAINED by a few
-  kegs, with no warning. It often clears when those kegs are next scanned.
-- "Reconciled" doesn't mean that a statement's three counts agree with one another.
-
-It exits with 1 if anything is unexplained, 2 for a bad file or option, and 3 if output was lost.
-A closed pipe ends it with 141. With `--rates`, it also exits with 2 if an account that's to be
-printed has a trip with no rate, shipped by the settlement.
+The command exits with 1 if anything is unexplained. Every command exits with 2 for a bad file or
+option, 3 if output was lost, and 141 for a closed pipe.
 
 ## bill
-This bills the days from `--from` to `--to`, including both. It takes `--lost-after` and
-`--distributor` as `reconcile` does. It prints CSV, with a row for each account in the scans or the
-ledger, by name. The scans' spelling wins.
-
-    distributor,shipped,charged,back,released,lost,fees,correction,bill,brought_forward,paid,due
-    North,0,0.00,1,30.00,1,90.00,0.00,60.00,60.00,60.00,60.00
-    South,0,0.00,0,0.00,1,80.00,0.00,80.00,55.50,0.00,135.50
+This command bills the days from `--from` to `--to`, including both, and takes `--lost-after` and
+`--distributor` as `reconcile` does. It prints a row of CSV for each account in the scans or the
+ledger, and exits with 0 whatever is due.
 
 | Columns | Meaning |
 |-|-|
 | `shipped,charged` | trips shipped in the period, and their deposits |
-| `back,released` | trips whose deposits the books release in the period, and those deposits |
-| `lost,fees` | trips that become lost in the period, when first reported or `--lost-after` days after shipment if that's sooner, and their fees, on top of the forfeited deposits |
+| `back,released` | trips whose deposits are released in the period, and those deposits |
+| `lost,fees` | trips that become lost in the period, and their fees |
 | `correction` | charged less released plus fees, for all days before `--from`, on today's scans and rates, less the ledger's bills dated before `--from` |
 | `bill` | charged less released, plus fees and correction |
 | `brought_forward` | the ledger's bills less its payments, dated before `--from` |
 | `paid` | payments dated in the period |
 | `due` | brought forward plus bill, less paid |
 
-So when a lost keg turns up, the next correction takes back its fee. A report that's entered after
-its period was billed shows up there too. Bills dated `--to` or later are ignored, as are payments
-after it, so a period can be run again.
+The correction makes up for late scans, late reports and changed rates. Bills dated `--to` or later
+are ignored, as are payments after it, so you can run a period again. `--detail` prints instead the
+entries that add up to each bill, as it does here for six months:
 
-`--detail` prints instead the rows that add up to each bill, by account, date and serial, and then
-as they happened. The entry is `deposit`, `release` or `fee`, even if it's 0.00. A `correction` that
-isn't zero comes last in its account, dated `--to`.
+    tmp/kegs bill example/scans.csv example/rates.csv example/ledger.csv \
+      --from 2026-04-01 --to 2026-09-30 --detail
+
+It lists them by account, date and serial:
 
     distributor,date,serial,entry,shipped,amount
     North,2026-04-15,K3,release,2026-01-05,-30.00
     North,2026-07-04,K4,fee,2026-01-05,90.00
     South,2026-09-27,K1,fee,2026-03-31,80.00
 
-It exits with 0 whatever is due, and warns on standard error of ties, of reports of kegs that weren't
-out, and of scans that don't reach `--to`. It prints no rows and exits with 2 for a bad file or
-option, or if an account that's to be printed has any of these:
-- a trip with no rate, shipped by `--to`
-- a ledger bill that's dated in the period but before `--to`
-- amounts too large to add up
-
-It also warns on standard error if the ledger doesn't fit the scans. That looks at the whole ledger,
-whatever the period and `--distributor` are, and changes no figure:
-- **A bill other than 0.00 is dated before the earliest scan.** Old scans may be missing, and the
-  correction credits back whatever was billed for them. The warning gives the earliest such bill's
-  date. A history that's cut any later isn't noticed: one scan on or before that date is enough to
-  silence it.
-- **A name is on no shipment or return in the scans.** If it's mistyped, its bills are charged again
-  under the right name. Each such name gets one warning, as the ledger first spells it, and still
-  has its account and its row.
+The run is refused if an account that's to be printed has a trip with no rate, a ledger bill dated
+in the period but before `--to`, or amounts too large to add up. You get a warning on standard error
+if the scans end before `--to`, a bill is older than every scan, or a name in the ledger is on no
+shipment or return. Act on the last two, since missing scans credit back old bills, and a bill
+under a mistyped name is charged again.
 
 ## trips
-This lists the trips as CSV, for every keg or for one `--keg` or `--distributor`. The status is
-`out`, `returned`, `inferred`, or `unmatched` for a return with no shipment. Reports change no row.
-Each keg's rows are in the order of the scans that begin them: the shipment that stands, or the
-unmatched return.
+This command lists the trips as CSV, for every keg or for one `--keg` or `--distributor`.
+
+    tmp/kegs trips example/scans.csv --keg K3
+
+The status is `out`, `returned`, `inferred`, or `unmatched` for a return with no shipment.
 
     serial,distributor,shipped,status,back_earliest,back_latest,back_via
     K3,North,2026-01-05,inferred,2026-01-05,2026-04-15,
 
-## What's proved, and what's tested
-A *report* here is a `lost` row, and a *scan* is any other row of the scans file.
+## Limits
+- The brewery's own missed scan can leave an honest account UNEXPLAINED by a few kegs, with no
+  warning. That often clears when those kegs are next scanned.
+- "Reconciled" doesn't mean that a statement's three counts agree with one another.
+- A long-absent keg counts as timing once a later scan infers its return, even after a statement
+  falls short.
+- A `lost` row goes to the trip that the keg is on at its date, whoever it names. So a late one can
+  bill the next account.
+- A spreadsheet may drop a serial's leading zeros or round it, which splits one keg in two or joins
+  several. If it writes a time as `8:00`, or leaves a row of `,,,,`, the run is refused.
+- A ledger row that's pasted twice counts twice.
+- If an option is given twice, only the last counts. `--deposit 1.500` is read as 1.50.
+- Don't use ditto marks (`"`), which join rows together. A file is refused if one cell has both a
+  line break and enough commas for a row, so keep a note with many commas on one line. But commas
+  are counted cell by cell, so two rows that each end `,",","` are read as one, and the second is
+  lost without a warning.
 
-Proved of one keg, whatever the order of its rows:
+A year of 2 million kegs, with 22.5 million scans, takes 10 to 20 seconds and 1.5 GB to reconcile or
+bill, and half as long again with `--detail`. The time to reconcile also grows with an account's
+trips multiplied by its statements, and with the square of its statements.
+
+[NOTES.md](NOTES.md) has the finer rules.
+
+## What's proved, and what's only tested
+These are proved of one keg, whatever the order of its rows:
 - Scans and reports are taken by date and time, and ties in the order that they're given.
 - Each shipment has exactly one trip, unless the next scan repeats it. There are no other trips,
   and each is over by the day that the next one starts.
-- The very next scan after the shipment ends the trip. A return scan gives it an exact date and a
-  carrier. Any other scan gives it a range, from the day of the shipment to the day of that scan.
-  With no next scan, the keg is still out.
+- The very next scan ends the trip. A return scan gives it an exact date and a carrier, and any
+  other scan gives it a range from the shipment to that scan. With no next scan, the keg is still
+  out.
 - A keg that's scanned after a shipment is never charged as lost on that trip, even if it was
   reported.
 - A deposit is released exactly when the scan that ends its trip was made by the day of settlement.
-- Each return with no shipment is listed once, unless it repeats the return before it. Its place
-  is after exactly those trips whose shipments came before it. Printing the rows in that order is
-  only tested.
+- Each return with no shipment is listed once, in its place among the trips, unless it's a repeat.
 - A trip takes the first report between its shipment and the next scan, and no other. Each report
   that falls in no trip is set aside for a warning.
 
-Proved of the accounts:
+These are proved of the accounts:
 - A keg that's never seen again is lost from its `--lost-after` day, or from its trip's first report
   if that's sooner.
 - A trip takes its rate as "The files" says, however it ends.
@@ -208,61 +207,44 @@ Proved of the accounts:
 - A keg that's returned through another distributor by the day of settlement is counted once on
   each of the two accounts.
 
-Proved of an account's bill, where its earlier bills are those in the ledger. One that was sent but
-not entered, or entered under another name, is charged again:
+These are proved of a bill, taking the account's earlier bills to be those in the ledger:
 - Each figure is what the table of columns says. A keg that's seen again bears no fee on that trip.
-- A trip's earlier bills and this one never add up to more than one deposit and one fee, however
-  often it's reported.
-- Whatever was billed for the earlier days, those bills and this one add up to one bill for all the
-  days, on the latest scans and rates. So it doesn't matter how the days were split, or how late the
-  scans came.
+- A trip's earlier bills and this one never add up to more than one deposit and one fee.
+- The earlier bills and this one add up to one bill for all the days, on the latest scans and rates,
+  however the days were split and however late the scans came.
 - What's due is the settlement's deposit owed, plus all fees, less all payments up to `--to`.
 - Adding bills dated `--to` or later, or payments after it, changes no figure.
 - The detail's amounts and the correction add up to the bill.
 - The bill is refused if a trip that was shipped by `--to` has no rate, or a ledger bill is dated in
   the period but before `--to`. Otherwise it's refused only for amounts too large to add up.
 
-Proved of the statements:
-- The books' three counts, and each cause's range, are those that [ranges.stet](src/ranges.stet)
+These are proved of the statements:
+- The brewery's three counts, and each cause's range, are those that [ranges.stet](src/ranges.stet)
   defines. A difference equals its causes plus what's unexplained. Each cause stays within its
   range, and exactly what those ranges can't reach is unexplained.
-- Each statement that ends by the settlement is compared, and so is the total of each whole run with
-  no gap. An account is UNEXPLAINED exactly when one of those statements, or any stretch of them,
-  has a count beyond its ranges. That's also exactly when one of its tables has something
-  unexplained.
-- Adding statements never clears an account of being UNEXPLAINED, even if that makes the settlement
-  later.
+- Each statement that ends by the settlement is compared, and so is the total of each whole run of
+  them with no gap. An account is UNEXPLAINED exactly when one of them, or any stretch, has a count
+  beyond its ranges. That's also exactly when one of its tables has something unexplained.
+- Adding statements never clears an account, even if that makes the settlement later.
 - An account is called "reconciled" only if nothing is unexplained, and every day from its first
   statement to the settlement has a statement.
 - Truthful statements leave nothing unexplained, singly or in any stretch. `held` may be a running
   balance with nothing written off, or a stocktake that may leave out long-absent and reported kegs.
-  [The proof](src/fairness.stet) supposes that:
-  - The scans show who had each keg, and no journey is longer than `--transit`.
-  - Every keg that was shipped arrived, and every keg that was sent home has been scanned since. So
-    a keg that's lost on the road can leave an honest account UNEXPLAINED, even if it's reported.
-  - A keg with an inferred return was sent home by the account that got it. So a stolen keg that
-    turns up with no return scan can do the same.
+  [The proof](src/fairness.stet) supposes that the scans show who had each keg, no journey is longer
+  than `--transit`, every shipment arrived, and every keg that was sent home has been scanned since.
+  It also supposes that an inferred return was sent home by the account that got the keg. So a keg
+  that's lost on the road, or is stolen and turns up, can leave an honest account UNEXPLAINED.
 
 The proofs start from files that have been read, and stop at the figures and the verdict that are to
-be printed. These are only tested:
-- Reading the files, which includes matching serials and names, and putting statements in order.
-- Giving each account its own book and statements under the options, printing, the warnings and the
-  exit codes. A simulated trade with missed scans is run through the whole command.
-- Giving each account its own rates and ledger rows, and the detail's separate rows and their order.
-  Whole bills and their detail are compared with a slow model, and entered in turn with late scans.
-- That the ranges are no wider than they need to be. For one keg on one trip, they're compared with
-  everything that could have happened to it. For several kegs they can be wider: `held` may be
-  anywhere between a running balance and a stocktake.
-- Which cause is chosen when several could be, which includes finding a statement that falls short.
-- Which of the miscounted stretches are printed, and in what order.
-- That a gap is reported only where there is one.
-- That `trips` prints the same rows with and without the reports, and that reports don't count
-  towards how far the scans reach.
-
-Overflow, negative counts, account numbers and the order of a range's two dates are checked at run
-time. The proofs don't cover a run that stops at one of those checks.
-
-A year of 2 million kegs, with 22.5 million scans, takes about 10 seconds and 1.5 GB to reconcile or
-bill, and half as long again with `--detail`. Three years of weekly statements, for 20 accounts and
-5 million scans, take about 6 seconds. The time to reconcile also grows with an account's trips
-multiplied by its statements, and with the square of its statements.
+be printed. Overflow, negative counts, the numbers of accounts and kegs, and the order of a range's
+dates are checked at run time, and the proofs don't cover a run that stops there. The rest is only
+tested:
+- Reading the files is tested, including matching serials and names and putting statements in order.
+- Giving each account its own trips, statements, rates and ledger rows is tested by running made-up
+  trades through the whole command, and comparing the bills and their detail with a slow model.
+- Printing, the order of rows, the warnings and the exit codes are tested. So is the rule that
+  reports change no row of `trips`, and don't count towards how far the scans reach.
+- For one keg on one trip, tests show that the ranges are no wider than they need to be. For several
+  kegs they can be wider.
+- Which cause is blamed when several fit, which stretches are printed, and that a gap is shown only
+  where there is one, are all tested.
